@@ -1,0 +1,40 @@
+# Notes
+
+## Open questions
+- **Pins can hint at an avoided pair.** An instructor who pins two students together, and is told that no teams were found, can guess that one of them avoids the other. Pins and "no avoided pair" can't both exist without this. The app never gives that as the reason, and acts the same whichever of the two asked. Students are told so. Should pins be limited?
+- **What about a student who never answers?** They have no free hours, so no team of theirs has a common one. The app doesn't invent hours: there's no draft until they answer or the instructor removes them.
+- **May answers change after publishing?** Here they can't, since the published teams might then break a rule. The instructor has to reopen the class, which takes the teams down.
+- **May the instructor see whom a student would like to join?** The brief says "privately", so here they only get totals for the class. In a very small class, or over many reruns, totals can give a pick away.
+
+## Rules that always hold
+1. Published teams have every student of the class on exactly one team, and nobody else.
+2. Every published team is within the class's size limits.
+3. Every published team has an hour when all of its members are free.
+4. Nobody is published on a team with someone they asked to avoid.
+5. Only its author sees an avoid list, or a list of picks. That goes for instructors and admins too.
+6. A draft can't be published if anyone's answers, the roster or the size limits have changed since it was built.
+7. While teams are published, they stay as they are, and so do the answers, the roster and the size limits.
+8. Only a student can put themselves in a class, or give their answers.
+9. Only an instructor starts a class, and only that instructor can change its settings, draft, pin, publish, reopen or delete it.
+10. A rerun keeps pinned students in place, and teams that ignore a pin can't be published.
+
+| Who | May see | May do |
+|-|-|-|
+| A visitor | The sign-in page | Create an account, which is a student's |
+| Anyone signed in who has a class's code | Its title, instructor and size limits | Join it, unless they teach it or it's published |
+| A student in a class | Classmates' names and their own answers. Once published, every team with its shared hours, and their own teammates' email addresses | Answer, change their answers or leave, until it's published |
+| The class's instructor | Its code, the roster with email addresses, who has answered, free hours, the draft, and totals of picks granted | Everything in rule 9, and remove a student |
+| Staff and admins | Every account, but nothing of a class that they aren't in | Teach their own classes, and invite or disable people. Admins give roles |
+
+## Other rules
+- A class has up to 300 students, and its size limits lie between 2 and 12.
+- The week runs from Monday to Sunday, 8 am to 10 pm, in whole hours of the class's local time.
+- A student ticks at least one hour, and names up to five classmates to join (their *picks*) and five to avoid. Nobody can be on both lists.
+- No two students in a class go by the same name, so that nobody avoids the wrong person.
+- Saving answers as they were doesn't put a draft out of date. The instructor isn't told whose answers changed.
+- A student who leaves or is removed loses their answers. They stay on other people's lists, so leaving and coming back doesn't get round an avoid.
+- A removed student can come back with the code, until the instructor replaces it.
+- The least satisfied student is the one with the fewest of their picks on their team, among those who are missing any. So one student's first pick counts for more than any number of second picks. Ties go to teams with more shared hours, up to three.
+- The search is limited, so "found none" doesn't mean that none exists. Each rerun starts afresh for everyone who isn't pinned. One that finds nothing leaves the last draft as it was.
+- Moving a student pins them in their new team, and the draft then needs a rerun. Unpinning them first puts them back.
+- A pinned team keeps its number, unless a rerun makes too few teams for that.
