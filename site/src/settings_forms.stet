@@ -1,0 +1,32 @@
+// The forms for a class's title and size limits.
+import editing { Draft }
+import ../../src/classes { Settings }
+import ./layout { Field }
+
+pub view NewClassForm(on.close) {
+  var draft = Draft<Settings>.blank()
+
+  <form
+    edits={edit @draft}
+    key={1}
+    on.submit={
+      _ = await Server.classes.start(form)
+      on.close()
+    }
+  >
+    <h2>"New class"</h2>
+    <SettingsFields settings={edit @draft}/>
+    <footer>
+      <button class="primary">"Start the class"</button>
+      <button type="button" on.click={on.close()}>"Cancel"</button>
+    </footer>
+  </form>
+}
+
+view SettingsFields(edit settings: Draft<Settings>) {
+  <Field label="Title" value={edit @settings.title} required/>
+  <div class="pair">
+    <Field label="Smallest team" type="number" value={edit @settings.sizes.smallest} required/>
+    <Field label="Largest team" type="number" value={edit @settings.sizes.largest} required/>
+  </div>
+}
