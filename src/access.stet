@@ -2,6 +2,7 @@
 // test the user themselves.
 import calls
 import server/backend { User }
+import ./codes
 import ./roles { Role }
 import ./state { Class, State }
 
@@ -18,4 +19,33 @@ pub fn check_may_teach(user: User) {
 pub fn classes_taught(db: State, user: User) -> List<(Text, Class)> {
   if not may_teach(user) { return [] }
   db.classes.all_with_key(it => it.instructor, user.id).reversed().to_list()
+}
+
+pub fn class_taught(db: State, user: User, id: Str) -> Class {
+  claim if succeeds { result.instructor_id == user.id }
+
+  if db.classes.get(id) is some(class) and class.instructor_id == user.id and may_teach(user) {
+    return class
+  }
+
+  fail calls.not_found("You don't teach that class, or it has been deleted.")
+}
+
+// ## Students
+
+// Knowing its code is what lets someone join a class.
+pub fn class_with_code(db: State, code: Str) -> (Text, Class) {
+  db.classes.find(it => it.code, codes.key(code))
+    else fail calls.not_found("No class has that code. Check it with your instructor.")
+}
+
+pub fn classes_taken(db: State, user: User) -> List<(Text, Class)> {
+  db.classes.all_with_key(it => it.student, user.id).reversed().to_list()
+}
+
+pub fn class_taken(db: State, user: User, id: Str) -> Class {
+  claim if succeeds { result.students.has(user.id) }
+
+  if db.classes.get(id) is some(class) and class.students.has(user.id) { return class }
+  fail calls.not_found("You aren't in that class, or it has been deleted.")
 }

@@ -1,8 +1,9 @@
 // Starting a class, and finding one's own.
 import calls
-import server/backend { Tx, User }
+import server/backend { After, Tx, User }
 import ../share/sizes { Sizes }
 import ./access
+import ./codes
 import ./state { Class, State, Title }
 
 pub data Settings { title: Title, sizes: Sizes }
@@ -10,12 +11,13 @@ pub data Settings { title: Title, sizes: Sizes }
 pub data ListedClass { key id: Text, title: Text, sizes: Sizes }
 
 // The newest classes come first.
-pub data MyClasses { may_teach: Bool, teaching: List<ListedClass> }
+pub data MyClasses { may_teach: Bool, teaching: List<ListedClass>, taking: List<ListedClass> }
 
 export query mine(user: User, db: State) -> MyClasses {
   MyClasses {
     may_teach: access.may_teach(user),
     teaching: access.classes_taught(db, user).map(((id, class)) => listed(id, class)),
+    taking: access.classes_taken(db, user).map(((id, class)) => listed(id, class)),
   }
 }
 
@@ -23,13 +25,21 @@ fn listed(id: Str, class: Class) -> ListedClass {
   ListedClass { id, title: class.title, sizes: class.sizes }
 }
 
-export mutation start(user: User, edit db: State, edit tx: Tx, settings: Settings) -> Text {
-  access.check_may_teach(user)
-  Settings { title, sizes } = settings
-  check_sizes(sizes)
-  id = tx.new_id()
-  db.classes.insert(id, Class { instructor_id: user.id, title, sizes })
-  id
+export mutation start(_user: User, settings: Settings) -> After<NewClass, Text> {
+  After(NewClass { settings, code: codes.draw() })
+}
+
+data NewClass { settings: Settings, code: Text }
+
+NewClass is backend.Change {
+  fn save(self, user: User, edit db: State, edit tx: Tx) -> Text {
+    access.check_may_teach(user)
+    Settings { title, sizes } = @settings
+    check_sizes(sizes)
+    id = tx.new_id()
+    db.classes.insert(id, Class { instructor_id: user.id, title, sizes, code: @code })
+    id
+  }
 }
 
 fn check_sizes(sizes: Sizes) {

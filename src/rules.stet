@@ -9,8 +9,24 @@ fn is_taught_by(class: Class, tx: saved_state.Tx) -> Bool {
 
 fn may_change_class(tx: saved_state.Tx, old_class: Class?, new_class: Class?) -> Bool {
   match (old_class, new_class) {
-    (some(was), some(now)) => is_taught_by(was, tx) and is_taught_by(now, tx)
+    (some(was), some(now)) => (is_taught_by(was, tx) and is_taught_by(now, tx))
+      or changes_only_student(tx.user_id, was, now)
     (some(class), none) | (none, some(class)) => is_taught_by(class, tx)
     (none, none) => true
   }
+}
+
+fn changes_only_student(user_id: Str, was: Class, now: Class) -> Bool {
+  Class { instructor_id, title, sizes, code, students } = now
+  instructor_id == was.instructor_id
+    and title == was.title
+    and sizes == was.sizes
+    and code == was.code
+    and was.students.all((id, _) => id == user_id or students.has(id))
+}
+
+fn speaks_only_for(user_id: Str, old_class: Class?, new_class: Class?) -> Bool {
+  now = new_class else return true
+  was = old_class else return now.students.is_empty()
+  now.students.all((id, student) => id == user_id or was.students.get(id) == student)
 }

@@ -6,6 +6,7 @@ import server/members
 import server/saved_state
 import server/store
 import ../share/sizes { Sizes }
+import ./codes
 import ./roles { Role }
 
 // A form shows the message that follows each `where`.
@@ -15,12 +16,32 @@ pub type UserName = Text
 pub type Title = Text
   where not it.is_blank() and it.char_count() <= 100, "Enter a title of up to 100 characters."
 
-pub data Class { instructor_id: Text, title: Title, sizes: Sizes }
+// The search for teams has to fit in one request.
+pub const max_students = 300
 
-pub data ClassIndexes { instructor: store.Index<Text> }
+// `name` is what they go by in this class.
+pub data Student { name: UserName, email: Text }
+
+pub data Class {
+  instructor_id: Text,
+  title: Title,
+  sizes: Sizes,
+  code: Text,
+  students: Map<Text, Student> = Map(),  // by user id
+}
+
+pub data ClassIndexes {
+  instructor: store.Index<Text>,
+  student: store.Index<Text>,
+  code: store.Index<Text>,
+}
 
 pub ClassIndexes is store.Indexes<Text, Class> {
-  fn add_keys(edit self, _id: Text, class: Class) { @instructor.add(class.instructor_id) }
+  fn add_keys(edit self, _id: Text, class: Class) {
+    @instructor.add(class.instructor_id)
+    @code.add_unique(codes.key(class.code))
+    for student_id, _ in class.students { @student.add(student_id) }
+  }
 }
 
 pub type State {
@@ -63,5 +84,9 @@ pub State is saved_state.Stored {
     is_own_class =
       classes.all_changes(before.classes, (_, was, now) => may_change_class(tx, was, now))
     tx.guard_rule("only its instructor runs a class", is_own_class)
+
+    is_own_place =
+      classes.all_changes(before.classes, (_, was, now) => speaks_only_for(tx.user_id, was, now))
+    tx.guard_rule("only a student can put themselves in a class", is_own_place)
   }
 }

@@ -1,12 +1,23 @@
 // These tests break each rule in `State.rules` on purpose. The mutations never do, so nothing else
 // would notice if a rule were weakened or removed.
 
-// Ida teaches one class, whose id is "c".
+// Ida teaches Ann, Bo, Cy and Di, in a class whose id is "c".
 fn sample() -> State {
   var db = State {}
-  db.classes.insert("c", Class { instructor_id: "ida", title: "Robotics", sizes: Sizes {} })
+  var class = Class {
+    instructor_id: "ida",
+    title: "Robotics",
+    sizes: Sizes { smallest: 2, largest: 3 },
+    code: "A",
+  }
+
+  for id in ["ann", "bo", "cy", "di"] { class.students[id] = someone }
+
+  db.classes.insert("c", class)
   db
 }
+
+const someone = Student { name: "Someone", email: "" }
 
 table role_of(user_id: Str) -> Role {
   "admin"        => :admin
@@ -31,7 +42,7 @@ test "only staff can set someone else's name" {
 
 test "only an instructor starts a class, and in their own name" {
   (user_id, instructor_id) = (each("ida", "ann"), each("ida", "max", "ann"))
-  class = Class { instructor_id, title: "Optics", sizes: Sizes {} }
+  class = Class { instructor_id, title: "Optics", sizes: Sizes {}, code: "B" }
   expect is_allowed(sample(), user_id, db => db.classes.put("d", class))
     == (user_id == "ida" and instructor_id == "ida")
 }
@@ -40,6 +51,20 @@ test "only its instructor can change or delete a class" {
   user_id = each("ida", "max", "admin", "ann")
   is_hers = user_id == "ida"
   expect is_allowed(sample(), user_id, db => db.edit_class(it => it.title = "Optics")) == is_hers
+  expect is_allowed(sample(), user_id, db => db.edit_class(it => it.code = "B")) == is_hers
   expect is_allowed(sample(), user_id, db => db.classes.remove("c")) == is_hers
   expect not is_allowed(sample(), user_id, db => db.edit_class(it => it.instructor_id = "max"))
+}
+
+test "only a student can put themselves in a class" {
+  user_id = each("ed", "ann", "ida")
+  expect is_allowed(sample(), user_id, db => db.edit_class(it => it.students["ed"] = someone))
+    == (user_id == "ed")
+}
+
+test "only a student or their instructor can take them out" {
+  user_id = each("ann", "ida", "bo", "max")
+  expect is_allowed(sample(), user_id, db => db.edit_class(it => {
+    _ = it.students.swap_remove("ann")
+  })) == (user_id is "ann" | "ida")
 }

@@ -1,0 +1,65 @@
+import tasks
+import server/scenarios
+import ./account { joined }
+import ./classes
+import ./main { play }
+import ./roster
+import ./sample { robotics }
+
+with scenarios
+
+test "a student joins once, however they type the code, and can leave" {
+  play(() => {
+    (class, ann) = (robotics(["bo"]), joined("ann"))
+    expect ann.send(Server.enrollment.join(class.code.lower_ascii().replace("-", " "), "ann"))
+      == class.id
+    expect ann.send(Server.enrollment.join(class.code, "annie")) == class.id
+    expect class.roster_names() == ["ann", "bo"]
+    expect ann.send(Server.classes.mine()).taking.map(it => it.title) == ["Robotics"]
+
+    ann.send(Server.enrollment.leave(class.id))
+    expect class.roster_names() == ["bo"] and ann.send(Server.classes.mine()).taking.is_empty()
+  })
+}
+
+test "of two students who join under one name at once, one is asked for another" {
+  play(() => {
+    simulate(only: [], () => {
+      (class, alexes) = (robotics([]), [joined("alex1"), joined("alex2")])
+      names = ["Alex Kim", " alex  KIM"]
+      replies =
+        tasks.map_index(2, i => alexes[i].post_call(Server.enrollment.join(class.code, names[i])))
+      expect replies.count(reply => reply.contains("already goes by that name")) == 1
+      expect class.roster_names().size == 1
+    })
+  })
+}
+
+test "a removed student can't come back once the code is replaced" {
+  play(() => {
+    class = robotics(["ann", "bo"])
+    class.ida.send(Server.roster.remove(class.id, class.id_of("ann")))
+    class.ida.send(Server.roster.replace_code(class.id))
+    expect class.student("ann").send(Server.enrollment.join(class.code, "ann")) fails e
+      and e.message.starts_with("No class has that code.")
+    expect class.roster_names() == ["bo"]
+  })
+}
+
+test "an instructor can't join their own class" {
+  play(() => {
+    class = robotics([])
+    expect class.ida.send(Server.enrollment.join(class.code, "ida")) fails e
+      and e.message.starts_with("You teach this class")
+  })
+}
+
+test "a class takes 300 students and no more" {
+  var class = Class { instructor_id: "ida", title: "Robotics", sizes: Sizes {}, code: "" }
+  for number in 0..300 {
+    expect why_not_join(class, "{number}") is none
+    class.students["{number}"] = Student { name: "Someone", email: "" }
+  }
+
+  expect why_not_join(class, "ann") == "This class is full."
+}

@@ -1,0 +1,41 @@
+// The class that most scenes start from.
+import server/scenarios { TestClient }
+import ../share/sizes { Sizes }
+import ./account { joined }
+import ./classes { start_class }
+import ./enrollment
+import ./people { invited }
+import ./roster
+
+pub data Pupil { name: Text, id: Text, client: TestClient }
+
+pub data Sample { id: Text, code: Text, ida: TestClient, pupils: List<Pupil> = [] }
+
+// Ida teaches Robotics, in pairs unless the scene says otherwise, and these students have joined.
+pub fn robotics(names: [Str], sizes: Sizes = Sizes { smallest: 2, largest: 2 }) -> Sample {
+  (ida, _) = invited("ida", :instructor)
+  id = start_class(ida, "Robotics", sizes)
+  var class = Sample { id, code: ida.send(Server.roster.get(id)).code, ida }
+  for name in names { class.enroll(name, joined(name)) }
+
+  class
+}
+
+pub fn Sample.enroll(edit self, name: Str, client: TestClient) {
+  _ = client.send(Server.enrollment.join(@code, name))
+  row = @ida.send(Server.roster.get(@id)).students.first_where(it => it.name == name)
+    else panic("not listed")
+  @pupils.push(Pupil { name, id: row.id, client })
+}
+
+fn Sample.pupil(self, name: Str) -> Pupil {
+  @pupils.first_where(it => it.name == name) else panic("no such student")
+}
+
+pub fn Sample.student(self, name: Str) -> TestClient { @pupil(name).client }
+
+pub fn Sample.id_of(self, name: Str) -> Text { @pupil(name).id }
+
+pub fn Sample.roster_names(self) -> List<Text> {
+  @ida.send(Server.roster.get(@id)).students.map(it => it.name).sorted()
+}
