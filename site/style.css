@@ -15,6 +15,43 @@
 .cards:empty { display: none }
 .pair { display: grid; grid-template-columns: 1fr 1fr; gap: 1rem }
 .short-form { max-width: 32rem }
+.centered { width: 100%; margin-inline: auto }
+.with-side { display: grid; grid-template-columns: minmax(0, 1fr); gap: 1.5rem; align-items: start }
+@media (min-width: 56rem) {
+  .with-side { grid-template-columns: minmax(0, 1fr) 25rem }
+}
+h1, h2 { overflow-wrap: anywhere }
+
+/* Small parts. */
+.emblem {
+  display: grid;
+  place-items: center;
+  flex: none;
+  width: 2.5rem;
+  height: 2.5rem;
+  border-radius: 0.8rem;
+  color: var(--primary-text);
+  background: color-mix(in oklab, var(--primary) 13%, transparent);
+}
+.person { display: flex; align-items: center; gap: 0.65rem; min-width: 0 }
+.person > div { display: grid; flex: 1; min-width: 0; overflow-wrap: anywhere }
+.person strong { font-weight: 550 }
+.person small { color: var(--muted-foreground); font-weight: 400 }
+.class-code {
+  padding: 0.6rem;
+  border-radius: var(--radius);
+  font: 650 1.9rem ui-monospace, monospace;
+  letter-spacing: 0.12em;
+  text-align: center;
+  color: var(--primary-text);
+  background: color-mix(in oklab, var(--primary) 9%, transparent);
+  user-select: all;
+}
+.class-card { position: relative; display: flex; flex-direction: column; align-items: start; gap: 0.35rem }
+.class-card:hover { border-color: var(--primary) }
+.class-card a { color: inherit; text-decoration: none }
+.class-card a::after { content: ""; position: absolute; inset: 0 }
+.class-card p { flex: 1; margin-bottom: 0.75rem }
 
 /* Signing in. */
 .sign-in { width: 100%; max-width: 24rem; margin-inline: auto }

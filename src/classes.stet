@@ -4,25 +4,34 @@ import server/backend { After, Tx, User }
 import ../share/sizes { Sizes }
 import ./access
 import ./codes
+import ./enrollment { TakenClass }
 import ./state { Class, State, Title }
 
 pub data Settings { title: Title, sizes: Sizes }
 
-pub data ListedClass { key id: Text, title: Text, sizes: Sizes }
+pub data TaughtClass { key id: Text, settings: Settings, students: Int }
+
+fn TaughtClass.new(id: Str, class: Class) -> TaughtClass {
+  TaughtClass {
+    id,
+    settings: Settings { title: class.title, sizes: class.sizes },
+    students: class.students.size,
+  }
+}
 
 // The newest classes come first.
-pub data MyClasses { may_teach: Bool, teaching: List<ListedClass>, taking: List<ListedClass> }
+pub data MyClasses { may_teach: Bool, teaching: List<TaughtClass>, taking: List<TakenClass> }
 
 export query mine(user: User, db: State) -> MyClasses {
   MyClasses {
     may_teach: access.may_teach(user),
-    teaching: access.classes_taught(db, user).map(((id, class)) => listed(id, class)),
-    taking: access.classes_taken(db, user).map(((id, class)) => listed(id, class)),
+    teaching: access.classes_taught(db, user).map(((id, class)) => TaughtClass(id, class)),
+    taking: access.classes_taken(db, user).map(((id, class)) => TakenClass(db, id, class)),
   }
 }
 
-fn listed(id: Str, class: Class) -> ListedClass {
-  ListedClass { id, title: class.title, sizes: class.sizes }
+export query get(user: User, db: State, id: Text) -> TaughtClass {
+  TaughtClass(id, access.class_taught(db, user, id))
 }
 
 export mutation start(_user: User, settings: Settings) -> After<NewClass, Text> {

@@ -40,6 +40,7 @@ test "an instructor's list has only their own classes, newest first" {
   play(() => {
     (ida, max) = (invited("ida", :instructor).0, invited("max", :instructor).0)
     _ = [start_class(ida, "Robotics"), start_class(max, "Poetry"), start_class(ida, "Optics")]
-    expect ida.send(Server.classes.mine()).teaching.map(it => it.title) == ["Optics", "Robotics"]
+    expect ida.send(Server.classes.mine()).teaching.map(it => it.settings.title)
+      == ["Optics", "Robotics"]
   })
 }

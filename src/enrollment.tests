@@ -1,6 +1,7 @@
 import tasks
+import test_tabs { css, open_tab }
 import server/scenarios
-import ./account { joined }
+import ./account { join_by_form, joined }
 import ./classes
 import ./main { play }
 import ./roster
@@ -62,4 +63,36 @@ test "a class takes 300 students and no more" {
   }
 
   expect why_not_join(class, "ann") == "This class is full."
+}
+
+// ## Through the page
+
+test "a class's link leads a newcomer through signing up and into the class" with test_tabs {
+  play(() => {
+    class = robotics([])
+    tab = open_tab("/join/{class.code}")
+    join_by_form(tab, "ann")
+    expect tab.is_visible("ida is making teams of 2.")
+    tab.click("Join the class")
+    expect tab.address() == "/classes/{class.id}" and class.roster_names() == ["ann"]
+    tab.visit("/join/{class.code}")
+    expect tab.is_visible("You're already in this class.")
+  })
+}
+
+test "a student mistypes the code, joins, and later leaves" with test_tabs {
+  play(() => {
+    (class, tab) = (robotics([]), joined("ann").open_tab("/"))
+    tab.type("Class code", "AAAA-AAAA")
+    tab.click("Find class")
+    expect tab.is_visible("No class has that code. Check it with your instructor.")
+    tab.type("Class code", class.code)
+    tab.click("Find class")
+    tab.click("Join the class")
+    tab.click("Classes")
+    tab.click("Robotics")
+    tab.click("Leave class")
+    tab.click("Leave")
+    expect tab.address() == "/" and tab.count(css(".class-card")) == 0
+  })
 }

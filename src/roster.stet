@@ -1,4 +1,5 @@
 // The instructor's list of who is in a class.
+import fields
 import server/backend { After, Tx, User }
 import ./access
 import ./codes
@@ -6,6 +7,8 @@ import ./enrollment
 import ./state { State }
 
 pub data RosterRow { key id: Text, name: Text, email: Text }
+
+pub RosterRow is fields.Fields
 
 pub data Roster { code: Text, students: List<RosterRow> }
 

@@ -3,10 +3,13 @@
 import calls { CallError }
 import ./layout { Layout }
 import ./account_screen
+import ./class_screen
 import ./home_screen
+import ./join_screen
 import ./people_screen
 import ./reset_screens
 import ./sign_in { SignInForm }
+import ./teach_screen
 
 // This takes a screen's place if there's no such address, or if a query that the screen awaits is
 // refused.

@@ -1,7 +1,9 @@
 // The first screen lists the classes that someone teaches or takes.
 import icons { Icon }
+import router
 import widgets/dialog
-import ../../src/classes { ListedClass }
+import ../../src/classes { TaughtClass }
+import ../../src/enrollment { TakenClass }
 import ./layout { Shell }
 import ./settings_forms { NewClassForm }
 
@@ -17,12 +19,26 @@ view HomeScreen() at "/" in Shell {
       </button>
     }
   </header>
-  if @mine.teaching.is_empty() {
-    <p class="empty">"You have no classes yet."</p>
+  if @mine.teaching.is_empty() and @mine.taking.is_empty() {
+    <p class="empty">
+      if @mine.may_teach {
+        "Start a class, and you'll get a code to give your students."
+      } else {
+        "You aren't in a class yet. Enter the code from your instructor below."
+      }
+    </p>
   }
   <ul class="cards">
-    for class in @mine.teaching { <ClassCard listed={class}/> }
+    for class in @mine.teaching { <TaughtCard taught={class}/> }
+    for class in @mine.taking { <TakenCard taken={class}/> }
   </ul>
+  <section>
+    <h2>"Join a class"</h2>
+    <CodeForm/>
+    if not @mine.may_teach {
+      <p class="muted">"If you teach, ask this site's admin to make you an instructor."</p>
+    }
+  </section>
   if @is_starting {
     <dialog.Dialog aria-label="New class" on.close={@is_starting = false}>
       <NewClassForm on.close={@is_starting = false}/>
@@ -30,9 +46,39 @@ view HomeScreen() at "/" in Shell {
   }
 }
 
-view ClassCard(listed: ListedClass) {
+view TaughtCard(taught: TaughtClass) {
   <li class="card class-card">
-    <h2>{listed.title}</h2>
-    <p class="muted">"Teams of {listed.sizes.describe()}"</p>
+    <h2><a href="/teach/{taught.id}">{taught.settings.title}</a></h2>
+    <p class="muted">"You teach this · Teams of {taught.settings.sizes.describe()}"</p>
   </li>
+}
+
+view TakenCard(taken: TakenClass) {
+  <li class="card class-card">
+    <h2><a href="/classes/{taken.id}">{taken.title}</a></h2>
+    <p class="muted">"{taken.instructor} · Teams of {taken.sizes.describe()}"</p>
+  </li>
+}
+
+view CodeForm() {
+  // Looking the class up first keeps a mistyped code in its field.
+  action find(code: Text) {
+    skip if running
+
+    _ = await Server.enrollment.invitation(code)
+    router.push("/join/{code.trim()}")
+  }
+
+  <form class="row short-form" on.submit={find(form)}>
+    <div>
+      <input
+        name="code"
+        aria-label="Class code"
+        placeholder="Class code"
+        autocomplete="off"
+        required
+      />
+    </div>
+    <button>"Find class"</button>
+  </form>
 }

@@ -1,5 +1,6 @@
 // The forms for a class's title and size limits.
 import editing { Draft }
+import router
 import ../../src/classes { Settings }
 import ./layout { Field }
 
@@ -10,8 +11,8 @@ pub view NewClassForm(on.close) {
     edits={edit @draft}
     key={1}
     on.submit={
-      _ = await Server.classes.start(form)
-      on.close()
+      id = await Server.classes.start(form)
+      router.push("/teach/{id}")
     }
   >
     <h2>"New class"</h2>

@@ -1,0 +1,37 @@
+import test_tabs { css }
+import server/scenarios { becomes_true }
+import ./account { joined }
+import ./main { play }
+import ./sample { robotics }
+
+with scenarios
+
+test "the roster is in order of name, and follows those who join and are removed" with test_tabs {
+  play(() => {
+    var class = robotics(["cy", "ann"])
+    tab = class.ida.open_tab("/teach/{class.id}")
+    class.enroll("bo", joined("bo"))
+    expect becomes_true(15s, () => tab.texts(css("td strong")) == ["ann", "bo", "cy"])
+
+    tab.click("Remove ann")
+    tab.click(css("dialog button", text: "Remove"))
+    expect tab.texts(css("td small")) == ["bo@example.com", "cy@example.com"]
+    expect tab.is_visible("2 students · Teams of 2")
+  })
+}
+
+test "the link that's copied has the latest code" with test_tabs {
+  play(() => {
+    class = robotics([])
+    tab = class.ida.open_tab("/teach/{class.id}")
+    expect tab.is_visible(class.code)
+    tab.click("Replace code")
+    tab.click("Replace")
+    tab.click("Copy link")
+    code = class.ida.send(Server.roster.get(class.id)).code
+    expect code != class.code and tab.is_visible(code)
+    expect tab.copied() is some(link)
+      and link.starts_with("http")
+      and link.ends_with("/join/{code}")
+  })
+}
