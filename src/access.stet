@@ -2,9 +2,10 @@
 // test the user themselves.
 import calls
 import server/backend { User }
+import server/private_rows
 import ./codes
 import ./roles { Role }
-import ./state { Class, State }
+import ./state { Class, State, Wishes }
 
 // ## Instructors
 
@@ -48,4 +49,10 @@ pub fn class_taken(db: State, user: User, id: Str) -> Class {
 
   if db.classes.get(id) is some(class) and class.students.has(user.id) { return class }
   fail calls.not_found("You aren't in that class, or it has been deleted.")
+}
+
+// Nothing else returns a student's lists, and this only opens a row that the user owns.
+pub fn own_wishes(db: State, user: User, class_id: Str) -> Wishes {
+  stored = db.wishes.get((class_id, user.id)) else return Wishes {}
+  stored.read(private_rows.read_as(user.id)) else Wishes {}
 }

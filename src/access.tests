@@ -4,6 +4,7 @@ import server/two_worlds
 import ./account { joined, signed_in }
 import ./main { play }
 import ./people { invited }
+import ./sample { robotics }
 
 // This fails if a user can see or change what's another's, or use what's only for staff. It finds
 // each export by itself.
@@ -28,6 +29,24 @@ test "only staff can tell what a member's email address is" with scenarios {
       () => admin.post_call(Server.people.invite("Ann", "ann@example.com", :student)),
       () => admin.post_call(Server.people.invite("Ann", "amy@example.com", :student)),
     )
+  })
+}
+
+test "nobody else can tell whom a student has named" with scenarios {
+  set_time_limit(10m)
+  two_worlds.run(play, worlds => {
+    class = robotics(["ann", "bo", "cy"])
+    (ann, admin) = (class.student("ann"), signed_in("admin"))
+    naming_both = class.answering("ann", [1], picks: ["cy"], avoid: ["bo"])
+    naming_nobody = class.answering("ann", [1])
+    _ = worlds.secretly_either(
+      owner: ann,
+      outsiders: [class.ida, class.student("bo"), admin],
+      () => ann.post_call(naming_both),
+      () => ann.post_call(naming_nobody),
+    )
+
+    class.answer("bo", [1], picks: ["ann"])
   })
 }
 

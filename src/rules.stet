@@ -17,7 +17,7 @@ fn may_change_class(tx: saved_state.Tx, old_class: Class?, new_class: Class?) ->
 }
 
 fn changes_only_student(user_id: Str, was: Class, now: Class) -> Bool {
-  Class { instructor_id, title, sizes, code, students } = now
+  Class { instructor_id, title, sizes, code, students, revision: _ } = now
   instructor_id == was.instructor_id
     and title == was.title
     and sizes == was.sizes
@@ -29,4 +29,26 @@ fn speaks_only_for(user_id: Str, old_class: Class?, new_class: Class?) -> Bool {
   now = new_class else return true
   was = old_class else return now.students.is_empty()
   now.students.all((id, student) => id == user_id or was.students.get(id) == student)
+}
+
+// A student's wishes also go when they're removed, or when the class is deleted.
+fn may_change_wishes(after: State, user_id: Str, key: (Text, Text), row: Private<Wishes>?) -> Bool {
+  (class_id, author_id) = key
+  is_enrolled = after.classes.get(class_id) is some(class) and class.students.has(author_id)
+  saved = row else return not is_enrolled
+  is_enrolled and author_id == user_id and saved.owner == user_id
+}
+
+// ## Noticing changes
+
+fn counts_changes(old_class: Class?, new_class: Class?) -> Bool {
+  (some(was), some(now)) = (old_class, new_class) else return true
+  now.revision > was.revision
+    or (now.revision == was.revision and now.sizes == was.sizes and now.students == was.students)
+}
+
+fn has_moved_on(before: State, after: State, class_id: Str) -> Bool {
+  was = before.classes.get(class_id) else return true
+  now = after.classes.get(class_id) else return true
+  now.revision > was.revision
 }

@@ -1,7 +1,10 @@
 // The class that most scenes start from.
+import calls { Edit, ExportCall }
 import server/scenarios { TestClient }
 import ../share/sizes { Sizes }
+import ../share/week { Hour }
 import ./account { joined }
+import ./answers { Answers }
 import ./classes { start_class }
 import ./enrollment
 import ./people { invited }
@@ -38,4 +41,24 @@ pub fn Sample.id_of(self, name: Str) -> Text { @pupil(name).id }
 
 pub fn Sample.roster_names(self) -> List<Text> {
   @ida.send(Server.roster.get(@id)).students.map(it => it.name).sorted()
+}
+
+pub fn Sample.answers_of(self, name: Str) -> Answers {
+  @student(name).send(Server.answers.mine(@id)).answers
+}
+
+// The call that would replace this student's answers.
+pub fn Sample.answering(
+  self,
+  name: Str,
+  hours: List<Hour>,
+  picks: [Str] = [],
+  avoid: [Str] = [],
+) -> ExportCall<Answers> {
+  given = Answers { hours, picks: picks.map(it => @id_of(it)), avoid: avoid.map(it => @id_of(it)) }
+  Server.answers.save(@id, Edit.of(@answers_of(name), given))
+}
+
+pub fn Sample.answer(self, name: Str, hours: List<Hour>, picks: [Str] = [], avoid: [Str] = []) {
+  _ = @student(name).send(@answering(name, hours, picks: picks, avoid: avoid))
 }

@@ -3,9 +3,12 @@
 part rules
 
 import server/members
+import server/private_rows { Private }
 import server/saved_state
 import server/store
+import ../share/naming { Named }
 import ../share/sizes { Sizes }
+import ../share/week { Hour }
 import ./codes
 import ./roles { Role }
 
@@ -19,8 +22,13 @@ pub type Title = Text
 // The search for teams has to fit in one request.
 pub const max_students = 300
 
-// `name` is what they go by in this class.
-pub data Student { name: UserName, email: Text }
+// `name` is what they go by in this class. They have no `hours` until they've answered.
+pub data Student { name: UserName, email: Text, hours: List<Hour> = [] }
+
+pub fn Student.has_answered(self) -> Bool { not @hours.is_empty() }
+
+// The classmates that a student would like to join, and to avoid.
+pub data Wishes { picks: Named = [], avoid: Named = [] }
 
 pub data Class {
   instructor_id: Text,
@@ -28,6 +36,13 @@ pub data Class {
   sizes: Sizes,
   code: Text,
   students: Map<Text, Student> = Map(),  // by user id
+
+  // This goes up whenever the roster, the size limits or anyone's answers change.
+  revision: Int = 0,
+}
+
+pub fn Class.hours_of(self, student_id: Str) -> List<Hour> {
+  @students.get(student_id)?.hours else []
 }
 
 pub data ClassIndexes {
@@ -48,6 +63,9 @@ pub type State {
   // By user id. Show these to others, and not email addresses.
   pub names: store.Table<Text, UserName> = store.Table(),
   pub classes: store.Table<Text, Class, store.InMemory, ClassIndexes> = store.Table(),  // by id
+
+  // By class id and user id. main.stet lists the only functions that can look inside these.
+  pub wishes: store.Table<(Text, Text), Private<Wishes>> = store.Table(),
 }
 
 pub State is store.Tables
@@ -73,7 +91,7 @@ pub State is saved_state.Stored {
   // This runs after every change, whichever mutation, job or sign-up made it. If a rule is broken,
   // nothing is saved. rules.stet spells each one out, and state.tests tries to break it.
   fn rules(before: State, after: State, edit tx: saved_state.Tx) {
-    State { names, classes } = after
+    State { names, classes, wishes } = after
 
     only_own_name = names.all_changes(before.names, (member_id, _, _) => member_id == tx.user_id)
     tx.guard_rule(
@@ -87,6 +105,16 @@ pub State is saved_state.Stored {
 
     is_own_place =
       classes.all_changes(before.classes, (_, was, now) => speaks_only_for(tx.user_id, was, now))
-    tx.guard_rule("only a student can put themselves in a class", is_own_place)
+    tx.guard_rule("only a student can put themselves in a class, or give their hours", is_own_place)
+
+    are_own_wishes = wishes.all_changes(
+      before.wishes,
+      (key, _, now) => may_change_wishes(after, tx.user_id, key, now),
+    )
+    tx.guard_rule("only its author can change a list", are_own_wishes)
+
+    is_counted = classes.all_changes(before.classes, (_, was, now) => counts_changes(was, now))
+      and wishes.all_changes(before.wishes, (key, _, _) => has_moved_on(before, after, key.0))
+    tx.guard_rule("no change to answers, the roster or the size limits goes unnoticed", is_counted)
   }
 }

@@ -35,6 +35,16 @@ fn is_allowed(before: State, user_id: Str, change: fn(edit State)) -> Bool {
 
 fn State.edit_class(edit self, change: fn(edit Class)) { _ = @classes.update("c", change) }
 
+// Edits the class, and counts that as a change.
+fn State.revise(edit self, change: fn(edit Class)) {
+  @edit_class(change)
+  @edit_class(it => it.revision += 1)
+}
+
+fn State.put_avoid(edit self, author_id: Str, avoided_id: Str) {
+  @wishes.put(("c", author_id), Private(author_id, Wishes { avoid: [avoided_id] }))
+}
+
 test "only staff can set someone else's name" {
   expect is_allowed(sample(), each("ann", "admin"), db => db.names.put("ann", "Ann"))
   expect not is_allowed(sample(), each("bo", "ida"), db => db.names.put("ann", "Ann"))
@@ -58,13 +68,49 @@ test "only its instructor can change or delete a class" {
 
 test "only a student can put themselves in a class" {
   user_id = each("ed", "ann", "ida")
-  expect is_allowed(sample(), user_id, db => db.edit_class(it => it.students["ed"] = someone))
+  expect is_allowed(sample(), user_id, db => db.revise(it => it.students["ed"] = someone))
     == (user_id == "ed")
 }
 
 test "only a student or their instructor can take them out" {
   user_id = each("ann", "ida", "bo", "max")
-  expect is_allowed(sample(), user_id, db => db.edit_class(it => {
+  expect is_allowed(sample(), user_id, db => db.revise(it => {
     _ = it.students.swap_remove("ann")
   })) == (user_id is "ann" | "ida")
+}
+
+test "only a student can give their own answers" {
+  user_id = each("ann", "bo", "ida", "admin")
+  is_ann = user_id == "ann"
+  expect is_allowed(sample(), user_id, db => db.revise(it => it.students["ann"] = Student {
+    ..someone,
+    hours: [7],
+  })) == is_ann
+
+  expect is_ann == is_allowed(sample(), user_id, db => {
+    db.put_avoid("ann", "bo")
+    db.revise(_ => {})
+  })
+}
+
+test "an instructor can't drop an avoid list and keep its author" {
+  var before = sample()
+  before.put_avoid("ann", "bo")
+  is_removed = each(true, false)
+  expect is_removed == is_allowed(before, "ida", db => {
+    db.wishes.remove(("c", "ann"))
+    db.revise(it => if is_removed { _ = it.students.swap_remove("ann") })
+  })
+}
+
+test "no change to answers, the roster or the size limits goes unnoticed" {
+  expect not is_allowed(sample(), "ann", db => db.put_avoid("ann", "bo"))
+  expect not is_allowed(sample(), "ann", db => db.edit_class(it => it.students["ann"] = Student {
+    ..someone,
+    hours: [7],
+  }))
+
+  expect not is_allowed(sample(), "ed", db => db.edit_class(it => it.students["ed"] = someone))
+  expect not is_allowed(sample(), "ida", db => db.edit_class(it => it.sizes.largest = 9))
+  expect not is_allowed(sample(), "ida", db => db.edit_class(it => it.revision -= 1))
 }
