@@ -52,6 +52,33 @@ h1, h2 { overflow-wrap: anywhere }
 .class-card a { color: inherit; text-decoration: none }
 .class-card a::after { content: ""; position: absolute; inset: 0 }
 .class-card p { flex: 1; margin-bottom: 0.75rem }
+.answers { max-width: none }
+:root:has(.save-bar) { scroll-padding-bottom: 9rem }
+.save-bar { position: sticky; bottom: 0.75rem; padding-block: 0.7rem; box-shadow: 0 4px 24px #0002 }
+
+/* The week's grid. */
+.week {
+  display: grid;
+  grid-template-columns: auto repeat(7, minmax(0, 1fr));
+  gap: 3px;
+  user-select: none;
+}
+.week-day { font-size: 0.8rem; font-weight: 600; text-align: center }
+.week-day button { width: 100%; padding-block: 0.3rem; text-align: center; justify-content: center }
+.week-time {
+  align-self: center;
+  padding-inline-end: 0.3rem;
+  font-size: 0.72rem;
+  line-height: 1;
+  text-align: end;
+  color: var(--muted-foreground);
+}
+.hour { display: grid; place-items: center; min-height: 1.25rem; border-radius: 5px; background: var(--muted) }
+button.hour { min-height: 1.9rem; color: var(--primary-foreground) }
+button.hour:hover { box-shadow: inset 0 0 0 2px var(--primary) }
+button.hour svg { width: 0.9rem; visibility: hidden; pointer-events: none }
+button.hour[aria-pressed=true] { background: var(--primary) }
+button.hour[aria-pressed=true] svg { visibility: visible }
 
 /* Signing in. */
 .sign-in { width: 100%; max-width: 24rem; margin-inline: auto }

@@ -1,10 +1,11 @@
 import server/access_test { Customer }
 import server/scenarios { anonymous }
 import server/two_worlds
+import ../share/sizes { Sizes }
 import ./account { joined, signed_in }
 import ./main { play }
 import ./people { invited }
-import ./sample { robotics }
+import ./sample { Sample, robotics }
 
 // This fails if a user can see or change what's another's, or use what's only for staff. It finds
 // each export by itself.
@@ -63,9 +64,15 @@ fn set_up_users(name: Str) -> Customer {
   expect signed_out.post("/_calls/sign_out", "").status() == 204
   ((clerk, _), (leaver, leaver_id)) =
     (invited("clerk-{name}", :staff), invited("left-{name}", :staff))
+  (teacher, _) = invited("teacher-{name}", :instructor)
+  var class = Sample.taught_by(teacher, "Class of {name}", Sizes { smallest: 2, largest: 3 })
+  class.enroll(name, user)
+  class.enroll("friend-{name}", joined("friend-{name}"))
+  class.answer(name, [1], picks: ["friend-{name}"])
+  class.answer("friend-{name}", [1])
   Customer {
-    people: [invited("teacher-{name}", :instructor).0, user],
-    staff: [copy admin, copy clerk],  // They may see every user's data.
+    people: [teacher, user],
+    staff: [copy admin, copy clerk],
     staff_only: ["/_calls/people/*"],
     refused: [(signed_out, "/_calls/account/my_name"), (clerk, only_for_admins)],
     leavers: [(leaver, admin.new_call(Server.people.set_disabled(leaver_id, true)))],

@@ -1,4 +1,5 @@
-import server/scenarios
+import test_tabs { BrowserTab, css }
+import server/scenarios { wait }
 import ./enrollment
 import ./main { play }
 import ./sample { robotics }
@@ -57,5 +58,67 @@ test "hours and lists are saved together or not at all, even if the server crash
     _ = simulate(() => class.student("ann").post_call(saving))
     saved = class.answers_of("ann")
     expect saved.hours.size == saved.avoid.size
+  })
+}
+
+// ## Through the page
+
+fn name_classmate(tab: BrowserTab, field: Str, name: Str) {
+  tab.type(field, name)
+  tab.click(css("[role=option]", text: name))
+}
+
+test "a student's answers are saved despite a lost reply, and shown again" with test_tabs {
+  play(() => {
+    class = robotics(["ann", "bo", "cy"])
+    tab = class.student("ann").open_tab("/classes/{class.id}")
+    tab.click("Save answers")
+    expect tab.is_visible("Tick at least one hour when you're free.")
+    tab.click("Tue 10 am")
+    name_classmate(tab, "Classmates to join", "bo")
+    tab.click("Open my private list")
+    name_classmate(tab, "Classmates to avoid", "cy")
+    expect tab.is_visible("Not saved yet")
+
+    tab.set_network(:lost_reply(1))
+    tab.click("Save answers")
+    wait(45s)
+    expect tab.is_visible("Saved")
+    expect class.answers_of("ann")
+      == Answers { hours: [16], picks: [class.id_of("bo")], avoid: [class.id_of("cy")] }
+
+    tab.reload()
+    expect tab.attribute("Tue 10 am", "aria-pressed") == "true" and tab.is_visible("1 free hour")
+    expect tab.is_visible("bo") and not tab.is_visible("cy")
+    tab.click("Open my private list")
+    expect tab.is_visible("cy")
+  })
+}
+
+test "hours are ticked by the day, by dragging and by the keys" with test_tabs {
+  play(() => {
+    class = robotics(["ann"])
+    tab = class.student("ann").open_tab("/classes/{class.id}")
+    tab.click("All of Sun")
+    expect tab.is_visible("14 free hours")
+    tab.drag("Sun 8 am", "Sun 8 pm")
+    tab.drag("Tue 10 am", "Mon 9 am")
+    tab.press_in("Wed 8 am", "down")
+    tab.press("right")
+    tab.press("space")
+    tab.hover("Fri 3 pm")
+    tab.click("Save answers")
+    expect class.answers_of("ann").hours == [1, 2, 15, 16, 43, 97]
+  })
+}
+
+test "a sixth pick is refused" with test_tabs {
+  play(() => {
+    class = robotics(["ann", "bo", "cy", "di", "ed", "flo", "gus"])
+    tab = class.student("ann").open_tab("/classes/{class.id}")
+    for pupil in class.pupils[1..] { name_classmate(tab, "Classmates to join", pupil.name) }
+
+    expect tab.is_visible("You can name up to 5. Take someone off first.")
+    expect tab.count(css(".chip")) == 5
   })
 }

@@ -16,12 +16,15 @@ pub data Sample { id: Text, code: Text, ida: TestClient, pupils: List<Pupil> = [
 
 // Ida teaches Robotics, in pairs unless the scene says otherwise, and these students have joined.
 pub fn robotics(names: [Str], sizes: Sizes = Sizes { smallest: 2, largest: 2 }) -> Sample {
-  (ida, _) = invited("ida", :instructor)
-  id = start_class(ida, "Robotics", sizes)
-  var class = Sample { id, code: ida.send(Server.roster.get(id)).code, ida }
+  var class = Sample.taught_by(invited("ida", :instructor).0, "Robotics", sizes)
   for name in names { class.enroll(name, joined(name)) }
 
   class
+}
+
+pub fn Sample.taught_by(ida: TestClient, title: Str, sizes: Sizes) -> Sample {
+  id = start_class(ida, title, sizes)
+  Sample { id, code: ida.send(Server.roster.get(id)).code, ida }
 }
 
 pub fn Sample.enroll(edit self, name: Str, client: TestClient) {

@@ -1,11 +1,14 @@
 // A class, as one of its students sees it.
 import router
 import widgets/dialog
+import ../../src/answers
 import ../../src/enrollment
+import ./answers_form { AnswersForm }
 import ./layout { Shell }
 
 view ClassScreen(id: Text) at "/classes/{id}" in Shell {
   live class = await Server.enrollment.get(id)
+  live sheet = await Server.answers.mine(id)
 
   action leave() {
     skip if running
@@ -30,4 +33,5 @@ view ClassScreen(id: Text) at "/classes/{id}" in Shell {
     </hgroup>
     <button class="ghost" on.click={leave()}>"Leave class"</button>
   </header>
+  <AnswersForm id={id} sheet={@sheet}/>
 }

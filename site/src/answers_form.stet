@@ -1,0 +1,98 @@
+// Where a student gives their free hours and names classmates.
+import editing { Draft }
+import icons { Icon }
+import ../../share/naming { max_named }
+import ../../src/answers { Sheet }
+import ./classmate_picker { ClassmatePicker }
+import ./hour_picker { HourPicker }
+
+pub view AnswersForm(id: Str, sheet: Sheet) {
+  var draft = Draft.of(sheet.answers)
+  live hours = @draft.hours.value() else []
+  live picks = @draft.picks.value() else []
+  live avoid = @draft.avoid.value() else []
+
+  // A lab's computers are shared, so an unsaved list mustn't be kept on the device.
+  <form
+    class="answers"
+    edits={edit @draft}
+    key={id}
+    data-never-store=""
+    on.submit={await Server.answers.save(id, form)}
+  >
+    <div class="with-side">
+      <div class="card stack">
+        <hgroup>
+          <h2>"When could you meet?"</h2>
+          <p>
+            "Tick every hour that's usually free. The more you tick, the more teams can fit you."
+            <span class="wide-only">" Drag to tick a block."</span>
+          </p>
+        </hgroup>
+        <HourPicker hours={@hours} on.change={@draft.hours.set(value)}/>
+      </div>
+      <div class="stack">
+        <div class="card stack">
+          <span class="emblem"><Icon name={icons.heart_handshake}/></span>
+          <hgroup>
+            <h2>"Who would you like to join?"</h2>
+            <p>"Pick up to {max_named}, or nobody. They won't be told."</p>
+          </hgroup>
+          <ClassmatePicker
+            label="Classmates to join"
+            classmates={sheet.classmates}
+            chosen={@picks}
+            on_other_list={@avoid}
+            on.change={@draft.picks.set(value)}
+          />
+          <small class="muted">
+            "{sheet.classmates.size.with_noun("classmate has", "classmates have")} joined so far. Come back if someone is missing."
+          </small>
+        </div>
+        <AvoidCard>
+          <ClassmatePicker
+            label="Classmates to avoid"
+            classmates={sheet.classmates}
+            chosen={@avoid}
+            on_other_list={@picks}
+            on.change={@draft.avoid.set(value)}
+          />
+        </AvoidCard>
+      </div>
+    </div>
+    <div class="save-bar card row">
+      <strong>{@hours.size.with_noun("free hour", "free hours")}</strong>
+      <span role="status">
+        if @draft.value() != sheet.answers {
+          <span class="status warning">"Not saved yet"</span>
+        } else if not @hours.is_empty() {
+          <span class="status success">"Saved"</span>
+        }
+      </span>
+      <button class="primary end">"Save answers"</button>
+    </div>
+  </form>
+}
+
+// The list starts folded, and then looks the same whether or not it's empty, since a classmate may
+// be in the next seat.
+view AvoidCard(children: view()) {
+  <div class="card stack">
+    <span class="emblem"><Icon name={icons.eye_off}/></span>
+    <hgroup>
+      <h2>"Anyone you'd rather avoid?"</h2>
+      <p>
+        "You won't be put on a team with them. Only you can see this list: your classmates and your instructor can't."
+      </p>
+    </hgroup>
+    <details>
+      <summary>"Open my private list"</summary>
+      <div class="stack">
+        children()
+        <small class="muted">
+          "Name up to {max_named}. If your instructor tries to pin you together, it won't work. They may guess why, but aren't told who asked."
+        </small>
+      </div>
+    </details>
+  </div>
+}

@@ -1,0 +1,50 @@
+// A field for naming a few classmates.
+import locale
+import text_search
+import widgets/combobox { MultiSelect, Option }
+import widgets/toasts
+import ../../share/naming { Named, max_named }
+import ../../src/answers { Classmate }
+
+// Those who are `on_other_list` aren't offered.
+pub view ClassmatePicker(
+  label: Str,
+  classmates: [Classmate],
+  chosen: [Text],
+  on_other_list: [Text],
+  on.change: Named,
+) {
+  var search = ""
+
+  fn choose(options: [Option]) {
+    named = Named.of(options.map(option => option.value)) else return toasts.show(
+      "You can name up to {max_named}. Take someone off first.",
+      kind: :warning,
+    )
+
+    on.change(named)
+  }
+
+  <MultiSelect
+    aria-label={label}
+    placeholder="Type a name"
+    chosen={chosen.map(id => option_for(id, classmates))}
+    options={matching(classmates.filter(it => not on_other_list.has(it.id)), @search)}
+    no_options="No other classmate matches. They may not have joined yet."
+    on.search={@search = value}
+    on.change={choose(value)}
+  />
+}
+
+fn option_for(id: Str, classmates: [Classmate]) -> Option {
+  Option {
+    value: id,
+    label: classmates.first_where(it => it.id == id)?.name else "Someone who left",
+  }
+}
+
+fn matching(classmates: [Classmate], search: Str) -> List<Option> {
+  var found = classmates.filter(it => text_search.contains(it.name, search))
+  locale.sort_by(edit found, it => it.name)
+  found.map(it => Option { value: it.id, label: it.name })
+}
