@@ -71,7 +71,7 @@ fn set_up_users(name: Str) -> Customer {
   class.answer(name, [1], picks: ["friend-{name}"])
   class.answer("friend-{name}", [1])
   Customer {
-    people: [teacher, user],
+    people: [teacher, user, class.student("friend-{name}")],
     staff: [copy admin, copy clerk],
     staff_only: ["/_calls/people/*"],
     refused: [(signed_out, "/_calls/account/my_name"), (clerk, only_for_admins)],

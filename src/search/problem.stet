@@ -1,0 +1,23 @@
+// What the search for teams is given. It knows each student only by their place in `people`.
+import ../../share/sizes { Sizes }
+import ../../share/week { Hour }
+
+// `free` has a bit for each hour of the week. `apart` has those whom this student avoids, and also
+// those who avoid them, so nothing that the search does can depend on which of the two asked.
+pub data Person { free: i128, picks: List<Int> = [], apart: List<Int> = [] }
+
+pub fn Person.new(hours: [Hour]) -> Person {
+  var free: i128 = 0
+  for hour in hours { free |= i128(1) << hour }
+
+  Person { free }
+}
+
+// Each group in `pinned` stays together, on a different team from the other groups.
+pub data Problem { people: List<Person>, sizes: Sizes, pinned: List<List<Int>> = [] }
+
+pub fn Problem.keep_apart(edit self, one: Int, other: Int) {
+  if @people[one].apart.has(other) { return }
+  @people[one].apart.push(other)
+  @people[other].apart.push(one)
+}
