@@ -21,3 +21,9 @@ pub fn Problem.keep_apart(edit self, one: Int, other: Int) {
   @people[one].apart.push(other)
   @people[other].apart.push(one)
 }
+
+pub fn Problem.unpinned(self) -> List<Int> {
+  List
+    .filled_by(@people.size, student => student)
+    .filter(student => not @pinned.any(group => group.has(student)))
+}

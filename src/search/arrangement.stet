@@ -1,0 +1,116 @@
+// Teams that are being improved by swaps.
+import random { Rng }
+import ./cost { Cost }
+import ./problem { Problem }
+
+pub type Arrangement {
+  pub readonly teams: List<List<Int>>,
+  team_of: List<Int>,  // by student
+  costs: List<Cost>,   // by team
+  movable: List<Int>,  // the students who aren't pinned
+
+  // These students' teams have changed since a swap was last sought for them. A swap only affects
+  // two teams, so nobody else needs another look.
+  unsettled: Set<Int>,
+}
+
+pub fn Arrangement.new(class: Problem, take teams: List<List<Int>>) -> Arrangement {
+  var team_of = List.filled(class.people.size, 0)
+  for team, members in teams {
+    for member in members { team_of[member] = team }
+  }
+
+  costs = teams.map(members => cost.of_team(class.people, members, team_of))
+  movable = class.unpinned()
+  Arrangement { teams, team_of, costs, movable, unsettled: Set.of(movable) }
+}
+
+pub fn Arrangement.total(self) -> Cost {
+  var sum = Cost {}
+  for team_cost in @costs { sum = sum.plus(team_cost) }
+
+  sum
+}
+
+// A student goes from one team to another. Their partner, if they have one, goes the other way.
+data Swap { student: Int, from: Int, to: Int, partner: Int? }
+
+// Makes the best swap for the least satisfied student, and so on, until no swap would help.
+pub fn Arrangement.improve(edit self, class: Problem) {
+  while @least_satisfied(class) is some(student) {
+    @unsettled.swap_remove(student)
+    if @best_swap(class, student) is some(swap) { @make(class, swap) }
+  }
+}
+
+fn Arrangement.least_satisfied(self, class: Problem) -> Int? {
+  @unsettled.keys().min_by(student => {
+    (@costs[@team_of[student]].faults == 0, cost.satisfaction(class.people, student, @team_of))
+  })
+}
+
+// Makes a swap at random, whether or not it helps.
+pub fn Arrangement.shake(edit self, class: Problem, edit rng: Rng) {
+  student = rng.choice(@movable) else return
+  swap = rng.choice(@swaps_for(class, student)) else return
+  @make(class, swap)
+}
+
+// None of these moves a pinned student, or takes a team outside the size limits.
+fn Arrangement.swaps_for(self, class: Problem, student: Int) -> List<Swap> {
+  from = @team_of[student]
+  var swaps = List<Swap>()
+  for partner in @movable {
+    if @team_of[partner] != from {
+      swaps.push(Swap { student, from, to: @team_of[partner], partner })
+    }
+  }
+
+  if @teams[from].size <= class.sizes.smallest { return swaps }
+  for to, members in @teams {
+    if to != from and members.size < class.sizes.largest {
+      swaps.push(Swap { student, from, to, partner: none })
+    }
+  }
+
+  swaps
+}
+
+// This tries each swap in place, and takes it back.
+fn Arrangement.best_swap(edit self, class: Problem, student: Int) -> Swap? {
+  var best: Swap? = none, best_change = Cost {}
+  for swap in @swaps_for(class, student) {
+    @exchange(swap)
+    after = @cost_now(class, swap.from).plus(@cost_now(class, swap.to))
+    @exchange(Swap { ..swap, from: swap.to, to: swap.from })
+
+    change = after.minus(@costs[swap.from]).minus(@costs[swap.to])
+    if change < best_change { (best, best_change) = (swap, change) }
+  }
+
+  best
+}
+
+fn Arrangement.make(edit self, class: Problem, swap: Swap) {
+  @exchange(swap)
+  for team in [swap.from, swap.to] {
+    @costs[team] = @cost_now(class, team)
+    @unsettled.extend(@teams[team].filter(member => @movable.has(member)))
+  }
+}
+
+fn Arrangement.cost_now(self, class: Problem, team: Int) -> Cost {
+  cost.of_team(class.people, @teams[team], @team_of)
+}
+
+fn Arrangement.exchange(edit self, swap: Swap) {
+  @place(swap.student, swap.to)
+  if swap.partner is some(partner) { @place(partner, swap.from) }
+}
+
+fn Arrangement.place(edit self, student: Int, team: Int) {
+  edit members = @teams[@team_of[student]]
+  _ = members.swap_remove(members.find(student) else panic("team_of agrees with teams"))
+  @teams[team].push(student)
+  @team_of[student] = team
+}
