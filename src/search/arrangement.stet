@@ -9,8 +9,7 @@ pub type Arrangement {
   costs: List<Cost>,   // by team
   movable: List<Int>,  // the students who aren't pinned
 
-  // These students' teams have changed since a swap was last sought for them. A swap only affects
-  // two teams, so nobody else needs another look.
+  // These students' teams have changed since a swap was last sought for them.
   unsettled: Set<Int>,
 }
 
@@ -35,25 +34,46 @@ pub fn Arrangement.total(self) -> Cost {
 // A student goes from one team to another. Their partner, if they have one, goes the other way.
 data Swap { student: Int, from: Int, to: Int, partner: Int? }
 
-// Makes the best swap for the least satisfied student, and so on, until no swap would help.
-pub fn Arrangement.improve(edit self, class: Problem) {
-  while @least_satisfied(class) is some(student) {
+// Makes the best swap for the least satisfied student, and so on, until no swap helps or `effort`
+// runs out. Each student who is looked at uses up one of that.
+pub fn Arrangement.improve(edit self, class: Problem, edit effort: Int) {
+  while effort > 0 and @least_satisfied(class, @unsettled.keys()) is some(student) {
     @unsettled.swap_remove(student)
-    if @best_swap(class, student) is some(swap) { @make(class, swap) }
+    swaps = @promising_swaps(class, student)
+    effort -= class.people.size + swaps.size * 2 * class.sizes.largest
+    if @best_of(class, swaps) is some(swap) { @make(class, swap) }
   }
 }
 
-fn Arrangement.least_satisfied(self, class: Problem) -> Int? {
-  @unsettled.keys().min_by(student => {
+fn Arrangement.least_satisfied(self, class: Problem, students: [Int]) -> Int? {
+  students.min_by(student => {
     (@costs[@team_of[student]].faults == 0, cost.satisfaction(class.people, student, @team_of))
   })
 }
 
-// Makes a swap at random, whether or not it helps.
+// Makes a short chain of swaps at random, whether or not they help. It starts with a student who
+// is badly off, and goes on with whoever each swap displaces.
 pub fn Arrangement.shake(edit self, class: Problem, edit rng: Rng) {
-  student = rng.choice(@movable) else return
-  swap = rng.choice(@swaps_for(class, student)) else return
-  @make(class, swap)
+  few = rng.sample(@movable, rng.below(@movable.size / 4 + 1) + 1)
+  var student = @least_satisfied(class, few) else return
+  for _ in 0..=rng.below(4) {
+    promising = rng.choice(@promising_swaps(class, student))
+    swap = promising else rng.choice(@swaps_for(class, student)) else return
+    @make(class, swap)
+    student = swap.partner else return
+  }
+}
+
+// If their team's only trouble is its picks, a student has nothing to gain but by joining one.
+fn Arrangement.promising_swaps(self, class: Problem, student: Int) -> List<Swap> {
+  own = @costs[@team_of[student]]
+  var swaps = @swaps_for(class, student)
+  if own.faults == 0 and own.hours_short == 0 {
+    wanted = class.people[student].picks.map(pick => @team_of[pick])
+    swaps.retain(swap => wanted.has(swap.to))
+  }
+
+  swaps
 }
 
 // None of these moves a pinned student, or takes a team outside the size limits.
@@ -77,9 +97,9 @@ fn Arrangement.swaps_for(self, class: Problem, student: Int) -> List<Swap> {
 }
 
 // This tries each swap in place, and takes it back.
-fn Arrangement.best_swap(edit self, class: Problem, student: Int) -> Swap? {
+fn Arrangement.best_of(edit self, class: Problem, swaps: [Swap]) -> Swap? {
   var best: Swap? = none, best_change = Cost {}
-  for swap in @swaps_for(class, student) {
+  for swap in swaps {
     @exchange(swap)
     after = @cost_now(class, swap.from).plus(@cost_now(class, swap.to))
     @exchange(Swap { ..swap, from: swap.to, to: swap.from })

@@ -6,8 +6,8 @@ fn everyone_free(count: Int, sizes: Sizes) -> Problem {
 }
 
 fn improved(class: Problem, teams: List<List<Int>>) -> List<List<Int>> {
-  var draft = Arrangement(class, teams)
-  draft.improve(class)
+  var draft = Arrangement(class, teams), effort = 10_000
+  draft.improve(class, edit effort)
   draft.teams.map(members => members.sorted()).sorted()
 }
 

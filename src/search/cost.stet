@@ -31,6 +31,15 @@ fn Cost.plus_times(self, other: Cost, factor: Int) -> Cost {
   total
 }
 
+// Leaves out all but the first figure that isn't 0.
+pub fn Cost.worst_part(self) -> Cost {
+  if @faults > 0 { return Cost { faults: @faults } }
+  level = @left_with.find_where(count => count > 0) else return self
+  var part = Cost {}
+  part.left_with[level] = @left_with[level]
+  part
+}
+
 // `team_of` has the number of each student's team.
 pub fn of_team(people: [Person], members: [Int], team_of: [Int]) -> Cost {
   var cost = of_hours(people, members)

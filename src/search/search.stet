@@ -1,0 +1,69 @@
+// Looks for good teams. It deals the class out at random and improves that by swaps. Then it keeps
+// shaking the result and improving it again, to get past teams that no single swap can better.
+import random { Rng }
+import ./arrangement { Arrangement }
+import ./cost { Cost }
+import ./problem { Problem }
+
+// Returns none if it found no teams that keep the rules. The pinned groups' teams come first, in
+// the same order.
+pub fn find_teams(class: Problem, seed: Int) -> List<List<Int>>? {
+  var rng = random.new(seed), attempts = List<Arrangement>()
+  for count in counts_to_try(class) {
+    var students = class.unpinned()
+    rng.shuffle(edit students)
+    attempts.push(refine(class, Arrangement(class, deal(class, students, count)), edit rng))
+  }
+
+  best = try attempts.min_by(attempt => attempt.total())
+  if best.total().faults == 0 { best.teams } else { none }
+}
+
+const attempt_count = 4
+
+// Large teams grant more picks, and small ones find a common hour more easily. So the attempts are
+// spread from the fewest teams that the size limits allow to the most.
+fn counts_to_try(class: Problem) -> List<Int> {
+  students = class.unpinned()
+  var possible = List<Int>()
+  for count in max(1, class.pinned.size)..=class.people.size / class.sizes.smallest {
+    if deal(class, students, count).all(team => class.sizes.allows(team.size)) {
+      possible.push(count)
+    }
+  }
+
+  if possible.is_empty() { return [] }
+  List.filled_by(attempt_count, i => possible[i * (possible.size - 1) / (attempt_count - 1)])
+}
+
+// Each student goes to the smallest team so far.
+fn deal(class: Problem, students: [Int], count: Int) -> List<List<Int>> {
+  var teams = class.pinned
+  teams.grow_by(count - teams.size, [])
+  for student in students {
+    if edit teams.min_by(team => team.size) is some(smallest) { smallest.push(student) }
+  }
+
+  teams
+}
+
+// This much keeps the largest class to a few seconds. A small one needs far less.
+const max_effort = 20_000_000
+
+fn refine(class: Problem, take current: Arrangement, edit rng: Rng) -> Arrangement {
+  var effort = min(2_000 * class.people.size * class.people.size, max_effort)
+  current.improve(class, edit effort)
+  var best = current
+  while effort > 0 and best.total() != (Cost {}) {
+    effort -= class.people.size
+    var next = copy current
+    next.shake(class, edit rng)
+    next.improve(class, edit effort)
+    if next.total() < best.total() { best = next }
+
+    // Going on from teams that are worse in lesser ways gives more chances to mend the worst.
+    if next.total().worst_part() <= current.total().worst_part() { current = next }
+  }
+
+  best
+}

@@ -1,0 +1,119 @@
+// The search is compared with a slow model, which tries every way to split a small class.
+import ../../share/sizes { Sizes }
+import ../../share/week
+import ./problem { Person }
+
+fn random_class(size: Int, sizes: Sizes, hours_in_use: Int, edit rng: Rng) -> Problem {
+  var class = Problem { people: [], sizes }
+  for _ in 0..size {
+    class.people.push(Person(week.hours_where(hour => hour < hours_in_use and rng.chance(0.6))))
+  }
+
+  for student in 0..size {
+    others = List.filled_by(size - 1, i => (student + 1 + i) % size)
+    class.people[student].picks = rng.sample(others, rng.below(4))
+    if rng.chance(0.4) { class.keep_apart(student, others[rng.below(others.size)]) }
+  }
+
+  class
+}
+
+fn small_class(seed: Int) -> Problem {
+  var rng = random.new(seed)
+  smallest = 2 + rng.below(2)
+  sizes = Sizes { smallest, largest: smallest + rng.below(3) }
+  size = 4 + rng.below(5)
+  var class = random_class(size, sizes, 5, edit rng)
+  if rng.chance(0.3) { class.pinned = [[2], [0, 3]] }
+  class
+}
+
+fn every_split(size: Int) -> List<List<List<Int>>> {
+  if size == 0 { return [[]] }
+  var splits = List<List<List<Int>>>()
+  for smaller in every_split(size - 1) {
+    for team in 0..=smaller.size {
+      var split = copy smaller
+      if team == smaller.size { split.push([]) }
+      split[team].push(size - 1)
+      splits.push(split)
+    }
+  }
+
+  splits
+}
+
+fn keeps_rules(class: Problem, teams: [List<Int>]) -> Bool {
+  teams.all(team => is_good_team(class, team))
+    and teams.flat_map(team => copy team).sorted() == List.filled_by(class.people.size, i => i)
+    and class.pinned.all(group => teams.any(team => group.all(student => team.has(student))))
+}
+
+fn is_good_team(class: Problem, team: [Int]) -> Bool {
+  class.sizes.smallest <= team.size <= class.sizes.largest
+    and team.all(a => team.all(b => not class.people[a].apart.has(b)))
+    and class.pinned.count(group => team.has(group[0])) <= 1
+    and not week
+      .hours_where(hour => team.all(a => (class.people[a].free >> hour) % 2 == 1))
+      .is_empty()
+}
+
+// How many picks each student has, from the least satisfied up. Having them all counts as 9.
+fn happiness(class: Problem, teams: [List<Int>]) -> List<Int> {
+  var levels = List<Int>()
+  for team in teams {
+    for student in team {
+      picks = class.people[student].picks
+      levels.push(if picks.all(it => team.has(it)) { 9 } else { picks.count(it => team.has(it)) })
+    }
+  }
+
+  levels.sorted()
+}
+
+// The search promises no more than to look hard, so these classes are the same in every run.
+test "in 200 small classes, it finds the best teams for the least satisfied, if there are any" {
+  set_time_limit(2m)
+  var solvable = 0
+  for seed in 0..200 {
+    class = small_class(seed)
+    allowed = every_split(class.people.size).filter(teams => keeps_rules(class, teams))
+    best = allowed.map(teams => happiness(class, teams)).max()
+    expect (seed, find_teams(class, seed).map(teams => happiness(class, teams))) == (seed, best)
+    if best is not none { solvable += 1 }
+  }
+
+  expect 50 < solvable < 150
+}
+
+test "whatever it finds keeps the rules and the pins" (seed: u32) {
+  class = small_class(seed)
+  teams = find_teams(class, seed) else return
+  expect keeps_rules(class, teams)
+  for team, group in class.pinned { expect teams[team].has(group[0]) }
+}
+
+test "it finds the only teams that can meet, in a class of 48" {
+  set_time_limit(2m)
+  var rng = random.new(each(1, 2, 3)), people = List<Person>()
+  for student in 0..48 {
+    // Each hour below 12 suits four students. The others are decoys, which suit only three.
+    people.push(Person([student % 12, 20 + student / 3]))
+  }
+
+  for student in 0..48 { people[student].picks = [(student + 1 + rng.below(47)) % 48] }
+
+  class = Problem { people, sizes: Sizes { smallest: 4, largest: 4 } }
+  expect find_teams(class, 1) is some(teams) and keeps_rules(class, teams)
+}
+
+// Dealt at random, about 25 of the 40 and 220 of the 300 would have none of their picks.
+test "in a large class, few students are left without a pick" {
+  set_time_limit(3m)
+  var rng = random.new(1)
+  (size, most_left_out) = each((40, 0), (300, 15))
+  class = random_class(size, Sizes { smallest: 4, largest: 5 }, 40, edit rng)
+  teams = find_teams(class, 1) else panic("there are plenty")
+  expect keeps_rules(class, teams)
+  expect happiness(class, teams).count(level => level == 0) <= most_left_out
+}
