@@ -70,6 +70,7 @@ fn set_up_users(name: Str) -> Customer {
   class.enroll("friend-{name}", joined("friend-{name}"))
   class.answer(name, [1], picks: ["friend-{name}"])
   class.answer("friend-{name}", [1])
+  class.build()
   Customer {
     people: [teacher, user, class.student("friend-{name}")],
     staff: [copy admin, copy clerk],

@@ -13,12 +13,14 @@ import server/http
 import server/private_rows
 import server/saved_state
 import ./access
+import ./matching
 import ./people
 import ./routes
 import ./state { database }
 
-// Only `own_wishes` can look inside a student's lists, and it does so for their author.
-claim never uses private_rows.read_as except [access.own_wishes]
+// Only these can look inside a student's lists. The first does so for their author, and the second
+// returns just teams and totals.
+claim never uses private_rows.read_as except [access.own_wishes, matching.propose]
 
 fn main() {
   system.private_file_modes()  // so that this machine's other users can't read what it saves

@@ -4,7 +4,9 @@ import server/http
 import ./account
 import ./account_mail
 import ./answers
+import ./board
 import ./classes
+import ./drafts
 import ./enrollment
 import ./people
 import ./reset
@@ -22,7 +24,9 @@ pub fn config() -> http.Config {
 pub fn add(edit router: backend.Router) {
   account.add_routes(edit router)
   answers.add_routes(edit router)
+  board.add_routes(edit router)
   classes.add_routes(edit router)
+  drafts.add_routes(edit router)
   enrollment.add_routes(edit router)
   people.add_routes(edit router)
   reset.add_routes(edit router)

@@ -17,11 +17,12 @@ fn may_change_class(tx: saved_state.Tx, old_class: Class?, new_class: Class?) ->
 }
 
 fn changes_only_student(user_id: Str, was: Class, now: Class) -> Bool {
-  Class { instructor_id, title, sizes, code, students, revision: _ } = now
+  Class { instructor_id, title, sizes, code, students, revision: _, draft } = now
   instructor_id == was.instructor_id
     and title == was.title
     and sizes == was.sizes
     and code == was.code
+    and draft == was.draft
     and was.students.all((id, _) => id == user_id or students.has(id))
 }
 

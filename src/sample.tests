@@ -5,7 +5,9 @@ import ../share/sizes { Sizes }
 import ../share/week { Hour }
 import ./account { joined }
 import ./answers { Answers }
+import ./board { Lineup }
 import ./classes { start_class }
+import ./drafts
 import ./enrollment
 import ./people { invited }
 import ./roster
@@ -19,6 +21,17 @@ pub fn robotics(names: [Str], sizes: Sizes = Sizes { smallest: 2, largest: 2 }) 
   var class = Sample.taught_by(invited("ida", :instructor).0, "Robotics", sizes)
   for name in names { class.enroll(name, joined(name)) }
 
+  class
+}
+
+// Everyone is free on Monday at 9 am. Ann avoids Cy, and the best pairs are Ann with Bo, and Cy
+// with Di.
+pub fn answered_robotics() -> Sample {
+  class = robotics(["ann", "bo", "cy", "di"])
+  class.answer("ann", [1, 2, 3], picks: ["bo"], avoid: ["cy"])
+  class.answer("bo", [1, 2, 16])
+  class.answer("cy", [1, 16, 17, 30], picks: ["ann", "di"])
+  class.answer("di", [1, 16, 17, 18, 30], picks: ["ann", "bo"])
   class
 }
 
@@ -64,4 +77,15 @@ pub fn Sample.answering(
 
 pub fn Sample.answer(self, name: Str, hours: List<Hour>, picks: [Str] = [], avoid: [Str] = []) {
   _ = @student(name).send(@answering(name, hours, picks: picks, avoid: avoid))
+}
+
+pub fn Sample.build(self) { @ida.send(Server.drafts.build(@id)) }
+
+pub fn Sample.lineup(self) -> Lineup {
+  @ida.send(Server.board.get(@id)).lineup else panic("there's no draft")
+}
+
+// Each team's names, as in "ann bo".
+pub fn Sample.teams(self) -> List<Text> {
+  @lineup().teams.map(team => team.seats.map(seat => seat.name).sorted().join(" "))
 }

@@ -30,6 +30,15 @@ pub fn Student.has_answered(self) -> Bool { not @hours.is_empty() }
 // The classmates that a student would like to join, and to avoid.
 pub data Wishes { picks: Named = [], avoid: Named = [] }
 
+// How well a draft does by the class's picks. A picker is helped if they get any of theirs.
+pub data Tally { pickers: Int = 0, pickers_helped: Int = 0, picks: Int = 0, picks_granted: Int = 0 }
+
+pub data Draft {
+  teams: List<List<Text>>,  // user ids
+  revision: Int,            // the class's, when this was built
+  tally: Tally,
+}
+
 pub data Class {
   instructor_id: Text,
   title: Title,
@@ -39,10 +48,36 @@ pub data Class {
 
   // This goes up whenever the roster, the size limits or anyone's answers change.
   revision: Int = 0,
+  draft: Draft? = none,
 }
 
 pub fn Class.hours_of(self, student_id: Str) -> List<Hour> {
   @students.get(student_id)?.hours else []
+}
+
+// How many students are free at each hour of the week.
+pub fn Class.count_free(self) -> List<Int> {
+  var counts = List.filled(week.hours_a_week, 0)
+  for _, student in @students {
+    for hour in student.hours { counts[hour] += 1 }
+  }
+
+  counts
+}
+
+pub fn Class.shared_hours(self, team: [Text]) -> List<Hour> {
+  first = team.first() else return []
+  @hours_of(first).filter(hour => team.all(id => @is_free(id, hour)))
+}
+
+fn Class.is_free(self, student_id: Str, hour: Hour) -> Bool {
+  @students.get(student_id) is some(student) and student.hours.has(hour)
+}
+
+// The draft's teams, without those who have left since.
+pub fn Class.seating(self) -> List<List<Text>> {
+  draft = @draft else return []
+  draft.teams.map(team => team.filter(id => @students.has(id)))
 }
 
 pub data ClassIndexes {

@@ -1,0 +1,40 @@
+// A class's teams, as its instructor sees them.
+import server/backend { User }
+import ../share/week { Hour }
+import ./access
+import ./obstacles
+import ./state { Class, Draft, State, Tally }
+
+pub data Seat { key id: Text, name: Text, email: Text }
+
+pub data BoardTeam { seats: List<Seat>, hours: List<Hour> }
+
+// `unplaced` has the names of those who have joined since the draft was built.
+pub data Lineup { teams: List<BoardTeam>, unplaced: List<Text>, tally: Tally }
+
+// `obstacle` says why a draft can't be built now, if it can't.
+pub data Board { obstacle: Text?, lineup: Lineup? }
+
+export query get(user: User, db: State, id: Text) -> Board {
+  class = access.class_taught(db, user, id)
+  Board { obstacle: obstacles.first(class), lineup: class.draft.map(draft => Lineup(class, draft)) }
+}
+
+fn Lineup.new(class: Class, draft: Draft) -> Lineup {
+  teams = class.seating()
+  unplaced = class.students.filter((id, _) => not teams.any(team => team.has(id)))
+  Lineup {
+    teams: teams.map(team => BoardTeam(class, team)),
+    unplaced: unplaced.map((_, student) => student.name),
+    tally: draft.tally,
+  }
+}
+
+fn BoardTeam.new(class: Class, team: [Text]) -> BoardTeam {
+  seats = team.filter_map(id => {
+    student = try class.students.get(id)
+    Seat { id, name: student.name, email: student.email }
+  })
+
+  BoardTeam { seats, hours: class.shared_hours(team) }
+}

@@ -1,0 +1,34 @@
+// Building a draft of a class's teams.
+import calls
+import server/backend { After, Tx, User }
+import ./access
+import ./matching
+import ./obstacles
+import ./state { Draft, State, database }
+
+// This is the same whatever the cause, since the cause may be someone's avoid list.
+const found_none = "No teams were found that keep every rule. You can try again, pin fewer students, widen the size limits or ask for more free hours."
+
+// The search can take seconds, so it comes before the transaction, which would hold up every save.
+export mutation build(user: User, id: Text) -> After<NewDraft, ()> {
+  db = database.state()
+  class = access.class_taught(db, user, id)
+  if obstacles.first(class) is some(obstacle) { fail calls.invalid(obstacle) }
+  draft = matching.propose(db, id, class, Random.below(1 << 50))
+    else fail calls.invalid(found_none).with_code("found_none")
+  After(NewDraft { id, draft, previous: class.draft })
+}
+
+data NewDraft { id: Text, draft: Draft, previous: Draft? }
+
+NewDraft is backend.Change {
+  fn save(self, user: User, edit db: State, edit _tx: Tx) {
+    var class = access.class_taught(db, user, @id)
+    if class.revision != @draft.revision or class.draft != @previous {
+      fail calls.invalid("The class changed while its teams were being built. Try again.")
+    }
+
+    class.draft = @draft
+    db.classes.put(@id, class)
+  }
+}

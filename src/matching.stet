@@ -1,0 +1,51 @@
+// Hands a class's answers to the search. Their lists go in, and only teams and totals come out.
+import calls
+import cores
+import server/private_rows
+import ./search/problem { Person, Problem }
+import ./search/search
+import ./state { Class, Draft, State, Tally }
+
+// Returns none if the search found no teams.
+pub fn propose(db: State, id: Str, class: Class, seed: Int) -> Draft? {
+  ids = Set.of(class.students.keys())
+  puzzle = problem_for(db, id, class, ids)
+
+  // This runs on another thread, so that other requests don't wait for it.
+  found = cores.compute(() => search.find_teams(puzzle, seed))
+    else fail calls.unreachable("The server is too busy to build teams. Try again in a moment.")
+  numbered = try found
+  teams = numbered.map(team => team.map(student => copy ids.key_at(student)))
+  Draft { teams, revision: class.revision, tally: tally(puzzle, numbered) }
+}
+
+// A student's number in the problem is their position in `ids`. Anyone who has left has none.
+fn problem_for(db: State, id: Str, class: Class, ids: Set<Text>) -> Problem {
+  var puzzle = Problem { people: ids.map(it => Person(class.hours_of(it))), sizes: class.sizes }
+  for student, student_id in ids.keys() {
+    stored = db.wishes.get((id, student_id)) else continue
+    wishes = stored.read(private_rows.read_as(stored.owner)) else never
+    puzzle.people[student].picks = wishes.picks.filter_map(it => ids.position(it))
+    for other in wishes.avoid.filter_map(it => ids.position(it)) {
+      puzzle.keep_apart(student, other)
+    }
+  }
+
+  puzzle
+}
+
+fn tally(puzzle: Problem, teams: [List<Int>]) -> Tally {
+  var total = Tally {}
+  for team in teams {
+    for student in team {
+      picks = puzzle.people[student].picks
+      granted = picks.count(pick => team.has(pick))
+      total.picks += picks.size
+      total.picks_granted += granted
+      if picks.size > 0 { total.pickers += 1 }
+      if granted > 0 { total.pickers_helped += 1 }
+    }
+  }
+
+  total
+}
