@@ -5,7 +5,7 @@ import ./access
 import ./obstacles
 import ./state { Class, Draft, State, Tally }
 
-pub data Seat { key id: Text, name: Text, email: Text }
+pub data Seat { key id: Text, name: Text, email: Text, is_pinned: Bool }
 
 pub data BoardTeam { seats: List<Seat>, hours: List<Hour> }
 
@@ -24,16 +24,16 @@ fn Lineup.new(class: Class, draft: Draft) -> Lineup {
   teams = class.seating()
   unplaced = class.students.filter((id, _) => not teams.any(team => team.has(id)))
   Lineup {
-    teams: teams.map(team => BoardTeam(class, team)),
+    teams: teams.map(team => BoardTeam(class, draft, team)),
     unplaced: unplaced.map((_, student) => student.name),
     tally: draft.tally,
   }
 }
 
-fn BoardTeam.new(class: Class, team: [Text]) -> BoardTeam {
+fn BoardTeam.new(class: Class, draft: Draft, team: [Text]) -> BoardTeam {
   seats = team.filter_map(id => {
     student = try class.students.get(id)
-    Seat { id, name: student.name, email: student.email }
+    Seat { id, name: student.name, email: student.email, is_pinned: draft.pins.has(id) }
   })
 
   BoardTeam { seats, hours: class.shared_hours(team) }

@@ -15,8 +15,14 @@ pub fn propose(db: State, id: Str, class: Class, seed: Int) -> Draft? {
   found = cores.compute(() => search.find_teams(puzzle, seed))
     else fail calls.unreachable("The server is too busy to build teams. Try again in a moment.")
   numbered = try found
-  teams = numbered.map(team => team.map(student => copy ids.key_at(student)))
-  Draft { teams, revision: class.revision, tally: tally(puzzle, numbered) }
+  pinned = class.pinned_by_team()
+  teams = keep_places(numbered.map(team => team.map(student => copy ids.key_at(student))), pinned)
+  Draft {
+    teams,
+    revision: class.revision,
+    tally: tally(puzzle, numbered),
+    pins: pins_in(teams, pinned),
+  }
 }
 
 // A student's number in the problem is their position in `ids`. Anyone who has left has none.
@@ -31,7 +37,38 @@ fn problem_for(db: State, id: Str, class: Class, ids: Set<Text>) -> Problem {
     }
   }
 
+  for group in class.pinned_by_team() {
+    if not group.is_empty() { puzzle.pinned.push(group.filter_map(it => ids.position(it))) }
+  }
+
   puzzle
+}
+
+// The search lists the teams that have pins first. This puts each back at its old number, if there
+// are still that many teams.
+fn keep_places(found: [List<Text>], pinned: [List<Text>]) -> List<List<Text>> {
+  places = List.filled_by(pinned.size, team => team).filter(team => not pinned[team].is_empty())
+  kept = places.count(place => place < found.size)
+  var teams: List<List<Text>> = found[kept..]
+  for i in 0..kept { teams.insert(places[i], found[i]) }
+
+  teams
+}
+
+expect keep_places([["a"], ["b"], ["x"], ["y"]], [[], ["a"], [], ["b"]])
+  == [["x"], ["a"], ["y"], ["b"]]
+
+expect keep_places([["a"], ["b"]], [[], ["a"], ["b"]]) == [["b"], ["a"]]
+
+fn pins_in(teams: [List<Text>], pinned: [List<Text>]) -> Map<Text, Int> {
+  var pins = Map<Text, Int>()
+  for team, members in teams {
+    for id in members {
+      if pinned.any(group => group.has(id)) { pins[id] = team }
+    }
+  }
+
+  pins
 }
 
 fn tally(puzzle: Problem, teams: [List<Int>]) -> Tally {

@@ -3,7 +3,7 @@
 import ./state { Class }
 
 pub fn first(class: Class) -> Text? {
-  bad_numbers(class) else missing_answers(class) else lonely_hours(class)
+  bad_numbers(class) else missing_answers(class) else lonely_hours(class) else bad_pins(class)
 }
 
 fn bad_numbers(class: Class) -> Text? {
@@ -29,4 +29,19 @@ fn lonely_hours(class: Class) -> Text? {
   lonely = try class.students.values()
     .first_where(student => student.hours.all(hour => free[hour] < class.sizes.smallest))
   "{lonely.name} isn't free at any hour when enough classmates are. Ask for more hours."
+}
+
+fn bad_pins(class: Class) -> Text? {
+  (pinned, sizes) = (class.pinned_by_team(), class.sizes)
+  for team, group in pinned {
+    if group.size > sizes.largest {
+      return "Team {team + 1} has {group.size} students pinned, and room for {sizes.largest}. Unpin someone."
+    }
+
+    if not group.is_empty() and class.shared_hours(group).is_empty() {
+      return "Those pinned to Team {team + 1} have no free hour in common. Unpin someone."
+    }
+  }
+
+  none
 }

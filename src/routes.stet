@@ -9,6 +9,7 @@ import ./classes
 import ./drafts
 import ./enrollment
 import ./people
+import ./pins
 import ./reset
 import ./roster
 import ./state { database }
@@ -29,6 +30,7 @@ pub fn add(edit router: backend.Router) {
   drafts.add_routes(edit router)
   enrollment.add_routes(edit router)
   people.add_routes(edit router)
+  pins.add_routes(edit router)
   reset.add_routes(edit router)
   roster.add_routes(edit router)
   backend.add_sign_out(edit router, database)

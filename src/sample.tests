@@ -10,6 +10,7 @@ import ./classes { start_class }
 import ./drafts
 import ./enrollment
 import ./people { invited }
+import ./pins { Pin }
 import ./roster
 
 pub data Pupil { name: Text, id: Text, client: TestClient }
@@ -80,6 +81,10 @@ pub fn Sample.answer(self, name: Str, hours: List<Hour>, picks: [Str] = [], avoi
 }
 
 pub fn Sample.build(self) { @ida.send(Server.drafts.build(@id)) }
+
+pub fn Sample.pin(self, names: [Str], team: Int) {
+  @ida.send(Server.pins.add(@id, names.map(name => Pin { student_id: @id_of(name), team })))
+}
 
 pub fn Sample.lineup(self) -> Lineup {
   @ida.send(Server.board.get(@id)).lineup else panic("there's no draft")

@@ -37,6 +37,9 @@ pub data Draft {
   teams: List<List<Text>>,  // user ids
   revision: Int,            // the class's, when this was built
   tally: Tally,
+
+  // The place in `teams` of each pinned student, which may not be where the search put them.
+  pins: Map<Text, Int> = Map(),
 }
 
 pub data Class {
@@ -74,10 +77,24 @@ fn Class.is_free(self, student_id: Str, hour: Hour) -> Bool {
   @students.get(student_id) is some(student) and student.hours.has(hour)
 }
 
-// The draft's teams, without those who have left since.
+// The draft's teams, with pinned students moved to theirs, and without those who have left.
 pub fn Class.seating(self) -> List<List<Text>> {
   draft = @draft else return []
-  draft.teams.map(team => team.filter(id => @students.has(id)))
+  var teams = @pinned_by_team()
+  for team, built in draft.teams {
+    teams[team] += built.filter(id => @students.has(id) and not draft.pins.has(id))
+  }
+
+  teams
+}
+
+// Has a list for each of the draft's teams.
+pub fn Class.pinned_by_team(self) -> List<List<Text>> {
+  draft = @draft else return []
+  List.filled_by(
+    draft.teams.size,
+    team => @students.keys().filter(id => draft.pins.get(id) == team),
+  )
 }
 
 pub data ClassIndexes {

@@ -1,0 +1,37 @@
+// Pinning students to a team of the draft. A pin is never tested against an avoid list here, since
+// a refusal would show the instructor what's on it.
+import calls
+import server/backend { Tx, User }
+import ./access
+import ./state { Draft, State }
+
+// Teams are numbered from 0.
+pub data Pin { student_id: Text, team: Int }
+
+// Pinning a student to another team moves them there.
+export mutation add(user: User, edit db: State, id: Text, pins: List<Pin>) {
+  var class = access.class_taught(db, user, id)
+  var draft = class.draft else fail calls.invalid("Build a draft first.")
+  for pin in pins {
+    if not class.students.has(pin.student_id) {
+      fail calls.invalid("That student is no longer in this class.")
+    }
+
+    if not (0 <= pin.team < draft.teams.size) {
+      fail calls.invalid("The draft no longer has that team.")
+    }
+
+    draft.pins[pin.student_id] = pin.team
+  }
+
+  class.draft = draft
+  db.classes.put(id, class)
+}
+
+export mutation remove(user: User, edit db: State, id: Text, student_ids: List<Text>) {
+  var class = access.class_taught(db, user, id)
+  var draft = class.draft else return
+  draft.pins.retain((student_id, _) => not student_ids.has(student_id))
+  class.draft = draft
+  db.classes.put(id, class)
+}
