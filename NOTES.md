@@ -13,7 +13,7 @@
 4. Nobody is published on a team with someone they asked to avoid.
 5. Only its author sees an avoid list, or a list of picks. That goes for instructors and admins too.
 6. A draft can't be published if anyone's answers, the roster or the size limits have changed since it was built.
-7. While teams are published, they stay as they are, and so do the answers, the roster and the size limits.
+7. While teams are published, they stay as they are, and so does the rest of the class.
 8. Only a student can put themselves in a class, or give their answers.
 9. Only an instructor starts a class, and only that instructor can change its settings, draft, pin, publish, reopen or delete it.
 10. A rerun keeps pinned students in place, and teams that ignore a pin can't be published.

@@ -32,6 +32,15 @@ pub fn class_taught(db: State, user: User, id: Str) -> Class {
   fail calls.not_found("You don't teach that class, or it has been deleted.")
 }
 
+pub fn class_to_change(db: State, user: User, id: Str) -> Class {
+  class = class_taught(db, user, id)
+  if class.is_published {
+    fail calls.forbidden("The teams are published. Reopen the class to change it.")
+  }
+
+  class
+}
+
 // ## Students
 
 // Knowing its code is what lets someone join a class.
@@ -49,6 +58,15 @@ pub fn class_taken(db: State, user: User, id: Str) -> Class {
 
   if db.classes.get(id) is some(class) and class.students.has(user.id) { return class }
   fail calls.not_found("You aren't in that class, or it has been deleted.")
+}
+
+pub const closed_to_students =
+  "This class's teams are already published. Ask your instructor to reopen it."
+
+pub fn class_to_answer(db: State, user: User, id: Str) -> Class {
+  class = class_taken(db, user, id)
+  if class.is_published { fail calls.forbidden(closed_to_students) }
+  class
 }
 
 // Nothing else returns a student's lists, and this only opens a row that the user owns.

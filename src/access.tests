@@ -51,6 +51,33 @@ test "nobody else can tell whom a student has named" with scenarios {
   })
 }
 
+// The teams have to depend on whether a pair is kept apart, but not on which of the two asked.
+test "drafts, pins and publishing don't tell anyone which of a pair avoids the other"
+    with scenarios {
+  set_time_limit(10m)
+  two_worlds.run(play, worlds => {
+    class = robotics(["ann", "bo", "cy", "di"])
+    for pupil in class.pupils { class.answer(pupil.name, [1]) }
+
+    (ann, bo) = (class.student("ann"), class.student("bo"))
+    avoiding_bo = class.answering("ann", [1], avoid: ["bo"])
+    avoiding_ann = class.answering("bo", [1], avoid: ["ann"])
+    _ = worlds.secretly_either(
+      owner: ann,
+      outsiders: [class.ida, class.student("cy")],
+      () => ann.post_call(avoiding_bo),
+      () => bo.post_call(avoiding_ann),
+    )
+
+    class.build()
+    class.pin(["ann", "bo"], 0)
+    expect class.build() fails e and e.code == "found_none"
+    class.pin(["bo"], 1)
+    class.build()
+    class.publish()
+  })
+}
+
 // List what a lower role may use after `except`, so that a route that's added later is refused too.
 const only_for_admins = """
   /_calls/people/* except /_calls/people/list /_calls/people/invite /_calls/people/withdraw

@@ -36,7 +36,7 @@ export mutation save(
   id: Text,
   change: Edit<Answers>,
 ) -> Answers {
-  var class = access.class_taken(db, user, id)
+  var class = access.class_to_answer(db, user, id)
   saved = own_answers(db, user, id, class)
   answers = tidy(change.over(saved))
   check_answers(answers)

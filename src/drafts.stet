@@ -12,7 +12,7 @@ const found_none = "No teams were found that keep every rule. You can try again,
 // The search can take seconds, so it comes before the transaction, which would hold up every save.
 export mutation build(user: User, id: Text) -> After<NewDraft, ()> {
   db = database.state()
-  class = access.class_taught(db, user, id)
+  class = access.class_to_change(db, user, id)
   if obstacles.first(class) is some(obstacle) { fail calls.invalid(obstacle) }
   draft = matching.propose(db, id, class, Random.below(1 << 50))
     else fail calls.invalid(found_none).with_code("found_none")
@@ -23,7 +23,7 @@ data NewDraft { id: Text, draft: Draft, previous: Draft? }
 
 NewDraft is backend.Change {
   fn save(self, user: User, edit db: State, edit _tx: Tx) {
-    var class = access.class_taught(db, user, @id)
+    var class = access.class_to_change(db, user, @id)
     if class.revision != @draft.revision or class.draft != @previous {
       fail calls.invalid("The class changed while its teams were being built. Try again.")
     }

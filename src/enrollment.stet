@@ -62,6 +62,7 @@ fn why_not_join(class: Class, user_id: Str) -> Text? {
     return "You teach this class, so you can't join it as a student."
   }
 
+  if class.is_published { return access.closed_to_students }
   if class.students.size >= max_students { return "This class is full." }
   none
 }
@@ -80,7 +81,7 @@ fn check_name_is_free(class: Class, name: Str) {
 fn name_key(name: Str) -> Text { unicode.name_key(name).words().list().join(" ") }
 
 export mutation leave(user: User, edit db: State, edit tx: Tx, id: Text) {
-  drop_student(edit db, id, access.class_taken(db, user, id), tx.user_id)
+  drop_student(edit db, id, access.class_to_answer(db, user, id), tx.user_id)
 }
 
 pub fn drop_student(edit db: State, id: Str, take class: Class, student_id: Str) {

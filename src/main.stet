@@ -16,11 +16,16 @@ import ./access
 import ./matching
 import ./people
 import ./routes
+import ./soundness
 import ./state { database }
 
-// Only these can look inside a student's lists. The first does so for their author, and the second
-// returns just teams and totals.
-claim never uses private_rows.read_as except [access.own_wishes, matching.propose]
+// Only these can look inside a student's lists. The first does so for their author, the second
+// returns just teams and totals, and the third just a yes or a no.
+claim never uses private_rows.read_as except [
+  access.own_wishes,
+  matching.propose,
+  soundness.keeps_apart,
+]
 
 fn main() {
   system.private_file_modes()  // so that this machine's other users can't read what it saves

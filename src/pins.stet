@@ -1,16 +1,16 @@
 // Pinning students to a team of the draft. A pin is never tested against an avoid list here, since
 // a refusal would show the instructor what's on it.
 import calls
-import server/backend { Tx, User }
+import server/backend { User }
 import ./access
-import ./state { Draft, State }
+import ./state { State }
 
 // Teams are numbered from 0.
 pub data Pin { student_id: Text, team: Int }
 
 // Pinning a student to another team moves them there.
 export mutation add(user: User, edit db: State, id: Text, pins: List<Pin>) {
-  var class = access.class_taught(db, user, id)
+  var class = access.class_to_change(db, user, id)
   var draft = class.draft else fail calls.invalid("Build a draft first.")
   for pin in pins {
     if not class.students.has(pin.student_id) {
@@ -29,7 +29,7 @@ export mutation add(user: User, edit db: State, id: Text, pins: List<Pin>) {
 }
 
 export mutation remove(user: User, edit db: State, id: Text, student_ids: List<Text>) {
-  var class = access.class_taught(db, user, id)
+  var class = access.class_to_change(db, user, id)
   var draft = class.draft else return
   draft.pins.retain((student_id, _) => not student_ids.has(student_id))
   class.draft = draft

@@ -24,7 +24,7 @@ export query get(user: User, db: State, id: Text) -> Roster {
 }
 
 export mutation remove(user: User, edit db: State, id: Text, student_id: Text) {
-  enrollment.drop_student(edit db, id, access.class_taught(db, user, id), student_id)
+  enrollment.drop_student(edit db, id, access.class_to_change(db, user, id), student_id)
 }
 
 // The old code stops working, and those who have joined stay.
@@ -36,7 +36,7 @@ data NewCode { id: Text, code: Text }
 
 NewCode is backend.Change {
   fn save(self, user: User, edit db: State, edit _tx: Tx) {
-    var class = access.class_taught(db, user, @id)
+    var class = access.class_to_change(db, user, @id)
     class.code = @code
     db.classes.put(@id, class)
   }

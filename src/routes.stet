@@ -10,6 +10,7 @@ import ./drafts
 import ./enrollment
 import ./people
 import ./pins
+import ./publishing
 import ./reset
 import ./roster
 import ./state { database }
@@ -31,6 +32,7 @@ pub fn add(edit router: backend.Router) {
   enrollment.add_routes(edit router)
   people.add_routes(edit router)
   pins.add_routes(edit router)
+  publishing.add_routes(edit router)
   reset.add_routes(edit router)
   roster.add_routes(edit router)
   backend.add_sign_out(edit router, database)

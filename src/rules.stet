@@ -17,12 +17,13 @@ fn may_change_class(tx: saved_state.Tx, old_class: Class?, new_class: Class?) ->
 }
 
 fn changes_only_student(user_id: Str, was: Class, now: Class) -> Bool {
-  Class { instructor_id, title, sizes, code, students, revision: _, draft } = now
+  Class { instructor_id, title, sizes, code, students, revision: _, draft, is_published } = now
   instructor_id == was.instructor_id
     and title == was.title
     and sizes == was.sizes
     and code == was.code
     and draft == was.draft
+    and is_published == was.is_published
     and was.students.all((id, _) => id == user_id or students.has(id))
 }
 
@@ -52,4 +53,25 @@ fn has_moved_on(before: State, after: State, class_id: Str) -> Bool {
   was = before.classes.get(class_id) else return true
   now = after.classes.get(class_id) else return true
   now.revision > was.revision
+}
+
+// ## Publishing
+
+fn publishes_only_fresh(old_class: Class?, new_class: Class?) -> Bool {
+  now = new_class else return true
+  if not now.is_published { return true }
+  (some(was), some(draft)) = (old_class, now.draft) else return false
+  was.draft == draft and draft.revision == now.revision and draft.follows_pins()
+}
+
+fn publishes_only_sound(after: State, id: Str, new_class: Class?) -> Bool {
+  now = new_class else return true
+  not now.is_published
+    or (now.draft is some(draft) and soundness.is_sound(after.wishes, id, now, draft))
+}
+
+// This covers the students' lists too, since a change to one has to raise the class's revision.
+fn leaves_published_alone(old_class: Class?, new_class: Class?) -> Bool {
+  (some(was), some(now)) = (old_class, new_class) else return true
+  not (was.is_published and now.is_published) or was == now
 }

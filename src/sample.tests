@@ -1,5 +1,5 @@
 // The class that most scenes start from.
-import calls { Edit, ExportCall }
+import calls { Edit, ExportCall, Seen }
 import server/scenarios { TestClient }
 import ../share/sizes { Sizes }
 import ../share/week { Hour }
@@ -11,6 +11,7 @@ import ./drafts
 import ./enrollment
 import ./people { invited }
 import ./pins { Pin }
+import ./publishing
 import ./roster
 
 pub data Pupil { name: Text, id: Text, client: TestClient }
@@ -94,3 +95,10 @@ pub fn Sample.lineup(self) -> Lineup {
 pub fn Sample.teams(self) -> List<Text> {
   @lineup().teams.map(team => team.seats.map(seat => seat.name).sorted().join(" "))
 }
+
+// The call that would publish the draft as it is now.
+pub fn Sample.publishing(self) -> ExportCall<()> {
+  Server.publishing.publish(@id, Seen.of(@lineup()))
+}
+
+pub fn Sample.publish(self) { @ida.send(@publishing()) }

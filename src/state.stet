@@ -11,6 +11,7 @@ import ../share/sizes { Sizes }
 import ../share/week { Hour }
 import ./codes
 import ./roles { Role }
+import ./soundness
 
 // A form shows the message that follows each `where`.
 pub type UserName = Text
@@ -42,6 +43,11 @@ pub data Draft {
   pins: Map<Text, Int> = Map(),
 }
 
+// This is false from when a student is moved until the next rerun.
+pub fn Draft.follows_pins(self) -> Bool {
+  @pins.all((id, place) => @teams.get(place) is some(team) and team.has(id))
+}
+
 pub data Class {
   instructor_id: Text,
   title: Title,
@@ -52,6 +58,7 @@ pub data Class {
   // This goes up whenever the roster, the size limits or anyone's answers change.
   revision: Int = 0,
   draft: Draft? = none,
+  is_published: Bool = false,
 }
 
 pub fn Class.hours_of(self, student_id: Str) -> List<Hour> {
@@ -168,5 +175,19 @@ pub State is saved_state.Stored {
     is_counted = classes.all_changes(before.classes, (_, was, now) => counts_changes(was, now))
       and wishes.all_changes(before.wishes, (key, _, _) => has_moved_on(before, after, key.0))
     tx.guard_rule("no change to answers, the roster or the size limits goes unnoticed", is_counted)
+
+    is_fresh = classes.all_changes(before.classes, (_, was, now) => publishes_only_fresh(was, now))
+    tx.guard_rule("a draft that's out of date isn't published", is_fresh)
+
+    is_sound =
+      classes.all_changes(before.classes, (id, _, now) => publishes_only_sound(after, id, now))
+    tx.guard_rule(
+      "published teams seat everyone once, fit the limits, can meet and have no avoided pair",
+      is_sound,
+    )
+
+    is_fixed =
+      classes.all_changes(before.classes, (_, was, now) => leaves_published_alone(was, now))
+    tx.guard_rule("a published class doesn't change", is_fixed)
   }
 }

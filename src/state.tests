@@ -17,7 +17,7 @@ fn sample() -> State {
   db
 }
 
-const someone = Student { name: "Someone", email: "" }
+const someone = Student { name: "Someone", email: "", hours: [1] }
 
 table role_of(user_id: Str) -> Role {
   "admin"        => :admin
@@ -113,4 +113,62 @@ test "no change to answers, the roster or the size limits goes unnoticed" {
   expect not is_allowed(sample(), "ed", db => db.edit_class(it => it.students["ed"] = someone))
   expect not is_allowed(sample(), "ida", db => db.edit_class(it => it.sizes.largest = 9))
   expect not is_allowed(sample(), "ida", db => db.edit_class(it => it.revision -= 1))
+}
+
+// ## Publishing
+
+fn drafted(teams: List<List<Text>> = [["ann", "bo"], ["cy", "di"]]) -> State {
+  var db = sample()
+  db.edit_class(it => it.draft = Draft { teams, revision: 0, tally: Tally {} })
+  db
+}
+
+fn can_publish(before: State, user_id: Str = "ida") -> Bool {
+  is_allowed(before, user_id, db => db.edit_class(it => it.is_published = true))
+}
+
+test "only its instructor can draft or publish a class's teams" {
+  expect can_publish(drafted()) and not can_publish(drafted(), user_id: each("ann", "max"))
+  expect not is_allowed(drafted(), "ann", db => db.edit_class(it => it.draft = none))
+}
+
+test "published teams have every student once, and nobody else" {
+  expect not can_publish(sample())
+  expect not can_publish(drafted(teams: [["ann", "bo", "cy"]]))
+  expect not can_publish(drafted(teams: [["ann", "bo"], ["cy", "di", each("ann", "di", "ed")]]))
+}
+
+test "published teams are within the size limits" {
+  expect not can_publish(drafted(teams: [["ann", "bo", "cy"], ["di"]]))
+  expect not can_publish(drafted(teams: [["ann", "bo", "cy", "di"]]))
+}
+
+test "a published team has a common free hour" {
+  var db = drafted()
+  db.edit_class(it => it.students["di"] = Student { ..someone, hours: [2] })
+  expect not can_publish(db)
+}
+
+test "a published team has no avoided pair" {
+  var db = drafted()
+  (author_id, avoided_id) = each(("cy", "di"), ("di", "cy"), ("ann", "cy"))
+  db.put_avoid(author_id, avoided_id)
+  expect can_publish(db) == (author_id == "ann")
+}
+
+test "a draft isn't published if it's out of date, or ignores a pin" {
+  var stale = drafted(), moved = drafted()
+  stale.revise(_ => {})
+  moved.edit_class(it => if edit it.draft is some(draft) { draft.pins["ann"] = 1 })
+  expect not can_publish(stale) and not can_publish(moved)
+}
+
+test "a published class doesn't change" {
+  var before = drafted()
+  before.edit_class(it => it.is_published = true)
+  expect not is_allowed(before, "ida", db => db.edit_class(it => it.title = "Optics"))
+  expect not is_allowed(before, "ann", db => {
+    db.put_avoid("ann", "cy")
+    db.revise(_ => {})
+  })
 }

@@ -1,0 +1,28 @@
+// What has to be true of published teams. The search only proposes teams, and these checks decide.
+import server/private_rows { Private }
+import server/store
+import ./state { Class, Draft, Wishes }
+
+pub type WishTable = store.Table<(Text, Text), Private<Wishes>>
+
+// `id` is the class's.
+pub fn is_sound(wishes: WishTable, id: Str, class: Class, draft: Draft) -> Bool {
+  seats_everyone_once(class, draft.teams)
+    and draft.teams.all(team => class.sizes.allows(team.size))
+    and draft.teams.all(team => not class.shared_hours(team).is_empty())
+    and draft.teams.all(team => keeps_apart(wishes, id, team))
+}
+
+fn seats_everyone_once(class: Class, teams: [List<Text>]) -> Bool {
+  class.students.all((student, _) => teams.sum(team => team.count(it => it == student)) == 1)
+    and teams.all(team => team.all(member => class.students.has(member)))
+}
+
+// This doesn't tell its caller who avoids whom.
+pub fn keeps_apart(wishes: WishTable, id: Str, team: [Text]) -> Bool {
+  team.all(author => {
+    stored = wishes.get((id, author)) else return true
+    lists = stored.read(private_rows.read_as(stored.owner)) else never
+    not lists.avoid.any(avoided => team.has(avoided))
+  })
+}
