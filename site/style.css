@@ -56,6 +56,25 @@ h1, h2 { overflow-wrap: anywhere }
 :root:has(.save-bar) { scroll-padding-bottom: 9rem }
 .save-bar { position: sticky; bottom: 0.75rem; padding-block: 0.7rem; box-shadow: 0 4px 24px #0002 }
 
+/* Teams. */
+.first-draft { display: grid; justify-items: center; gap: 0.9rem; padding-block: 3rem; text-align: center }
+.first-draft p { max-width: 36rem }
+.banner { gap: 1rem }
+.banner hgroup { flex: 1 1 14rem }
+.banner.attention .emblem { color: var(--warning); background: color-mix(in oklab, var(--warning) 15%, transparent) }
+.team { display: flex; flex-direction: column; gap: 0.75rem; padding: 1rem; break-inside: avoid }
+.team h3 { font-size: 0.9rem; font-weight: 650 }
+.seats { flex: 1; align-content: start }
+.seats .person { flex: 1 }
+.pin { color: var(--muted-foreground) }
+.pin[aria-pressed=true] { color: var(--primary-text) }
+.pin[aria-pressed=true] svg { fill: currentColor }
+.meeting-times { display: grid; gap: 0.4rem; padding-top: 0.75rem; border-top: 1px solid var(--border); font-size: 0.8rem }
+.meeting-times p { display: flex; align-items: center; gap: 0.4rem; font-weight: 550 }
+.spans { display: flex; flex-wrap: wrap; align-items: center; gap: 0.3rem }
+.spans button { font-size: inherit }
+.span { padding: 0.15rem 0.45rem; border-radius: 6px; background: var(--muted); white-space: nowrap }
+
 /* The week's grid. */
 .week {
   display: grid;

@@ -5,6 +5,7 @@ import ../share/sizes { Sizes }
 import ./account { joined, signed_in }
 import ./main { play }
 import ./people { invited }
+import ./publishing
 import ./sample { Sample, robotics }
 
 // This fails if a user can see or change what's another's, or use what's only for staff. It finds
@@ -98,6 +99,8 @@ fn set_up_users(name: Str) -> Customer {
   class.answer(name, [1], picks: ["friend-{name}"])
   class.answer("friend-{name}", [1])
   class.build()
+  class.publish()
+  teacher.send(Server.publishing.reopen(class.id))
   Customer {
     people: [teacher, user, class.student("friend-{name}")],
     staff: [copy admin, copy clerk],

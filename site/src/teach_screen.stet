@@ -1,12 +1,21 @@
 // A class, as its instructor sees it.
+import widgets/tabs
+import ../../src/board
 import ../../src/classes
+import ../../src/roster
 import ./layout { Shell }
 import ./roster_panel { RosterPanel }
-import ../../src/roster
+import ./teams_panel { TeamsPanel }
 
-view TeachScreen(id: Text) at "/teach/{id}" in Shell {
+table Tab  | label: Str {
+  students | "Students"
+  teams    | "Teams"
+}
+
+view TeachScreen(id: Text, edit tab: Tab = :students) at "/teach/{id}" in Shell {
   live class = await Server.classes.get(id)
   live enrolled = await Server.roster.get(id)
+  live shown = await Server.board.get(id)
 
   <title>{@class.settings.title}</title>
   <header>
@@ -17,5 +26,19 @@ view TeachScreen(id: Text) at "/teach/{id}" in Shell {
       </p>
     </hgroup>
   </header>
-  <RosterPanel id={id} enrolled={@enrolled}/>
+  <tabs.Tabs
+    id="class"
+    aria-label="This class"
+    items={Tab.all}
+    selected={@tab}
+    on.select={@tab = value}
+  >
+    view label(choice) { {choice.label} }
+  </tabs.Tabs>
+  <tabs.Panel id="class" class="stack">
+    match @tab {
+      :students => <RosterPanel id={id} enrolled={@enrolled}/>
+      :teams => <TeamsPanel id={id} shown={@shown} sizes={@class.settings.sizes}/>
+    }
+  </tabs.Panel>
 }

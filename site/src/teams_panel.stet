@@ -1,0 +1,145 @@
+// Where the instructor builds a draft, reruns it and publishes it.
+import calls
+import icons { Icon }
+import locale
+import widgets/dialog
+import widgets/toasts
+import ../../share/sizes { Sizes }
+import ../../src/board { Board, Lineup, Status }
+import ../../src/drafts
+import ../../src/publishing
+import ./draft_board { DraftBoard, PinAllButtons }
+
+pub view TeamsPanel(id: Str, shown: Board, sizes: Sizes) {
+  if shown.lineup is some(lineup) {
+    <DraftHeader id={id} lineup={lineup} obstacle={shown.obstacle}/>
+    if lineup.status is :ready { <Totals lineup={lineup}/> }
+    <div class="row">
+      <p class="muted">
+        "A rerun rearranges everyone who isn't pinned. Drag a student to pin them to another team."
+      </p>
+      <div class="row end"><PinAllButtons id={id} teams={lineup.teams}/></div>
+    </div>
+    <DraftBoard id={id} teams={lineup.teams} sizes={sizes}/>
+  } else {
+    <FirstDraft id={id} obstacle={shown.obstacle}/>
+  }
+}
+
+// A search that finds nothing is an answer and not a passing error, so it stays on the screen.
+helper builder(id: Str) {
+  pub var found_none: Text? = none
+  pub live is_busy = run.running
+
+  pub action run() {
+    skip if running
+
+    @found_none = none
+    await Server.drafts.build(id) catch refusal {
+      if refusal.code != "found_none" { fail refusal }
+      @found_none = refusal.message
+      return
+    }
+
+    toasts.show("The draft is ready.", kind: :success)
+  }
+}
+
+view FirstDraft(id: Str, obstacle: Text?) {
+  live building = builder(id)
+
+  <div class="card first-draft">
+    <span class="emblem"><Icon name={icons.shapes}/></span>
+    <h2>"No draft yet"</h2>
+    <p class="muted">
+      "Every team will have a free hour in common, and no avoided pair. After that, the student with the fewest of their picks is helped first. Students see nothing until you publish."
+    </p>
+    if (obstacle else @building.found_none) is some(problem) {
+      <p class="alert warning" role="alert">{problem}</p>
+    }
+    <button
+      class="primary"
+      disabled={obstacle is not none}
+      aria-busy={@building.is_busy}
+      on.click={@building.run()}
+    >
+      "Build a draft"
+    </button>
+  </div>
+}
+
+table advice(status: Status) -> (Str, Str) {
+  :ready       => ("Ready to publish", "This draft keeps every rule. Only you can see it.")
+  :has_moves   => ("Needs a rerun", "You've moved someone. Rerun to fit everyone else around your pins.")
+  :out_of_date => ("Out of date", "Answers, the roster or the size limits have changed. Rerun before you publish.")
+  :published   => ("Published", "Students can see their teams, and their answers are locked.")
+}
+
+view DraftHeader(id: Str, lineup: Lineup, obstacle: Text?) {
+  live building = builder(id)
+  live decision = calls.deciding_on(lineup)
+  live is_ready = lineup.status is :ready
+
+  action publish() {
+    skip if running
+
+    detail =
+      "Students will see their teams, and can't change their answers unless you reopen the class."
+    if await dialog.confirm("Publish these teams?", detail: detail, accept: "Publish") {
+      await Server.publishing.publish(id, @decision.seen)
+    }
+  }
+
+  <Banner status={lineup.status}>
+    <button
+      class.primary={not @is_ready}
+      disabled={obstacle is not none}
+      aria-busy={@building.is_busy}
+      on.click={@building.run()}
+    >
+      <Icon name={icons.shuffle}/>"Rerun"
+    </button>
+    <button class.primary={@is_ready} disabled={not @is_ready} on.click={publish()}>
+      <Icon name={icons.send}/>"Publish teams"
+    </button>
+  </Banner>
+  if (obstacle else @building.found_none) is some(problem) {
+    <p class="alert warning" role="alert">{problem}</p>
+  }
+  if not lineup.unplaced.is_empty() {
+    <p class="alert">"Not on a team yet: {locale.list(lineup.unplaced)}."</p>
+  }
+}
+
+// The children are its buttons.
+view Banner(status: Status, children: view()) {
+  (heading, detail) = advice(status)
+  is_good = status is :ready | :published
+
+  <div class="card row banner" class.attention={not is_good}>
+    <span class="emblem">
+      if is_good { <Icon name={icons.circle_check}/> } else { <Icon name={icons.triangle_alert}/> }
+    </span>
+    <hgroup aria-live="polite"><h2>{heading}</h2><p>{detail}</p></hgroup>
+    <div class="row">children()</div>
+  </div>
+}
+
+view Totals(lineup: Lineup) {
+  tally = lineup.tally
+
+  <dl class="stats">
+    <div><dt>"Teams"</dt><dd>"{lineup.teams.size}"</dd></div>
+    if tally.pickers > 0 {
+      <div>
+        <dt>"Students who got a pick"</dt>
+        <dd>"{tally.pickers_helped} of {tally.pickers}"</dd>
+        <dd>"who picked someone"</dd>
+      </div>
+      <div><dt>"Picks granted"</dt><dd>"{tally.picks_granted} of {tally.picks}"</dd></div>
+    }
+    if lineup.teams.map(team => team.hours.size).min() is some(fewest) {
+      <div><dt>"Fewest shared hours"</dt><dd>"{fewest}"</dd><dd>"on any team"</dd></div>
+    }
+  </dl>
+}

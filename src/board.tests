@@ -1,0 +1,92 @@
+// The instructor's Teams tab.
+import test_tabs { BrowserTab, css }
+import server/scenarios { becomes_true }
+import ./account { joined }
+import ./main { play }
+import ./sample { Sample, answered_robotics, robotics }
+
+with scenarios
+
+pub fn open_teams(class: Sample) -> BrowserTab { class.ida.open_tab("/teach/{class.id}?tab=teams") }
+
+// Each team's names and times, as in "ann bo: Mon 9 am–11 am".
+pub fn shown_teams(tab: BrowserTab) -> List<Text> {
+  List.filled_by(tab.count(css(".team")), place => {
+    card: Text = "[data-team='{place + 1}']"
+    "{tab.texts(css("{card} strong")).join(" ")}: {tab.texts(css("{card} .span")).join(", ")}"
+  })
+}
+
+test "the instructor builds a draft, and sees its teams, times and totals" with test_tabs {
+  play(() => {
+    tab = open_teams(answered_robotics())
+    tab.click("Build a draft")
+    expect becomes_true(5s, () => tab.is_visible("Ready to publish"))
+    expect shown_teams(tab).sorted()
+      == ["ann bo: Mon 9 am–11 am", "cy di: Mon 9 am–10 am, Tue 10 am–12 pm, Wed 10 am–11 am"]
+    expect tab.texts(css(".meeting-times p")).sorted() == ["2 shared hours", "4 shared hours"]
+    expect tab.texts(css(".stats dt + dd")) == ["2", "2 of 3", "2 of 5", "2"]
+  })
+}
+
+test "the page says what it's waiting for, and then that it found no teams" with test_tabs {
+  play(() => {
+    class = robotics(["ann", "bo"])
+    class.answer("ann", [1], avoid: ["bo"])
+    tab = open_teams(class)
+    expect tab.is_disabled("Build a draft") and tab.has_text(css(".alert"), "bo hasn't answered")
+    class.answer("bo", [1])
+    expect becomes_true(15s, () => tab.is_enabled("Build a draft"))
+    tab.click("Build a draft")
+    expect becomes_true(5s, () => tab.has_text(css("main"), "No teams were found"))
+  })
+}
+
+test "the instructor pins one student, drags another to them, and reruns" with test_tabs {
+  play(() => {
+    class = answered_robotics()
+    class.build()
+    tab = open_teams(class)
+    tab.click("Pin di")
+    tab.drag(css(".team strong", text: "ann"), css(".team strong", text: "di"))
+    expect becomes_true(5s, () => tab.is_visible("Needs a rerun"))
+    expect tab.is_disabled("Publish teams")
+      and tab.is_visible("Too large")
+      and tab.is_visible("Too small")
+
+    tab.click("Rerun")
+    expect becomes_true(5s, () => tab.is_visible("Ready to publish"))
+    expect shown_teams(tab).sorted()
+      == ["ann di: Mon 9 am–10 am", "bo cy: Mon 9 am–10 am, Tue 10 am–11 am"]
+    tab.click("Publish teams")
+    tab.click("Publish")
+    expect class.lineup().status is :published
+  })
+}
+
+test "a team, or everyone, is pinned and unpinned at once" with test_tabs {
+  play(() => {
+    class = answered_robotics()
+    class.build()
+    (tab, pinned) = (open_teams(class), css(".person [aria-pressed=true]"))
+    tab.click("Pin Team 2")
+    expect class.lineup().teams.map(team => team.seats.count(it => it.is_pinned)) == [0, 2]
+    tab.click("Pin everyone")
+    tab.click("Pin ann")
+    expect tab.count(pinned) == 3 and tab.is_visible("Ready to publish")
+    tab.click("Unpin everyone")
+    expect tab.count(pinned) == 0
+  })
+}
+
+test "an open draft goes out of date when someone joins" with test_tabs {
+  play(() => {
+    var class = answered_robotics()
+    class.build()
+    tab = open_teams(class)
+    class.enroll("ed", joined("ed"))
+    expect becomes_true(15s, () => tab.is_visible("Out of date"))
+    expect tab.is_disabled("Publish teams") and tab.is_visible("Not on a team yet: ed.")
+    expect tab.count(css(".stats")) == 0
+  })
+}
