@@ -74,6 +74,10 @@ h1, h2 { overflow-wrap: anywhere }
 .spans { display: flex; flex-wrap: wrap; align-items: center; gap: 0.3rem }
 .spans button { font-size: inherit }
 .span { padding: 0.15rem 0.45rem; border-radius: 6px; background: var(--muted); white-space: nowrap }
+.members { display: grid; flex: 1; align-content: start; gap: 0.5rem; padding: 0; list-style: none }
+.my-team { border-color: var(--primary); padding: clamp(1rem, 3vw, 2rem) }
+.my-team h2 { font-size: 1.6rem; color: var(--primary-text) }
+.my-team .members { grid-template-columns: repeat(auto-fill, minmax(14rem, 1fr)); gap: 0.9rem }
 
 /* The week's grid. */
 .week {
@@ -93,6 +97,7 @@ h1, h2 { overflow-wrap: anywhere }
   color: var(--muted-foreground);
 }
 .hour { display: grid; place-items: center; min-height: 1.25rem; border-radius: 5px; background: var(--muted) }
+.hour.shared { background: var(--primary) }
 button.hour { min-height: 1.9rem; color: var(--primary-foreground) }
 button.hour:hover { box-shadow: inset 0 0 0 2px var(--primary) }
 button.hour svg { width: 0.9rem; visibility: hidden; pointer-events: none }

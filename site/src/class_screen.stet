@@ -3,12 +3,15 @@ import router
 import widgets/dialog
 import ../../src/answers
 import ../../src/enrollment
+import ../../src/teams
 import ./answers_form { AnswersForm }
 import ./layout { Shell }
+import ./published_teams { MyTeam, TeamCards }
 
 view ClassScreen(id: Text) at "/classes/{id}" in Shell {
   live class = await Server.enrollment.get(id)
   live sheet = await Server.answers.mine(id)
+  live published = await Server.teams.published(id)
 
   action leave() {
     skip if running
@@ -31,7 +34,15 @@ view ClassScreen(id: Text) at "/classes/{id}" in Shell {
       <h1>{@class.title}</h1>
       <p>"{@class.instructor} · Teams of {@class.sizes.describe()}"</p>
     </hgroup>
-    <button class="ghost" on.click={leave()}>"Leave class"</button>
+    if @published.is_empty() { <button class="ghost" on.click={leave()}>"Leave class"</button> }
   </header>
-  <AnswersForm id={id} sheet={@sheet}/>
+  if @published.is_empty() {
+    <AnswersForm id={id} sheet={@sheet}/>
+  } else {
+    for place, team in @published key place {
+      if team.is_mine { <MyTeam place={place} team={team}/> }
+    }
+    <h2>"All teams"</h2>
+    <TeamCards teams={@published}/>
+  }
 }

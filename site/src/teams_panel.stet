@@ -1,4 +1,5 @@
 // Where the instructor builds a draft, reruns it and publishes it.
+import browser
 import calls
 import icons { Icon }
 import locale
@@ -8,10 +9,15 @@ import ../../share/sizes { Sizes }
 import ../../src/board { Board, Lineup, Status }
 import ../../src/drafts
 import ../../src/publishing
+import ../../src/teams { Member, Team }
 import ./draft_board { DraftBoard, PinAllButtons }
+import ./published_teams { TeamCards }
+import ./teams_sheet
 
 pub view TeamsPanel(id: Str, shown: Board, sizes: Sizes) {
-  if shown.lineup is some(lineup) {
+  if shown.lineup is some(lineup) and lineup.status is :published {
+    <Published id={id} lineup={lineup}/>
+  } else if shown.lineup is some(lineup) {
     <DraftHeader id={id} lineup={lineup} obstacle={shown.obstacle}/>
     if lineup.status is :ready { <Totals lineup={lineup}/> }
     <div class="row">
@@ -109,6 +115,30 @@ view DraftHeader(id: Str, lineup: Lineup, obstacle: Text?) {
   if not lineup.unplaced.is_empty() {
     <p class="alert">"Not on a team yet: {locale.list(lineup.unplaced)}."</p>
   }
+}
+
+view Published(id: Str, lineup: Lineup) {
+  live cards = lineup.teams.map(team => Team {
+    members: team.seats.map(seat => Member { name: seat.name, email: seat.email }),
+    hours: team.hours,
+    is_mine: false,
+  })
+
+  action reopen() {
+    skip if running
+
+    detail = "Students will stop seeing their teams, and can join or change their answers again. You'll keep these teams as a draft."
+    if await dialog.confirm("Reopen this class?", detail: detail, accept: "Reopen") {
+      await Server.publishing.reopen(id)
+    }
+  }
+
+  <Banner status={:published}>
+    <button class="ghost" on.click={reopen()}>"Reopen class"</button>
+    <button on.click={Files.download(File([teams_sheet.as_csv(lineup.teams)], "teams.csv"))}><Icon name={icons.download}/>"Download CSV"</button>
+  </Banner>
+  <Totals lineup={lineup}/>
+  <TeamCards teams={@cards}/>
 }
 
 // The children are its buttons.

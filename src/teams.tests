@@ -1,0 +1,62 @@
+import test_tabs { css }
+import server/scenarios { becomes_true, kill, start }
+import ./board { open_teams, shown_teams }
+import ./main { play }
+import ./sample { Sample, answered_robotics }
+
+with scenarios
+
+// Cy and Di are Team 1, and Ann and Bo are Team 2.
+fn drafted_robotics() -> Sample {
+  class = answered_robotics()
+  class.build()
+  class.pin(["ann"], 1)
+  class.build()
+  class
+}
+
+test "students see no draft, and once it's published only their own team's addresses" {
+  play(() => {
+    class = drafted_robotics()
+    expect class.student("ann").send(Server.teams.published(class.id)).is_empty()
+    class.publish()
+    kill()
+    start([])
+    teams = class.student("ann").send(Server.teams.published(class.id))
+    expect teams.map(team => team.members.filter_map(it => it.email).join(" "))
+      == ["", "ann@example.com bo@example.com"]
+  })
+}
+
+test "a student's form gives way to their team, until the class is reopened" with test_tabs {
+  play(() => {
+    class = drafted_robotics()
+    tab = class.student("ann").open_tab("/classes/{class.id}")
+    class.publish()
+    expect becomes_true(15s, () => tab.is_visible("You're on Team 2"))
+    expect tab.texts(css(".my-team small")) == ["ann@example.com", "bo@example.com"]
+    expect tab.texts(css(".my-team .span")) == ["Mon 9 am–11 am"]
+    expect tab.count(css(".shared")) == 2 and tab.count(css(".shared[data-tip='Mon 10 am']")) == 1
+    expect shown_teams(tab)
+      == ["cy di: Mon 9 am–10 am, Tue 10 am–12 pm, Wed 10 am–11 am", "ann bo: Mon 9 am–11 am"]
+    expect not tab.is_visible("Save answers") and not tab.is_visible("Leave class")
+
+    office = open_teams(class)
+    expect shown_teams(office) == shown_teams(tab) and not office.is_visible("Pin ann")
+    office.click("Reopen class")
+    office.click("Reopen")
+    expect becomes_true(15s, () => tab.is_visible("Save answers"))
+  })
+}
+
+test "the instructor downloads a row for each student" with test_tabs {
+  play(() => {
+    class = drafted_robotics()
+    class.publish()
+    tab = open_teams(class)
+    tab.click("Download CSV")
+    rows = tab.downloads()[0].text().replace("\"", "").lines().map(line => Text(line))
+    expect rows.size == 5 and rows[1].starts_with("1,cy,cy@example.com,Mon 9 am–10 am, Tue")
+    expect rows[4] == "2,bo,bo@example.com,Mon 9 am–11 am"
+  })
+}
