@@ -1,21 +1,22 @@
 // Starting a class, and finding one's own.
-import calls
+import calls { Edit, Seen }
 import server/backend { After, Tx, User }
 import ../share/sizes { Sizes }
 import ./access
 import ./codes
 import ./enrollment { TakenClass }
-import ./state { Class, State, Title }
+import ./state { Class, Stage, State, Title }
 
 pub data Settings { title: Title, sizes: Sizes }
 
-pub data TaughtClass { key id: Text, settings: Settings, students: Int }
+pub data TaughtClass { key id: Text, settings: Settings, students: Int, stage: Stage }
 
 fn TaughtClass.new(id: Str, class: Class) -> TaughtClass {
   TaughtClass {
     id,
     settings: Settings { title: class.title, sizes: class.sizes },
     students: class.students.size,
+    stage: class.stage(),
   }
 }
 
@@ -49,6 +50,25 @@ NewClass is backend.Change {
     db.classes.insert(id, Class { instructor_id: user.id, title, sizes, code: @code })
     id
   }
+}
+
+export mutation update(user: User, edit db: State, id: Text, change: Edit<Settings>) -> Settings {
+  var class = access.class_to_change(db, user, id)
+  settings = change.over(Settings { title: class.title, sizes: class.sizes })
+  check_sizes(settings.sizes)
+  if settings.sizes != class.sizes { class.revision += 1 }
+  class.title = settings.title
+  class.sizes = settings.sizes
+  db.classes.put(id, class)
+  settings
+}
+
+export mutation delete(user: User, edit db: State, seen: Seen<TaughtClass>) {
+  id = seen.value.id
+  class = access.class_taught(db, user, id)
+  seen.check_unchanged(TaughtClass(id, class))
+  db.classes.remove(id)
+  for student_id in class.students.keys() { db.wishes.remove((id, student_id)) }
 }
 
 fn check_sizes(sizes: Sizes) {

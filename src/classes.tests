@@ -1,8 +1,9 @@
 import test_tabs { css }
-import server/scenarios { TestClient, anonymous }
+import server/scenarios { TestClient, anonymous, becomes_true }
 import ./account { joined }
 import ./main { play }
 import ./people { invited }
+import ./sample { answered_robotics }
 
 with scenarios
 
@@ -42,5 +43,45 @@ test "an instructor's list has only their own classes, newest first" {
     _ = [start_class(ida, "Robotics"), start_class(max, "Poetry"), start_class(ida, "Optics")]
     expect ida.send(Server.classes.mine()).teaching.map(it => it.settings.title)
       == ["Optics", "Robotics"]
+  })
+}
+
+test "new size limits put a draft out of date, and a new title doesn't" with test_tabs {
+  play(() => {
+    class = answered_robotics()
+    class.build()
+    tab = class.ida.open_tab("/teach/{class.id}")
+    tab.click("Settings")
+    tab.type("Title", "Robots")
+    tab.click("Save settings")
+    expect tab.texts(css("h1")) == ["Robots"] and class.lineup().status is :ready
+    tab.type("Largest team", "3")
+    tab.click("Save settings")
+    expect class.publish() fails e and e.message.contains("changed since this draft was built")
+  })
+}
+
+test "a published class's settings are locked, but its instructor can delete it" with test_tabs {
+  play(() => {
+    class = answered_robotics()
+    class.build()
+    class.publish()
+    (taught, ann) = (class.ida.send(Server.classes.get(class.id)), class.student("ann"))
+    change = Edit.of(taught.settings, Settings { title: "Robots", sizes: Sizes {} })
+    expect class.ida.send(Server.classes.update(class.id, change)) fails e
+      and e.message.contains("Reopen")
+    expect ann.send(Server.classes.update(class.id, change)) fails e and e.kind is :not_found
+    expect ann.send(Server.classes.delete(Seen.of(taught))) fails e and e.kind is :not_found
+
+    (tab, anns_tab) =
+      (class.ida.open_tab("/teach/{class.id}?tab=settings"), ann.open_tab("/classes/{class.id}"))
+    expect not tab.is_visible("Save settings")
+    tab.click("Delete class")
+    tab.click("Delete")
+    expect tab.address() == "/" and tab.count(css(".class-card")) == 0
+    expect becomes_true(
+      15s,
+      () => anns_tab.is_visible("You aren't in that class, or it has been deleted."),
+    )
   })
 }

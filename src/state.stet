@@ -61,6 +61,12 @@ pub data Class {
   is_published: Bool = false,
 }
 
+pub type Stage = collecting | drafted | published
+
+pub fn Class.stage(self) -> Stage {
+  if @is_published { :published } else if @draft is none { :collecting } else { :drafted }
+}
+
 pub fn Class.hours_of(self, student_id: Str) -> List<Hour> {
   @students.get(student_id)?.hours else []
 }

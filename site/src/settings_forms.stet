@@ -1,6 +1,7 @@
 // The forms for a class's title and size limits.
 import editing { Draft }
 import router
+import widgets/toasts
 import ../../src/classes { Settings }
 import ./layout { Field }
 
@@ -21,6 +22,23 @@ pub view NewClassForm(on.close) {
       <button class="primary">"Start the class"</button>
       <button type="button" on.click={on.close()}>"Cancel"</button>
     </footer>
+  </form>
+}
+
+pub view SettingsForm(id: Str, settings: Settings) {
+  var draft = Draft.of(settings)
+
+  <form
+    class="card short-form"
+    edits={edit @draft}
+    key={id}
+    on.submit={
+      await Server.classes.update(id, form)
+      toasts.show("The settings are saved.", kind: :success)
+    }
+  >
+    <SettingsFields settings={edit @draft}/>
+    <footer><button class="primary">"Save settings"</button></footer>
   </form>
 }
 

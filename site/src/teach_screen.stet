@@ -5,11 +5,13 @@ import ../../src/classes
 import ../../src/roster
 import ./layout { Shell }
 import ./roster_panel { RosterPanel }
+import ./settings_panel { SettingsPanel }
 import ./teams_panel { TeamsPanel }
 
 table Tab  | label: Str {
   students | "Students"
   teams    | "Teams"
+  settings | "Settings"
 }
 
 view TeachScreen(id: Text, edit tab: Tab = :students) at "/teach/{id}" in Shell {
@@ -39,6 +41,7 @@ view TeachScreen(id: Text, edit tab: Tab = :students) at "/teach/{id}" in Shell 
     match @tab {
       :students => <RosterPanel id={id} enrolled={@enrolled}/>
       :teams => <TeamsPanel id={id} shown={@shown} sizes={@class.settings.sizes}/>
+      :settings => <SettingsPanel taught={@class}/>
     }
   </tabs.Panel>
 }
