@@ -15,6 +15,7 @@
 .cards:empty { display: none }
 .pair { display: grid; grid-template-columns: 1fr 1fr; gap: 1rem }
 .short-form { max-width: 32rem }
+.spread { justify-content: space-between }
 .centered { width: 100%; margin-inline: auto }
 .with-side { display: grid; grid-template-columns: minmax(0, 1fr); gap: 1.5rem; align-items: start }
 @media (min-width: 56rem) {
@@ -97,6 +98,7 @@ h1, h2 { overflow-wrap: anywhere }
   color: var(--muted-foreground);
 }
 .hour { display: grid; place-items: center; min-height: 1.25rem; border-radius: 5px; background: var(--muted) }
+.hour.heat { font-size: 0.7rem; background: color-mix(in oklab, var(--primary) var(--heat), var(--muted)) }
 .hour.shared { background: var(--primary) }
 button.hour { min-height: 1.9rem; color: var(--primary-foreground) }
 button.hour:hover { box-shadow: inset 0 0 0 2px var(--primary) }

@@ -9,13 +9,20 @@ import ./state { Class, Stage, State, Title }
 
 pub data Settings { title: Title, sizes: Sizes }
 
-pub data TaughtClass { key id: Text, settings: Settings, students: Int, stage: Stage }
+pub data TaughtClass {
+  key id: Text,
+  settings: Settings,
+  students: Int,
+  answered: Int,
+  stage: Stage,
+}
 
 fn TaughtClass.new(id: Str, class: Class) -> TaughtClass {
   TaughtClass {
     id,
     settings: Settings { title: class.title, sizes: class.sizes },
     students: class.students.size,
+    answered: class.students.count((_, student) => student.has_answered()),
     stage: class.stage(),
   }
 }
@@ -27,7 +34,7 @@ export query mine(user: User, db: State) -> MyClasses {
   MyClasses {
     may_teach: access.may_teach(user),
     teaching: access.classes_taught(db, user).map(((id, class)) => TaughtClass(id, class)),
-    taking: access.classes_taken(db, user).map(((id, class)) => TakenClass(db, id, class)),
+    taking: access.classes_taken(db, user).map(((id, class)) => TakenClass(db, user, id, class)),
   }
 }
 

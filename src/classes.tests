@@ -3,7 +3,7 @@ import server/scenarios { TestClient, anonymous, becomes_true }
 import ./account { joined }
 import ./main { play }
 import ./people { invited }
-import ./sample { answered_robotics }
+import ./sample { answered_robotics, robotics }
 
 with scenarios
 
@@ -83,5 +83,24 @@ test "a published class's settings are locked, but its instructor can delete it"
       15s,
       () => anns_tab.is_visible("You aren't in that class, or it has been deleted."),
     )
+  })
+}
+
+fn badge(person: TestClient) -> Text {
+  person.open_tab("/").texts(css(".class-card .badge")).join("")
+}
+
+test "a class's card says how far it has got" with test_tabs {
+  play(() => {
+    class = robotics(["ann", "bo"])
+    (ida, ann, bo) = (class.ida, class.student("ann"), class.student("bo"))
+    class.answer("ann", [1])
+    expect badge(ida) == "1 of 2 answered"
+    expect badge(ann) == "Waiting for teams" and badge(bo) == "Your answers are needed"
+    class.answer("bo", [1])
+    class.build()
+    expect badge(ida) == "Draft in progress" and badge(ann) == "Waiting for teams"
+    class.publish()
+    expect badge(ida) == "Published" and badge(ann) == "Your team is ready"
   })
 }

@@ -7,19 +7,21 @@ import ./access
 import ./account
 import ./state { Class, State, Student, UserName, max_students }
 
-pub data TakenClass { key id: Text, title: Text, instructor: Text, sizes: Sizes }
+pub data TakenClass { key id: Text, title: Text, instructor: Text, sizes: Sizes, has_answered: Bool, is_published: Bool }
 
-pub fn TakenClass.new(db: State, id: Str, class: Class) -> TakenClass {
+pub fn TakenClass.new(db: State, user: User, id: Str, class: Class) -> TakenClass {
   TakenClass {
     id,
     title: class.title,
     instructor: account.name_of(db, class.instructor_id),
     sizes: class.sizes,
+    has_answered: not class.hours_of(user.id).is_empty(),
+    is_published: class.is_published,
   }
 }
 
 export query get(user: User, db: State, id: Text) -> TakenClass {
-  TakenClass(db, id, access.class_taken(db, user, id))
+  TakenClass(db, user, id, access.class_taken(db, user, id))
 }
 
 // `refusal` says why this user can't join, if they can't.

@@ -6,11 +6,13 @@ import ./codes
 import ./enrollment
 import ./state { State }
 
-pub data RosterRow { key id: Text, name: Text, email: Text }
+// A student who hasn't answered has 0 `free_hours`.
+pub data RosterRow { key id: Text, name: Text, email: Text, free_hours: Int }
 
 pub RosterRow is fields.Fields
 
-pub data Roster { code: Text, students: List<RosterRow> }
+// `free` has the number of students who are free at each hour of the week.
+pub data Roster { code: Text, students: List<RosterRow>, free: List<Int> }
 
 export query get(user: User, db: State, id: Text) -> Roster {
   class = access.class_taught(db, user, id)
@@ -18,9 +20,10 @@ export query get(user: User, db: State, id: Text) -> Roster {
     id: student_id,
     name: student.name,
     email: student.email,
+    free_hours: student.hours.size,
   })
 
-  Roster { code: class.code, students }
+  Roster { code: class.code, students, free: class.count_free() }
 }
 
 export mutation remove(user: User, edit db: State, id: Text, student_id: Text) {

@@ -1,4 +1,4 @@
-import test_tabs { css }
+import test_tabs { css, role }
 import server/scenarios { becomes_true }
 import ./account { joined }
 import ./main { play }
@@ -33,5 +33,20 @@ test "the link that's copied has the latest code" with test_tabs {
     expect tab.copied() is some(link)
       and link.starts_with("http")
       and link.ends_with("/join/{code}")
+  })
+}
+
+test "the instructor sees who has answered, and when the class is free" with test_tabs {
+  play(() => {
+    class = robotics(["ann", "bo", "cy"])
+    class.answer("ann", [1, 16, 97])
+    class.answer("cy", [16])
+    tab = class.ida.open_tab("/teach/{class.id}")
+    expect tab.is_visible("2 of 3 answered")
+    expect tab.texts(css("td:nth-child(2)")) == ["3", "No answer yet", "1"]
+    expect tab.is_visible(role(:img, "Tue 10 am: 2 free"))
+      and tab.texts(css(".heat")).join("") == "121"
+    tab.click("Copy addresses to remind")
+    expect tab.copied() == "bo@example.com"
   })
 }

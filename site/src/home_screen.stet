@@ -47,9 +47,15 @@ view HomeScreen() at "/" in Shell {
 }
 
 view TaughtCard(taught: TaughtClass) {
+  tab = if taught.stage is :collecting { "students" } else { "teams" }
   <li class="card class-card">
-    <h2><a href="/teach/{taught.id}">{taught.settings.title}</a></h2>
+    <h2><a href="/teach/{taught.id}?tab={tab}">{taught.settings.title}</a></h2>
     <p class="muted">"You teach this · Teams of {taught.settings.sizes.describe()}"</p>
+    match taught.stage {
+      :collecting => <span class="badge">"{taught.answered} of {taught.students} answered"</span>
+      :drafted => <span class="badge primary">"Draft in progress"</span>
+      :published => <span class="badge success">"Published"</span>
+    }
   </li>
 }
 
@@ -57,6 +63,13 @@ view TakenCard(taken: TakenClass) {
   <li class="card class-card">
     <h2><a href="/classes/{taken.id}">{taken.title}</a></h2>
     <p class="muted">"{taken.instructor} · Teams of {taken.sizes.describe()}"</p>
+    if taken.is_published {
+      <span class="badge success">"Your team is ready"</span>
+    } else if taken.has_answered {
+      <span class="badge">"Waiting for teams"</span>
+    } else {
+      <span class="badge warning">"Your answers are needed"</span>
+    }
   </li>
 }
 

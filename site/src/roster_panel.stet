@@ -4,21 +4,44 @@ import browser
 import icons { Icon }
 import extra/data_table { DataTable }
 import widgets/dialog
+import ../../share/week
 import ../../src/roster { Roster, RosterRow }
 import ./copy_button { CopyButton }
+import ./week_grid { WeekGrid }
 
 pub view RosterPanel(id: Str, enrolled: Roster) {
   <div class="with-side">
-    <StudentTable id={id} students={enrolled.students}/>
+    <div class="stack">
+      if not enrolled.students.is_empty() { <Progress students={enrolled.students}/> }
+      <StudentTable id={id} students={enrolled.students}/>
+    </div>
     <div class="stack">
       <InviteCard id={id} code={enrolled.code}/>
+      <FreeHours free={enrolled.free}/>
     </div>
+  </div>
+}
+
+view Progress(students: [RosterRow]) {
+  waiting = students.filter(student => student.free_hours == 0)
+  answered = students.size - waiting.size
+  <div class="card stack">
+    <div class="row spread">
+      <h2>"{answered} of {students.size} answered"</h2>
+      if waiting.is_empty() {
+        <a class="button primary" href="?tab=teams">"Go to teams" <Icon name={icons.arrow_right}/></a>
+      } else {
+        <CopyButton label="Copy addresses to remind" text={waiting.map(student => student.email).join(", ")}/>
+      }
+    </div>
+    <progress aria-label="Students who have answered" value={answered} max={students.size}></progress>
   </div>
 }
 
 view StudentTable(id: Str, students: List<RosterRow>) {
   live columns = [
     data_table.column("name", "Student", also_shows: ["email"]),
+    data_table.column("free_hours", "Free hours"),
     data_table.actions_column("Remove"),
   ]
   live table = data_table.table(students, row => row.id, @columns, default_sort: "name")
@@ -49,6 +72,7 @@ view StudentTable(id: Str, students: List<RosterRow>) {
             <Avatar name={student.name}/>
             <div><strong>{student.name}</strong><small>{student.email}</small></div>
           </div>
+          "free_hours" => if student.free_hours == 0 { <span class="badge warning">"No answer yet"</span> } else { "{student.free_hours}" }
           else => <button
             class="ghost icon small"
             aria-label="Remove {student.name}"
@@ -82,5 +106,20 @@ view InviteCard(id: Str, code: Str) {
       <CopyButton label="Copy link" text="{@origin}/join/{code}"/>
       <button class="ghost" on.click={replace_code()}>"Replace code"</button>
     </div>
+  </div>
+}
+
+view FreeHours(free: [Int]) {
+  most = free.max() else 0
+  if most == 0 { return }
+  <div class="card stack">
+    <h2>"How many are free"</h2>
+    <WeekGrid>
+      view cell(hour) {
+        <span class="hour heat" role="img" aria-label="{week.describe(hour)}: {free[hour]} free" style.--heat="{free[hour] * 55 / most}%">
+          if free[hour] > 0 { "{free[hour]}" }
+        </span>
+      }
+    </WeekGrid>
   </div>
 }
