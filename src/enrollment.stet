@@ -7,7 +7,14 @@ import ./access
 import ./account
 import ./state { Class, State, Student, UserName, max_students }
 
-pub data TakenClass { key id: Text, title: Text, instructor: Text, sizes: Sizes, has_answered: Bool, is_published: Bool }
+pub data TakenClass {
+  key id: Text,
+  title: Text,
+  instructor: Text,
+  sizes: Sizes,
+  has_answered: Bool,
+  is_published: Bool,
+}
 
 pub fn TakenClass.new(db: State, user: User, id: Str, class: Class) -> TakenClass {
   TakenClass {

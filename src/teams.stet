@@ -22,5 +22,6 @@ fn Team.new(class: Class, ids: [Text], is_mine: Bool) -> Team {
     Member { name: student.name, email: if is_mine { student.email } else { none } }
   })
 
-  Team { members, hours: class.shared_hours(ids), is_mine }
+  // The saved order would show who was pinned.
+  Team { members: members.sorted_by(it => it.name[..]), hours: class.shared_hours(ids), is_mine }
 }

@@ -10,7 +10,7 @@ with scenarios
 fn drafted_robotics() -> Sample {
   class = answered_robotics()
   class.build()
-  class.pin(["ann"], 1)
+  class.pin(["bo"], 1)
   class.build()
   class
 }
@@ -43,6 +43,9 @@ test "a student's form gives way to their team, until the class is reopened" wit
 
     office = open_teams(class)
     expect shown_teams(office) == shown_teams(tab) and not office.is_visible("Pin ann")
+    office.click("Students")
+    expect not office.is_visible("Remove ann") and not office.is_visible("Replace code")
+    office.click("Go to teams")
     office.click("Reopen class")
     office.click("Reopen")
     expect becomes_true(15s, () => tab.is_visible("Save answers"))

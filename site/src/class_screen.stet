@@ -34,7 +34,9 @@ view ClassScreen(id: Text) at "/classes/{id}" in Shell {
       <h1>{@class.title}</h1>
       <p>"{@class.instructor} · Teams of {@class.sizes.describe()}"</p>
     </hgroup>
-    if @published.is_empty() { <button class="ghost" on.click={leave()}>"Leave class"</button> }
+    if @published.is_empty() {
+      <button class="ghost" on.click={leave()}>"Leave class"</button>
+    }
   </header>
   if @published.is_empty() {
     <AnswersForm id={id} sheet={@sheet}/>

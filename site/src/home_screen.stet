@@ -48,6 +48,7 @@ view HomeScreen() at "/" in Shell {
 
 view TaughtCard(taught: TaughtClass) {
   tab = if taught.stage is :collecting { "students" } else { "teams" }
+
   <li class="card class-card">
     <h2><a href="/teach/{taught.id}?tab={tab}">{taught.settings.title}</a></h2>
     <p class="muted">"You teach this · Teams of {taught.settings.sizes.describe()}"</p>

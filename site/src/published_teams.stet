@@ -11,7 +11,9 @@ pub view TeamCards(teams: [Team]) {
   <ul class="cards">
     for place, team in teams key place {
       <TeamCard place={place} hours={team.hours}>
-        view tools() { if team.is_mine { <span class="status primary end">"Yours"</span> } }
+        view tools() {
+          if team.is_mine { <span class="status primary end">"Yours"</span> }
+        }
         <Members members={team.members}/>
       </TeamCard>
     }
@@ -24,7 +26,10 @@ pub view MyTeam(place: Int, team: Team) {
       <h2>"You're on Team {place + 1}"</h2>
       <Members members={team.members} shows_emails={true}/>
       <div class="row">
-        <CopyButton label="Copy email addresses" text={team.members.filter_map(it => it.email).join(", ")}/>
+        <CopyButton
+          label="Copy email addresses"
+          text={team.members.filter_map(it => it.email).join(", ")}
+        />
       </div>
       <h3>"When you're all free"</h3>
       <div class="spans">
@@ -32,7 +37,13 @@ pub view MyTeam(place: Int, team: Team) {
       </div>
     </div>
     <WeekGrid role="img" aria-label="The same hours, on a calendar of the week">
-      view cell(hour) { <span class="hour" class.shared={team.hours.has(hour)} data-tip={week.describe(hour)}></span> }
+      view cell(hour) {
+        <span
+          class="hour"
+          class.shared={team.hours.has(hour)}
+          data-tip={week.describe(hour)}
+        ></span>
+      }
     </WeekGrid>
   </div>
 }

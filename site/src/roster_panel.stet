@@ -9,14 +9,21 @@ import ../../src/roster { Roster, RosterRow }
 import ./copy_button { CopyButton }
 import ./week_grid { WeekGrid }
 
-pub view RosterPanel(id: Str, enrolled: Roster) {
+// A class `is_open` until its teams are published.
+pub view RosterPanel(id: Str, enrolled: Roster, is_open: Bool) {
   <div class="with-side">
     <div class="stack">
       if not enrolled.students.is_empty() { <Progress students={enrolled.students}/> }
-      <StudentTable id={id} students={enrolled.students}/>
+      <StudentTable id={id} students={enrolled.students} is_open={is_open}/>
     </div>
     <div class="stack">
-      <InviteCard id={id} code={enrolled.code}/>
+      if is_open {
+        <InviteCard id={id} code={enrolled.code}/>
+      } else {
+        <p class="alert">
+          "The teams are published. To add or remove a student, reopen the class on the Teams tab."
+        </p>
+      }
       <FreeHours free={enrolled.free}/>
     </div>
   </div>
@@ -25,20 +32,30 @@ pub view RosterPanel(id: Str, enrolled: Roster) {
 view Progress(students: [RosterRow]) {
   waiting = students.filter(student => student.free_hours == 0)
   answered = students.size - waiting.size
+
   <div class="card stack">
     <div class="row spread">
       <h2>"{answered} of {students.size} answered"</h2>
       if waiting.is_empty() {
-        <a class="button primary" href="?tab=teams">"Go to teams" <Icon name={icons.arrow_right}/></a>
+        <a class="button primary" href="?tab=teams">
+          "Go to teams" <Icon name={icons.arrow_right}/>
+        </a>
       } else {
-        <CopyButton label="Copy addresses to remind" text={waiting.map(student => student.email).join(", ")}/>
+        <CopyButton
+          label="Copy addresses to remind"
+          text={waiting.map(student => student.email).join(", ")}
+        />
       }
     </div>
-    <progress aria-label="Students who have answered" value={answered} max={students.size}></progress>
+    <progress
+      aria-label="Students who have answered"
+      value={answered}
+      max={students.size}
+    ></progress>
   </div>
 }
 
-view StudentTable(id: Str, students: List<RosterRow>) {
+view StudentTable(id: Str, students: List<RosterRow>, is_open: Bool) {
   live columns = [
     data_table.column("name", "Student", also_shows: ["email"]),
     data_table.column("free_hours", "Free hours"),
@@ -72,15 +89,21 @@ view StudentTable(id: Str, students: List<RosterRow>) {
             <Avatar name={student.name}/>
             <div><strong>{student.name}</strong><small>{student.email}</small></div>
           </div>
-          "free_hours" => if student.free_hours == 0 { <span class="badge warning">"No answer yet"</span> } else { "{student.free_hours}" }
-          else => <button
-            class="ghost icon small"
-            aria-label="Remove {student.name}"
-            data-tip="Remove"
-            on.click={remove(student)}
-          >
-            <Icon name={icons.user_minus}/>
-          </button>
+          "free_hours" => if student.free_hours == 0 {
+            <span class="badge warning">"No answer yet"</span>
+          } else {
+            "{student.free_hours}"
+          }
+          else => if is_open {
+            <button
+              class="ghost icon small"
+              aria-label="Remove {student.name}"
+              data-tip="Remove"
+              on.click={remove(student)}
+            >
+              <Icon name={icons.user_minus}/>
+            </button>
+          }
         }
       }
     </DataTable>
@@ -111,12 +134,18 @@ view InviteCard(id: Str, code: Str) {
 
 view FreeHours(free: [Int]) {
   most = free.max() else 0
+
   if most == 0 { return }
   <div class="card stack">
     <h2>"How many are free"</h2>
     <WeekGrid>
       view cell(hour) {
-        <span class="hour heat" role="img" aria-label="{week.describe(hour)}: {free[hour]} free" style.--heat="{free[hour] * 55 / most}%">
+        <span
+          class="hour heat"
+          role="img"
+          aria-label="{week.describe(hour)}: {free[hour]} free"
+          style.--heat="{free[hour] * 55 / most}%"
+        >
           if free[hour] > 0 { "{free[hour]}" }
         </span>
       }

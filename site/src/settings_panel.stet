@@ -12,14 +12,21 @@ pub view SettingsPanel(taught: TaughtClass) {
     skip if running
 
     detail = "This can't be undone."
-    if await dialog.confirm("Delete {taught.settings.title}?", detail: detail, accept: "Delete", is_destructive: true) {
+    if await dialog.confirm(
+      "Delete {taught.settings.title}?",
+      detail: detail,
+      accept: "Delete",
+      is_destructive: true,
+    ) {
       await Server.classes.delete(@decision.seen)
       router.push("/")
     }
   }
 
   if taught.stage is :published {
-    <p class="alert short-form">"The teams are published. To change the title or the size limits, reopen the class on the Teams tab."</p>
+    <p class="alert short-form">
+      "The teams are published. To change the title or the size limits, reopen the class on the Teams tab."
+    </p>
   } else {
     <SettingsForm id={taught.id} settings={taught.settings}/>
   }

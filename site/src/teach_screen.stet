@@ -39,7 +39,11 @@ view TeachScreen(id: Text, edit tab: Tab = :students) at "/teach/{id}" in Shell 
   </tabs.Tabs>
   <tabs.Panel id="class" class="stack">
     match @tab {
-      :students => <RosterPanel id={id} enrolled={@enrolled}/>
+      :students => <RosterPanel
+        id={id}
+        enrolled={@enrolled}
+        is_open={@class.stage is not :published}
+      />
       :teams => <TeamsPanel id={id} shown={@shown} sizes={@class.settings.sizes}/>
       :settings => <SettingsPanel taught={@class}/>
     }

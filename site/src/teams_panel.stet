@@ -135,7 +135,9 @@ view Published(id: Str, lineup: Lineup) {
 
   <Banner status={:published}>
     <button class="ghost" on.click={reopen()}>"Reopen class"</button>
-    <button on.click={Files.download(File([teams_sheet.as_csv(lineup.teams)], "teams.csv"))}><Icon name={icons.download}/>"Download CSV"</button>
+    <button on.click={Files.download(File([teams_sheet.as_csv(lineup.teams)], "teams.csv"))}>
+      <Icon name={icons.download}/>"Download CSV"
+    </button>
   </Banner>
   <Totals lineup={lineup}/>
   <TeamCards teams={@cards}/>

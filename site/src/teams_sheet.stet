@@ -11,7 +11,9 @@ pub fn as_csv(teams: [BoardTeam]) -> Text {
   sheet.write_row(["Team", "Name", "Email", "Shared hours"])
   for place, team in teams {
     times = week.describe_spans(team.hours).join(", ")
-    for seat in team.seats.sorted_by(it => it.name[..]) { sheet.write_row(["{place + 1}", seat.name, seat.email, times]) }
+    for seat in team.seats.sorted_by(it => it.name[..]) {
+      sheet.write_row(["{place + 1}", seat.name, seat.email, times])
+    }
   }
 
   "{byte_order_mark}{sheet.take_text()}"
