@@ -3,11 +3,12 @@
 @palette { color: #5b4bd6 }
 
 :root { --radius: 0.7rem }
+body { background: color-mix(in oklab, var(--primary) 3.5%, var(--background)) }
 
 /* Layouts that several screens use. */
 .cards {
   display: grid;
-  grid-template-columns: repeat(auto-fill, minmax(min(17rem, 100%), 1fr));
+  grid-template-columns: repeat(auto-fill, minmax(min(var(--card-width, 17rem), 100%), 1fr));
   gap: 1rem;
   padding: 0;
   list-style: none;
@@ -34,6 +35,7 @@ h1, h2 { overflow-wrap: anywhere }
   color: var(--primary-text);
   background: color-mix(in oklab, var(--primary) 13%, transparent);
 }
+.emblem svg { width: 1.25rem; height: 1.25rem }
 .person { display: flex; align-items: center; gap: 0.65rem; min-width: 0 }
 .person > div { display: grid; flex: 1; min-width: 0; overflow-wrap: anywhere }
 .person strong { font-weight: 550 }
@@ -52,14 +54,23 @@ h1, h2 { overflow-wrap: anywhere }
 .class-card:hover { border-color: var(--primary) }
 .class-card a { color: inherit; text-decoration: none }
 .class-card a::after { content: ""; position: absolute; inset: 0 }
-.class-card p { flex: 1; margin-bottom: 0.75rem }
+.class-card p { flex: 1; margin: 0 0 0.75rem }
 .answers { max-width: none }
 :root:has(.save-bar) { scroll-padding-bottom: 9rem }
-.save-bar { position: sticky; bottom: 0.75rem; padding-block: 0.7rem; box-shadow: 0 4px 24px #0002 }
+
+/* On a phone, the bar has to clear the nav, which is then at the bottom. */
+.save-bar {
+  position: sticky;
+  bottom: calc(var(--look-bars) - 2.5rem);
+  padding-block: 0.7rem;
+  box-shadow: 0 4px 24px #0002;
+}
+.save-bar > div { flex: 1; row-gap: 0 }
 
 /* Teams. */
 .first-draft { display: grid; justify-items: center; gap: 0.9rem; padding-block: 3rem; text-align: center }
-.first-draft p { max-width: 36rem }
+.first-draft p { margin: 0; max-width: 36rem }
+.draft { --card-width: 20rem }
 .banner { gap: 1rem }
 .banner hgroup { flex: 1 1 14rem }
 .banner.attention .emblem { color: var(--warning); background: color-mix(in oklab, var(--warning) 15%, transparent) }
@@ -71,8 +82,8 @@ h1, h2 { overflow-wrap: anywhere }
 .pin[aria-pressed=true] { color: var(--primary-text) }
 .pin[aria-pressed=true] svg { fill: currentColor }
 .meeting-times { display: grid; gap: 0.4rem; padding-top: 0.75rem; border-top: 1px solid var(--border); font-size: 0.8rem }
-.meeting-times p { display: flex; align-items: center; gap: 0.4rem; font-weight: 550 }
-.spans { display: flex; flex-wrap: wrap; align-items: center; gap: 0.3rem }
+.meeting-times p { margin: 0; display: flex; align-items: center; gap: 0.4rem; font-weight: 550 }
+.spans { margin: 0; display: flex; flex-wrap: wrap; align-items: center; gap: 0.3rem }
 .spans button { font-size: inherit }
 .span { padding: 0.15rem 0.45rem; border-radius: 6px; background: var(--muted); white-space: nowrap }
 .members { display: grid; flex: 1; align-content: start; gap: 0.5rem; padding: 0; list-style: none }
@@ -107,6 +118,19 @@ button.hour[aria-pressed=true] { background: var(--primary) }
 button.hour[aria-pressed=true] svg { visibility: visible }
 
 /* Signing in. */
+.welcome {
+  display: grid;
+  grid-template-columns: repeat(auto-fit, minmax(min(22rem, 100%), 1fr));
+  align-content: center;
+  align-items: center;
+  gap: 2rem 4rem;
+  max-width: 62rem;
+  min-height: 100dvh;
+  margin-inline: auto;
+  padding: 1.5rem;
+}
+.welcome h1 { font-size: clamp(1.8rem, 4vw, 2.6rem); line-height: 1.1 }
+.welcome ul { padding: 0.75rem 0 0 }
 .sign-in { width: 100%; max-width: 24rem; margin-inline: auto }
 .signed-out { visibility: hidden }
 .sign-in-again { width: 26rem; border: 0; background: none; box-shadow: none }

@@ -43,7 +43,7 @@ test "the instructor sees who has answered, and when the class is free" with tes
     class.answer("cy", [16])
     tab = class.ida.open_tab("/teach/{class.id}")
     expect tab.is_visible("2 of 3 answered")
-    expect tab.texts(css("td:nth-child(2)")) == ["3", "No answer yet", "1"]
+    expect tab.texts(css("td:nth-child(2)")) == ["3 hours", "No answer yet", "1 hour"]
     expect tab.is_visible(role(:img, "Tue 10 am: 2 free"))
       and tab.texts(css(".heat")).join("") == "121"
     tab.click("Copy addresses to remind")

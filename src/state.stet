@@ -82,6 +82,14 @@ pub fn Class.count_free(self) -> List<Int> {
 }
 
 pub fn Class.shared_hours(self, team: [Text]) -> List<Hour> {
+  // Nobody is told to meet at an hour that they didn't tick, and no hour that suits all is missed.
+  claim every hour: Hour {
+    result.has(hour)
+      == (team.size > 0 and every id in team {
+        @students.get(id) is some(student) and student.hours.has(hour)
+      })
+  }
+
   first = team.first() else return []
   @hours_of(first).filter(hour => team.all(id => @is_free(id, hour)))
 }
@@ -166,34 +174,47 @@ pub State is saved_state.Stored {
 
     is_own_class =
       classes.all_changes(before.classes, (_, was, now) => may_change_class(tx, was, now))
-    tx.guard_rule("only its instructor runs a class", is_own_class)
+    kept_own_class = tx.keeps_rule("only its instructor runs a class", is_own_class)
+    proved require kept_own_class
 
     is_own_place =
       classes.all_changes(before.classes, (_, was, now) => speaks_only_for(tx.user_id, was, now))
-    tx.guard_rule("only a student can put themselves in a class, or give their hours", is_own_place)
+    kept_own_place = tx.keeps_rule(
+      "only a student can put themselves in a class, or give their hours",
+      is_own_place,
+    )
+    proved require kept_own_place
 
     are_own_wishes = wishes.all_changes(
       before.wishes,
       (key, _, now) => may_change_wishes(after, tx.user_id, key, now),
     )
-    tx.guard_rule("only its author can change a list", are_own_wishes)
+    kept_own_wishes = tx.keeps_rule("only its author can change a list", are_own_wishes)
+    proved require kept_own_wishes
 
     is_counted = classes.all_changes(before.classes, (_, was, now) => counts_changes(was, now))
       and wishes.all_changes(before.wishes, (key, _, _) => has_moved_on(before, after, key.0))
-    tx.guard_rule("no change to answers, the roster or the size limits goes unnoticed", is_counted)
+    kept_counted = tx.keeps_rule(
+      "no change to answers, the roster or the size limits goes unnoticed",
+      is_counted,
+    )
+    proved require kept_counted
 
     is_fresh = classes.all_changes(before.classes, (_, was, now) => publishes_only_fresh(was, now))
-    tx.guard_rule("a draft that's out of date isn't published", is_fresh)
+    kept_fresh = tx.keeps_rule("a draft that's out of date isn't published", is_fresh)
+    proved require kept_fresh
 
     is_sound =
       classes.all_changes(before.classes, (id, _, now) => publishes_only_sound(after, id, now))
-    tx.guard_rule(
+    kept_sound = tx.keeps_rule(
       "published teams seat everyone once, fit the limits, can meet and have no avoided pair",
       is_sound,
     )
+    proved require kept_sound
 
     is_fixed =
       classes.all_changes(before.classes, (_, was, now) => leaves_published_alone(was, now))
-    tx.guard_rule("a published class doesn't change", is_fixed)
+    kept_fixed = tx.keeps_rule("a published class doesn't change", is_fixed)
+    proved require kept_fixed
   }
 }

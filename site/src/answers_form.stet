@@ -1,6 +1,7 @@
 // Where a student gives their free hours and names classmates.
 import editing { Draft }
 import icons { Icon }
+import router
 import ../../share/naming { max_named }
 import ../../src/answers { Sheet }
 import ./classmate_picker { ClassmatePicker }
@@ -11,6 +12,13 @@ pub view AnswersForm(id: Str, sheet: Sheet) {
   live hours = @draft.hours.value() else []
   live picks = @draft.picks.value() else []
   live avoid = @draft.avoid.value() else []
+  live is_unsaved = @draft.value() != sheet.answers
+
+  task guard_unsaved {
+    run while @is_unsaved
+
+    await router.ask_before_leaving("Leave without saving your answers?")
+  }
 
   // A lab's computers are shared, so an unsaved list mustn't be kept on the device.
   <form
@@ -25,7 +33,7 @@ pub view AnswersForm(id: Str, sheet: Sheet) {
         <hgroup>
           <h2>"When could you meet?"</h2>
           <p>
-            "Tick every hour that's usually free. The more you tick, the more teams can fit you."
+            "Tick every hour that's usually free, so that more teams can fit you."
             <span class="wide-only">" Drag to tick a block."</span>
           </p>
         </hgroup>
@@ -61,15 +69,17 @@ pub view AnswersForm(id: Str, sheet: Sheet) {
       </div>
     </div>
     <div class="save-bar card row">
-      <strong>{@hours.size.with_noun("free hour", "free hours")}</strong>
-      <span role="status">
-        if @draft.value() != sheet.answers {
-          <span class="status warning">"Not saved yet"</span>
-        } else if not @hours.is_empty() {
-          <span class="status success">"Saved"</span>
-        }
-      </span>
-      <button class="primary end">"Save answers"</button>
+      <div class="row">
+        <strong>{@hours.size.with_noun("free hour", "free hours")}</strong>
+        <span role="status">
+          if @is_unsaved {
+            <span class="status warning">"Not saved yet"</span>
+          } else if not @hours.is_empty() {
+            <span class="status success">"Saved"</span>
+          }
+        </span>
+      </div>
+      <button class="primary">"Save answers"</button>
     </div>
   </form>
 }

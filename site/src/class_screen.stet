@@ -34,12 +34,12 @@ view ClassScreen(id: Text) at "/classes/{id}" in Shell {
       <h1>{@class.title}</h1>
       <p>"{@class.instructor} · Teams of {@class.sizes.describe()}"</p>
     </hgroup>
-    if @published.is_empty() {
-      <button class="ghost" on.click={leave()}>"Leave class"</button>
-    }
   </header>
   if @published.is_empty() {
     <AnswersForm id={id} sheet={@sheet}/>
+    <p class="muted">
+      "Not taking this class? " <button class="link" on.click={leave()}>"Leave class"</button>
+    </p>
   } else {
     for place, team in @published key place {
       if team.is_mine { <MyTeam place={place} team={team}/> }

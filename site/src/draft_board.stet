@@ -20,7 +20,7 @@ pub view DraftBoard(id: Str, teams: List<BoardTeam>, sizes: Sizes) {
     await Server.pins.add(id, [Pin { student_id: drop.id, team: drop.to.list }])
   }
 
-  <ul class="cards">
+  <ul class="cards draft">
     for place, members in @seats key place {
       <TeamCard place={place} hours={teams.get(place)?.hours else []}>
         view tools() {

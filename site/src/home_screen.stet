@@ -32,13 +32,13 @@ view HomeScreen() at "/" in Shell {
     for class in @mine.teaching { <TaughtCard taught={class}/> }
     for class in @mine.taking { <TakenCard taken={class}/> }
   </ul>
-  <section>
+  <div class="card stack short-form">
     <h2>"Join a class"</h2>
     <CodeForm/>
     if not @mine.may_teach {
       <p class="muted">"If you teach, ask this site's admin to make you an instructor."</p>
     }
-  </section>
+  </div>
   if @is_starting {
     <dialog.Dialog aria-label="New class" on.close={@is_starting = false}>
       <NewClassForm on.close={@is_starting = false}/>
@@ -83,7 +83,7 @@ view CodeForm() {
     router.push("/join/{code.trim()}")
   }
 
-  <form class="row short-form" on.submit={find(form)}>
+  <form class="row" on.submit={find(form)}>
     <div>
       <input
         name="code"

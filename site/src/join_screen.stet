@@ -22,6 +22,7 @@ view JoinScreen(code: Text) at "/join/{code}" in Shell {
     } else if @invitation.refusal is some(reason) {
       <p class="alert warning">{reason}</p>
     } else {
+      // allow(unchecked-edit): the account's name is only a suggestion, and isn't replaced.
       <form
         on.submit={
           id = await Server.enrollment.join(code, form)

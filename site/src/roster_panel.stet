@@ -58,7 +58,7 @@ view Progress(students: [RosterRow]) {
 view StudentTable(id: Str, students: List<RosterRow>, is_open: Bool) {
   live columns = [
     data_table.column("name", "Student", also_shows: ["email"]),
-    data_table.column("free_hours", "Free hours"),
+    data_table.column("free_hours", "Free hours", cell_class: "card-top"),
     data_table.actions_column("Remove"),
   ]
   live table = data_table.table(students, row => row.id, @columns, default_sort: "name")
@@ -77,7 +77,7 @@ view StudentTable(id: Str, students: List<RosterRow>, is_open: Bool) {
     }
   }
 
-  <div>
+  <div class="card">
     <DataTable
       table={@table}
       label="Students"
@@ -92,7 +92,7 @@ view StudentTable(id: Str, students: List<RosterRow>, is_open: Bool) {
           "free_hours" => if student.free_hours == 0 {
             <span class="badge warning">"No answer yet"</span>
           } else {
-            "{student.free_hours}"
+            {student.free_hours.with_noun("hour", "hours")}
           }
           else => if is_open {
             <button
@@ -111,7 +111,9 @@ view StudentTable(id: Str, students: List<RosterRow>, is_open: Bool) {
 }
 
 view InviteCard(id: Str, code: Str) {
-  var origin = window.origin
+  var origin = ""
+
+  task read_origin { @origin = window.origin }
 
   action replace_code() {
     skip if running

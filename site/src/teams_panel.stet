@@ -66,7 +66,7 @@ view FirstDraft(id: Str, obstacle: Text?) {
     <button
       class="primary"
       disabled={obstacle is not none}
-      aria-busy={@building.is_busy}
+      aria-busy={if @building.is_busy { true }}
       on.click={@building.run()}
     >
       "Build a draft"
@@ -100,7 +100,7 @@ view DraftHeader(id: Str, lineup: Lineup, obstacle: Text?) {
     <button
       class.primary={not @is_ready}
       disabled={obstacle is not none}
-      aria-busy={@building.is_busy}
+      aria-busy={if @building.is_busy { true }}
       on.click={@building.run()}
     >
       <Icon name={icons.shuffle}/>"Rerun"
