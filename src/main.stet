@@ -16,6 +16,7 @@ import ./access
 import ./matching
 import ./people
 import ./routes
+import ./secrecy  // so that its claim is proved
 import ./soundness
 import ./state { database }
 
