@@ -29,7 +29,6 @@ pub fn add(edit router: backend.Router) {
   answers.add_routes(edit router)
   board.add_routes(edit router)
   classes.add_routes(edit router)
-  drafts.add_routes(edit router)
   enrollment.add_routes(edit router)
   people.add_routes(edit router)
   pins.add_routes(edit router)
@@ -37,6 +36,10 @@ pub fn add(edit router: backend.Router) {
   reset.add_routes(edit router)
   roster.add_routes(edit router)
   teams.add_routes(edit router)
+
+  // A full class's search takes a few seconds, and longer on a slow machine.
+  router.with(http.Options { time_limit: 60s, cpu: 60s }, group => drafts.add_routes(edit group))
+
   backend.add_sign_out(edit router, database)
   router.background(() => account_mail.send_codes(database))
   router.background(() => account_mail.send_links(database))
