@@ -4,7 +4,7 @@ import server/backend { After, Tx, User }
 import ./access
 import ./matching
 import ./obstacles
-import ./state { Draft, State, database }
+import ./state { Class, Draft, State, database }
 
 // This is the same whatever the cause, since the cause may be someone's avoid list.
 const found_none = "No teams were found that keep every rule. You can try again, pin fewer students, widen the size limits or ask for more free hours."
@@ -21,10 +21,14 @@ export mutation build(user: User, id: Text) -> After<NewDraft, ()> {
 
 data NewDraft { id: Text, draft: Draft, previous: Draft? }
 
+fn NewDraft.still_fits(self, class: Class) -> Bool {
+  class.revision == @draft.revision and class.draft == @previous
+}
+
 NewDraft is backend.Change {
   fn save(self, user: User, edit db: State, edit _tx: Tx) {
     var class = access.class_to_change(db, user, @id)
-    if class.revision != @draft.revision or class.draft != @previous {
+    if not @still_fits(class) {
       fail calls.invalid("The class changed while its teams were being built. Try again.")
     }
 

@@ -1,4 +1,6 @@
+import tasks
 import server/scenarios { kill, start }
+import ../share/sizes { Sizes }
 import ./account { joined }
 import ./enrollment
 import ./main { play }
@@ -60,5 +62,40 @@ test "those who have left are out of the draft and its totals, and a newcomer is
     class.answer("ed", [1])
     class.build()
     expect class.lineup().unplaced.is_empty() and class.lineup().tally.picks == 3
+  })
+}
+
+test "an avoid that's saved during a build is either in the draft, or stops it being published" {
+  play(() => {
+    class = answered_robotics()
+    class.build()
+    avoiding = class.answering("bo", [1], avoid: ["ann"])
+    simulate(only: [], () => {
+      replies = tasks.map_index(2, i => {
+        if i == 0 {
+          class.ida.post_call(Server.drafts.build(class.id))
+        } else {
+          class.student("bo").post_call(avoiding)
+        }
+      })
+
+      expect replies[0].status() == 200
+        or replies[0].contains("changed while its teams were being built")
+      expect replies[1].status() == 200
+      expect (class.lineup().status is :out_of_date) == class.teams().has("ann bo")
+    })
+  })
+}
+
+test "a draft isn't saved over a pin or an answer that came while it was being built" {
+  var class = Class { instructor_id: "ida", title: "Robotics", sizes: Sizes {}, code: "" }
+  draft = Draft { teams: [["ann"]], revision: 0, tally: Tally {} }
+  class.draft = draft
+  built = NewDraft { id: "c", draft, previous: draft }
+  expect built.still_fits(class)
+  expect not built.still_fits(Class { ..class, revision: 1 })
+  expect not built.still_fits(Class {
+    ..class,
+    draft: Draft { ..draft, pins: Map.of(draft.teams[0], id => (copy id, 0)) },
   })
 }
