@@ -35,7 +35,7 @@ pub fn Arrangement.total(self) -> Cost {
 data Swap { student: Int, from: Int, to: Int, partner: Int? }
 
 // Makes the best swap for the least satisfied student, and so on, until no swap helps or `effort`
-// runs out. Each student who is looked at uses up one of that.
+// runs out. That counts about one for each time that a student is looked at.
 pub fn Arrangement.improve(edit self, class: Problem, edit effort: Int) {
   while effort > 0 and @least_satisfied(class, @unsettled.keys()) is some(student) {
     @unsettled.swap_remove(student)

@@ -47,11 +47,11 @@ fn deal(class: Problem, students: [Int], count: Int) -> List<List<Int>> {
   teams
 }
 
-// This much keeps the largest class to a few seconds. A small one needs far less.
+// This much keeps the largest class to a few seconds. One with few students to move needs far less.
 const max_effort = 20_000_000
 
 fn refine(class: Problem, take current: Arrangement, edit rng: Rng) -> Arrangement {
-  var effort = min(2_000 * class.people.size * class.people.size, max_effort)
+  var effort = min(2_000 * class.unpinned().size * class.people.size, max_effort)
   current.improve(class, edit effort)
   var best = current
   while effort > 0 and best.total() != (Cost {}) {

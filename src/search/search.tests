@@ -117,3 +117,11 @@ test "in a large class, few students are left without a pick" {
   expect keeps_rules(class, teams)
   expect happiness(class, teams).count(level => level == 0) <= most_left_out
 }
+
+test "when everyone is pinned, the teams are kept if they're allowed" {
+  people = List.filled(4, Person([1]))
+  var class = Problem { people, sizes: Sizes { smallest: 2, largest: 4 }, pinned: [[3, 0], [1, 2]] }
+  expect find_teams(class, 1) == class.pinned
+  class.keep_apart(1, 2)
+  expect find_teams(class, 1) is none
+}
