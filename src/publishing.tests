@@ -30,6 +30,8 @@ test "a draft can't be published after any change to the answers or the roster" 
       :removal => class.ida.send(Server.roster.remove(class.id, class.id_of("bo")))
     }
 
+    // Editing the draft doesn't make it any fresher.
+    class.pin(["cy"], class.teams().find("cy di") else never)
     expect class.lineup().status is :out_of_date
     expect class.publish() fails e and e.message.contains("changed since this draft was built")
   })

@@ -1,0 +1,103 @@
+// What is saved about a class, and what can be worked out from that.
+part of state
+
+pub type Title = Text
+  where not it.is_blank() and it.char_count() <= 100, "Enter a title of up to 100 characters."
+
+// The search for teams has to fit in one request.
+pub const max_students = 300
+
+// `name` is what they go by in this class. They have no `hours` until they've answered.
+pub data Student { name: UserName, email: Text, hours: List<Hour> = [] }
+
+pub fn Student.has_answered(self) -> Bool { not @hours.is_empty() }
+
+// The classmates that a student would like to join, and to avoid.
+pub data Wishes { picks: Named = [], avoid: Named = [] }
+
+// How well a draft does by the class's picks. A picker is helped if they get any of theirs.
+pub data Tally { pickers: Int = 0, pickers_helped: Int = 0, picks: Int = 0, picks_granted: Int = 0 }
+
+pub data Draft {
+  teams: List<List<Text>>,  // user ids
+  revision: Int,            // the class's, when this was built
+  tally: Tally,
+
+  // The place in `teams` of each pinned student, which may not be where the search put them.
+  pins: Map<Text, Int> = Map(),
+}
+
+// This is false from when a student is moved until the next rerun.
+pub fn Draft.follows_pins(self) -> Bool {
+  @pins.all((id, place) => @teams.get(place) is some(team) and team.has(id))
+}
+
+pub data Class {
+  instructor_id: Text,
+  title: Title,
+  sizes: Sizes,
+  code: Text,
+  students: Map<Text, Student> = Map(),  // by user id
+
+  // This goes up whenever the roster, the size limits or anyone's answers change.
+  revision: Int = 0,
+  draft: Draft? = none,
+  is_published: Bool = false,
+}
+
+pub type Stage = collecting | drafted | published
+
+pub fn Class.stage(self) -> Stage {
+  if @is_published { :published } else if @draft is none { :collecting } else { :drafted }
+}
+
+pub fn Class.hours_of(self, student_id: Str) -> List<Hour> {
+  @students.get(student_id)?.hours else []
+}
+
+// How many students are free at each hour of the week.
+pub fn Class.count_free(self) -> List<Int> {
+  var counts = List.filled(week.hours_a_week, 0)
+  for _, student in @students {
+    for hour in student.hours { counts[hour] += 1 }
+  }
+
+  counts
+}
+
+pub fn Class.shared_hours(self, team: [Text]) -> List<Hour> {
+  // Nobody is told to meet at an hour that they didn't tick, and no hour that suits all is missed.
+  claim every hour: Hour {
+    result.has(hour)
+      == (team.size > 0 and every id in team {
+        @students.get(id) is some(student) and student.hours.has(hour)
+      })
+  }
+
+  first = team.first() else return []
+  @hours_of(first).filter(hour => team.all(id => @is_free(id, hour)))
+}
+
+fn Class.is_free(self, student_id: Str, hour: Hour) -> Bool {
+  @students.get(student_id) is some(student) and student.hours.has(hour)
+}
+
+// The draft's teams, with pinned students moved to theirs, and without those who have left.
+pub fn Class.seating(self) -> List<List<Text>> {
+  draft = @draft else return []
+  var teams = @pinned_by_team()
+  for team, built in draft.teams {
+    teams[team] += built.filter(id => @students.has(id) and not draft.pins.has(id))
+  }
+
+  teams
+}
+
+// Has a list for each of the draft's teams.
+pub fn Class.pinned_by_team(self) -> List<List<Text>> {
+  draft = @draft else return []
+  List.filled_by(
+    draft.teams.size,
+    team => @students.keys().filter(id => draft.pins.get(id) == team),
+  )
+}
