@@ -77,6 +77,8 @@ test "a student's answers are saved despite a lost reply, and shown again" with 
     tab.click("Tue 10 am")
     name_classmate(tab, "Classmates to join", "bo")
     tab.click("Open my private list")
+    tab.type("Classmates to avoid", "bo")
+    expect tab.count(css("[role=option]"), showing: "bo") == 0
     name_classmate(tab, "Classmates to avoid", "cy")
     expect tab.is_visible("Not saved yet")
 

@@ -46,6 +46,7 @@ test "the instructor sees who has answered, and when the class is free" with tes
     expect tab.texts(css("td:nth-child(2)")) == ["3 hours", "No answer yet", "1 hour"]
     expect tab.is_visible(role(:img, "Tue 10 am: 2 free"))
       and tab.texts(css(".heat")).join("") == "121"
+    expect tab.texts(css(".week"))[0].contains("Sun 8 am 9 am 1 10 am 2 11 am")
     tab.click("Copy addresses to remind")
     expect tab.copied() == "bo@example.com"
   })

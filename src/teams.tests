@@ -39,6 +39,9 @@ test "a student's form gives way to their team, until the class is reopened" wit
     expect tab.count(css(".shared")) == 2 and tab.count(css(".shared[data-tip='Mon 10 am']")) == 1
     expect shown_teams(tab)
       == ["cy di: Mon 9 am–10 am, Tue 10 am–12 pm, Wed 10 am–11 am", "ann bo: Mon 9 am–11 am"]
+    expect tab.texts(css("[data-team='2'] .status")) == ["Yours"]
+    tab.click("Copy email addresses")
+    expect tab.copied() == "ann@example.com, bo@example.com"
     expect not tab.is_visible("Save answers") and not tab.is_visible("Leave class")
 
     office = open_teams(class)
