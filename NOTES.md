@@ -4,7 +4,7 @@
 - **Pins can hint at an avoided pair.** An instructor who pins two students together, and is told that no teams were found, can guess that one of them avoids the other. Pins and "no avoided pair" can't both exist without this. The app never gives that as the reason, and acts the same whichever of the two asked. Students are told so. Should pins be limited?
 - **What about a student who never answers?** They have no free hours, so no team of theirs has a common one. The app doesn't invent hours: there's no draft until they answer or the instructor removes them.
 - **May answers change after publishing?** Here they can't, since the published teams might then break a rule. The instructor has to reopen the class, which takes the teams down.
-- **May the instructor see whom a student would like to join?** The brief says "privately", so here they only get totals for the class. In a very small class, or over many reruns, totals can give a pick away.
+- **May the instructor see whom a student would like to join?** The brief says "privately", so here they only get totals for the class. In a very small class, or compared across reruns with different pins, totals can give a pick away.
 
 ## Rules that always hold
 1. Published teams have every student of the class on exactly one team, and nobody else.
@@ -17,6 +17,7 @@
 8. Only a student can put themselves in a class, or give their answers.
 9. Only an instructor starts a class, and only that instructor can change its settings, draft, pin, publish, reopen or delete it.
 10. A rerun keeps pinned students in place, and teams that ignore a pin can't be published.
+11. A student's answers are deleted when they leave or are removed, or when their class is deleted.
 
 | Who | May see | May do |
 |-|-|-|
@@ -32,9 +33,10 @@
 - A student ticks at least one hour, and names up to five classmates to join (their *picks*) and five to avoid. Nobody can be on both lists.
 - No two students in a class go by the same name, so that nobody avoids the wrong person.
 - Saving answers as they were doesn't put a draft out of date. The instructor isn't told whose answers changed.
-- A student who leaves or is removed loses their answers. They stay on other people's lists, so leaving and coming back doesn't get round an avoid.
+- A student who leaves stays on other people's lists, so leaving and coming back doesn't get round an avoid.
 - A removed student can come back with the code, until the instructor replaces it.
 - The least satisfied student is the one with the fewest of their picks on their team, among those who are missing any. So one student's first pick counts for more than any number of second picks. Ties go to teams with more shared hours, up to three.
 - The search is limited, so "found none" doesn't mean that none exists. Each rerun starts afresh for everyone who isn't pinned. One that finds nothing leaves the last draft as it was.
 - Moving a student pins them in their new team, and the draft then needs a rerun. Unpinning them first puts them back.
 - A pinned team keeps its number, unless a rerun makes too few teams for that.
+- An instructor who loses that role can't open their classes until it's given back. Their students still can.

@@ -75,7 +75,13 @@ export mutation delete(user: User, edit db: State, seen: Seen<TaughtClass>) {
   class = access.class_taught(db, user, id)
   seen.check_unchanged(TaughtClass(id, class))
   db.classes.remove(id)
-  for student_id in class.students.keys() { db.wishes.remove((id, student_id)) }
+  for student_id, _ in class.students {
+    invariant every other, _ in class.students {
+      _rest.has(other) or not db.wishes.has((id, other))
+    }
+
+    db.wishes.remove((id, student_id))
+  }
 }
 
 fn check_sizes(sizes: Sizes) {

@@ -41,6 +41,14 @@ fn may_change_wishes(after: State, user_id: Str, key: (Text, Text), row: Private
   is_enrolled and author_id == user_id and saved.owner == user_id
 }
 
+fn erases_leavers_wishes(after: State, id: Str, old_class: Class?, new_class: Class?) -> Bool {
+  was = old_class else return true
+  was.students.all((student_id, _) => {
+    (new_class is some(now) and now.students.has(student_id))
+      or not after.wishes.has((id, student_id))
+  })
+}
+
 // ## Noticing changes
 
 fn counts_changes(old_class: Class?, new_class: Class?) -> Bool {

@@ -90,6 +90,14 @@ pub State is saved_state.Stored {
     kept_own_wishes = tx.keeps_rule("only its author can change a list", are_own_wishes)
     proved require kept_own_wishes
 
+    are_erased = classes.all_changes(
+      before.classes,
+      (id, was, now) => erases_leavers_wishes(after, id, was, now),
+    )
+    kept_erased =
+      tx.keeps_rule("a student's lists are deleted when they leave, or their class is", are_erased)
+    proved require kept_erased
+
     is_counted = classes.all_changes(before.classes, (_, was, now) => counts_changes(was, now))
       and wishes.all_changes(before.wishes, (key, _, _) => has_moved_on(before, after, key.0))
     kept_counted = tx.keeps_rule(

@@ -103,6 +103,17 @@ test "an instructor can't drop an avoid list and keep its author" {
   })
 }
 
+test "a student's lists are deleted when they leave, or their class is" {
+  var before = sample()
+  before.put_avoid("ann", "bo")
+  expect not is_allowed(before, "ida", db => db.classes.remove("c"))
+  expect not is_allowed(
+    before,
+    "ann",
+    db => db.revise(it => it.students.retain((id, _) => id != "ann")),
+  )
+}
+
 test "no change to answers, the roster or the size limits goes unnoticed" {
   expect not is_allowed(sample(), "ann", db => db.put_avoid("ann", "bo"))
   expect not is_allowed(sample(), "ann", db => db.edit_class(it => it.students["ann"] = Student {
