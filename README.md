@@ -24,7 +24,7 @@ These are proved too:
 - Replacing someone else's lists changes nothing in what any of the eight queries about classes returns (src/secrecy.stet). The compiler also checks that only three named functions can open a list. This doesn't cover mutations, and a draft does depend on the lists, so see the first question in NOTES.md.
 
 ## What's only tested
-- **The search.** On 200 small classes it does as well for the least satisfied as trying every split does. On a large one it may miss better teams, or the only possible ones. A full class of 300 takes about four seconds, and with random picks and hours, about one student in twenty gets none of their picks.
+- **The search.** On 200 small classes it does as well for the least satisfied as trying every split does. On a large one it may miss better teams, or the only possible ones. A full class of 300 takes about four seconds, and in test/large_class.py, whose picks and hours are random, about one student in twenty gets none of their picks.
 - **That a good draft can be published,** that a rerun keeps pins, and that people are shown the teams that were saved.
 - **That no reply tells others which of a pair avoids the other,** and who may read a roster, a draft or an email address.
 - **Every screen,** along with stale screens, simultaneous saves, lost replies and restarts.
@@ -34,7 +34,7 @@ These are proved too:
 - src/search/ finds teams, and src/matching.stet gives it a class's answers.
 - site/src/ is the page, and share/ is what both sides use.
 
-The page uses Stet's look, data table, sortable board, MultiSelect, tabs, dialogs, toasts, tooltips, avatars and icons. The week's grid isn't a data table, since its cells are toggles to paint by dragging and not records to sort. There are no menus, since each row has only one button.
+The page uses Stet's look, data table, sortable board, MultiSelect, tabs, menus, dialogs, toasts, tooltips, avatars and icons. The week's grid isn't a data table, since its cells are toggles to paint by dragging and not records to sort.
 
 ## Putting it online
 Stet's pages are experimental, and `stet doc KNOWN.pages` lists their known bugs.

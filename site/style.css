@@ -13,6 +13,7 @@ body { background: color-mix(in oklab, var(--primary) 3.5%, var(--background)) }
   padding: 0;
   list-style: none;
 }
+.cards + .card { margin-top: 2rem }
 .cards:empty { display: none }
 .pair { display: grid; grid-template-columns: 1fr 1fr; gap: 1rem }
 .short-form { max-width: 32rem }

@@ -34,10 +34,10 @@ test "only staff can tell what a member's email address is" with scenarios {
   })
 }
 
-test "nobody else can tell whom a student has named" with scenarios {
+test "while answers come in, nobody else can tell whom a student has named" with scenarios {
   set_time_limit(10m)
   two_worlds.run(play, worlds => {
-    class = robotics(["ann", "bo", "cy"])
+    class = robotics(["ann", "bo", "cy"], sizes: Sizes { smallest: 2, largest: 3 })
     (ann, admin) = (class.student("ann"), signed_in("admin"))
     naming_both = class.answering("ann", [1], picks: ["cy"], avoid: ["bo"])
     naming_nobody = class.answering("ann", [1])
@@ -49,6 +49,10 @@ test "nobody else can tell whom a student has named" with scenarios {
     )
 
     class.answer("bo", [1], picks: ["ann"])
+
+    // Cy hasn't answered, so there's no draft. The next test has one.
+    expect class.build() fails e and e.message.starts_with("cy hasn't answered")
+    expect class.pin(["ann", "bo"], 0) fails e and e.message == "Build a draft first."
   })
 }
 
