@@ -18,13 +18,21 @@ pub data Wishes { picks: Named = [], avoid: Named = [] }
 // How well a draft does by the class's picks. A picker is helped if they get any of theirs.
 pub data Tally { pickers: Int = 0, pickers_helped: Int = 0, picks: Int = 0, picks_granted: Int = 0 }
 
-pub data Draft {
-  teams: List<List<Text>>,  // user ids
-  revision: Int,            // the class's, when this was built
-  tally: Tally,
+// Other modules can only change a draft's pins, so they can't give old teams a new revision.
+pub type Draft {
+  pub readonly teams: List<List<Text>>,  // user ids
+  pub readonly revision: Int,            // the class's, when this was built
+  pub readonly tally: Tally,
 
   // The place in `teams` of each pinned student, which may not be where the search put them.
-  pins: Map<Text, Int> = Map(),
+  pub pins: Map<Text, Int> = Map(),
+}
+
+pub Draft is store.Row
+
+// main.stet lets only the search call this.
+pub fn Draft.new(class: Class, take teams: List<List<Text>>, tally: Tally) -> Draft {
+  Draft { teams, revision: class.revision, tally }
 }
 
 // This is false from when a student is moved until the next rerun.

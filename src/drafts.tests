@@ -89,13 +89,11 @@ test "an avoid that's saved during a build is either in the draft, or stops it b
 
 test "a draft isn't saved over a pin or an answer that came while it was being built" {
   var class = Class { instructor_id: "ida", title: "Robotics", sizes: Sizes {}, code: "" }
-  draft = Draft { teams: [["ann"]], revision: 0, tally: Tally {} }
+  draft = Draft(class, [["ann"]], Tally {})
   class.draft = draft
   built = NewDraft { id: "c", draft, previous: draft }
   expect built.still_fits(class)
   expect not built.still_fits(Class { ..class, revision: 1 })
-  expect not built.still_fits(Class {
-    ..class,
-    draft: Draft { ..draft, pins: Map.of(draft.teams[0], id => (copy id, 0)) },
-  })
+  if edit class.draft is some(saved) { saved.pins["ann"] = 0 }
+  expect not built.still_fits(class)
 }

@@ -28,6 +28,9 @@ claim never uses private_rows.read_as except [
   soundness.keeps_apart,
 ]
 
+// Only a search of a class's answers can make a draft that has their revision.
+claim never uses state.Draft.new except [matching.propose]
+
 fn main() {
   system.private_file_modes()  // so that this machine's other users can't read what it saves
   host = settings.host("HOST") else "127.0.0.1"

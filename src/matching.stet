@@ -8,6 +8,10 @@ import ./state { Class, Draft, State, Tally }
 
 // Returns none if the search found no teams.
 pub fn propose(db: State, id: Str, class: Class, seed: Int) -> Draft? {
+  // The lists come from the same moment as the class, and the draft has that moment's revision.
+  proved require db.classes.row(id) is some(saved) and identical(saved, class)
+  claim if succeeds and result is some(built) { built.revision == class.revision }
+
   ids = Set.of(class.students.keys())
   puzzle = problem_for(db, id, class, ids)
 
@@ -17,12 +21,9 @@ pub fn propose(db: State, id: Str, class: Class, seed: Int) -> Draft? {
   numbered = try found
   pinned = class.pinned_by_team()
   teams = keep_places(numbered.map(team => team.map(student => copy ids.key_at(student))), pinned)
-  Draft {
-    teams,
-    revision: class.revision,
-    tally: tally(puzzle, numbered),
-    pins: pins_in(teams, pinned),
-  }
+  var draft = Draft(class, teams, tally(puzzle, numbered))
+  draft.pins = pins_in(draft.teams, pinned)
+  draft
 }
 
 // A student's number in the problem is their position in `ids`. Anyone who has left has none.

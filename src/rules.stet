@@ -63,6 +63,26 @@ fn has_moved_on(before: State, after: State, class_id: Str) -> Bool {
   now.revision > was.revision
 }
 
+// ## Drafting
+
+// Returns the class's draft, unless it had that one before and at most the pins have changed.
+fn new_draft(old_class: Class?, now: Class) -> read Draft? {
+  from now
+
+  draft = try now.draft
+  earlier = old_class?.draft else return draft
+  is_same = draft.teams == earlier.teams and draft.revision == earlier.revision
+  if is_same { none } else { draft }
+}
+
+// A draft with a later revision would come to look fresh as answers changed, and so would one that
+// was saved along with a change to them.
+fn drafts_from_saved_answers(old_class: Class?, new_class: Class?) -> Bool {
+  now = new_class else return true
+  draft = new_draft(old_class, now) else return true
+  old_class is some(was) and draft.revision == was.revision and now.revision == was.revision
+}
+
 // ## Publishing
 
 fn publishes_only_fresh(old_class: Class?, new_class: Class?) -> Bool {

@@ -106,6 +106,11 @@ pub State is saved_state.Stored {
     )
     proved require kept_counted
 
+    is_dated =
+      classes.all_changes(before.classes, (_, was, now) => drafts_from_saved_answers(was, now))
+    kept_dated = tx.keeps_rule("a new draft has the revision of answers that are saved", is_dated)
+    proved require kept_dated
+
     is_fresh = classes.all_changes(before.classes, (_, was, now) => publishes_only_fresh(was, now))
     kept_fresh = tx.keeps_rule("a draft that's out of date isn't published", is_fresh)
     proved require kept_fresh

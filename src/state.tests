@@ -126,13 +126,43 @@ test "no change to answers, the roster or the size limits goes unnoticed" {
   expect not is_allowed(sample(), "ida", db => db.edit_class(it => it.revision -= 1))
 }
 
-// ## Publishing
+// ## Drafting
 
-fn drafted(teams: List<List<Text>> = [["ann", "bo"], ["cy", "di"]]) -> State {
+const pairs: List<List<Text>> = [["ann", "bo"], ["cy", "di"]]
+const other_pairs: List<List<Text>> = [["ann", "cy"], ["bo", "di"]]
+
+fn State.put_draft(edit self, teams: List<List<Text>>, revision: Int = 0) {
+  @edit_class(it => it.draft = Draft { teams, revision, tally: Tally {} })
+}
+
+fn drafted(teams: List<List<Text>> = pairs) -> State {
   var db = sample()
-  db.edit_class(it => it.draft = Draft { teams, revision: 0, tally: Tally {} })
+  db.put_draft(teams)
   db
 }
+
+test "a new draft has the revision of answers that are saved" {
+  var before = each(sample(), drafted())
+  before.revise(_ => {})
+  revision = each(0, 1, 2)
+  expect is_allowed(before, "ida", db => db.put_draft(other_pairs, revision: revision))
+    == (revision == 1)
+}
+
+test "a change to the class can't bring its draft along to the new revision" {
+  expect not is_allowed(drafted(), "ida", db => {
+    db.revise(it => it.sizes.largest = 9)
+    db.put_draft(pairs, revision: 1)
+  })
+}
+
+test "a class doesn't start with a draft" {
+  var class = Class { instructor_id: "ida", title: "Optics", sizes: Sizes {}, code: "B" }
+  class.draft = Draft(class, pairs, Tally {})
+  expect not is_allowed(sample(), "ida", db => db.classes.put("d", class))
+}
+
+// ## Publishing
 
 fn can_publish(before: State, user_id: Str = "ida") -> Bool {
   is_allowed(before, user_id, db => db.edit_class(it => it.is_published = true))
