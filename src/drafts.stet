@@ -4,6 +4,7 @@ import server/backend { After, Tx, User }
 import ./access
 import ./matching
 import ./obstacles
+import ./soundness
 import ./state { Class, Draft, State, database }
 
 // This is the same whatever the cause, since the cause may be someone's avoid list.
@@ -27,10 +28,21 @@ fn NewDraft.still_fits(self, class: Class) -> Bool {
 
 NewDraft is backend.Change {
   fn save(self, user: User, edit db: State, edit _tx: Tx) {
+    // `State.rules` says this too, but can't tell a rerun that finds the same teams from a pin.
+    claim if succeeds {
+      (old db).classes.row(@id) is some(was)
+        and db.classes.row(@id) is some(now)
+        and now.draft is some(saved)
+        and soundness.keeps_pins(was, saved)
+    }
+
     var class = access.class_to_change(db, user, @id)
     if not @still_fits(class) {
       fail calls.invalid("The class changed while its teams were being built. Try again.")
     }
+
+    if not soundness.is_sound(db.wishes, @id, class, @draft) { panic("the search broke a rule") }
+    if not soundness.keeps_pins(class, @draft) { panic("the search ignored a pin") }
 
     class.draft = @draft
     db.classes.put(@id, class)

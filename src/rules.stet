@@ -83,6 +83,12 @@ fn drafts_from_saved_answers(old_class: Class?, new_class: Class?) -> Bool {
   old_class is some(was) and draft.revision == was.revision and now.revision == was.revision
 }
 
+fn drafts_only_sound(after: State, id: Str, old_class: Class?, new_class: Class?) -> Bool {
+  (some(was), some(now)) = (old_class, new_class) else return true
+  draft = new_draft(old_class, now) else return true
+  soundness.is_sound(after.wishes, id, was, draft) and soundness.keeps_pins(was, draft)
+}
+
 // ## Publishing
 
 fn publishes_only_fresh(old_class: Class?, new_class: Class?) -> Bool {

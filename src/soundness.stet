@@ -1,4 +1,4 @@
-// What has to be true of published teams. The search only proposes teams, and these checks decide.
+// What has to be true of a draft. The search only proposes teams, and these checks decide.
 import server/private_rows { Private }
 import server/store
 import ../share/week { Hour }
@@ -74,4 +74,51 @@ pub fn keeps_apart(wishes: WishTable, id: Str, team: [Text]) -> Bool {
     lists = stored.read(private_rows.read_as(stored.owner)) else never
     not lists.avoid.any(avoided => team.has(avoided))
   })
+}
+
+// Whether `rerun` keeps the pins of the draft that the class has now.
+pub fn keeps_pins(class: Class, rerun: Draft) -> Bool {
+  // No student gains a pin, or loses one.
+  claim if result {
+    every student: Text { rerun.pins.has(student) == (pinned_to(class, student) is not none) }
+  }
+
+  // A pinned student is on the team of that number, if there are still so many teams.
+  claim if result {
+    every student: Text {
+      if pinned_to(class, student) is some(place) and rerun.teams.get(place) is some(team) {
+        team.has(student)
+      }
+    }
+  }
+
+  // Even if there aren't, those pinned together share a team, and those pinned apart don't.
+  claim if result {
+    every one: Text, other: Text {
+      if pinned_to(class, one) is some(place) and pinned_to(class, other) is some(other_place) {
+        rerun.pins.get(one) is some(new_place)
+          and rerun.teams.get(new_place) is some(team)
+          and team.has(one)
+          and (rerun.pins.get(other) == new_place) == (other_place == place)
+      }
+    }
+  }
+
+  draft = class.draft else return rerun.pins.is_empty()
+  pinned = class.students.keys().filter(id => draft.pins.has(id))
+  rerun.follows_pins()
+    and rerun.pins.all((id, _) => class.students.has(id) and draft.pins.has(id))
+    and pinned.all(id => {
+      (some(was), some(now)) = (draft.pins.get(id), rerun.pins.get(id)) else return false
+      (now == was or was >= rerun.teams.size)
+        and pinned.all(other => (draft.pins.get(other) == was) == (rerun.pins.get(other) == now))
+    })
+}
+
+spec fn pinned_to(class: Class, student: Str) -> Int? {
+  if class.students.has(student) and class.draft is some(draft) {
+    draft.pins.get(student)
+  } else {
+    none
+  }
 }

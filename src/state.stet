@@ -111,6 +111,12 @@ pub State is saved_state.Stored {
     kept_dated = tx.keeps_rule("a new draft has the revision of answers that are saved", is_dated)
     proved require kept_dated
 
+    is_good_draft =
+      classes.all_changes(before.classes, (id, was, now) => drafts_only_sound(after, id, was, now))
+    kept_good_draft =
+      tx.keeps_rule("a new draft is fit to publish, and keeps the last one's pins", is_good_draft)
+    proved require kept_good_draft
+
     is_fresh = classes.all_changes(before.classes, (_, was, now) => publishes_only_fresh(was, now))
     kept_fresh = tx.keeps_rule("a draft that's out of date isn't published", is_fresh)
     proved require kept_fresh

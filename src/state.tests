@@ -162,6 +162,44 @@ test "a class doesn't start with a draft" {
   expect not is_allowed(sample(), "ida", db => db.classes.put("d", class))
 }
 
+test "a new draft is fit to publish" {
+  var before = sample()
+  before.put_avoid("ann", "cy")
+  teams: List<List<Text>> = each(pairs, other_pairs, [["ann", "bo"]], [["ann"], ["bo", "cy", "di"]])
+  expect is_allowed(before, "ida", db => db.put_draft(teams)) == (teams == pairs)
+}
+
+fn State.pin(edit self, pins: [(Str, Int)]) {
+  @edit_class(it => if edit it.draft is some(draft) {
+    for (student_id, team) in pins { draft.pins[student_id] = team }
+  })
+}
+
+// The rerun puts Ann and Cy on team 0, and Bo and Di on team 1.
+fn can_rerun(old_pins: [(Str, Int)], new_pins: [(Str, Int)]) -> Bool {
+  var before = drafted(teams: [["ann"], ["bo"], ["cy"], ["di"]])
+  before.pin(old_pins)
+  is_allowed(before, "ida", db => {
+    db.put_draft(other_pairs)
+    db.pin(new_pins)
+  })
+}
+
+test "a rerun doesn't move a pinned student, drop a pin or add one" {
+  expect can_rerun([("bo", 1)], [("bo", 1)])
+  expect not can_rerun([("bo", 0)], [("bo", each(0, 1))])
+  expect not can_rerun([("bo", 1)], [])
+  expect not can_rerun([], [("bo", 1)])
+}
+
+test "a rerun drops the pin of someone who has left" { expect can_rerun([("ed", 0)], []) }
+
+test "a rerun with fewer teams renumbers pinned groups, but doesn't split or merge them" {
+  expect can_rerun([("ann", 2), ("cy", 2), ("bo", 3)], [("ann", 0), ("cy", 0), ("bo", 1)])
+  expect not can_rerun([("ann", 2), ("bo", 2)], [("ann", 0), ("bo", 1)])
+  expect not can_rerun([("ann", 0), ("cy", 2)], [("ann", 0), ("cy", 0)])
+}
+
 // ## Publishing
 
 fn can_publish(before: State, user_id: Str = "ida") -> Bool {
