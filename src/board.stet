@@ -18,11 +18,21 @@ pub data Lineup { status: Status, teams: List<BoardTeam>, unplaced: List<Text>, 
 pub data Board { obstacle: Text?, lineup: Lineup? }
 
 export query get(user: User, db: State, id: Text) -> Board {
+  // Only its instructor gets an answer.
+  claim if succeeds { db.classes.row(id)?.instructor_id == user.id }
+
+  // Once it's published, they're shown the same teams as the students are.
+  claim if succeeds and db.is_valid() and db.classes.row(id) is some(saved) and saved.is_published {
+    result.lineup is some(shown) and shows_draft(shown.teams, saved)
+  }
+
   class = access.class_taught(db, user, id)
   Board { obstacle: obstacles.first(class), lineup: class.draft.map(draft => Lineup(class, draft)) }
 }
 
 pub fn Lineup.new(class: Class, draft: Draft) -> Lineup {
+  claim if class.is_seated() { shows_draft(result.teams, class) }
+
   teams = class.seating()
   unplaced = class.students.filter((id, _) => not teams.any(team => team.has(id)))
   Lineup {
@@ -40,10 +50,45 @@ fn status_of(class: Class, draft: Draft) -> Status {
 }
 
 fn BoardTeam.new(class: Class, draft: Draft, team: [Text]) -> BoardTeam {
+  claim if every id in team { class.students.has(id) } { shows(result, class, team) }
+
   seats = team.filter_map(id => {
     student = try class.students.get(id)
     Seat { id, name: student.name, email: student.email, is_pinned: draft.pins.has(id) }
   })
 
   BoardTeam { seats, hours: class.shared_hours(team) }
+}
+
+// ## What the claims mean
+
+spec fn shows_draft(shown: [BoardTeam], class: Class) -> Bool {
+  class.draft is some(draft)
+    and shown.size == draft.teams.size
+    and every place, ids in draft.teams { shows(shown[place], class, ids) }
+}
+
+spec fn shows(shown: BoardTeam, class: Class, ids: [Text]) -> Bool {
+  opaque
+
+  shown.seats.size == ids.size
+    and (every id in ids {
+      any seat in shown.seats { seat.id == id }
+    })
+    and (every seat in shown.seats {
+      ids.has(seat.id)
+        and class.students.get(seat.id) is some(student)
+        and seat.name == student.name
+        and seat.email == student.email
+    })
+    and every hour: Hour { shown.hours.has(hour) == class.can_meet(ids, hour) }
+}
+
+proof fn order_is_ignored(shown: BoardTeam, class: Class, ids: [Text], reordered: [Text]) {
+  about shows(shown, class, ids), is_permutation(ids, reordered)
+  claim if is_permutation(ids, reordered) and shows(shown, class, ids) {
+    shows(shown, class, reordered)
+  }
+
+  permutation_has_same_items(ids, reordered)
 }

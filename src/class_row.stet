@@ -37,6 +37,9 @@ pub fn Draft.new(class: Class, take teams: List<List<Text>>, tally: Tally) -> Dr
 
 // This is false from when a student is moved until the next rerun.
 pub fn Draft.follows_pins(self) -> Bool {
+  claim result
+    == every student, place in @pins { 0 <= place < @teams.size and @teams[place].has(student) }
+
   @pins.all((id, place) => @teams.get(place) is some(team) and team.has(id))
 }
 
@@ -75,27 +78,54 @@ pub fn Class.count_free(self) -> List<Int> {
 
 pub fn Class.shared_hours(self, team: [Text]) -> List<Hour> {
   // Nobody is told to meet at an hour that they didn't tick, and no hour that suits all is missed.
-  claim every hour: Hour {
-    result.has(hour)
-      == (team.size > 0 and every id in team {
-        @students.get(id) is some(student) and student.hours.has(hour)
-      })
-  }
+  claim every hour: Hour { result.has(hour) == @can_meet(team, hour) }
 
   first = team.first() else return []
   @hours_of(first).filter(hour => team.all(id => @is_free(id, hour)))
+}
+
+pub spec fn Class.can_meet(self, team: [Text], hour: Hour) -> Bool {
+  team.size > 0 and every id in team {
+    @students.get(id) is some(student) and student.hours.has(hour)
+  }
 }
 
 fn Class.is_free(self, student_id: Str, hour: Hour) -> Bool {
   @students.get(student_id) is some(student) and student.hours.has(hour)
 }
 
+// The draft's teams have each student once and nobody else, and no pin moves anyone.
+pub spec fn Class.is_seated_by(self, draft: Draft) -> Bool {
+  (every student, _ in @students {
+    draft.teams.sum(team => team.count(it => it == student)) == 1
+  })
+    and (every team in draft.teams {
+      every member in team { @students.has(member) }
+    })
+    and every student, place in draft.pins {
+      0 <= place < draft.teams.size and draft.teams[place].has(student)
+    }
+}
+
 // The draft's teams, with pinned students moved to theirs, and without those who have left.
 pub fn Class.seating(self) -> List<List<Text>> {
+  // A draft that can be published is shown with just the teams that were checked.
+  claim if @draft is some(saved) and @is_seated_by(saved) {
+    result.size == saved.teams.size
+      and every place, checked in saved.teams { is_permutation(result[place], checked) }
+  }
+
   draft = @draft else return []
   var teams = @pinned_by_team()
   for team, built in draft.teams {
-    teams[team] += built.filter(id => @students.has(id) and not draft.pins.has(id))
+    invariant teams.size == draft.teams.size
+    invariant every later in team..teams.size { teams[later] == @pinned_to(draft, later) }
+    invariant if @is_seated_by(draft) {
+      every done in 0..team { is_permutation(teams[done], draft.teams[done]) }
+    }
+
+    teams[team] += @not_pinned(draft, built)
+    proof pins_move_nobody(self, draft, team)
   }
 
   teams
@@ -104,8 +134,13 @@ pub fn Class.seating(self) -> List<List<Text>> {
 // Has a list for each of the draft's teams.
 pub fn Class.pinned_by_team(self) -> List<List<Text>> {
   draft = @draft else return []
-  List.filled_by(
-    draft.teams.size,
-    team => @students.keys().filter(id => draft.pins.get(id) == team),
-  )
+  List.filled_by(draft.teams.size, team => @pinned_to(draft, team))
+}
+
+fn Class.pinned_to(self, draft: Draft, team: Int) -> List<Text> {
+  @students.keys().filter(id => draft.pins.get(id) == team)
+}
+
+fn Class.not_pinned(self, draft: Draft, built: [Text]) -> List<Text> {
+  built.filter(id => @students.has(id) and not draft.pins.has(id))
 }

@@ -109,3 +109,34 @@ fn leaves_published_alone(old_class: Class?, new_class: Class?) -> Bool {
   (some(was), some(now)) = (old_class, new_class) else return true
   not (was.is_published and now.is_published) or was == now
 }
+
+// ## What's true of every saved state
+
+// The claims about what people are shown start from this.
+pub spec fn State.is_valid(self) -> Bool {
+  every id: Text {
+    if @classes.row(id) is some(class) and class.is_published { class.is_seated() }
+  }
+}
+
+pub spec fn Class.is_seated(self) -> Bool {
+  opaque
+
+  @draft is some(draft) and @is_seated_by(draft)
+}
+
+pub proof fn new_state_is_valid() { claim State {}.is_valid() }
+
+fn State.has_only_sound_teams(self) -> Bool {
+  claim if result { @is_valid() }
+
+  @classes.all().to_list().all(((id, class)) => is_sound_if_published(self, id, class))
+}
+
+fn is_sound_if_published(db: State, id: Str, class: Class) -> Bool {
+  claim if result and class.is_published { class.is_seated() }
+
+  if not class.is_published { return true }
+  draft = class.draft else return false
+  draft.follows_pins() and soundness.is_sound(db.wishes, id, class, draft)
+}

@@ -80,7 +80,9 @@ pub fn keeps_apart(wishes: WishTable, id: Str, team: [Text]) -> Bool {
 pub fn keeps_pins(class: Class, rerun: Draft) -> Bool {
   // No student gains a pin, or loses one.
   claim if result {
-    every student: Text { rerun.pins.has(student) == (pinned_to(class, student) is not none) }
+    every student: Text {
+      rerun.pins.has(student) == (pinned_to(class, student) is not none)
+    }
   }
 
   // A pinned student is on the team of that number, if there are still so many teams.

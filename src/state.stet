@@ -1,6 +1,7 @@
 // What the server saves, and the rules that it follows. Rows are held in memory, and each change is
 // synced to a log on disk before the reply is sent.
 part class_row
+part proofs/seating
 part rules
 
 import server/members
@@ -133,5 +134,13 @@ pub State is saved_state.Stored {
       classes.all_changes(before.classes, (_, was, now) => leaves_published_alone(was, now))
     kept_fixed = tx.keeps_rule("a published class doesn't change", is_fixed)
     proved require kept_fixed
+  }
+
+  // The rules never see rows that a backup or another release has left. A start tests those here,
+  // with an empty `before`.
+  fn invariants(before: State, after: State, edit checks: saved_state.Checks) {
+    are_sound = before.classes.size() > 0 or after.has_only_sound_teams()
+    checks.guard_rule("all published teams are sound, and follow their pins", are_sound)
+    proved require if before.is_valid() and are_sound and checks.have_passed() { after.is_valid() }
   }
 }

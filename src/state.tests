@@ -251,3 +251,19 @@ test "a published class doesn't change" {
     db.revise(_ => {})
   })
 }
+
+test "a start refuses published teams that no change could have saved" {
+  var db = drafted()
+  db.edit_class(it => it.is_published = true)
+  expect db.has_only_sound_teams()
+  match each(0..4) {
+    0 => db.edit_class(it => it.draft = none)
+    1 => db.edit_class(it => it.students["ed"] = someone)
+    2 => db.put_avoid("ann", "bo")
+    else => db.pin([("ann", 1)])
+  }
+
+  expect not db.has_only_sound_teams()
+  db.edit_class(it => it.is_published = false)
+  expect db.has_only_sound_teams()
+}
