@@ -5,6 +5,7 @@ import ../share/sizes { Sizes }
 import ./access
 import ./codes
 import ./enrollment { TakenClass }
+import ./soundness { WishTable }
 import ./state { Class, Stage, State, Title }
 
 pub data Settings { title: Title, sizes: Sizes }
@@ -46,9 +47,9 @@ export mutation start(_user: User, settings: Settings) -> After<NewClass, Text> 
   After(NewClass { settings, code: codes.draw() })
 }
 
-data NewClass { settings: Settings, code: Text }
+pub data NewClass { settings: Settings, code: Text }
 
-NewClass is backend.Change {
+pub NewClass is backend.Change {
   fn save(self, user: User, edit db: State, edit tx: Tx) -> Text {
     access.check_may_teach(user)
     Settings { title, sizes } = @settings
@@ -75,12 +76,23 @@ export mutation delete(user: User, edit db: State, seen: Seen<TaughtClass>) {
   class = access.class_taught(db, user, id)
   seen.check_unchanged(TaughtClass(id, class))
   db.classes.remove(id)
+  erase_wishes(edit db.wishes, id, class)
+}
+
+fn erase_wishes(edit wishes: WishTable, id: Str, class: Class) {
+  // Its students' lists go, and no others do.
+  claim every key: (Text, Text) {
+    is_erased = key.0 == id and class.students.has(key.1)
+    identical(wishes.row(key), if is_erased { none } else { (old wishes).row(key) })
+  }
+
   for student_id, _ in class.students {
-    invariant every other, _ in class.students {
-      _rest.has(other) or not db.wishes.has((id, other))
+    invariant every key: (Text, Text) {
+      is_erased = key.0 == id and class.students.has(key.1) and not _rest.has(key.1)
+      identical(wishes.row(key), if is_erased { none } else { (old wishes).row(key) })
     }
 
-    db.wishes.remove((id, student_id))
+    wishes.remove((id, student_id))
   }
 }
 

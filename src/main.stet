@@ -13,10 +13,13 @@ import server/http
 import server/private_rows
 import server/saved_state
 import ./access
+import ./answers
+import ./drafts
 import ./matching
 import ./people
+import ./publishing
 import ./routes
-import ./secrecy  // so that its claim is proved
+import ./secrecy  // so that its claims are proved
 import ./soundness
 import ./state { database }
 
@@ -26,6 +29,20 @@ claim never uses private_rows.read_as except [
   access.own_wishes,
   matching.propose,
   soundness.keeps_apart,
+]
+
+// Nor can a list be put in an index, or compared with a guess.
+claim never uses private_rows.Private.read_for_index
+claim never uses private_rows.Private.new except [answers.save]
+
+// A new export could learn about a list by trying teams, so only these may ask about any.
+claim never uses matching.propose except [drafts.build]
+
+claim never uses soundness.keeps_apart except [
+  drafts.NewDraft.save,
+  publishing.publish,
+  state.State.invariants,
+  state.State.rules,
 ]
 
 // Only a search of a class's answers can make a draft that has their revision.

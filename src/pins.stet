@@ -3,7 +3,7 @@
 import calls
 import server/backend { User }
 import ./access
-import ./state { State }
+import ./state { Class, Draft, State }
 
 // Teams are numbered from 0.
 pub data Pin { student_id: Text, team: Int }
@@ -11,6 +11,11 @@ pub data Pin { student_id: Text, team: Int }
 // Pinning a student to another team moves them there.
 export mutation add(user: User, edit db: State, id: Text, pins: List<Pin>) {
   var class = access.class_to_change(db, user, id)
+  class.draft = draft_with(class, pins)
+  db.classes.put(id, class)
+}
+
+fn draft_with(class: Class, pins: [Pin]) -> Draft {
   var draft = class.draft else fail calls.invalid("Build a draft first.")
   for pin in pins {
     if not class.students.has(pin.student_id) {
@@ -24,8 +29,7 @@ export mutation add(user: User, edit db: State, id: Text, pins: List<Pin>) {
     draft.pins[pin.student_id] = pin.team
   }
 
-  class.draft = draft
-  db.classes.put(id, class)
+  draft
 }
 
 export mutation remove(user: User, edit db: State, id: Text, student_ids: List<Text>) {

@@ -22,11 +22,11 @@ export mutation publish(user: User, edit db: State, id: Text, seen: Seen<Lineup>
 
   seen.check_unchanged(Lineup(class, draft))
 
-  class.is_published = true
   if not soundness.is_sound(db.wishes, id, class, draft) {
     fail calls.invalid("This draft breaks a rule. Rerun it.")
   }
 
+  class.is_published = true
   db.classes.put(id, class)
 }
 

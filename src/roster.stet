@@ -35,9 +35,9 @@ export mutation replace_code(_user: User, id: Text) -> After<NewCode, ()> {
   After(NewCode { id, code: codes.draw() })
 }
 
-data NewCode { id: Text, code: Text }
+pub data NewCode { id: Text, code: Text }
 
-NewCode is backend.Change {
+pub NewCode is backend.Change {
   fn save(self, user: User, edit db: State, edit _tx: Tx) {
     var class = access.class_to_change(db, user, @id)
     class.code = @code

@@ -1,15 +1,21 @@
-// Proves that no query about a class shows a student's lists to anyone else. Nothing calls this.
-import calls { CallError }
+// Proves that the exports about classes don't give away a student's lists. Nothing calls this.
+import calls { CallError, Edit, Seen }
 import error
-import server/backend { User }
+import server/backend { Tx, User }
 import server/private_rows { Private }
 import ./answers
 import ./board
 import ./classes
+import ./drafts
 import ./enrollment
+import ./pins
+import ./publishing
 import ./roster
-import ./state { State, Wishes }
+import ./soundness
+import ./state { State, UserName, Wishes }
 import ./teams
+
+// ## Queries
 
 // Replacing someone else's lists makes no difference to what the user is sent, even in a refusal.
 pub fn lists_stay_secret(
@@ -54,9 +60,156 @@ fn Replies.new(db: State, user: User, asked: Text) -> Replies {
   }
 }
 
+// ## Mutations
+
+// The saved data as it is, and as it would be if one student had given other lists.
+pub data Worlds { db: State, tx: Tx, class_id: Text, author_id: Text, other_lists: Private<Wishes> }
+
+// Whether anyone but that student gets the same reply or refusal to a write in both worlds. It also
+// has to save the same in both, or a later query could show the difference.
+inline fn Worlds.agree<T>(
+  self,
+  user: User,
+  write: fn(edit State, edit Tx) -> T fails CallError | error.Error,
+) -> ProofOnly<Bool> {
+  proof maps_go_by_entries()
+  if user.id == @author_id { return proof_only(true) }
+  var db = copy @db, other_db = @other_db(), tx = copy @tx, other_tx = copy @tx
+
+  // allow(lost-edit): nothing here is meant to be saved
+  replies =
+    (outcome(() => write(edit db, edit tx)), outcome(() => write(edit other_db, edit other_tx)))
+  proof_only(
+    identical(replies.0, replies.1) and differ_only_in(db, other_db, (@class_id, @author_id))
+  )
+}
+
+fn Worlds.other_db(self) -> State {
+  var db = copy @db
+  db.wishes.put((@class_id, @author_id), @other_lists)
+  db
+}
+
+spec fn differ_only_in(db: State, other: State, lists_key: (Text, Text)) -> Bool {
+  State { names, classes: class_rows, wishes } = db  // A new table has to be listed here.
+  identical(names, other.names)
+    and (every id: Text { identical(class_rows.row(id), other.classes.row(id)) })
+    and every key: (Text, Text) {
+      key == lists_key or identical(wishes.row(key), other.wishes.row(key))
+    }
+}
+
+// There's one of these for each mutation of a class but `drafts.build`, which needs the lists.
+
+pub fn starting(worlds: Worlds, user: User, new_class: classes.NewClass) -> ProofOnly<Bool>
+    fails nothing {
+  claim result
+
+  worlds.agree(user, (db, tx) => new_class.save(user, edit db, edit tx))
+}
+
+pub fn updating(
+  worlds: Worlds,
+  user: User,
+  id: Text,
+  change: Edit<classes.Settings>,
+) -> ProofOnly<Bool> fails nothing {
+  claim result
+
+  worlds.agree(user, (db, _) => classes.update(user, edit db, id, change))
+}
+
+pub fn deleting(worlds: Worlds, user: User, seen: Seen<classes.TaughtClass>) -> ProofOnly<Bool>
+    fails nothing {
+  claim result
+
+  worlds.agree(user, (db, _) => classes.delete(user, edit db, seen))
+}
+
+pub fn replacing_code(worlds: Worlds, user: User, new_code: roster.NewCode) -> ProofOnly<Bool>
+    fails nothing {
+  claim result
+
+  worlds.agree(user, (db, tx) => new_code.save(user, edit db, edit tx))
+}
+
+pub fn joining(worlds: Worlds, user: User, code: Text, name: UserName) -> ProofOnly<Bool>
+    fails nothing {
+  claim result
+
+  worlds.agree(user, (db, tx) => enrollment.join(edit db, edit tx, code, name))
+}
+
+pub fn leaving(worlds: Worlds, user: User, id: Text) -> ProofOnly<Bool> fails nothing {
+  claim result
+
+  worlds.agree(user, (db, tx) => enrollment.leave(user, edit db, edit tx, id))
+}
+
+pub fn removing(worlds: Worlds, user: User, id: Text, student_id: Text) -> ProofOnly<Bool>
+    fails nothing {
+  claim result
+
+  worlds.agree(user, (db, _) => roster.remove(user, edit db, id, student_id))
+}
+
+pub fn answering(
+  worlds: Worlds,
+  user: User,
+  id: Text,
+  change: Edit<answers.Answers>,
+) -> ProofOnly<Bool> fails nothing {
+  claim result
+
+  worlds.agree(user, (db, tx) => answers.save(user, edit db, edit tx, id, change))
+}
+
+pub fn pinning(worlds: Worlds, user: User, id: Text, added: List<pins.Pin>) -> ProofOnly<Bool>
+    fails nothing {
+  claim result
+
+  worlds.agree(user, (db, _) => pins.add(user, edit db, id, added))
+}
+
+pub fn unpinning(worlds: Worlds, user: User, id: Text, student_ids: List<Text>) -> ProofOnly<Bool>
+    fails nothing {
+  claim result
+
+  worlds.agree(user, (db, _) => pins.remove(user, edit db, id, student_ids))
+}
+
+pub fn reopening(worlds: Worlds, user: User, id: Text) -> ProofOnly<Bool> fails nothing {
+  claim result
+
+  worlds.agree(user, (db, _) => publishing.reopen(user, edit db, id))
+}
+
+// Publishing has to refuse a draft that has an avoided pair. `State.rules` lets no such draft be
+// saved, and a later change to a list puts the draft out of date.
+pub fn publishing_draft(
+  worlds: Worlds,
+  user: User,
+  id: Text,
+  seen: Seen<board.Lineup>,
+) -> ProofOnly<Bool> fails nothing {
+  claim result
+
+  if worlds.db.classes.get(id) is some(class)
+      and class.draft is some(draft)
+      and draft.revision == class.revision {
+    is_sound_in_both = soundness.is_sound(worlds.db.wishes, id, class, draft)
+      and soundness.is_sound(worlds.other_db().wishes, id, class, draft)
+    if not is_sound_in_both { return proof_only(true) }
+  }
+
+  worlds.agree(user, (db, _) => publishing.publish(user, edit db, id, seen))
+}
+
+// ## Replies and refusals
+
 type Outcome<T> = replied(T) | refused(CallError) | failed(error.Error)
 
-fn outcome<T>(reply: fn() -> T fails CallError | error.Error) -> Outcome<T> {
+inline fn outcome<T>(reply: fn() -> T fails CallError | error.Error) -> Outcome<T> {
   :replied(reply() catch failure {
     match failure {
       CallError(refusal) => return :refused(refusal)
