@@ -1,10 +1,14 @@
+import calls { Edit }
 import server/access_test { Customer }
 import server/scenarios { anonymous }
 import server/two_worlds
 import ../share/sizes { Sizes }
 import ./account { joined, signed_in }
+import ./classes
+import ./drafts
 import ./main { play }
 import ./people { invited }
+import ./pins
 import ./publishing
 import ./sample { Sample, robotics }
 
@@ -81,6 +85,98 @@ test "drafts, pins and publishing don't tell anyone which of a pair avoids the o
     class.build()
     class.publish()
   })
+}
+
+// Everyone is pinned for each rerun, so the search has no choice that could show the list.
+test "pinning a pair together, and unpinning them, doesn't show that one avoids the other"
+    with scenarios {
+  set_time_limit(10m)
+  two_worlds.run(play, worlds => {
+    class = pinned_robotics()
+    ann = class.student("ann")
+    avoiding_cy = class.answering("ann", [1, 2], avoid: ["cy"])
+    avoiding_nobody = class.answering("ann", [1, 2])
+    _ = worlds.secretly_either(
+      owner: ann,
+      outsiders: [class.ida, class.student("cy")],
+      () => ann.post_call(avoiding_cy),
+      () => ann.post_call(avoiding_nobody),
+    )
+
+    class.build()
+    class.pin(["ann", "cy"], 0)
+    expect class.teams() == ["ann bo cy", "di"]
+    class.pin(["bo"], 1)
+    expect class.teams() == ["ann cy", "bo di"]
+    expect class.publish() fails e and e.message.starts_with("You've moved someone")
+    class.ida.send(Server.pins.remove(class.id, [class.id_of("bo"), class.id_of("cy")]))
+    expect class.teams() == ["ann bo", "cy di"]
+    class.publish()
+  })
+}
+
+// Everyone is free at the same hour. Ann and Bo are pinned to one team, and Cy and Di to the other.
+fn pinned_robotics() -> Sample {
+  class = robotics(["ann", "bo", "cy", "di"])
+  pin_in_pairs(class)
+  class
+}
+
+fn pin_in_pairs(class: Sample) {
+  for pupil in class.pupils { class.answer(pupil.name, [1]) }
+
+  class.build()
+  class.pin(["ann", "bo"], 0)
+  class.pin(["cy", "di"], 1)
+}
+
+test "only its instructor can tell what's in a draft" with scenarios {
+  set_time_limit(10m)
+  two_worlds.run(play, worlds => {
+    class = pinned_robotics()
+    _ = worlds.secretly_either(
+      owner: class.ida,
+      outsiders: [class.student("ann"), signed_in("admin")],
+      () => class.ida.post_call(Server.drafts.build(class.id)),
+      () => {
+        class.pin(["cy"], 0)
+        class.pin(["bo"], 1)
+        class.ida.post_call(Server.drafts.build(class.id))
+      },
+    )
+  })
+}
+
+// Signing in is left out, since the test would hand Ann both Di's address and her password.
+test "a student can't tell the email address of someone on another team" with scenarios {
+  set_time_limit(10m)
+  two_worlds.run(
+    play,
+    worlds => {
+      var class = robotics(["ann", "bo", "cy"])
+      admin = signed_in("admin")
+      var account = "di"
+      _ = worlds.secretly_either(
+        owner: class.student("cy"),
+        outsiders: [class.student("ann")],
+        () => admin.post_call(Server.people.invite("di", "di@example.com", :student)),
+        () => {
+          account = "do"
+          admin.post_call(Server.people.invite("di", "do@example.com", :student))
+        },
+      )
+
+      class.enroll("di", invited(account).0)
+      pin_in_pairs(class)
+      class.build()
+
+      // The test can't make up this call by itself, since a published class refuses it.
+      settings = class.ida.send(Server.classes.get(class.id)).settings
+      _ = class.ida.send(Server.classes.update(class.id, Edit.of(settings, settings)))
+      class.publish()
+    },
+    except: ["POST /_calls/account/sign_in"],
+  )
 }
 
 // List what a lower role may use after `except`, so that a route that's added later is refused too.
