@@ -33,7 +33,7 @@
 - A student ticks at least one hour, and names up to five classmates to join (their *picks*) and five to avoid. Nobody can be on both lists.
 - No two students in a class go by the same name, so that nobody avoids the wrong person.
 - Saving answers as they were doesn't put a draft out of date. The instructor isn't told whose answers changed.
-- A student who leaves stays on other people's lists, so leaving and coming back doesn't get round an avoid.
+- A student who leaves stays on other people's lists, so leaving and coming back doesn't get round an avoid. While they're away, a pick of them counts for nothing, in the search or in the totals.
 - A removed student can come back with the code, until the instructor replaces it.
 - The least satisfied student is the one with the fewest of their picks on their team, among those who are missing any. So one student's first pick counts for more than any number of second picks. Ties go to teams with more shared hours, up to three.
 - The search is limited, so "found none" doesn't mean that none exists. Each rerun starts afresh for everyone who isn't pinned. One that finds nothing leaves the last draft as it was.

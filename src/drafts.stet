@@ -14,10 +14,15 @@ const found_none = "No teams were found that keep every rule. You can try again,
 export mutation build(user: User, id: Text) -> After<NewDraft, ()> {
   db = database.state()
   class = access.class_to_change(db, user, id)
-  if obstacles.first(class) is some(obstacle) { fail calls.invalid(obstacle) }
-  draft = matching.propose(db, id, class, Random.below(1 << 50))
-    else fail calls.invalid(found_none).with_code("found_none")
+  draft = draft_for(db, id, class, Random.below(1 << 50))
   After(NewDraft { id, draft, previous: class.draft })
+}
+
+pub fn draft_for(db: State, id: Str, class: Class, seed: Int) -> Draft {
+  proved require db.classes.row(id) is some(saved) and identical(saved, class)
+
+  if obstacles.first(class) is some(obstacle) { fail calls.invalid(obstacle) }
+  matching.propose(db, id, class, seed) else fail calls.invalid(found_none).with_code("found_none")
 }
 
 data NewDraft { id: Text, draft: Draft, previous: Draft? }

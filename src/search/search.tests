@@ -28,7 +28,7 @@ fn small_class(seed: Int) -> Problem {
   class
 }
 
-fn every_split(size: Int) -> List<List<List<Int>>> {
+pub fn every_split(size: Int) -> List<List<List<Int>>> {
   if size == 0 { return [[]] }
   var splits = List<List<List<Int>>>()
   for smaller in every_split(size - 1) {

@@ -1,0 +1,162 @@
+// A whole build, from saved answers to a draft, is compared with a slow model that tries every
+// split. The model follows NOTES.md, and uses none of the server's helpers.
+import random { Rng }
+import server/private_rows { Private }
+import ../share/sizes { Sizes }
+import ../share/week { Hour }
+import ./drafts
+import ./search/search { every_split }
+import ./state { Student, Wishes }
+
+// Students are numbered from 0. A list may also have the next number, for someone who has left.
+data Pupil { hours: List<Hour>, picks: List<Int>, avoid: List<Int>, pin: Int? }
+
+data Model { pupils: List<Pupil>, sizes: Sizes }
+
+// These lie at each end of the week, and of the two words that the search keeps it in.
+const hours_in_use: List<Hour> = [0, 1, 40, 63, 64, 97]
+
+// How many teams the last draft had.
+const old_team_count = 4
+
+fn Model.drawn(seed: Int) -> Model {
+  var rng = random.new(seed)
+  (size, smallest) = (2 + rng.below(7), 2 + rng.below(2))
+  (free_odds, pin_odds) = ([0.4, 0.65, 0.85][rng.below(3)], [0.0, 0.0, 0.3, 0.8][rng.below(4)])
+  var model = Model { pupils: [], sizes: Sizes { smallest, largest: smallest + rng.below(3) } }
+  for number in 0..size {
+    others = List.filled_by(size + 1, other => other).filter(other => other != number)
+    picks = rng.sample(others, min(rng.below(4), size))
+    model.pupils.push(Pupil {
+      hours: hours_in_use.filter(_ => rng.chance(free_odds)),
+      avoid: rng.sample(others, 2).filter(other => not picks.has(other) and rng.chance(0.25)),
+      picks,
+      pin: if rng.chance(pin_odds) { rng.below(old_team_count) } else { none },
+    })
+  }
+
+  model
+}
+
+// ## What the rules allow, and what's best
+
+fn Model.allows(self, teams: [List<Int>]) -> Bool {
+  teams.all(team => @sizes.smallest <= team.size <= @sizes.largest)
+    and teams.all(team => @shared_hours(team) > 0 and team.all(member => @suits(team, member)))
+}
+
+fn Model.shared_hours(self, team: [Int]) -> Int {
+  hours_in_use.count(hour => team.all(member => @pupils[member].hours.has(hour)))
+}
+
+fn Model.suits(self, team: [Int], member: Int) -> Bool {
+  pupil = @pupils[member]
+  for number, other in @pupils {
+    are_pinned = pupil.pin is not none and other.pin is not none
+    if are_pinned and team.has(number) != (other.pin == pupil.pin) { return false }
+  }
+
+  not pupil.avoid.any(avoided => team.has(avoided))
+}
+
+// The greater score is the better. First come each student's picks, from the least satisfied up,
+// where having them all counts as 9. Ties go to more shared hours, up to three for a team.
+fn Model.score(self, teams: [List<Int>]) -> (List<Int>, Int) {
+  levels = @outcomes(teams).map(((named, granted)) => if granted == named { 9 } else { granted })
+  (levels.sorted(), teams.sum(team => min(@shared_hours(team), 3) - 3))
+}
+
+// How many picks each student has in the class, and how many of those they got.
+fn Model.outcomes(self, teams: [List<Int>]) -> List<(Int, Int)> {
+  var outcomes = List<(Int, Int)>()
+  for team in teams {
+    for member in team {
+      picks = @pupils[member].picks.filter(pick => pick < @pupils.size)
+      outcomes.push((picks.size, picks.count(pick => team.has(pick))))
+    }
+  }
+
+  outcomes
+}
+
+fn Model.totals(self, teams: [List<Int>]) -> Tally {
+  outcomes = @outcomes(teams)
+  Tally {
+    pickers: outcomes.count(it => it.0 > 0),
+    pickers_helped: outcomes.count(it => it.1 > 0),
+    picks: outcomes.sum(it => it.0),
+    picks_granted: outcomes.sum(it => it.1),
+  }
+}
+
+// ## The same class, as the server saves it
+
+// Students join in a shuffled order, so that their places in the search aren't their numbers.
+fn Model.build(self, seed: Int) -> Draft {
+  var db = State {}, pins = Map<Text, Int>(), rng = random.new(seed)
+  var class = Class { instructor_id: "ida", title: "Robotics", sizes: @sizes, code: "A" }
+  var numbers = List.filled_by(@pupils.size, number => number)
+  rng.shuffle(edit numbers)
+  for number in numbers {
+    (id, pupil) = ("{number}", @pupils[number])
+    class.students[id] = Student { name: id, email: "", hours: pupil.hours }
+    wishes = Wishes { picks: pupil.picks.map(it => "{it}"), avoid: pupil.avoid.map(it => "{it}") }
+    db.wishes.put(("c", id), Private(id, wishes))
+    if pupil.pin is some(team) { pins[id] = team }
+  }
+
+  pins["{@pupils.size}"] = 0
+  var last_draft = Draft(class, List.filled(old_team_count, List<Text>()), Tally {})
+  last_draft.pins = pins
+  class.draft = last_draft
+  db.classes.put("c", class)
+  drafts.draft_for(db, "c", db.classes.get("c") else panic("it was just put"), seed)
+}
+
+// ## The comparison
+
+// Returns the draft's teams, by number.
+fn Model.expect_to_allow(self, draft: Draft) -> List<List<Int>> {
+  teams = draft.teams.map(team => team.map(id => id.to_int() else panic("not a student's id")))
+  expect teams.flat_map(team => copy team).sorted() == List.filled_by(@pupils.size, it => it)
+  expect @allows(teams) and draft.tally == @totals(teams)
+  expect draft.pins.size == @pupils.count(pupil => pupil.pin is not none)
+  for number, pupil in @pupils {
+    pin = pupil.pin else continue
+    place = teams.find_where(team => team.has(number))
+    expect draft.pins.get("{number}") == place and (place == pin or pin >= teams.size)
+  }
+
+  teams
+}
+
+// The search promises no more than to look hard, so these classes are the same in every run.
+test "in 600 small classes, a build gives the best teams, and is refused only if there are none" {
+  set_time_limit(5m)
+  var solvable = 0, settled_by_hours = 0
+  splits = List.filled_by(9, size => every_split(size))
+  for seed in 0..600 {
+    model = Model.drawn(seed)
+    scores = splits[model.pupils.size].filter(it => model.allows(it)).map(it => model.score(it))
+    built: Draft? = model.build(seed) catch _ { none }
+    expect (seed, built.map(it => model.score(model.expect_to_allow(it)))) == (seed, scores.max())
+
+    best = scores.max() else continue
+    solvable += 1
+    if scores.any(score => score.0 == best.0 and score.1 < best.1) { settled_by_hours += 1 }
+  }
+
+  expect 150 < solvable < 450 and settled_by_hours >= 20
+}
+
+test "an obstacle is named only if no split is allowed, and any draft is allowed" (seed: u32) {
+  set_time_limit(2m)
+  model = Model.drawn(seed)
+  draft = model.build(seed) catch refusal {
+    expect refusal.code == "found_none"
+      or not every_split(model.pupils.size).any(teams => model.allows(teams))
+    return
+  }
+
+  _ = model.expect_to_allow(draft)
+}
