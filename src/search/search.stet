@@ -9,7 +9,7 @@ import ./problem { Problem }
 // the same order.
 pub fn find_teams(class: Problem, seed: Int) -> List<List<Int>>? {
   var rng = random.new(seed), attempts = List<Arrangement>()
-  for count in counts_to_try(class) {
+  for count in counts_to_try(class, edit rng) {
     var students = class.unpinned()
     rng.shuffle(edit students)
     attempts.push(refine(class, Arrangement(class, deal(class, students, count)), edit rng))
@@ -23,7 +23,7 @@ const attempt_count = 4
 
 // Large teams grant more picks, and small ones find a common hour more easily. So the attempts are
 // spread from the fewest teams that the size limits allow to the most.
-fn counts_to_try(class: Problem) -> List<Int> {
+fn counts_to_try(class: Problem, edit rng: Rng) -> List<Int> {
   students = class.unpinned()
   var possible = List<Int>()
   for count in max(1, class.pinned.size)..=class.people.size / class.sizes.smallest {
@@ -33,7 +33,14 @@ fn counts_to_try(class: Problem) -> List<Int> {
   }
 
   if possible.is_empty() { return [] }
-  List.filled_by(attempt_count, i => possible[i * (possible.size - 1) / (attempt_count - 1)])
+  last = possible.size - 1
+  if possible.size <= attempt_count {
+    return List.filled_by(attempt_count, i => possible[i * last / (attempt_count - 1)])
+  }
+
+  // The two in between are drawn, one from each half, so that no count is missed by every rerun.
+  half = possible.size / 2
+  [0, 1 + rng.below(half - 1), half + rng.below(last - half), last].map(i => possible[i])
 }
 
 // Each student goes to the smallest team so far.

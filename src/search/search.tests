@@ -125,3 +125,11 @@ test "when everyone is pinned, the teams are kept if they're allowed" {
   class.keep_apart(1, 2)
   expect find_teams(class, 1) is none
 }
+
+// The limits allow from one team to six, but the hours allow only `count`.
+test "reruns come to try every number of teams that the size limits allow" {
+  count = each(1..=6)
+  people = List.filled_by(12, student => Person([student % count]))
+  class = Problem { people, sizes: Sizes { smallest: 2, largest: 12 } }
+  expect List.filled_by(10, seed => seed).any(seed => find_teams(class, seed)?.size == count)
+}
