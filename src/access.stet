@@ -33,6 +33,12 @@ pub fn class_taught(db: State, user: User, id: Str) -> Class {
 }
 
 pub fn class_to_change(db: State, user: User, id: Str) -> Class {
+  claim succeeds
+    == (db.classes.row(id) is some(saved)
+      and saved.instructor_id == user.id
+      and user.role >= Role.instructor.rank()
+      and not saved.is_published)
+
   class = class_taught(db, user, id)
   if class.is_published {
     fail calls.forbidden("The teams are published. Reopen the class to change it.")

@@ -5,6 +5,7 @@ import server/private_rows { Private }
 import ../share/naming { Named }
 import ../share/week { Hour }
 import ./access
+import ./soundness
 import ./state { Class, State, Wishes }
 
 pub data Answers { hours: List<Hour>, picks: Named, avoid: Named }
@@ -36,6 +37,22 @@ export mutation save(
   id: Text,
   change: Edit<Answers>,
 ) -> Answers {
+  // The avoid list that teams are checked against has every name that the student sent.
+  claim if succeeds and tx.user_id == user.id {
+    (old db).classes.row(id) is some(was)
+      and change.over(own_answers(old db, user, id, was)) returns sent
+      and every other in sent.avoid { soundness.avoids(db.wishes, id, user.id, other) }
+  }
+
+  // Their saved hours are just those that they ticked.
+  claim if succeeds and tx.user_id == user.id {
+    (old db).classes.row(id) is some(was)
+      and change.over(own_answers(old db, user, id, was)) returns sent
+      and db.classes.row(id) is some(now)
+      and now.students.get(user.id) is some(student)
+      and every hour: Hour { student.hours.has(hour) == sent.hours.has(hour) }
+  }
+
   var class = access.class_to_answer(db, user, id)
   saved = own_answers(db, user, id, class)
   answers = tidy(change.over(saved))
@@ -54,8 +71,12 @@ export mutation save(
 }
 
 fn tidy(answers: Answers) -> Answers {
+  claim every hour: Hour { result.hours.has(hour) == answers.hours.has(hour) }
+  claim every id: Text { result.picks.has(id) == answers.picks.has(id) }
+  claim every id: Text { result.avoid.has(id) == answers.avoid.has(id) }
+
   Answers {
-    hours: week.hours_where(hour => answers.hours.has(hour)),
+    hours: Set.of(answers.hours).keys().sorted(),
     picks: Set.of(answers.picks).keys().sorted(),
     avoid: Set.of(answers.avoid).keys().sorted(),
   }

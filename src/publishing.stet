@@ -8,6 +8,19 @@ import ./state { State }
 
 // `seen` is what the instructor was looking at, so they can't publish a rerun from another tab.
 export mutation publish(user: User, edit db: State, id: Text, seen: Seen<Lineup>) {
+  // `State.rules` says what can't be published. This says that a good draft is.
+  claim if access.class_to_change(old db, user, id) returns was
+      and was.draft is some(saved)
+      and saved.revision == was.revision
+      and saved.follows_pins()
+      and soundness.is_sound((old db).wishes, id, was, saved)
+      and seen.check_unchanged(Lineup(was, saved)) returns _ {
+    succeeds
+      and db.classes.row(id) is some(now)
+      and now.is_published
+      and identical(now.draft, was.draft)
+  }
+
   var class = access.class_to_change(db, user, id)
   draft = class.draft else fail calls.invalid("Build a draft first.")
   if draft.revision != class.revision {

@@ -15,6 +15,9 @@ pub RosterRow is fields.Fields
 pub data Roster { code: Text, students: List<RosterRow>, free: List<Int> }
 
 export query get(user: User, db: State, id: Text) -> Roster {
+  // Only its instructor is sent a class's code, or all of its addresses.
+  claim if succeeds { db.classes.row(id)?.instructor_id == user.id }
+
   class = access.class_taught(db, user, id)
   students = class.students.map((student_id, student) => RosterRow {
     id: student_id,

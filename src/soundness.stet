@@ -9,44 +9,34 @@ pub type WishTable = store.Table<(Text, Text), Private<Wishes>>
 // `id` is the class's.
 pub fn is_sound(wishes: WishTable, id: Str, class: Class, draft: Draft) -> Bool {
   // Nobody is left out, or listed twice, and no outsider is let in.
-  claim if result {
-    every student, _ in class.students {
-      any team in draft.teams { team.has(student) }
-    }
+  spec has_each_once = every student, _ in class.students {
+    draft.teams.sum(team => team.count(it => it == student)) == 1
   }
 
-  claim if result {
-    every student, _ in class.students {
-      draft.teams.sum(team => team.count(it => it == student)) == 1
-    }
+  spec has_no_outsider = every team in draft.teams {
+    every member in team { class.students.has(member) }
   }
 
-  claim if result {
-    every team in draft.teams {
-      every member in team { class.students.has(member) }
-    }
+  spec fits_limits = every team in draft.teams {
+    class.sizes.smallest <= team.size <= class.sizes.largest
   }
 
-  claim if result {
-    every team in draft.teams { class.sizes.smallest <= team.size <= class.sizes.largest }
-  }
-
-  claim if result {
-    every team in draft.teams {
-      any hour: Hour {
-        every member in team {
-          class.students.get(member) is some(student) and student.hours.has(hour)
-        }
-      }
-    }
+  spec all_can_meet = every team in draft.teams {
+    any hour: Hour { class.can_meet(team, hour) }
   }
 
   // Nobody has to work with someone on their avoid list.
+  spec has_no_avoided_pair = every team in draft.teams {
+    every author in team {
+      every other in team { not avoids(wishes, id, author, other) }
+    }
+  }
+
+  claim result
+    == (has_each_once and has_no_outsider and fits_limits and all_can_meet and has_no_avoided_pair)
   claim if result {
-    every team in draft.teams {
-      every author in team {
-        every other in team { not avoids(wishes, id, author, other) }
-      }
+    every student, _ in class.students {
+      any team in draft.teams { team.has(student) }
     }
   }
 
@@ -56,7 +46,7 @@ pub fn is_sound(wishes: WishTable, id: Str, class: Class, draft: Draft) -> Bool 
     and draft.teams.all(team => keeps_apart(wishes, id, team))
 }
 
-spec fn avoids(wishes: WishTable, id: Str, author: Str, other: Str) -> Bool {
+pub spec fn avoids(wishes: WishTable, id: Str, author: Str, other: Str) -> Bool {
   wishes.row((id, author)) is some(stored)
     and stored.read(private_rows.read_as(stored.owner)) is some(lists)
     and lists.avoid.has(other)
