@@ -160,3 +160,18 @@ test "an obstacle is named only if no split is allowed, and any draft is allowed
 
   _ = model.expect_to_allow(draft)
 }
+
+// A small class seldom has enough teams to try this.
+test "each pinned team keeps its number, if there are still that many teams" {
+  (pattern, count) = (each(0..32), each(1..=6))
+  pinned: List<List<Text>> =
+    List.filled_by(5, team => if (pattern >> team) % 2 == 1 { ["{team}"] } else { [] })
+  var found = pinned.filter(group => not group.is_empty())
+  while found.size < count { found.push(["free {found.size}"]) }
+
+  teams = keep_places(found, pinned)
+  expect teams.sorted() == found.sorted()
+  for team, group in pinned {
+    expect group.is_empty() or team >= teams.size or teams[team] == group
+  }
+}
