@@ -5,6 +5,7 @@
 - **What about a student who never answers?** They have no free hours, so no team of theirs has a common one. The app doesn't invent hours: there's no draft until they answer or the instructor removes them.
 - **May answers change after publishing?** Here they can't, since the published teams might then break a rule. The instructor has to reopen the class, which takes the teams down.
 - **May the instructor see whom a student would like to join?** The brief says "privately", so here they only get totals for the class. In a very small class, or compared across reruns with different pins, totals can give a pick away.
+- **How soon must deleted answers be gone?** Leaving deletes them from the class at once. But the server keeps its reply to each save for a day, in case that reply was lost, and the reply has the student's lists. Only they can get it again, by repeating the same request. Backups keep answers too.
 
 ## Rules that always hold
 1. Published teams have every student of the class on exactly one team, and nobody else.
@@ -36,7 +37,7 @@
 - A student who leaves stays on other people's lists, so leaving and coming back doesn't get round an avoid. While they're away, a pick of them counts for nothing, in the search or in the totals.
 - A removed student can come back with the code, until the instructor replaces it.
 - The least satisfied student is the one with the fewest of their picks on their team, among those who are missing any. So one student's first pick counts for more than any number of second picks. Ties go to teams with more shared hours, up to three.
-- The search is limited, so "found none" doesn't mean that none exists. Each rerun starts afresh for everyone who isn't pinned. One that finds nothing leaves the last draft as it was.
+- The search is limited, so "found none" doesn't mean that none exists. Each rerun starts afresh for everyone who isn't pinned, and may try other numbers of teams. One that finds nothing leaves the last draft as it was.
 - Moving a student pins them in their new team, and the draft then needs a rerun. Unpinning them first puts them back.
 - A pinned team keeps its number, unless a rerun makes too few teams for that.
 - An instructor who loses that role can't open their classes until it's given back. Their students still can.

@@ -13,21 +13,41 @@ Open http://127.0.0.1:8081, sign in with those, and choose New class. Students c
     stet test --thorough --scripts
 
 ## What's proved
-These are proved for every mutation, and checked again whenever anything is saved:
-- Published teams have every student exactly once, and nobody else. Each is within the size limits, has an hour when all its members are free, and has nobody who is on another member's avoid list. This holds because publishing checks the draft and refuses a bad one. The search itself isn't proved.
-- Any change to answers, the roster or the size limits raises the class's revision, and only a draft that has the current revision, and follows its pins, can be published. That a draft keeps the revision it was built from is only tested.
-- A class doesn't change while it's published.
-- Only a student can put themselves in a class or give their answers, and their lists are deleted when they leave or the class is deleted. Only its instructor can remove someone else, or change a class's settings or teams.
+The proofs trust Stet's store and sign-in, and say nothing of timing or of a call that panics.
 
-These are proved too:
-- The hours worked out for a team are exactly those that all its members ticked.
-- Replacing someone else's lists changes nothing in what any of the eight queries about classes returns (src/secrecy.stet). The compiler also checks that only three named functions can open a list. This doesn't cover mutations, and a draft does depend on the lists, so see the first question in NOTES.md.
+**What can be saved.** These are proved for every mutation, and checked again whenever anything is saved:
+- A new draft, and published teams, have every student exactly once, and nobody else. Each team is within the size limits, has an hour when all its members are free, and has nobody who is on another member's avoid list.
+- A rerun keeps the pins of those who are still in the class, and adds none. Students who were pinned together stay together, and those pinned apart stay apart. Their team keeps its number if there are still that many teams.
+- Any change to answers, the roster or the size limits raises the class's revision, and only a draft that has the current revision, and follows its pins, can be published. A new draft has the revision of answers that are already saved.
+- A class doesn't change while it's published, though it can be deleted.
+- Only a student can put themselves in a class or give their answers, and their lists are deleted from it when they leave or the class is deleted. Only its instructor can remove someone else, or change a class's settings or teams.
+
+The search itself isn't proved. The first two hold because its answer is checked on every build, and the teams again on publishing. The compiler checks that no code outside the state's own module can change a draft's teams or revision, and that only the search makes a draft.
+
+**What's accepted.**
+- Its instructor can publish a draft that's up to date, sound and as they saw it, if it follows its pins.
+- When answers are saved, they have just the hours that the student ticked, and every name on their avoid list.
+
+**What people are sent.**
+- A class's students get no teams until they're published. Then they and the instructor get the very teams that were checked, each with exactly the hours that all its members ticked.
+- The teams that a student gets have their own teammates' email addresses, and no others. Someone who isn't in the class is refused them, and only its instructor can get its roster or its draft.
+
+**Who can learn of a list** (src/secrecy.stet and src/main.stet).
+- Replacing someone else's lists changes no reply or refusal of the eight queries about classes, or of eleven of the thirteen mutations, including pinning and unpinning. Nor does it change what those save.
+- The same goes for publishing, as long as an up-to-date draft is sound with either list.
+- Building is left out. A draft, its totals and "found none" do depend on the lists, so see the questions in NOTES.md.
+- Those exports are listed by hand. For any other, the compiler checks that it can't open someone else's list, compare it with a guess, run the search or test a team for avoided pairs, except by calling one of them. It could still tell whether a student has answered, or gave the same lists in two classes.
+
+## What's only checked at run time
+- Only staff can set someone else's name.
+- Published teams that another release saved, or that come from its backup, are checked as the server starts, and it won't start if they break a rule. The proofs of what people are sent rest on that. Such a release's drafts are only checked when they're published.
 
 ## What's only tested
-- **The search.** On 200 small classes it does as well for the least satisfied as trying every split does. On a large one it may miss better teams, or the only possible ones. A full class of 300 takes about four seconds, and in test/large_class.py, whose picks and hours are random, about one student in twenty gets none of their picks.
-- **That a good draft can be published,** that a rerun keeps pins, and that people are shown the teams that were saved.
-- **That no reply tells others which of a pair avoids the other,** and who may read a roster, a draft or an email address.
-- **Every screen,** along with stale screens, simultaneous saves, lost replies and restarts.
+- **That a build finds good teams.** On 600 small classes, from saved answers to a draft, it does as well for the least satisfied and for shared hours as trying every split does, has the right totals, and is refused only if no split is allowed. On a large class it may miss better teams, or the only possible ones. A full class of 300 takes about four seconds, and in test/large_class.py, whose picks and hours are random, about one student in twenty gets none of their picks.
+- **That a build doesn't tell which of a pair avoids the other.**
+- **That no other route shows a student a draft, or another team's addresses,** and who may read the rest of a class or an account.
+- **That the other valid requests are accepted,** and save what was asked for, such as picks and pins.
+- **Every screen and the CSV,** along with stale screens, simultaneous saves, lost replies and restarts.
 
 ## Finding your way
 - src/class_row.stet and src/state.stet have the saved data, src/rules.stet and src/soundness.stet have its rules, and src/access.stet says who may do what.
