@@ -52,6 +52,28 @@ test "when an avoid list is in the way, it only says that it found none" {
   })
 }
 
+// Ann and Bo are a team either way, and the totals are the same.
+test "the order of a team's seats doesn't tell the instructor who picked whom" {
+  play(() => {
+    class = robotics(["ann", "bo", "cy", "di"])
+    for pupil in class.pupils { class.answer(pupil.name, [1, 2, 3]) }
+
+    times_ann_is_first = [("ann", "bo"), ("bo", "ann")].map(((picker, picked)) => {
+      class.answer(picker, [1, 2, 3], picks: [picked])
+      class.answer(picked, [1, 2, 3])
+      var times = 0
+      for _ in 0..20 {
+        class.build()
+        times += class.lineup().teams.count(team => team.seats[0].name == "ann")
+      }
+
+      times
+    })
+
+    expect times_ann_is_first[0] == times_ann_is_first[1]
+  })
+}
+
 test "those who have left are out of the draft and its totals, and a newcomer is unplaced" {
   play(() => {
     var class = answered_robotics()
