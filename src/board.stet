@@ -26,6 +26,13 @@ export query get(user: User, db: State, id: Text) -> Board {
     result.lineup is some(shown) and shows_draft(shown.teams, saved)
   }
 
+  // However a team was saved, the order of its seats shows nothing but their names.
+  claim if succeeds and result.lineup is some(shown) {
+    every team in shown.teams {
+      every i in 1..team.seats.size { team.seats[i - 1].name <= team.seats[i].name }
+    }
+  }
+
   class = access.class_taught(db, user, id)
   Board { obstacle: obstacles.first(class), lineup: class.draft.map(draft => Lineup(class, draft)) }
 }

@@ -12,6 +12,13 @@ pub fn propose(db: State, id: Str, class: Class, seed: Int) -> Draft? {
   proved require db.classes.row(id) is some(saved) and identical(saved, class)
   claim if succeeds and result is some(built) { built.revision == class.revision }
 
+  // A team's order depends only on who is in it, so it can't tell anyone about their lists.
+  claim if succeeds and result is some(built) {
+    every team in built.teams {
+      every i in 1..team.size { team[i - 1] <= team[i] }
+    }
+  }
+
   ids = Set.of(class.students.keys())
   puzzle = problem_for(db, id, class, ids)
 
