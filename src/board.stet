@@ -64,7 +64,7 @@ fn BoardTeam.new(class: Class, draft: Draft, team: [Text]) -> BoardTeam {
     Seat { id, name: student.name, email: student.email, is_pinned: draft.pins.has(id) }
   })
 
-  BoardTeam { seats, hours: class.shared_hours(team) }
+  BoardTeam { seats: seats.sorted_by(it => it.name[..]), hours: class.shared_hours(team) }
 }
 
 // ## What the claims mean

@@ -28,7 +28,7 @@ pub fn propose(db: State, id: Str, class: Class, seed: Int) -> Draft? {
   numbered = try found
   pinned = class.pinned_by_team()
   teams = keep_places(numbered.map(team => team.map(student => copy ids.key_at(student))), pinned)
-  var draft = Draft(class, teams, tally(puzzle, numbered))
+  var draft = Draft(class, teams.map(team => team.sorted()), tally(puzzle, numbered))
   draft.pins = pins_in(draft.teams, pinned)
   draft
 }
