@@ -36,6 +36,16 @@ test "of two students who join under one name at once, one is asked for another"
   })
 }
 
+test "a student can't join under a name that's drawn just like a classmate's" {
+  play(() => {
+    var class = robotics([])
+    class.enroll("Alex Kim", joined("alex"))
+    name = each("Alex\u{a0}Kim", "Alex Kim\u{200b}", "\u{202e}miK xelA")
+    expect class.enroll(name, joined("eve")) fails e and e.kind is :invalid
+    expect class.roster_names() == ["Alex Kim"]
+  })
+}
+
 test "a removed student can't come back once the code is replaced" {
   play(() => {
     class = robotics(["ann", "bo"])
