@@ -75,6 +75,49 @@ test "a class takes 300 students and no more" {
   expect why_not_join(class, "ann") == "This class is full."
 }
 
+// ## Names
+
+fn may_join_beside(classmate: UserName, name: Str) -> Bool {
+  var class = Class { instructor_id: "ida", title: "Robotics", sizes: Sizes {}, code: "" }
+  class.students["someone"] = Student { name: classmate, email: "" }
+  check_name_is_free(class, name) catch _ { return false }
+  true
+}
+
+test "no blank or invisible character in Unicode makes a name, or tells two names apart" {
+  for code in 0..=0x10ffff {
+    letter = Char.of(u32(code)) else continue
+    is_control = code < 0x20 or 0x7f <= code <= 0x9f
+    if not (is_control or letter.is_space() or unicode.is_default_ignorable(letter)) { continue }
+
+    inside: Text = if letter.is_space() { "Alex{letter}Kim" } else { "Al{letter}ex Kim" }
+    names: List<Text> = [
+      inside,
+      "{letter}Alex Kim",
+      "Alex {letter} Kim",
+      "Alex Kim{letter}",
+      "{letter}",
+    ]
+    expect (code, names.filter(name => may_join_beside("Alex Kim", name))) == (code, [])
+  }
+}
+
+test "a name in any script is accepted once, even if it's spelled with a joiner" {
+  name: UserName = each(
+    "Alex Kím",
+    "Alex O’Kim",
+    "山田\u{3000}太郎",
+    "葛\u{e0100}西",
+    "അവന്\u{200d}",
+    "علی\u{200c}رضا",
+  )
+  expect may_join_beside("Alex Kim", name) and not may_join_beside(name, name)
+}
+
+expect not may_join_beside("Sofia", "So\u{fb01}a")
+expect not may_join_beside("Zoë", "Zoe\u{200b}\u{308}")
+expect not may_join_beside("Alex Kim", "Alex\u{2800}Kim")
+
 // ## Through the page
 
 test "a class's link leads a newcomer through signing up and into the class" with test_tabs {
