@@ -78,6 +78,15 @@ fn why_not_join(class: Class, user_id: Str) -> Text? {
 
 fn check_name_is_free(class: Class, name: Str) {
   wanted = name_key(name)
+
+  // A mark that reverses the text could make this look like any other name.
+  if wanted.is_empty() or name.chars.any(it => it.is_unsafe_to_print()) {
+    fail calls.invalid(
+      "That name has a hidden character. Clear it and type it again.",
+      field: "name",
+    )
+  }
+
   if class.students.any((_, student) => name_key(student.name) == wanted) {
     fail calls.invalid(
       "A classmate already goes by that name. Add an initial or a nickname.",
@@ -86,8 +95,21 @@ fn check_name_is_free(class: Class, name: Str) {
   }
 }
 
-// A page shows a run of spaces as one.
-fn name_key(name: Str) -> Text { unicode.name_key(name).words().list().join(" ") }
+// A page doesn't draw invisible characters, and one run of blanks looks much like another.
+fn name_key(name: Str) -> Text {
+  var drawn = ""
+  for letter in name.chars {
+    if letter.is_space() or letter == braille_blank {
+      drawn.push(' ')
+    } else if not unicode.is_default_ignorable(letter) {
+      drawn.push_char(letter)
+    }
+  }
+
+  unicode.name_key(drawn).words().list().join(" ")
+}
+
+const braille_blank: Char = '\u{2800}'
 
 export mutation leave(user: User, edit db: State, edit tx: Tx, id: Text) {
   drop_student(edit db, id, access.class_to_answer(db, user, id), tx.user_id)
