@@ -118,6 +118,19 @@ test "in a large class, few students are left without a pick" {
   expect happiness(class, teams).count(level => level == 0) <= most_left_out
 }
 
+test "in a full class with a leader pinned to each team, every leader gets their one pick" {
+  set_time_limit(3m)
+  people = List.filled(300, Person([1, 2, 3]))
+  var class = Problem { people, sizes: Sizes { smallest: 4, largest: 4 } }
+  for leader in 0..75 {
+    class.pinned.push([leader])
+    class.people[leader].picks = [75 + leader]
+  }
+
+  teams = find_teams(class, 1) else panic("any teams will do")
+  expect happiness(class, teams).count(level => level == 0) == 0
+}
+
 test "when everyone is pinned, the teams are kept if they're allowed" {
   people = List.filled(4, Person([1]))
   var class = Problem { people, sizes: Sizes { smallest: 2, largest: 4 }, pinned: [[3, 0], [1, 2]] }
