@@ -36,3 +36,28 @@ test "a student moves alone where the size limits allow, unless they're pinned" 
   class.pinned = [[2], [3, 4]]
   expect improved(class, [[0, 1, 2], [3, 4]]) == [[0, 1, 2], [3, 4]]
 }
+
+// Whether one swap or move could take `student` to the team of `other`, who stays there.
+fn can_join(class: Problem, teams: [List<Int>], student: Int, other: Int) -> Bool {
+  from = teams.first_where(team => team.has(student)) else panic("everyone has a team")
+  to = teams.first_where(team => team.has(other)) else panic("everyone has a team")
+  pinned = class.pinned.flat_map(group => copy group)
+  has_room = from.size > class.sizes.smallest and to.size < class.sizes.largest
+  not pinned.has(student) and (has_room or to.any(it => it != other and not pinned.has(it)))
+}
+
+// There's no shaking here, so luck can't hide a kind of swap that's never tried.
+test "a class's only pick is granted if one swap can do it, whoever is pinned" (seed: u32) {
+  var rng = random.new(seed), class = everyone_free(9, Sizes { smallest: 2, largest: 4 })
+  teams: List<List<Int>> = [[0, 1], [2, 3, 4], [5, 6, 7, 8]]
+  class.pinned =
+    teams.map(team => team.filter(_ => rng.chance(0.5))).filter(group => not group.is_empty())
+  picker = rng.below(9)
+  pick = (picker + 1 + rng.below(8)) % 9
+  class.people[picker].picks = [pick]
+
+  is_possible = teams.any(team => team.has(picker) and team.has(pick))
+    or can_join(class, teams, picker, pick)
+    or can_join(class, teams, pick, picker)
+  expect improved(class, teams).any(team => team.has(picker) and team.has(pick)) == is_possible
+}
