@@ -5,9 +5,10 @@ import ./problem { Problem }
 
 pub type Arrangement {
   pub readonly teams: List<List<Int>>,
-  team_of: List<Int>,  // by student
-  costs: List<Cost>,   // by team
-  movable: List<Int>,  // the students who aren't pinned
+  team_of: List<Int>,   // by student
+  costs: List<Cost>,    // by team
+  movable: List<Int>,   // the students who aren't pinned
+  helpable: List<Int>,  // those, and any pinned student who picked one of them
 
   // These students' teams have changed since a swap was last sought for them.
   unsettled: Set<Int>,
@@ -21,7 +22,11 @@ pub fn Arrangement.new(class: Problem, take teams: List<List<Int>>) -> Arrangeme
 
   costs = teams.map(members => cost.of_team(class.people, members, team_of))
   movable = class.unpinned()
-  Arrangement { teams, team_of, costs, movable, unsettled: Set.of(movable) }
+  helpable = movable + class.pinned.flat_map(group => {
+    group.filter(student => class.people[student].picks.any(pick => movable.has(pick)))
+  })
+
+  Arrangement { teams, team_of, costs, movable, helpable, unsettled: Set.of(helpable) }
 }
 
 pub fn Arrangement.total(self) -> Cost {
@@ -30,6 +35,8 @@ pub fn Arrangement.total(self) -> Cost {
 
   sum
 }
+
+fn Arrangement.is_pinned(self, student: Int) -> Bool { not @movable.has(student) }
 
 // A student goes from one team to another. Their partner, if they have one, goes the other way.
 data Swap { student: Int, from: Int, to: Int, partner: Int? }
@@ -54,7 +61,7 @@ fn Arrangement.least_satisfied(self, class: Problem, students: [Int]) -> Int? {
 // Makes a short chain of swaps at random, whether or not they help. It starts with a student who
 // is badly off, and goes on with whoever each swap displaces.
 pub fn Arrangement.shake(edit self, class: Problem, edit rng: Rng) {
-  few = rng.sample(@movable, rng.below(@movable.size / 4 + 1) + 1)
+  few = rng.sample(@helpable, rng.below(@helpable.size / 4 + 1) + 1)
   var student = @least_satisfied(class, few) else return
   for _ in 0..=rng.below(4) {
     promising = rng.choice(@promising_swaps(class, student))
@@ -73,11 +80,20 @@ fn Arrangement.promising_swaps(self, class: Problem, student: Int) -> List<Swap>
     swaps.retain(swap => wanted.has(swap.to))
   }
 
-  swaps
+  swaps + @swaps_that_bring_picks(class, student)
+}
+
+// A student's own pin may keep them from a pick's team, and so may the pins of that team. The pick
+// can then come to them instead.
+fn Arrangement.swaps_that_bring_picks(self, class: Problem, student: Int) -> List<Swap> {
+  class.people[student].picks
+    .filter(pick => @is_pinned(student) or @teams[@team_of[pick]].any(it => @is_pinned(it)))
+    .flat_map(pick => @swaps_for(class, pick).filter(swap => swap.to == @team_of[student]))
 }
 
 // None of these moves a pinned student, or takes a team outside the size limits.
 fn Arrangement.swaps_for(self, class: Problem, student: Int) -> List<Swap> {
+  if @is_pinned(student) { return [] }
   from = @team_of[student]
   var swaps = List<Swap>()
   for partner in @movable {
@@ -115,7 +131,7 @@ fn Arrangement.make(edit self, class: Problem, swap: Swap) {
   @exchange(swap)
   for team in [swap.from, swap.to] {
     @costs[team] = @cost_now(class, team)
-    @unsettled.extend(@teams[team].filter(member => @movable.has(member)))
+    @unsettled.extend(@teams[team].filter(member => @helpable.has(member)))
   }
 }
 
