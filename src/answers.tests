@@ -97,6 +97,22 @@ test "a student's answers are saved despite a lost reply, and shown again" with 
   })
 }
 
+test "the names that are offered to join don't show who is on a folded avoid list" with test_tabs {
+  play(() => {
+    class = robotics(["ann", "bo", "cy"])
+    class.answer("ann", [1], avoid: ["cy"])
+    tab = class.student("ann").open_tab("/classes/{class.id}")
+    tab.click("Classmates to join")
+    expect tab.texts(css("[role=option]")) == ["bo", "cy"]
+
+    // Picking Cy by mistake doesn't take her off the other list.
+    name_classmate(tab, "Classmates to join", "cy")
+    tab.click("Save answers")
+    expect tab.is_visible("You can't ask both to join and to avoid the same classmate.")
+    expect class.answers_of("ann").avoid == [class.id_of("cy")]
+  })
+}
+
 test "hours are ticked by the day, by dragging and by the keys" with test_tabs {
   play(() => {
     class = robotics(["ann"])
