@@ -2,7 +2,7 @@ import test_tabs { BrowserTab, css }
 import server/scenarios { wait }
 import ./enrollment
 import ./main { play }
-import ./sample { robotics }
+import ./sample { Sample, robotics }
 
 with scenarios
 
@@ -110,6 +110,33 @@ test "the names that are offered to join don't show who is on a folded avoid lis
     tab.click("Save answers")
     expect tab.is_visible("You can't ask both to join and to avoid the same classmate.")
     expect class.answers_of("ann").avoid == [class.id_of("cy")]
+  })
+}
+
+// What a neighbor sees as Ann fills in her form, and leaves her avoid list folded.
+fn seen_from_next_seat(class: Sample, avoid: [Str]) -> List<Text> {
+  class.answer("ann", [1], avoid: avoid)
+  tab = class.student("ann").open_tab("/classes/{class.id}")
+  var seen: List<Text> = [tab.screen()]
+  tab.click("Classmates to join")
+  seen.push(tab.screen())
+  for pupil in class.pupils {
+    tab.type("Classmates to join", pupil.name)
+    seen.push(tab.screen())
+  }
+
+  name_classmate(tab, "Classmates to join", "bo")
+  tab.click("Save answers")
+  seen.push(tab.screen())
+  tab.close()
+  seen
+}
+
+test "while it's folded, the screen is the same whatever is on an avoid list" with test_tabs {
+  play(() => {
+    class = robotics(["ann", "bo", "cy", "di"])
+    avoid: List<Str> = each(["cy"], ["di"], ["cy", "di"])
+    expect seen_from_next_seat(class, avoid) == seen_from_next_seat(class, [])
   })
 }
 
