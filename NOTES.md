@@ -31,7 +31,7 @@
 ## Other rules
 - A class has up to 300 students, and its size limits lie between 2 and 12.
 - The week runs from Monday to Sunday, 8 am to 10 pm, in whole hours of the class's local time.
-- A student ticks at least one hour, and names up to five classmates to join (their *picks*) and five to avoid. Nobody can be on both lists.
+- A student ticks at least one hour, and names up to five classmates to join (their *picks*) and five to avoid. Nobody can be on both lists. The avoid list starts folded, and the rest of the screen doesn't show what's on it, so someone who is avoided is still offered as a pick, and only saving refuses that.
 - No two students in a class go by the same name, so that nobody avoids the wrong person. Capitals, kinds of space and invisible characters don't make a name different, and one with a control character or a direction mark is refused.
 - Saving answers as they were doesn't put a draft out of date. The instructor isn't told whose answers changed.
 - A student who leaves stays on other people's lists, so leaving and coming back doesn't get round an avoid. While they're away, a pick of them counts for nothing, in the search or in the totals.

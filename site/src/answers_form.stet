@@ -46,11 +46,11 @@ pub view AnswersForm(id: Str, sheet: Sheet) {
             <h2>"Who would you like to join?"</h2>
             <p>"Pick up to {max_named}, or nobody. They won't be told."</p>
           </hgroup>
+          // This offers everyone, since a missing name would show who is on the folded list.
           <ClassmatePicker
             label="Classmates to join"
             classmates={sheet.classmates}
             chosen={@picks}
-            on_other_list={@avoid}
             on.change={@draft.picks.set(value)}
           />
           <small class="muted">

@@ -11,7 +11,7 @@ pub view ClassmatePicker(
   label: Str,
   classmates: [Classmate],
   chosen: [Text],
-  on_other_list: [Text],
+  on_other_list: [Text] = [],
   on.change: Named,
 ) {
   var search = ""
