@@ -53,6 +53,19 @@ test "staff can't give a role, or change their equals or an admin" with scenario
   })
 }
 
+test "sending an invitation again keeps its role, unless an admin chooses another" with scenarios {
+  play(() => {
+    ((ann, _), admin) = (invited("ann", :staff), signed_in("admin"))
+    admin.send(Server.people.invite("ida", "ida@example.com", :instructor))
+    roles = [ann, admin].map(sender => {
+      sender.send(Server.people.invite("ida", "ida@example.com", :student))
+      sender.send(Server.people.list()).first_where(it => it.name == "ida")?.role
+    })
+
+    expect roles == [some(Role.instructor), some(Role.student)]
+  })
+}
+
 test "an admin can disable another, even the first, but not themselves" with scenarios {
   play(() => {
     ((ann, ann_id), first) = (invited("ann", :admin), signed_in("admin"))
