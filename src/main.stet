@@ -10,6 +10,7 @@ import server/compression
 import server/config
 import server/earlier_pages
 import server/http
+import server/members
 import server/private_rows
 import server/saved_state
 import ./access
@@ -47,6 +48,9 @@ claim never uses soundness.keeps_apart except [
 
 // Only a search of a class's answers can make a draft that has their revision.
 claim never uses state.Draft.new except [matching.propose]
+
+// Only an admin can give someone a role, or take one away.
+claim never uses members.set_role except [people.set_role]
 
 fn main() {
   system.private_file_modes()  // so that this machine's other users can't read what it saves
