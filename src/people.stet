@@ -66,8 +66,10 @@ Invitation is backend.Change {
   fn save(self, staff: Staff, edit db: State, edit tx: Tx) {
     if @role is not :student { roles.check_at_least(staff.role, :admin) }
     member = password_reset.invite(edit tx, @email, members.as_staff(staff), database)
-    members.set_role(edit tx, member.id, @role.rank(), members.as_staff(staff), database)
     db.names.put(member.id, @name)
+
+    // A new member starts as a student, and one who was already invited keeps their role.
+    if staff.role >= Role.admin.rank() { set_role(staff, edit db, edit tx, member.id, @role) }
   }
 }
 
