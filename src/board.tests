@@ -3,6 +3,7 @@ import test_tabs { BrowserTab, css }
 import server/scenarios { becomes_true }
 import ../share/sizes { Sizes }
 import ./account { joined }
+import ./enrollment
 import ./main { play }
 import ./sample { Sample, answered_robotics, robotics }
 
@@ -92,6 +93,18 @@ test "a team, or everyone, is pinned and unpinned at once" with test_tabs {
     expect tab.count(pinned) == 3 and tab.is_visible("Ready to publish")
     tab.click("Unpin everyone")
     expect tab.count(pinned) == 0
+  })
+}
+
+test "once everyone is unpinned, a student who was away doesn't come back pinned" with test_tabs {
+  play(() => {
+    class = answered_robotics()
+    class.build()
+    class.pin(["ann", "bo"], 0)
+    class.student("bo").send(Server.enrollment.leave(class.id))
+    open_teams(class).click("Unpin everyone")
+    _ = class.student("bo").send(Server.enrollment.join(class.code, "bo"))
+    expect class.lineup().teams.sum(team => team.seats.count(it => it.is_pinned)) == 0
   })
 }
 
