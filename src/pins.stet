@@ -3,6 +3,7 @@
 import calls
 import server/backend { User }
 import ./access
+import ./soundness
 import ./state { Class, Draft, State }
 
 // Teams are numbered from 0.
@@ -33,6 +34,14 @@ fn draft_with(class: Class, pins: [Pin]) -> Draft {
 }
 
 export mutation remove(user: User, edit db: State, id: Text, student_ids: List<Text>) {
+  // The pins that are left are just those that the instructor could see, and chose to keep.
+  claim if succeeds and (old db).classes.row(id) is some(was) and was.draft is not none {
+    db.classes.row(id) is some(now) and now.draft is some(saved) and every student: Text {
+      saved.pins.get(student)
+        == if student_ids.has(student) { none } else { soundness.pinned_to(was, student) }
+    }
+  }
+
   var class = access.class_to_change(db, user, id)
   var draft = class.draft else return
   draft.pins.retain((student_id, _) => not student_ids.has(student_id))

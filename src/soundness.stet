@@ -107,7 +107,7 @@ pub fn keeps_pins(class: Class, rerun: Draft) -> Bool {
     })
 }
 
-spec fn pinned_to(class: Class, student: Str) -> Int? {
+pub spec fn pinned_to(class: Class, student: Str) -> Int? {
   if class.students.has(student) and class.draft is some(draft) {
     draft.pins.get(student)
   } else {
