@@ -39,6 +39,7 @@
 - The least satisfied student is the one with the fewest of their picks on their team, among those who are missing any. So one student's first pick counts for more than any number of second picks. Ties go to teams with more shared hours, up to three.
 - The search is limited, so "found none" doesn't mean that none exists. Each rerun starts afresh for everyone who isn't pinned, and may try other numbers of teams. One that finds nothing leaves the last draft as it was.
 - Moving a student pins them in their new team, and the draft then needs a rerun. Unpinning them first puts them back.
+- A pinned student who leaves and comes back is still pinned, unless the instructor has rerun the draft or unpinned anyone in between.
 - A pinned team keeps its number, unless a rerun makes too few teams for that.
 - An invitation that staff send again keeps its role. An admin's has the role that they choose.
 - An instructor who loses that role can't open their classes until it's given back. Their students still can.

@@ -44,7 +44,9 @@ export mutation remove(user: User, edit db: State, id: Text, student_ids: List<T
 
   var class = access.class_to_change(db, user, id)
   var draft = class.draft else return
-  draft.pins.retain((student_id, _) => not student_ids.has(student_id))
+  draft.pins.retain(
+    (student_id, _) => class.students.has(student_id) and not student_ids.has(student_id)
+  )
   class.draft = draft
   db.classes.put(id, class)
 }
