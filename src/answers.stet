@@ -44,6 +44,17 @@ export mutation save(
       and every other in sent.avoid { soundness.avoids(db.wishes, id, user.id, other) }
   }
 
+  // Each saved list has just the names that they sent for it.
+  claim if succeeds and tx.user_id == user.id {
+    (old db).classes.row(id) is some(was)
+      and change.over(own_answers(old db, user, id, was)) returns sent
+      and every other: Text {
+        lists = access.own_wishes(db, user, id)
+        lists.picks.has(other) == sent.picks.has(other)
+          and lists.avoid.has(other) == sent.avoid.has(other)
+      }
+  }
+
   // Their saved hours are just those that they ticked.
   claim if succeeds and tx.user_id == user.id {
     (old db).classes.row(id) is some(was)

@@ -3,6 +3,7 @@ import calls { CallError, Edit, Seen }
 import error
 import server/backend { Tx, User }
 import server/private_rows { Private }
+import ../share/week { Hour }
 import ./answers
 import ./board
 import ./classes
@@ -65,15 +66,13 @@ fn Replies.new(db: State, user: User, asked: Text) -> Replies {
 // The saved data as it is, and as it would be if one student had given other lists.
 pub data Worlds { db: State, tx: Tx, class_id: Text, author_id: Text, other_lists: Private<Wishes> }
 
-// Whether anyone but that student gets the same reply or refusal to a write in both worlds. It also
-// has to save the same in both, or a later query could show the difference.
+// Whether a write gets the same reply or refusal in both worlds, even if it's that student's own.
+// It also has to save the same in both, or a later query could show the difference.
 inline fn Worlds.agree<T>(
   self,
-  user: User,
   write: fn(edit State, edit Tx) -> T fails CallError | error.Error,
 ) -> ProofOnly<Bool> {
   proof maps_go_by_entries()
-  if user.id == @author_id { return proof_only(true) }
   var db = copy @db, other_db = @other_db(), tx = copy @tx, other_tx = copy @tx
 
   // allow(lost-edit): nothing here is meant to be saved
@@ -105,7 +104,7 @@ pub fn starting(worlds: Worlds, user: User, new_class: classes.NewClass) -> Proo
     fails nothing {
   claim result
 
-  worlds.agree(user, (db, tx) => new_class.save(user, edit db, edit tx))
+  worlds.agree((db, tx) => new_class.save(user, edit db, edit tx))
 }
 
 pub fn updating(
@@ -116,41 +115,40 @@ pub fn updating(
 ) -> ProofOnly<Bool> fails nothing {
   claim result
 
-  worlds.agree(user, (db, _) => classes.update(user, edit db, id, change))
+  worlds.agree((db, _) => classes.update(user, edit db, id, change))
 }
 
 pub fn deleting(worlds: Worlds, user: User, seen: Seen<classes.TaughtClass>) -> ProofOnly<Bool>
     fails nothing {
   claim result
 
-  worlds.agree(user, (db, _) => classes.delete(user, edit db, seen))
+  worlds.agree((db, _) => classes.delete(user, edit db, seen))
 }
 
 pub fn replacing_code(worlds: Worlds, user: User, new_code: roster.NewCode) -> ProofOnly<Bool>
     fails nothing {
   claim result
 
-  worlds.agree(user, (db, tx) => new_code.save(user, edit db, edit tx))
+  worlds.agree((db, tx) => new_code.save(user, edit db, edit tx))
 }
 
-pub fn joining(worlds: Worlds, user: User, code: Text, name: UserName) -> ProofOnly<Bool>
-    fails nothing {
+pub fn joining(worlds: Worlds, code: Text, name: UserName) -> ProofOnly<Bool> fails nothing {
   claim result
 
-  worlds.agree(user, (db, tx) => enrollment.join(edit db, edit tx, code, name))
+  worlds.agree((db, tx) => enrollment.join(edit db, edit tx, code, name))
 }
 
 pub fn leaving(worlds: Worlds, user: User, id: Text) -> ProofOnly<Bool> fails nothing {
   claim result
 
-  worlds.agree(user, (db, tx) => enrollment.leave(user, edit db, edit tx, id))
+  worlds.agree((db, tx) => enrollment.leave(user, edit db, edit tx, id))
 }
 
 pub fn removing(worlds: Worlds, user: User, id: Text, student_id: Text) -> ProofOnly<Bool>
     fails nothing {
   claim result
 
-  worlds.agree(user, (db, _) => roster.remove(user, edit db, id, student_id))
+  worlds.agree((db, _) => roster.remove(user, edit db, id, student_id))
 }
 
 pub fn answering(
@@ -161,27 +159,66 @@ pub fn answering(
 ) -> ProofOnly<Bool> fails nothing {
   claim result
 
-  worlds.agree(user, (db, tx) => answers.save(user, edit db, edit tx, id, change))
+  if user.id == worlds.author_id { return proof_only(true) }  // `naming` has this case.
+  worlds.agree((db, tx) => answers.save(user, edit db, edit tx, id, change))
+}
+
+// When a student changes their answers, whom they name makes no difference outside their own
+// private row. Nor does whom they had named before.
+pub fn naming(
+  worlds: Worlds,
+  user: User,
+  change: Edit<answers.Answers>,
+  other_change: Edit<answers.Answers>,
+) -> ProofOnly<Bool> fails nothing {
+  claim result
+
+  proof maps_go_by_entries()
+  id = worlds.class_id
+  if user.id != worlds.author_id or worlds.tx.user_id != user.id { return proof_only(true) }
+  var db = copy worlds.db, other_db = worlds.other_db()
+  var tx = copy worlds.tx, other_tx = copy worlds.tx
+
+  // allow(lost-edit): nothing here is meant to be saved
+  (hours, other_hours) = (
+    hours_if_changed(user, edit db, edit tx, id, change),
+    hours_if_changed(user, edit other_db, edit other_tx, id, other_change),
+  )
+  if hours is none or hours != other_hours { return proof_only(true) }
+  proof_only(differ_only_in(db, other_db, (id, user.id)))
+}
+
+// Saves the answers. Returns none if that's refused, or if they're as they were.
+fn hours_if_changed(
+  user: User,
+  edit db: State,
+  edit tx: Tx,
+  id: Text,
+  change: Edit<answers.Answers>,
+) -> List<Hour>? {
+  was = answers.mine(user, db, id) catch _ { return none }
+  now = answers.save(user, edit db, edit tx, id, change) catch _ { return none }
+  if now == was.answers { none } else { now.hours }
 }
 
 pub fn pinning(worlds: Worlds, user: User, id: Text, added: List<pins.Pin>) -> ProofOnly<Bool>
     fails nothing {
   claim result
 
-  worlds.agree(user, (db, _) => pins.add(user, edit db, id, added))
+  worlds.agree((db, _) => pins.add(user, edit db, id, added))
 }
 
 pub fn unpinning(worlds: Worlds, user: User, id: Text, student_ids: List<Text>) -> ProofOnly<Bool>
     fails nothing {
   claim result
 
-  worlds.agree(user, (db, _) => pins.remove(user, edit db, id, student_ids))
+  worlds.agree((db, _) => pins.remove(user, edit db, id, student_ids))
 }
 
 pub fn reopening(worlds: Worlds, user: User, id: Text) -> ProofOnly<Bool> fails nothing {
   claim result
 
-  worlds.agree(user, (db, _) => publishing.reopen(user, edit db, id))
+  worlds.agree((db, _) => publishing.reopen(user, edit db, id))
 }
 
 // Publishing has to refuse a draft that has an avoided pair. `State.rules` lets no such draft be
@@ -202,7 +239,7 @@ pub fn publishing_draft(
     if not is_sound_in_both { return proof_only(true) }
   }
 
-  worlds.agree(user, (db, _) => publishing.publish(user, edit db, id, seen))
+  worlds.agree((db, _) => publishing.publish(user, edit db, id, seen))
 }
 
 // ## Replies and refusals
