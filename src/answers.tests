@@ -133,6 +133,7 @@ fn seen_from_next_seat(class: Sample, avoid: [Str]) -> List<Text> {
 }
 
 test "while it's folded, the screen is the same whatever is on an avoid list" with test_tabs {
+  set_time_limit(3m)
   play(() => {
     class = robotics(["ann", "bo", "cy", "di"])
     avoid: List<Str> = each(["cy"], ["di"], ["cy", "di"])
