@@ -26,25 +26,33 @@ The search itself isn't proved. The first two hold because its answer is checked
 
 **What's accepted.**
 - Its instructor can publish a draft that's up to date, sound and as they saw it, if it follows its pins.
-- When answers are saved, they have just the hours that the student ticked, and every name on their avoid list.
+- When answers are saved, they have just the hours that the student ticked, and just the names that they put on each list.
+- Unpinning leaves just the other pins of those who are still in the class.
 
 **What people are sent.**
 - A class's students get no teams until they're published. Then they and the instructor get the very teams that were checked, each with exactly the hours that all its members ticked.
 - The teams that a student gets have their own teammates' email addresses, and no others. Someone who isn't in the class is refused them, and only its instructor can get its roster or its draft.
+- The instructor gets a team's members in order of name, and they leave the search in order of id, so neither order says anything of the lists.
 
 **Who can learn of a list** (src/secrecy.stet and src/main.stet).
 - Replacing someone else's lists changes no reply or refusal of the eight queries about classes, or of eleven of the thirteen mutations, including pinning and unpinning. Nor does it change what those save.
 - The same goes for publishing, as long as an up-to-date draft is sound with either list.
+- When a student changes their answers, whom they name makes no difference to any class, name or other list that's saved.
 - Building is left out. A draft, its totals and "found none" do depend on the lists, so see the questions in NOTES.md.
-- Those exports are listed by hand. For any other, the compiler checks that it can't open someone else's list, compare it with a guess, run the search or test a team for avoided pairs, except by calling one of them. It could still tell whether a student has answered, or gave the same lists in two classes.
+- Those exports are listed by hand. For any other, the compiler checks that it can't open someone else's list, compare it with a guess, run the search or test a team for avoided pairs, except by calling one of them. It could still tell whether a student has answered, or gave the same lists in two classes, and it could copy its caller's own lists to where others see them.
+
+**Roles.** Stet is only ever asked to change an account's role on behalf of an admin. The role that a new account starts with is only tested.
 
 ## What's only checked at run time
 - Only staff can set someone else's name.
 - Published teams that another release saved, or that come from its backup, are checked as the server starts, and it won't start if they break a rule. The proofs of what people are sent rest on that. Such a release's drafts are only checked when they're published.
 
 ## What's only tested
-- **That a build finds good teams.** On 600 small classes, from saved answers to a draft, it does as well for the least satisfied and for shared hours as trying every split does, has the right totals, and is refused only if no split is allowed. On a large class it may miss better teams, or the only possible ones. A full class of 300 takes about four seconds, and in test/large_class.py, whose picks and hours are random, about one student in twenty gets none of their picks.
-- **That a build doesn't tell which of a pair avoids the other.**
+- **That a build finds good teams.** On 600 small classes, from saved answers to a draft, it does as well for the least satisfied and for shared hours as trying every split does, has the right totals, and is refused only if no split is allowed. On a large class it may miss better teams, or the only possible ones. A full class of 300 takes two to four seconds, and in test/large_class.py, whose picks and hours are random, about one student in twenty gets none of their picks.
+- **That pinned students are helped too.**
+- **That a build doesn't tell which of a pair avoids the other,** if their picks are the same either way.
+- **That a folded avoid list doesn't show on its author's screen.**
+- **That no two students in a class have the same name,** whatever blank or invisible characters they add.
 - **That no other route shows a student a draft, or another team's addresses,** and who may read the rest of a class or an account.
 - **That the other valid requests are accepted,** and save what was asked for, such as picks and pins.
 - **Every screen and the CSV,** along with stale screens, simultaneous saves, lost replies and restarts.
