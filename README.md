@@ -4,6 +4,15 @@ Splits a class into project teams with no public picking of sides. Students join
 
 NOTES.md has the rules, who may see what, and the open questions.
 
+## Its limits
+- **An instructor may work out that a pair is kept apart,** since pins and reruns are unlimited, and pinning the two together finds no teams. They may also guess at picks from the teams. Students are warned of the first.
+- **Deleted answers may linger for a day,** in the store's files and in the server's kept reply to their author, and for longer in backups.
+- **An avoid follows an account,** so someone who joins from a second one isn't avoided. Letters that only look alike, such as a Latin and a Cyrillic A, make different names. Check the roster's addresses for both.
+- **A disabled account keeps its place,** and the instructor isn't told that it's disabled.
+- **One student can hold a class up,** by not answering or by changing their answers again and again, until they're removed and the code is replaced.
+- **Nobody is told of a latecomer,** so teams can be published before classmates have had a chance to name them.
+- **Nothing changes after publishing,** unless the instructor reopens the class, which takes the teams down.
+
 ## Starting it
     ADMIN_EMAIL=you@example.com ADMIN_PASSWORD=a-long-password stet run --watch
 
