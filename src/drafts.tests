@@ -2,9 +2,12 @@ import tasks
 import server/scenarios { kill, start }
 import ../share/sizes { Sizes }
 import ./account { joined }
+import ./board
+import ./classes
 import ./enrollment
 import ./main { play }
-import ./sample { answered_robotics, robotics }
+import ./roster
+import ./sample { Sample, answered_robotics, midday, morning, rival_robotics, robotics }
 import ./state { Tally }
 
 with scenarios
@@ -71,6 +74,34 @@ test "the order of a team's seats doesn't tell the instructor who picked whom" {
     })
 
     expect times_ann_is_first[0] == times_ann_is_first[1]
+  })
+}
+
+// Reruns the draft. Returns the reply's bytes, and those of all that the instructor can then ask
+// for.
+fn sent_after_rerun(class: Sample) -> List<Text> {
+  replies = [
+    class.ida.post_call(Server.drafts.build(class.id)),
+    class.ida.post_call(Server.board.get(class.id)),
+    class.ida.post_call(Server.roster.get(class.id)),
+    class.ida.post_call(Server.classes.get(class.id)),
+    class.ida.post_call(Server.classes.mine()),
+  ]
+
+  expect replies.all(reply => reply.status() == 200)
+  replies.map(reply => reply.body)
+}
+
+test "with everyone pinned, the instructor is sent the same after picks have changed" {
+  play(() => {
+    class = rival_robotics()
+    class.build()
+    class.pin_everyone()
+    before = sent_after_rerun(class)
+    class.answer("cy", morning, picks: ["ann"])
+    class.answer("di", midday, picks: ["bo"])
+    expect class.lineup().status is :out_of_date
+    expect sent_after_rerun(class) == before
   })
 }
 

@@ -37,6 +37,21 @@ pub fn answered_robotics() -> Sample {
   class
 }
 
+// Monday from 9 am to noon, and from 11 am to 2 pm.
+pub const morning: List<Hour> = [1, 2, 3]
+pub const midday: List<Hour> = [3, 4, 5]
+
+// Ann and Bo both pick Cy. Ann picks Bo too, but he avoids her. The hours suit Ann with Cy, and Bo
+// with Di.
+pub fn rival_robotics() -> Sample {
+  class = robotics(["ann", "bo", "cy", "di"])
+  class.answer("ann", morning, picks: ["bo", "cy"])
+  class.answer("bo", midday, picks: ["cy"], avoid: ["ann"])
+  class.answer("cy", morning)
+  class.answer("di", midday)
+  class
+}
+
 pub fn Sample.taught_by(ida: TestClient, title: Str, sizes: Sizes) -> Sample {
   id = start_class(ida, title, sizes)
   Sample { id, code: ida.send(Server.roster.get(id)).code, ida }
@@ -85,6 +100,10 @@ pub fn Sample.build(self) { @ida.send(Server.drafts.build(@id)) }
 
 pub fn Sample.pin(self, names: [Str], team: Int) {
   @ida.send(Server.pins.add(@id, names.map(name => Pin { student_id: @id_of(name), team })))
+}
+
+pub fn Sample.pin_everyone(self) {
+  for place, team in @lineup().teams { @pin(team.seats.map(seat => seat.name[..]), place) }
 }
 
 pub fn Sample.lineup(self) -> Lineup {
