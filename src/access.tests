@@ -10,7 +10,7 @@ import ./main { play }
 import ./people { invited }
 import ./pins
 import ./publishing
-import ./sample { Sample, robotics }
+import ./sample { Sample, morning, rival_robotics, robotics }
 
 // This fails if a user can see or change what's another's, or use what's only for staff. It finds
 // each export by itself.
@@ -111,6 +111,30 @@ test "pinning a pair together, and unpinning them, doesn't show that one avoids 
     expect class.publish() fails e and e.message.starts_with("You've moved someone")
     class.ida.send(Server.pins.remove(class.id, [class.id_of("bo"), class.id_of("cy")]))
     expect class.teams() == ["ann bo", "cy di"]
+    class.publish()
+  })
+}
+
+// The proofs list their exports by hand. This finds every route, and so one that's added later.
+test "once everyone is pinned, no rerun and no published team tells anyone about a pick"
+    with scenarios {
+  set_time_limit(10m)
+  two_worlds.run(play, worlds => {
+    class = rival_robotics()
+    class.build()
+    class.pin(["ann", "cy"], 0)
+    class.pin(["bo", "di"], 1)
+    cy = class.student("cy")
+    picking_teammate = class.answering("cy", morning, picks: ["ann"])
+    picking_others = class.answering("cy", morning, picks: ["bo", "di"])
+    _ = worlds.secretly_either(
+      owner: cy,
+      outsiders: [class.ida, class.student("ann")],
+      () => cy.post_call(picking_teammate),
+      () => cy.post_call(picking_others),
+    )
+
+    class.build()
     class.publish()
   })
 }

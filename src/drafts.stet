@@ -1,5 +1,5 @@
 // Building a draft of a class's teams.
-import calls
+import calls { CallError }
 import server/backend { After, Tx, User }
 import ./access
 import ./matching
@@ -12,6 +12,9 @@ const found_none = "No teams were found that keep every rule. You can try again,
 
 // The search can take seconds, so it comes before the transaction, which would hold up every save.
 export mutation build(user: User, id: Text) -> After<NewDraft, ()> {
+  // Comparing several searches would be a way to rate a draft.
+  claim draft_for.calls.size <= 1
+
   db = database.state()
   class = access.class_to_change(db, user, id)
   draft = draft_for(db, id, class, Random.below(1 << 50))
@@ -20,18 +23,33 @@ export mutation build(user: User, id: Text) -> After<NewDraft, ()> {
 
 pub fn draft_for(db: State, id: Str, class: Class, seed: Int) -> Draft {
   proved require db.classes.row(id) is some(saved) and identical(saved, class)
+  claim if succeeds {
+    obstacles.first(class) is none and matching.is_drawn_up_for(class, result)
+  }
+
+  claim if fails refusal {
+    match obstacles.first(class) {
+      some(obstacle) => identical(refusal, calls.invalid(obstacle))
+      none => gives_no_reason(refusal)
+    }
+  }
 
   if obstacles.first(class) is some(obstacle) { fail calls.invalid(obstacle) }
   matching.propose(db, id, class, seed) else fail calls.invalid(found_none).with_code("found_none")
 }
 
-data NewDraft { id: Text, draft: Draft, previous: Draft? }
+pub spec fn gives_no_reason(refusal: CallError) -> Bool {
+  identical(refusal, calls.invalid(found_none).with_code("found_none"))
+    or identical(refusal, calls.unreachable(matching.too_busy))
+}
+
+pub data NewDraft { id: Text, draft: Draft, previous: Draft? }
 
 fn NewDraft.still_fits(self, class: Class) -> Bool {
   class.revision == @draft.revision and class.draft == @previous
 }
 
-NewDraft is backend.Change {
+pub NewDraft is backend.Change {
   fn save(self, user: User, edit db: State, edit _tx: Tx) {
     // `State.rules` says this too, but can't tell a rerun that finds the same teams from a pin.
     claim if succeeds {

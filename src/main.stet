@@ -37,7 +37,8 @@ claim never uses private_rows.Private.read_for_index
 claim never uses private_rows.Private.new except [answers.save]
 
 // A new export could learn about a list by trying teams, so only these may ask about any.
-claim never uses matching.propose except [drafts.build]
+claim never uses matching.propose except [drafts.draft_for]
+claim never uses drafts.draft_for except [drafts.build]
 
 claim never uses soundness.keeps_apart except [
   drafts.NewDraft.save,

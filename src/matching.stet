@@ -1,16 +1,20 @@
 // Hands a class's answers to the search. Their lists go in, and only teams and totals come out.
 import calls
 import cores
+import tasks
 import server/private_rows
 import ./search/problem { Person, Problem }
 import ./search/search
 import ./state { Class, Draft, State, Tally }
 
-// Returns none if the search found no teams.
-pub fn propose(db: State, id: Str, class: Class, seed: Int) -> Draft? {
+pub const too_busy = "The server is too busy to build teams. Try again in a moment."
+
+// Returns none if the search found no teams. `uses` keeps it from logging, sending or saving.
+pub fn propose(db: State, id: Str, class: Class, seed: Int) -> Draft? uses tasks {
   // The lists come from the same moment as the class, and the draft has that moment's revision.
   proved require db.classes.row(id) is some(saved) and identical(saved, class)
-  claim if succeeds and result is some(built) { built.revision == class.revision }
+  claim if succeeds and result is some(built) { is_drawn_up_for(class, built) }
+  claim if fails refusal { identical(refusal, calls.unreachable(too_busy)) }
 
   // A team's order depends only on who is in it, so it can't tell anyone about their lists.
   claim if succeeds and result is some(built) {
@@ -23,14 +27,19 @@ pub fn propose(db: State, id: Str, class: Class, seed: Int) -> Draft? {
   puzzle = problem_for(db, id, class, ids)
 
   // This runs on another thread, so that other requests don't wait for it.
-  found = cores.compute(() => search.find_teams(puzzle, seed))
-    else fail calls.unreachable("The server is too busy to build teams. Try again in a moment.")
+  found = cores.compute(() => search.find_teams(puzzle, seed)) else fail calls.unreachable(too_busy)
   numbered = try found
   pinned = class.pinned_by_team()
   teams = keep_places(numbered.map(team => team.map(student => copy ids.key_at(student))), pinned)
   var draft = Draft(class, teams.map(team => team.sorted()), tally(puzzle, numbered))
   draft.pins = pins_in(draft.teams, pinned)
   draft
+}
+
+// The draft's revision and pins follow from its teams and the class's row, which has no lists.
+pub spec fn is_drawn_up_for(class: Class, draft: Draft) -> Bool {
+  draft.revision == class.revision
+    and identical(draft.pins, pins_in(draft.teams, class.pinned_by_team()))
 }
 
 // A student's number in the problem is their position in `ids`. Anyone who has left has none.

@@ -12,8 +12,8 @@ import ./enrollment
 import ./pins
 import ./publishing
 import ./roster
-import ./soundness
-import ./state { State, UserName, Wishes }
+import ./soundness { WishTable }
+import ./state { Draft, State, UserName, Wishes }
 import ./teams
 
 // ## Queries
@@ -98,7 +98,7 @@ spec fn differ_only_in(db: State, other: State, lists_key: (Text, Text)) -> Bool
     }
 }
 
-// There's one of these for each mutation of a class but `drafts.build`, which needs the lists.
+// There's one of these for each mutation of a class. `drafts.build` has a section of its own.
 
 pub fn starting(worlds: Worlds, user: User, new_class: classes.NewClass) -> ProofOnly<Bool>
     fails nothing {
@@ -240,6 +240,44 @@ pub fn publishing_draft(
   }
 
   worlds.agree((db, _) => publishing.publish(user, edit db, id, seen))
+}
+
+// ## Building
+
+// Whatever everyone's lists are replaced with, all that can differ is the teams, or whether any are
+// found. So a figure that's made from the lists, and kept with a draft or put in a refusal, breaks
+// this.
+pub fn building(db: State, other_wishes: WishTable, id: Text, seed: Int) -> ProofOnly<Bool>
+    fails nothing {
+  claim result
+
+  class = db.classes.get(id) else return proof_only(true)
+  var other_db = copy db
+
+  // allow(lost-edit): nothing here is meant to be saved
+  other_db.wishes = copy other_wishes
+  one = outcome(() => drafts.draft_for(db, id, class, seed))
+  other = outcome(() => drafts.draft_for(other_db, id, class, seed))
+  proof_only(identical(one, other) or differ_in_teams(one, other))
+}
+
+spec fn differ_in_teams(one: Outcome<Draft>, other: Outcome<Draft>) -> Bool {
+  match (one, other) {
+    (:replied(draft), :replied(other_draft)) => not identical(draft.teams, other_draft.teams)
+    (:replied(_), :refused(refusal)) | (:refused(refusal), :replied(_)) =>
+      drafts.gives_no_reason(refusal)
+    (:refused(refusal), :refused(other_refusal)) =>
+      drafts.gives_no_reason(refusal) and drafts.gives_no_reason(other_refusal)
+    else => false
+  }
+}
+
+// Nor does saving what was built add anything from the lists, to the class or to the reply.
+pub fn saving_draft(worlds: Worlds, user: User, built: drafts.NewDraft) -> ProofOnly<Bool>
+    fails nothing {
+  claim result
+
+  worlds.agree((db, tx) => built.save(user, edit db, edit tx))
 }
 
 // ## Replies and refusals
