@@ -1,7 +1,7 @@
 # Notes
 
 ## Open questions
-- **The totals give picks away, and sometimes who asked to avoid whom. Decide this before a release too.** The brief says "privately", so the instructor only gets totals for the class. But in a class of 12, the totals of 80 fully pinned reruns give the number of picks between every two students. And if one of a pair that's kept apart picked the other, the count of pickers can show which, so the other must have asked. The brief doesn't call for totals, but they're the only way to compare drafts by picks. Should they go?
+None.
 
 ## Rules that always hold
 1. Published teams have every student of the class on exactly one team, and nobody else.
@@ -15,13 +15,14 @@
 9. Only an instructor starts a class, and only that instructor can change its settings, draft, pin, publish, reopen or delete it.
 10. A rerun keeps pinned students in place, and teams that ignore a pin can't be published.
 11. A student's answers are deleted when they leave or are removed, or when their class is deleted.
+12. All that a build gives out from the lists is the teams themselves, or that it found none. Nobody is shown or sent a count, score or rating made from other people's lists, even for teams that were saved with one.
 
 | Who | May see | May do |
 |-|-|-|
 | A visitor | The sign-in page | Create an account, which is a student's |
 | Anyone signed in who has a class's code | Its title, instructor and size limits | Join it, unless they teach it or it's published |
 | A student in a class | Classmates' names and their own answers. Once published, every team with its shared hours, and their own teammates' email addresses | Answer, change their answers or leave, until it's published |
-| The class's instructor | Its code, the roster with email addresses, who has answered, free hours, the draft, and totals of picks granted | Everything in rule 9, and remove a student |
+| The class's instructor | Its code, the roster with email addresses, who has answered, free hours, and the draft, with its number of teams and fewest shared hours | Everything in rule 9, and remove a student |
 | Staff and admins | Every account, but nothing of a class that they aren't in | Teach their own classes, and invite or disable people. Admins give roles |
 
 ## Other rules
@@ -30,7 +31,7 @@
 - A student ticks at least one hour, and names up to five classmates to join (their *picks*) and five to avoid. Nobody can be on both lists. The avoid list starts folded, and the rest of the screen doesn't show what's on it, so someone who is avoided is still offered as a pick, and only saving refuses that.
 - No two students in a class go by the same name, so that nobody avoids the wrong person. Capitals, kinds of space and invisible characters don't make a name different, and one with a control character or a direction mark is refused.
 - Saving answers as they were doesn't put a draft out of date. The instructor isn't told whose answers changed.
-- A student who leaves stays on other people's lists, so leaving and coming back doesn't get round an avoid. While they're away, a pick of them counts for nothing, in the search or in the totals.
+- A student who leaves stays on other people's lists, so leaving and coming back doesn't get round an avoid. While they're away, a pick of them counts for nothing.
 - An avoid follows an account, and letters that only look alike make different names. The instructor has the roster's addresses to check both.
 - A disabled account keeps its place, and is put on a team.
 - A student who hasn't answered has no free hours, so there's no draft until they answer or are removed.

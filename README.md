@@ -47,7 +47,7 @@ The search itself isn't proved. The first two hold because its answer is checked
 - Replacing someone else's lists changes no reply or refusal of the eight queries about classes, or of eleven of the thirteen mutations, including pinning and unpinning. Nor does it change what those save.
 - The same goes for publishing, as long as an up-to-date draft is sound with either list.
 - When a student changes their answers, whom they name makes no difference to any class, name or other list that's saved.
-- Building is left out. A draft, its totals and "found none" do depend on the lists, so see the questions in NOTES.md.
+- A build's teams do depend on the lists, but nothing else in its draft does. With any other lists, a build that finds the same teams gives the very same draft, and saving that adds nothing from the lists. A refusal either comes from the roster, hours, size limits and pins, or says only that no teams were found or that the server is busy.
 - Those exports are listed by hand. For any other, the compiler checks that it can't open someone else's list, compare it with a guess, run the search or test a team for avoided pairs, except by calling one of them. It could still tell whether a student has answered, or gave the same lists in two classes, and it could copy its caller's own lists to where others see them.
 
 **Roles.** Stet is only ever asked to change an account's role on behalf of an admin. The role that a new account starts with is only tested.
@@ -57,13 +57,14 @@ The search itself isn't proved. The first two hold because its answer is checked
 - Published teams that another release saved, or that come from its backup, are checked as the server starts, and it won't start if they break a rule. The proofs of what people are sent rest on that. Such a release's drafts are only checked when they're published.
 
 ## What's only tested
-- **That a build finds good teams.** On 600 small classes, from saved answers to a draft, it does as well for the least satisfied and for shared hours as trying every split does, has the right totals, and is refused only if no split is allowed. On a large class it may miss better teams, or the only possible ones. A full class of 300 takes two to four seconds, and in test/large_class.py, whose picks and hours are random, about one student in twenty gets none of their picks.
+- **That a build finds good teams.** On 600 small classes, from saved answers to a draft, it does as well for the least satisfied and for shared hours as trying every split does, and is refused only if no split is allowed. On a large class it may miss better teams, or the only possible ones. A full class of 300 takes two to four seconds, and in test/large_class.py, whose picks and hours are random, about one student in twenty gets none of their picks.
 - **That pinned students are helped too.**
 - **That a build doesn't tell which of a pair avoids the other,** if their picks are the same either way.
 - **That a folded avoid list doesn't show on its author's screen.**
 - **That no two students in a class have the same name,** whatever blank or invisible characters they add.
 - **That no other route shows a student a draft, or another team's addresses,** and who may read the rest of a class or an account.
 - **That the other valid requests are accepted,** and save what was asked for, such as picks and pins.
+- **That a class from the release that saved totals keeps its answers, pins and teams,** and sends no totals (test/upgrade.py).
 - **Every screen and the CSV,** along with stale screens, simultaneous saves, lost replies and restarts.
 
 ## Finding your way
@@ -75,6 +76,8 @@ The page uses Stet's look, data table, sortable board, MultiSelect, tabs, menus,
 
 ## Putting it online
 Stet's pages are experimental, and `stet doc KNOWN.pages` lists their known bugs.
+
+Take a backup before you upgrade from the release that showed totals of picks. That one won't start on data that this one has written.
 
 For a hosting service, run `stet release --verify --target x86_64-linux-gnu` and then `stet deploy docker`, which adds a Dockerfile and out/backup. Ship everything in out/, and give it these settings. `stet doc DEPLOY BACKUPS` has the rest.
 - HOST=0.0.0.0 serves other machines, and PORT is 8080 by default. HOSTS lists the names that people call it by, separated by commas, such as notes.example.com or a router's nas.lan or nas.fritz.box. The server refuses any other, apart from an address or a local name such as localhost.

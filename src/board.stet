@@ -3,7 +3,7 @@ import server/backend { User }
 import ../share/week { Hour }
 import ./access
 import ./obstacles
-import ./state { Class, Draft, State, Tally }
+import ./state { Class, Draft, State }
 
 pub data Seat { key id: Text, name: Text, email: Text, is_pinned: Bool }
 
@@ -12,7 +12,7 @@ pub data BoardTeam { seats: List<Seat>, hours: List<Hour> }
 pub type Status = ready | has_moves | out_of_date | published
 
 // `unplaced` has the names of those who have joined since the draft was built.
-pub data Lineup { status: Status, teams: List<BoardTeam>, unplaced: List<Text>, tally: Tally }
+pub data Lineup { status: Status, teams: List<BoardTeam>, unplaced: List<Text> }
 
 // `obstacle` says why a draft can't be built now, if it can't.
 pub data Board { obstacle: Text?, lineup: Lineup? }
@@ -46,7 +46,6 @@ pub fn Lineup.new(class: Class, draft: Draft) -> Lineup {
     status: status_of(class, draft),
     teams: teams.map(team => BoardTeam(class, draft, team)),
     unplaced: unplaced.map((_, student) => student.name),
-    tally: draft.tally,
   }
 }
 

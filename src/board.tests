@@ -27,11 +27,11 @@ test "the instructor builds a draft, and sees its teams, times and totals" with 
     expect shown_teams(tab).sorted()
       == ["ann bo: Mon 9 am–11 am", "cy di: Mon 9 am–10 am, Tue 10 am–12 pm, Wed 10 am–11 am"]
     expect tab.texts(css(".meeting-times p")).sorted() == ["2 shared hours", "4 shared hours"]
-    expect tab.texts(css(".stats dt + dd")) == ["2", "2 of 3", "2 of 5", "2"]
+    expect tab.texts(css(".stats dt + dd")) == ["2", "2"]
   })
 }
 
-test "a second pick counts in the totals, and a long list of times unfolds" with test_tabs {
+test "granted picks aren't in the totals, and a long list of times unfolds" with test_tabs {
   play(() => {
     class = robotics(["ann", "bo", "cy"], sizes: Sizes { smallest: 3, largest: 3 })
     hours: List<Hour> = [0, 14, 28, 42, 56, 57]
@@ -40,7 +40,7 @@ test "a second pick counts in the totals, and a long list of times unfolds" with
 
     class.build()
     tab = open_teams(class)
-    expect tab.texts(css(".stats dt + dd")) == ["1", "1 of 1", "2 of 2", "6"]
+    expect tab.texts(css(".stats dt + dd")) == ["1", "6"]
     tab.click("2 more")
     expect tab.texts(css(".span"))[3..] == ["Thu 8 am–9 am", "Fri 8 am–10 am"]
   })

@@ -15,24 +15,20 @@ pub fn Student.has_answered(self) -> Bool { not @hours.is_empty() }
 // The classmates that a student would like to join, and to avoid.
 pub data Wishes { picks: Named = [], avoid: Named = [] }
 
-// How well a draft does by the class's picks. A picker is helped if they get any of theirs.
-pub data Tally { pickers: Int = 0, pickers_helped: Int = 0, picks: Int = 0, picks_granted: Int = 0 }
-
 // Other modules can only change a draft's pins, so they can't give old teams a new revision.
 pub type Draft {
   pub readonly teams: List<List<Text>>,  // user ids
   pub readonly revision: Int,            // the class's, when this was built
-  pub readonly tally: Tally,
 
   // The place in `teams` of each pinned student, which may not be where the search put them.
   pub pins: Map<Text, Int> = Map(),
 }
 
-pub Draft is store.Row
+pub Draft is store.Row { removed = ["tally"] }
 
 // main.stet lets only the search call this.
-pub fn Draft.new(class: Class, take teams: List<List<Text>>, tally: Tally) -> Draft {
-  Draft { teams, revision: class.revision, tally }
+pub fn Draft.new(class: Class, take teams: List<List<Text>>) -> Draft {
+  Draft { teams, revision: class.revision }
 }
 
 // This is false from when a student is moved until the next rerun.

@@ -8,11 +8,10 @@ import ./enrollment
 import ./main { play }
 import ./roster
 import ./sample { Sample, answered_robotics, midday, morning, rival_robotics, robotics }
-import ./state { Tally }
 
 with scenarios
 
-test "a draft has its teams, their shared hours and its totals, even after a restart" {
+test "a draft has its teams and their shared hours, even after a restart" {
   play(() => {
     class = answered_robotics()
     class.build()
@@ -20,8 +19,6 @@ test "a draft has its teams, their shared hours and its totals, even after a res
     start([])
     expect class.teams().sorted() == ["ann bo", "cy di"]
     expect class.lineup().teams.map(team => team.hours).sorted() == [[1, 2], [1, 16, 17, 30]]
-    expect class.lineup().tally
-      == Tally { pickers: 3, pickers_helped: 2, picks: 5, picks_granted: 2 }
   })
 }
 
@@ -55,7 +52,7 @@ test "when an avoid list is in the way, it only says that it found none" {
   })
 }
 
-// Ann and Bo are a team either way, and the totals are the same.
+// Ann and Bo are a team either way.
 test "the order of a team's seats doesn't tell the instructor who picked whom" {
   play(() => {
     class = robotics(["ann", "bo", "cy", "di"])
@@ -105,7 +102,7 @@ test "with everyone pinned, the instructor is sent the same after picks have cha
   })
 }
 
-test "those who have left are out of the draft and its totals, and a newcomer is unplaced" {
+test "those who have left are out of the draft, and a newcomer is unplaced" {
   play(() => {
     var class = answered_robotics()
     class.build()
@@ -114,7 +111,7 @@ test "those who have left are out of the draft and its totals, and a newcomer is
     expect class.teams().sorted() == ["ann", "cy di"] and class.lineup().unplaced == ["ed"]
     class.answer("ed", [1])
     class.build()
-    expect class.lineup().unplaced.is_empty() and class.lineup().tally.picks == 3
+    expect class.lineup().unplaced.is_empty() and class.teams().sorted() == ["ann di", "cy ed"]
   })
 }
 
@@ -142,7 +139,7 @@ test "an avoid that's saved during a build is either in the draft, or stops it b
 
 test "a draft isn't saved over a pin or an answer that came while it was being built" {
   var class = Class { instructor_id: "ida", title: "Robotics", sizes: Sizes {}, code: "" }
-  draft = Draft(class, [["ann"]], Tally {})
+  draft = Draft(class, [["ann"]])
   class.draft = draft
   built = NewDraft { id: "c", draft, previous: draft }
   expect built.still_fits(class)

@@ -25,7 +25,7 @@ import ./soundness
 import ./state { database }
 
 // Only these can look inside a student's lists. The first does so for their author, the second
-// returns just teams and totals, and the third just a yes or a no.
+// returns just teams, and the third just a yes or a no.
 claim never uses private_rows.read_as except [
   access.own_wishes,
   matching.propose,

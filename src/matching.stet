@@ -1,11 +1,11 @@
-// Hands a class's answers to the search. Their lists go in, and only teams and totals come out.
+// Hands a class's answers to the search. Their lists go in, and only teams come out.
 import calls
 import cores
 import tasks
 import server/private_rows
 import ./search/problem { Person, Problem }
 import ./search/search
-import ./state { Class, Draft, State, Tally }
+import ./state { Class, Draft, State }
 
 pub const too_busy = "The server is too busy to build teams. Try again in a moment."
 
@@ -31,7 +31,7 @@ pub fn propose(db: State, id: Str, class: Class, seed: Int) -> Draft? uses tasks
   numbered = try found
   pinned = class.pinned_by_team()
   teams = keep_places(numbered.map(team => team.map(student => copy ids.key_at(student))), pinned)
-  var draft = Draft(class, teams.map(team => team.sorted()), tally(puzzle, numbered))
+  var draft = Draft(class, teams.map(team => team.sorted()))
   draft.pins = pins_in(draft.teams, pinned)
   draft
 }
@@ -86,20 +86,4 @@ fn pins_in(teams: [List<Text>], pinned: [List<Text>]) -> Map<Text, Int> {
   }
 
   pins
-}
-
-fn tally(puzzle: Problem, teams: [List<Int>]) -> Tally {
-  var total = Tally {}
-  for team in teams {
-    for student in team {
-      picks = puzzle.people[student].picks
-      granted = picks.count(pick => team.has(pick))
-      total.picks += picks.size
-      total.picks_granted += granted
-      if picks.size > 0 { total.pickers += 1 }
-      if granted > 0 { total.pickers_helped += 1 }
-    }
-  }
-
-  total
 }

@@ -79,16 +79,6 @@ fn Model.outcomes(self, teams: [List<Int>]) -> List<(Int, Int)> {
   outcomes
 }
 
-fn Model.totals(self, teams: [List<Int>]) -> Tally {
-  outcomes = @outcomes(teams)
-  Tally {
-    pickers: outcomes.count(it => it.0 > 0),
-    pickers_helped: outcomes.count(it => it.1 > 0),
-    picks: outcomes.sum(it => it.0),
-    picks_granted: outcomes.sum(it => it.1),
-  }
-}
-
 // ## The same class, as the server saves it
 
 // Students join in a shuffled order, so that their places in the search aren't their numbers.
@@ -106,7 +96,7 @@ fn Model.build(self, seed: Int) -> Draft {
   }
 
   pins["{@pupils.size}"] = 0
-  var last_draft = Draft(class, List.filled(old_team_count, List<Text>()), Tally {})
+  var last_draft = Draft(class, List.filled(old_team_count, List<Text>()))
   last_draft.pins = pins
   class.draft = last_draft
   db.classes.put("c", class)
@@ -119,7 +109,7 @@ fn Model.build(self, seed: Int) -> Draft {
 fn Model.expect_to_allow(self, draft: Draft) -> List<List<Int>> {
   teams = draft.teams.map(team => team.map(id => id.to_int() else panic("not a student's id")))
   expect teams.flat_map(team => copy team).sorted() == List.filled_by(@pupils.size, it => it)
-  expect @allows(teams) and draft.tally == @totals(teams)
+  expect @allows(teams)
   expect draft.pins.size == @pupils.count(pupil => pupil.pin is not none)
   for number, pupil in @pupils {
     pin = pupil.pin else continue

@@ -132,7 +132,7 @@ const pairs: List<List<Text>> = [["ann", "bo"], ["cy", "di"]]
 const other_pairs: List<List<Text>> = [["ann", "cy"], ["bo", "di"]]
 
 fn State.put_draft(edit self, teams: List<List<Text>>, revision: Int = 0) {
-  @edit_class(it => it.draft = Draft { teams, revision, tally: Tally {} })
+  @edit_class(it => it.draft = Draft { teams, revision })
 }
 
 fn drafted(teams: List<List<Text>> = pairs) -> State {
@@ -158,7 +158,7 @@ test "a change to the class can't bring its draft along to the new revision" {
 
 test "a class doesn't start with a draft" {
   var class = Class { instructor_id: "ida", title: "Optics", sizes: Sizes {}, code: "B" }
-  class.draft = Draft(class, pairs, Tally {})
+  class.draft = Draft(class, pairs)
   expect not is_allowed(sample(), "ida", db => db.classes.put("d", class))
 }
 

@@ -1,47 +1,11 @@
 #!/usr/bin/env python3
 """Takes a full class of 300 through the built server, and checks the teams that it publishes."""
-import json
-import os
 import random
-import re
-import subprocess
 import time
-import urllib.error
-import urllib.request
-import uuid
+
+from built_server import PASSWORD, Client, play, signed_in, wait_for_log
 
 STUDENTS = 300
-PASSWORD = "a-password"
-
-
-class Client:
-    def __init__(self):
-        self.cookies = {}
-
-    def call(self, export, **arguments):
-        headers = {
-            "Content-Type": "application/json",
-            "Idempotency-Key": str(uuid.uuid4()),
-            "Cookie": "; ".join(self.cookies.values()),
-        }
-        address = f"{os.environ['URL'].rstrip('/')}/_calls/{export}"
-        request = urllib.request.Request(address, json.dumps(arguments).encode(), headers)
-        try:
-            reply = urllib.request.urlopen(request, timeout=60)
-        except urllib.error.HTTPError as refusal:
-            raise AssertionError(f"{export}: {refusal.read().decode()}") from None
-        for cookie in reply.headers.get_all("Set-Cookie", []):
-            self.cookies[cookie.split("=")[0]] = cookie.split(";")[0]
-        return json.loads(reply.read() or "null")
-
-
-def wait_for_log(pattern):
-    for _ in range(1200):
-        with open("server.log") as log:
-            if found := re.search(pattern, log.read(), re.DOTALL):
-                return found
-        time.sleep(0.05)
-    raise AssertionError(f"the server never logged {pattern}")
 
 
 def enroll(name, class_code):
@@ -72,9 +36,16 @@ def check(teams, answers):
         assert not any(seat["id"] in each["avoid"] for seat in team["seats"] for each in given)
 
 
+def count_left_out(teams, answers):
+    return sum(
+        not any(mate["id"] in answers[seat["name"]]["picks"] for mate in team["seats"])
+        for team in teams
+        for seat in team["seats"]
+    )
+
+
 def run_class():
-    admin = Client()
-    admin.call("account/sign_in", email="admin@example.com", password=PASSWORD)
+    admin = signed_in("admin")
     settings = {"title": "Large", "sizes": {"smallest": 4, "largest": 6}}
     class_id = admin.call("classes/start", settings=settings)
     code = admin.call("roster/get", id=class_id)["code"]
@@ -87,23 +58,10 @@ def run_class():
     started = time.monotonic()
     admin.call("drafts/build", id=class_id)
     lineup = admin.call("board/get", id=class_id)["lineup"]
-    print(f"The draft took {time.monotonic() - started:.1f} s: {lineup['tally']}")
+    print(f"The draft took {time.monotonic() - started:.1f} s.")
+    print(f"{count_left_out(lineup['teams'], answers)} students have none of their picks.")
     admin.call("publishing/publish", id=class_id, seen=lineup)
     check(lineup["teams"], answers)
 
 
-def main():
-    settings = {"ADMIN_EMAIL": "admin@example.com", "ADMIN_PASSWORD": PASSWORD, "SMTP": "log"}
-    with open("server.log", "w") as log:
-        server = subprocess.Popen(
-            [os.environ["PROGRAM"]], env=os.environ | settings, stdout=log, stderr=log
-        )
-    try:
-        wait_for_log("listening")
-        run_class()
-    finally:
-        server.terminate()
-        server.wait()
-
-
-main()
+play(run_class)

@@ -158,18 +158,8 @@ view Banner(status: Status, children: view()) {
 }
 
 view Totals(lineup: Lineup) {
-  tally = lineup.tally
-
   <dl class="stats">
     <div><dt>"Teams"</dt><dd>"{lineup.teams.size}"</dd></div>
-    if tally.pickers > 0 {
-      <div>
-        <dt>"Students who got a pick"</dt>
-        <dd>"{tally.pickers_helped} of {tally.pickers}"</dd>
-        <dd>"who picked someone"</dd>
-      </div>
-      <div><dt>"Picks granted"</dt><dd>"{tally.picks_granted} of {tally.picks}"</dd></div>
-    }
     if lineup.teams.map(team => team.hours.size).min() is some(fewest) {
       <div><dt>"Fewest shared hours"</dt><dd>"{fewest}"</dd><dd>"on any team"</dd></div>
     }
