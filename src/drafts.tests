@@ -74,6 +74,28 @@ test "the order of a team's seats doesn't tell the instructor who picked whom" {
   })
 }
 
+// Any split of five is a team of three and a team of two, whoever is picked.
+test "the teams' numbers don't tell the instructor that someone has made a pick" {
+  play(() => {
+    class = robotics(["ann", "bo", "cy", "di", "ed"], sizes: Sizes { smallest: 2, largest: 3 })
+    for pupil in class.pupils { class.answer(pupil.name, morning) }
+
+    without_picks = sizes_of_first_team(class)
+    class.answer("ann", morning, picks: ["bo", "cy"])
+    expect sizes_of_first_team(class) == without_picks
+  })
+}
+
+fn sizes_of_first_team(class: Sample) -> List<Int> {
+  var sizes = Set<Int>()
+  for _ in 0..20 {
+    class.build()
+    sizes.add(class.lineup().teams[0].seats.size)
+  }
+
+  sizes.keys().sorted()
+}
+
 // Reruns the draft. Returns the reply's bytes, and those of all that the instructor can then ask
 // for.
 fn sent_after_rerun(class: Sample) -> List<Text> {
