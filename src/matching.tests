@@ -151,6 +151,37 @@ test "an obstacle is named only if no split is allowed, and any draft is allowed
   _ = model.expect_to_allow(draft)
 }
 
+// ## What a build gives away
+
+// The same class, after everyone has forgotten about half of their names.
+fn Model.with_other_lists(self, seed: Int) -> Model {
+  var model = self, rng = random.new(seed)
+  for edit pupil in model.pupils {
+    pupil.picks = pupil.picks.filter(_ => rng.chance(0.5))
+    pupil.avoid = pupil.avoid.filter(_ => rng.chance(0.5))
+  }
+
+  model
+}
+
+// src/secrecy.stet proves this for teams that come in the same order.
+test "if other lists lead to the same teams, they lead to the same draft, in the same order" {
+  set_time_limit(5m)
+  var compared = 0
+  for seed in 0..400 {
+    model = Model.drawn(seed)
+    draft = model.build(seed) catch _ { continue }
+    other = model.with_other_lists(seed).build(seed)
+    if draft.teams.size < 2 or draft.teams.sorted() != other.teams.sorted() { continue }
+    expect (seed, draft) == (seed, other)
+    compared += 1
+  }
+
+  expect compared >= 40
+}
+
+// ## Pinned teams
+
 // A small class seldom has enough teams to try this.
 test "each pinned team keeps its number, if there are still that many teams" {
   (pattern, count) = (each(0..32), each(1..=6))
