@@ -44,6 +44,6 @@ None.
 - Pins and reruns are unlimited. Students are warned, beside their avoid list, that their instructor may guess why a pair can't be pinned together.
 - Moving a student pins them in their new team, and the draft then needs a rerun. Unpinning them first puts them back.
 - A pinned student who leaves and comes back is still pinned, unless the instructor has rerun the draft or unpinned anyone in between.
-- A pinned team keeps its number, unless a rerun makes too few teams for that.
+- A pinned team keeps its number, unless a rerun makes too few teams for that. Teams without pins are numbered at random.
 - An invitation that staff send again keeps its role. An admin's has the role that they choose.
 - An instructor who loses that role can't open their classes until it's given back. Their students still can.

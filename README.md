@@ -59,6 +59,7 @@ The search itself isn't proved. The first two hold because its answer is checked
 ## What's only tested
 - **That a build finds good teams.** On 600 small classes, from saved answers to a draft, it does as well for the least satisfied and for shared hours as trying every split does, and is refused only if no split is allowed. On a large class it may miss better teams, or the only possible ones. A full class of 300 takes two to four seconds, and in test/large_class.py, whose picks and hours are random, about one student in twenty gets none of their picks.
 - **That pinned students are helped too.**
+- **That the teams' numbers say nothing of the lists.** The proof about builds is for teams that come in the same order.
 - **That a build doesn't tell which of a pair avoids the other,** if their picks are the same either way.
 - **That a folded avoid list doesn't show on its author's screen.**
 - **That no two students in a class have the same name,** whatever blank or invisible characters they add.

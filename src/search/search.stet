@@ -16,7 +16,17 @@ pub fn find_teams(class: Problem, seed: Int) -> List<List<Int>>? {
   }
 
   best = try attempts.min_by(attempt => attempt.total())
-  if best.total().faults == 0 { best.teams } else { none }
+  if best.total().faults == 0 { in_drawn_order(class, best.teams, seed) } else { none }
+}
+
+// The order that the search leaves its teams in depends on the lists. So those without pins get one
+// that depends only on who is in them, and on numbers that the search hasn't used. Just sorting
+// them would show students which teams had pins.
+fn in_drawn_order(class: Problem, teams: [List<Int>], seed: Int) -> List<List<Int>> {
+  var others = teams[class.pinned.size..].map(team => team.sorted()).sorted()
+  var rng = random.stream(seed, 1)
+  rng.shuffle(edit others)
+  teams[..class.pinned.size] + others
 }
 
 const attempt_count = 4
