@@ -2,7 +2,7 @@ import test_tabs { BrowserTab, css }
 import server/scenarios { wait }
 import ./enrollment
 import ./main { play }
-import ./sample { Sample, robotics }
+import ./sample { Sample, midday, morning, rival_robotics, robotics }
 
 with scenarios
 
@@ -138,6 +138,26 @@ test "while it's folded, the screen is the same whatever is on an avoid list" wi
     class = robotics(["ann", "bo", "cy", "di"])
     avoid: List<Str> = each(["cy"], ["di"], ["cy", "di"])
     expect seen_from_next_seat(class, avoid) == seen_from_next_seat(class, [])
+  })
+}
+
+test "a pick of someone who avoids its author stays, and counts once the avoid is gone"
+    with test_tabs {
+  play(() => {
+    class = rival_robotics()
+    class.build()
+    expect class.teams().sorted() == ["ann cy", "bo di"]
+    tab = class.student("ann").open_tab("/classes/{class.id}")
+    expect tab.texts(css(".chip")) == ["bo", "cy"]
+    while_avoided = tab.screen()
+
+    class.answer("bo", midday)
+    class.answer("cy", morning, picks: ["di"])
+    class.build()
+    expect class.teams().sorted() == ["ann bo", "cy di"]
+    expect class.lineup().teams.map(team => team.hours) == [[3], [3]]
+    tab.reload()
+    expect tab.screen() == while_avoided
   })
 }
 

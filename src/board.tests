@@ -1,11 +1,11 @@
 // The instructor's Teams tab.
 import test_tabs { BrowserTab, css }
-import server/scenarios { becomes_true }
+import server/scenarios { becomes_true, wait }
 import ../share/sizes { Sizes }
 import ./account { joined }
 import ./enrollment
 import ./main { play }
-import ./sample { Sample, answered_robotics, robotics }
+import ./sample { Sample, answered_robotics, midday, morning, rival_robotics, robotics }
 
 with scenarios
 
@@ -43,6 +43,28 @@ test "granted picks aren't in the totals, and a long list of times unfolds" with
     expect tab.texts(css(".stats dt + dd")) == ["1", "6"]
     tab.click("2 more")
     expect tab.texts(css(".span"))[3..] == ["Thu 8 am–9 am", "Fri 8 am–10 am"]
+  })
+}
+
+test "a pinned draft, and its published teams, have no figure about picks" with test_tabs {
+  play(() => {
+    class = rival_robotics()
+    (tab, totals) = (open_teams(class), css(".stats dt, .stats dd"))
+    for button in ["Build a draft", "Pin everyone", "Rerun"] { tab.click(button) }
+
+    expect tab.texts(totals) == ["Teams", "2", "Fewest shared hours", "3", "on any team"]
+    before = tab.texts(css("main"))
+    class.answer("cy", morning, picks: ["ann"])
+    class.answer("di", midday, picks: ["bo"])
+    expect becomes_true(15s, () => tab.is_visible("Out of date"))
+    wait(1s)
+    tab.click("Rerun")
+    expect tab.texts(css("main")) == before
+
+    tab.click("Publish teams")
+    tab.click("Publish")
+    expect tab.is_visible("Published") and not tab.has_text(css("main"), "pick")
+    expect tab.texts(totals) == ["Teams", "2", "Fewest shared hours", "3", "on any team"]
   })
 }
 

@@ -52,6 +52,32 @@ test "when an avoid list is in the way, it only says that it found none" {
   })
 }
 
+type Asker = bo | ann | both
+
+// Either split that's allowed leaves one of Ann and Bo without Cy, so the hours decide.
+test "the teams don't favor whichever of a pair asked to avoid the other" {
+  play(() => {
+    class = rival_robotics()
+    match each(Asker.all) {
+      :bo => {}
+      :ann => {
+        class.answer("ann", morning, picks: ["cy"], avoid: ["bo"])
+        class.answer("bo", midday, picks: ["ann", "cy"])
+      }
+      :both => {
+        class.answer("ann", morning, picks: ["cy"], avoid: ["bo"])
+        class.answer("bo", midday, picks: ["cy"], avoid: ["ann"])
+      }
+    }
+
+    for _ in 0..20 {
+      class.build()
+      expect class.teams().sorted() == ["ann cy", "bo di"]
+      expect class.lineup().teams.map(team => team.hours).sorted() == [morning, midday]
+    }
+  })
+}
+
 // Ann and Bo are a team either way.
 test "the order of a team's seats doesn't tell the instructor who picked whom" {
   play(() => {
