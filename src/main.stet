@@ -25,10 +25,10 @@ import ./soundness
 import ./state { database }
 
 // Only these can look inside a student's lists. The first does so for their author, the second
-// returns just teams, and the third just a yes or a no.
+// for the search, and the third returns just a yes or a no.
 claim never uses private_rows.read_as except [
   access.own_wishes,
-  matching.propose,
+  matching.problem_for,
   soundness.keeps_apart,
 ]
 
@@ -37,6 +37,7 @@ claim never uses private_rows.Private.read_for_index
 claim never uses private_rows.Private.new except [answers.save]
 
 // A new export could learn about a list by trying teams, so only these may ask about any.
+claim never uses matching.problem_for except [matching.propose]
 claim never uses matching.propose except [drafts.draft_for]
 claim never uses drafts.draft_for except [drafts.build]
 

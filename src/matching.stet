@@ -1,10 +1,13 @@
 // Hands a class's answers to the search. Their lists go in, and only teams come out.
+part proofs/kept_apart
+
 import calls
 import cores
 import tasks
 import server/private_rows
 import ./search/problem { Person, Problem }
 import ./search/search
+import ./soundness { avoids }
 import ./state { Class, Draft, State }
 
 pub const too_busy = "The server is too busy to build teams. Try again in a moment."
@@ -44,6 +47,16 @@ pub spec fn is_drawn_up_for(class: Class, draft: Draft) -> Bool {
 
 // A student's number in the problem is their position in `ids`. Anyone who has left has none.
 fn problem_for(db: State, id: Str, class: Class, ids: Set<Text>) -> Problem {
+  // Two students are kept apart if either avoids the other, and every other pick counts.
+  claim result.people.size == ids.size and every one, author in ids.keys() {
+    every other, named in ids.keys() {
+      is_apart = are_kept_apart(db, id, author, named)
+      result.people[one].apart.has(other) == is_apart
+        and result.people[one].picks.has(other)
+          == (has_picked(db, id, author, named) and not is_apart)
+    }
+  }
+
   var puzzle = Problem { people: ids.map(it => Person(class.hours_of(it))), sizes: class.sizes }
   for student, student_id in ids.keys() {
     stored = db.wishes.get((id, student_id)) else continue

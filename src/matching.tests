@@ -66,17 +66,22 @@ fn Model.score(self, teams: [List<Int>]) -> (List<Int>, Int) {
   (levels.sorted(), teams.sum(team => min(@shared_hours(team), 3) - 3))
 }
 
-// How many picks each student has in the class, and how many of those they got.
+// How many of each student's picks count, and how many of those they got.
 fn Model.outcomes(self, teams: [List<Int>]) -> List<(Int, Int)> {
   var outcomes = List<(Int, Int)>()
   for team in teams {
     for member in team {
-      picks = @pupils[member].picks.filter(pick => pick < @pupils.size)
+      picks =
+        @pupils[member].picks.filter(pick => pick < @pupils.size and not @are_apart(member, pick))
       outcomes.push((picks.size, picks.count(pick => team.has(pick))))
     }
   }
 
   outcomes
+}
+
+fn Model.are_apart(self, one: Int, other: Int) -> Bool {
+  @pupils[one].avoid.has(other) or @pupils[other].avoid.has(one)
 }
 
 // ## The same class, as the server saves it
@@ -175,6 +180,48 @@ test "if other lists lead to the same teams, they lead to the same draft, in the
     if draft.teams.size < 2 or draft.teams.sorted() != other.teams.sorted() { continue }
     expect (seed, draft) == (seed, other)
     compared += 1
+  }
+
+  expect compared >= 40
+}
+
+// The same pairs are kept apart, but who asked is drawn again, and so is whether the other picked
+// them.
+fn Model.with_other_askers(self, seed: Int) -> Model {
+  var model = self, rng = random.new(seed)
+  for one in 0..@pupils.size {
+    for other in 0..one {
+      if not @are_apart(one, other) { continue }
+      (asker, avoided) = if rng.chance(0.5) { (one, other) } else { (other, one) }
+      model.name(asker, avoided, :avoid)
+      model.name(avoided, asker, Naming.all[rng.below(3)])
+    }
+  }
+
+  model
+}
+
+type Naming = neither | pick | avoid
+
+fn Model.name(edit self, author: Int, named: Int, naming: Naming) {
+  edit pupil = @pupils[author]
+  pupil.picks.retain(it => it != named)
+  pupil.avoid.retain(it => it != named)
+  if naming is :pick { pupil.picks.insert(0, named) }
+  if naming is :avoid { pupil.avoid.insert(0, named) }
+}
+
+test "a build is the same whichever of a pair asked, and whether or not one picked the other" {
+  set_time_limit(5m)
+  var compared = 0
+  for seed in 0..400 {
+    model = Model.drawn(seed)
+    other = model.with_other_askers(seed)
+    if other == model { continue }
+    built: Draft? = model.build(seed) catch _ { none }
+    other_built: Draft? = other.build(seed) catch _ { none }
+    expect (seed, built) == (seed, other_built)
+    if built is not none { compared += 1 }
   }
 
   expect compared >= 40
