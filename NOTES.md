@@ -16,6 +16,7 @@ None.
 10. A rerun keeps pinned students in place, and teams that ignore a pin can't be published.
 11. A student's answers are deleted when they leave or are removed, or when their class is deleted.
 12. All that a build gives out from the lists is the teams themselves, or that it found none. Nobody is shown or sent a count, score or rating made from other people's lists, even for teams that were saved with one.
+13. When two students are kept apart, neither which of them asked, nor whether one picked the other, makes any difference to a build or to anything else that the instructor is sent. By rule 6, changing such a pick still puts a draft out of date, as any other change does.
 
 | Who | May see | May do |
 |-|-|-|
@@ -39,6 +40,7 @@ None.
 - A student can keep changing their answers until teams are published, and each change puts the draft out of date. After that the instructor has to reopen the class, which takes the teams down.
 - Deleted answers leave the class at once, but may linger on the server for a day, and longer in backups.
 - A removed student can come back with the code, until the instructor replaces it.
+- While either of two students avoids the other, a pick between them counts for nothing in a build. It stays on its author's list, nothing tells them that it didn't count, and it counts again once the avoid is gone.
 - The least satisfied student is the one with the fewest of their picks on their team, among those who are missing any. So one student's first pick counts for more than any number of second picks. Ties go to teams with more shared hours, up to three.
 - The search is limited, so "found none" doesn't mean that none exists. Each rerun starts afresh for everyone who isn't pinned, and may try other numbers of teams. One that finds nothing leaves the last draft as it was.
 - Pins and reruns are unlimited. Students are warned, beside their avoid list, that their instructor may guess why a pair can't be pinned together.

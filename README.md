@@ -48,6 +48,7 @@ The search itself isn't proved. The first two hold because its answer is checked
 - The same goes for publishing, as long as an up-to-date draft is sound with either list.
 - When a student changes their answers, whom they name makes no difference to any class, name or other list that's saved.
 - A build's teams do depend on the lists, but nothing else in its draft does. With any other lists, a build that finds the same teams gives the very same draft, and saving that adds nothing from the lists. A refusal either comes from the roster, hours, size limits and pins, or says only that no teams were found or that the server is busy.
+- The search is told that two students are kept apart if either avoids the other, and is given every pick between classmates who aren't, and no other. It gets just the same whichever of the two asked, and whether or not one picked the other.
 - Those exports are listed by hand. For any other, the compiler checks that it can't open someone else's list, compare it with a guess, run the search or test a team for avoided pairs, except by calling one of them. It could still tell whether a student has answered, or gave the same lists in two classes, and it could copy its caller's own lists to where others see them.
 
 **Roles.** Stet is only ever asked to change an account's role on behalf of an admin. The role that a new account starts with is only tested.
@@ -60,7 +61,7 @@ The search itself isn't proved. The first two hold because its answer is checked
 - **That a build finds good teams.** On 600 small classes, from saved answers to a draft, it does as well for the least satisfied and for shared hours as trying every split does, and is refused only if no split is allowed. On a large class it may miss better teams, or the only possible ones. A full class of 300 takes two to four seconds, and in test/large_class.py, whose picks and hours are random, about one student in twenty gets none of their picks.
 - **That pinned students are helped too.**
 - **That the teams' numbers say nothing of the lists.** The proof about builds is for teams that come in the same order.
-- **That a build doesn't tell which of a pair avoids the other,** if their picks are the same either way.
+- **That a whole build is the same whichever of a pair asked.** The proof stops at what the search is given.
 - **That a folded avoid list doesn't show on its author's screen.**
 - **That no two students in a class have the same name,** whatever blank or invisible characters they add.
 - **That no other route shows a student a draft, or another team's addresses,** and who may read the rest of a class or an account.

@@ -148,7 +148,7 @@ test "a pick of someone who avoids its author stays, and counts once the avoid i
     class.build()
     expect class.teams().sorted() == ["ann cy", "bo di"]
     tab = class.student("ann").open_tab("/classes/{class.id}")
-    expect tab.texts(css(".chip")) == ["bo", "cy"]
+    expect tab.texts(css(".chip")) == ["bo ×", "cy ×"]
     while_avoided = tab.screen()
 
     class.answer("bo", midday)

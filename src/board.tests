@@ -61,9 +61,9 @@ test "a pinned draft, and its published teams, have no figure about picks" with 
     tab.click("Rerun")
     expect tab.texts(css("main")) == before
 
-    tab.click("Publish teams")
-    tab.click("Publish")
-    expect tab.is_visible("Published") and not tab.has_text(css("main"), "pick")
+    class.publish()
+    expect becomes_true(15s, () => tab.is_visible("Published"))
+    expect not tab.has_text(css("main"), "pick")
     expect tab.texts(totals) == ["Teams", "2", "Fewest shared hours", "3", "on any team"]
   })
 }

@@ -159,7 +159,7 @@ test "those who have left are out of the draft, and a newcomer is unplaced" {
     expect class.teams().sorted() == ["ann", "cy di"] and class.lineup().unplaced == ["ed"]
     class.answer("ed", [1])
     class.build()
-    expect class.lineup().unplaced.is_empty() and class.teams().sorted() == ["ann di", "cy ed"]
+    expect class.lineup().unplaced.is_empty() and class.teams().sorted() == ["ann ed", "cy di"]
   })
 }
 

@@ -8,7 +8,7 @@ import server/private_rows
 import ./search/problem { Person, Problem }
 import ./search/search
 import ./soundness { avoids }
-import ./state { Class, Draft, State }
+import ./state { Class, Draft, State, Wishes }
 
 pub const too_busy = "The server is too busy to build teams. Try again in a moment."
 
@@ -57,21 +57,40 @@ fn problem_for(db: State, id: Str, class: Class, ids: Set<Text>) -> Problem {
     }
   }
 
-  var puzzle = Problem { people: ids.map(it => Person(class.hours_of(it))), sizes: class.sizes }
-  for student, student_id in ids.keys() {
-    stored = db.wishes.get((id, student_id)) else continue
-    wishes = stored.read(private_rows.read_as(stored.owner)) else never
-    puzzle.people[student].picks = wishes.picks.filter_map(it => ids.position(it))
-    for other in wishes.avoid.filter_map(it => ids.position(it)) {
-      puzzle.keep_apart(student, other)
-    }
+  authors = ids.keys().map(it => Author(db, id, it))
+  groups = class.pinned_by_team().filter(group => not group.is_empty())
+  Problem {
+    people: authors.map(author => author.as_person(class, authors)),
+    sizes: class.sizes,
+    pinned: groups.map(group => group.filter_map(it => ids.position(it))),
   }
+}
 
-  for group in class.pinned_by_team() {
-    if not group.is_empty() { puzzle.pinned.push(group.filter_map(it => ids.position(it))) }
+data Author { id: Text, lists: Wishes }
+
+fn Author.new(db: State, class_id: Str, id: Str) -> Author {
+  stored = db.wishes.get((class_id, id)) else return Author { id, lists: Wishes {} }
+  Author { id, lists: stored.read(private_rows.read_as(stored.owner)) else never }
+}
+
+// Both lists are in the class's order, which says nothing of who asked.
+fn Author.as_person(self, class: Class, everyone: [Author]) -> Person {
+  numbers = List.filled_by(everyone.size, number => number)
+  Person {
+    ..Person(class.hours_of(@id)),
+    picks: numbers.filter(other => @may_get(everyone[other])),
+    apart: numbers.filter(other => @is_kept_from(everyone[other])),
   }
+}
 
-  puzzle
+fn Author.is_kept_from(self, other: Author) -> Bool {
+  @lists.avoid.has(other.id) or other.lists.avoid.has(@id)
+}
+
+// A pick that can never be granted would leave its author looking less satisfied than whoever
+// asked.
+fn Author.may_get(self, other: Author) -> Bool {
+  @lists.picks.has(other.id) and not @is_kept_from(other)
 }
 
 // The search lists the teams that have pins first. This puts each back at its old number, if there

@@ -6,7 +6,7 @@ import ../share/sizes { Sizes }
 import ../share/week { Hour }
 import ./drafts
 import ./search/search { every_split }
-import ./state { Student, Wishes }
+import ./state { Student }
 
 // Students are numbered from 0. A list may also have the next number, for someone who has left.
 data Pupil { hours: List<Hour>, picks: List<Int>, avoid: List<Int>, pin: Int? }

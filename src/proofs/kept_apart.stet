@@ -21,6 +21,34 @@ pub proof fn ignores_who_asked(
   }
 
   claim identical(problem_for(db, id, class, ids), problem_for(other_db, id, class, ids))
+
+  these = ids.keys().map(it => Author(db, id, it))
+  those = ids.keys().map(it => Author(other_db, id, it))
+  prove every i in 0..these.size {
+    identical(these[i].as_person(class, these), those[i].as_person(class, those))
+  } by {
+    prove every j in 0..these.size {
+      these[i].is_kept_from(these[j]) == those[i].is_kept_from(those[j])
+    }
+
+    prove every j in 0..these.size { these[i].may_get(these[j]) == those[i].may_get(those[j]) }
+    same_person(class, these, those, i)
+  }
+}
+
+proof fn same_person(class: Class, these: [Author], those: [Author], i: Int) {
+  require these.size == those.size, 0 <= i < these.size, these[i].id == those[i].id
+  require every j in 0..these.size {
+    these[i].is_kept_from(these[j]) == those[i].is_kept_from(those[j])
+  }
+
+  require every j in 0..these.size { these[i].may_get(these[j]) == those[i].may_get(those[j]) }
+
+  claim identical(these[i].as_person(class, these), those[i].as_person(class, those))
+
+  numbers = List.filled_by(these.size, number => number)
+  filter_same(numbers, j => these[i].is_kept_from(these[j]), j => those[i].is_kept_from(those[j]))
+  filter_same(numbers, j => these[i].may_get(these[j]), j => those[i].may_get(those[j]))
 }
 
 spec fn are_kept_apart(db: State, id: Str, one: Str, other: Str) -> Bool {

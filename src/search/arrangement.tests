@@ -1,5 +1,5 @@
 import ../../share/sizes { Sizes }
-import ./problem { Person }
+import ./problem { Person, keep_apart }
 
 fn everyone_free(count: Int, sizes: Sizes) -> Problem {
   Problem { people: List.filled(count, Person([1, 2, 3])), sizes }
@@ -16,8 +16,8 @@ const pairs = Sizes { smallest: 2, largest: 2 }
 test "an avoided pair is split, though one of them picked the other" {
   var class = everyone_free(4, pairs)
   class.people[0].picks = [1]
-  class.keep_apart(1, 0)
-  class.keep_apart(1, 3)
+  keep_apart(edit class, 1, 0)
+  keep_apart(edit class, 1, 3)
   expect improved(class, [[0, 1], [2, 3]]) == [[0, 3], [1, 2]]
 }
 

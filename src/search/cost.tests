@@ -1,5 +1,5 @@
 import ../../share/sizes { Sizes }
-import ./problem { Problem }
+import ./problem { Problem, keep_apart }
 
 test "a team's cost counts avoided pairs, missing picks and scarce hours" {
   people: List<Person> = [Person([0, 97]), Person([5, 97]), Person([97]), Person([5])]
@@ -7,9 +7,9 @@ test "a team's cost counts avoided pairs, missing picks and scarce hours" {
   class.people[0].picks = [1, 3]
   class.people[1].picks = [0]
   class.people[2].picks = [3]
-  class.keep_apart(1, 2)
-  class.keep_apart(2, 1)
-  class.keep_apart(0, 3)
+  keep_apart(edit class, 1, 2)
+  keep_apart(edit class, 2, 1)
+  keep_apart(edit class, 0, 3)
   expect of_team(class.people, [0, 1, 2], [0, 0, 0, 1])
     == Cost { faults: 1, left_with: [1, 1, 0, 0, 0], hours_short: 2 }
 }

@@ -3,7 +3,8 @@ import ../../share/sizes { Sizes }
 import ../../share/week { Hour }
 
 // `free` has a bit for each hour of the week. `apart` has those whom this student avoids, and also
-// those who avoid them, so nothing that the search does can depend on which of the two asked.
+// those who avoid them, and `picks` has none of either. So nothing that the search does can depend
+// on which of the two asked.
 pub data Person { free: i128, picks: List<Int> = [], apart: List<Int> = [] }
 
 pub fn Person.new(hours: [Hour]) -> Person {
@@ -15,12 +16,6 @@ pub fn Person.new(hours: [Hour]) -> Person {
 
 // Each group in `pinned` stays together, on a different team from the other groups.
 pub data Problem { people: List<Person>, sizes: Sizes, pinned: List<List<Int>> = [] }
-
-pub fn Problem.keep_apart(edit self, one: Int, other: Int) {
-  if @people[one].apart.has(other) { return }
-  @people[one].apart.push(other)
-  @people[other].apart.push(one)
-}
 
 pub fn Problem.unpinned(self) -> List<Int> {
   List

@@ -1,7 +1,7 @@
 // The search is compared with a slow model, which tries every way to split a small class.
 import ../../share/sizes { Sizes }
 import ../../share/week
-import ./problem { Person }
+import ./problem { Person, keep_apart }
 
 fn random_class(size: Int, sizes: Sizes, hours_in_use: Int, edit rng: Rng) -> Problem {
   var class = Problem { people: [], sizes }
@@ -12,7 +12,9 @@ fn random_class(size: Int, sizes: Sizes, hours_in_use: Int, edit rng: Rng) -> Pr
   for student in 0..size {
     others = List.filled_by(size - 1, i => (student + 1 + i) % size)
     class.people[student].picks = rng.sample(others, rng.below(4))
-    if rng.chance(0.4) { class.keep_apart(student, others[rng.below(others.size)]) }
+    if rng.chance(0.4) {
+      keep_apart(edit class, student, others[rng.below(others.size)])
+    }
   }
 
   class
@@ -135,7 +137,7 @@ test "when everyone is pinned, the teams are kept if they're allowed" {
   people = List.filled(4, Person([1]))
   var class = Problem { people, sizes: Sizes { smallest: 2, largest: 4 }, pinned: [[3, 0], [1, 2]] }
   expect find_teams(class, 1) == class.pinned
-  class.keep_apart(1, 2)
+  keep_apart(edit class, 1, 2)
   expect find_teams(class, 1) is none
 }
 
