@@ -1,6 +1,6 @@
 // The instructor's Teams tab.
 import test_tabs { BrowserTab, css }
-import server/scenarios { becomes_true, wait }
+import server/scenarios { becomes_true, consistently, wait }
 import ../share/sizes { Sizes }
 import ./account { joined }
 import ./enrollment
@@ -139,5 +139,27 @@ test "an open draft goes out of date when someone joins" with test_tabs {
     expect becomes_true(15s, () => tab.is_visible("Out of date"))
     expect tab.is_disabled("Publish teams") and tab.is_visible("Not on a team yet: ed.")
     expect tab.count(css(".stats")) == 0
+  })
+}
+
+// ## "No teams were found"
+
+fn says_found_none(tab: BrowserTab) -> Bool { tab.has_text(css("main"), "No teams were found") }
+
+test "the warning stays until everyone is unpinned, and the draft is then ready" with test_tabs {
+  play(() => {
+    class = rival_robotics()
+    class.build()
+    tab = open_teams(class)
+    tab.click("Pin ann")
+    tab.drag(css(".team strong", text: "bo"), css(".team strong", text: "ann"))
+    expect becomes_true(5s, () => tab.is_visible("Needs a rerun"))
+    tab.click("Rerun")
+    expect becomes_true(5s, () => says_found_none(tab))
+    expect consistently(1m, () => says_found_none(tab))
+
+    tab.click("Unpin everyone")
+    expect not says_found_none(tab)
+    expect tab.is_visible("Ready to publish") and tab.is_enabled("Publish teams")
   })
 }
