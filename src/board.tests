@@ -163,3 +163,63 @@ test "the warning stays until everyone is unpinned, and the draft is then ready"
     expect tab.is_visible("Ready to publish") and tab.is_enabled("Publish teams")
   })
 }
+
+// Ann is pinned to Team 1 with Bo, who avoids her. Di is on Team 2.
+fn wrongly_pinned() -> Sample {
+  class = rival_robotics()
+  class.build()
+  class.pin(["ann"], 0)
+  class.build()
+  class.pin(["bo"], 0)
+  class
+}
+
+type Event =
+  | pin
+  | unpin
+  | unpin_and_pin_again
+  | move_elsewhere
+  | pinned_student_leaves
+  | same_pin_elsewhere
+  | new_answers
+
+test "the warning goes if the pins change in any way, even before it comes, and only then"
+    with test_tabs {
+  (event, is_reply_late) = (each(Event.all), each(false, true))
+  play(() => {
+    class = wrongly_pinned()
+    tab = open_teams(class)
+    if is_reply_late { tab.set_network(:late_reply(5s)) }
+    tab.click("Rerun")
+    expect says_found_none(tab) != is_reply_late
+    match event {
+      :pin => tab.click("Pin di")
+      :unpin => tab.click("Pin ann")
+      :unpin_and_pin_again => {
+        tab.click("Pin ann")
+        expect becomes_true(8s, () => tab.attribute("Pin ann", "aria-pressed") == "false")
+        class.pin(["ann"], 0)
+      }
+      :move_elsewhere => class.pin(["bo"], 1)
+      :pinned_student_leaves => class.student("bo").send(Server.enrollment.leave(class.id))
+      :same_pin_elsewhere => class.pin(["bo"], 0)
+      :new_answers => class.answer("di", [3])
+    }
+
+    wait(30s)
+    expect says_found_none(tab) == (event is :same_pin_elsewhere | :new_answers)
+  })
+}
+
+test "a rerun that follows a pin that's still being saved gets its warning" with test_tabs {
+  play(() => {
+    class = wrongly_pinned()
+    if each(false, true) { class.pin(["di"], 1) }  // The click then unpins her.
+    tab = open_teams(class)
+    tab.set_network(each(:late_request(1s), :late_reply(1s)))
+    tab.click("Pin di")
+    tab.click("Rerun")
+    wait(30s)
+    expect says_found_none(tab)
+  })
+}
