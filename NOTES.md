@@ -42,7 +42,7 @@ None.
 - A removed student can come back with the code, until the instructor replaces it.
 - While either of two students avoids the other, a pick between them counts for nothing in a build. It stays on its author's list, nothing tells them that it didn't count, and it counts again once the avoid is gone.
 - The least satisfied student is the one with the fewest of their picks on their team, among those who are missing any. So one student's first pick counts for more than any number of second picks. Ties go to teams with more shared hours, up to three.
-- The search is limited, so "found none" doesn't mean that none exists. Each rerun starts afresh for everyone who isn't pinned, and may try other numbers of teams. One that finds nothing leaves the last draft as it was.
+- The search is limited, so "found none" doesn't mean that none exists. Each rerun starts afresh for everyone who isn't pinned, and may try other numbers of teams. One that finds nothing leaves the last draft as it was, and its warning goes as soon as the pins change.
 - Pins and reruns are unlimited. Students are warned, beside their avoid list, that their instructor may guess why a pair can't be pinned together.
 - Moving a student pins them in their new team, and the draft then needs a rerun. Unpinning them first puts them back.
 - A pinned student who leaves and comes back is still pinned, unless the instructor has rerun the draft or unpinned anyone in between.

@@ -147,6 +147,7 @@ test "an open draft goes out of date when someone joins" with test_tabs {
 fn says_found_none(tab: BrowserTab) -> Bool { tab.has_text(css("main"), "No teams were found") }
 
 test "the warning stays until everyone is unpinned, and the draft is then ready" with test_tabs {
+  set_time_limit(3m)
   play(() => {
     class = rival_robotics()
     class.build()
@@ -185,6 +186,7 @@ type Event =
 
 test "the warning goes if the pins change in any way, even before it comes, and only then"
     with test_tabs {
+  set_time_limit(5m)
   (event, is_reply_late) = (each(Event.all), each(false, true))
   play(() => {
     class = wrongly_pinned()
@@ -212,11 +214,12 @@ test "the warning goes if the pins change in any way, even before it comes, and 
 }
 
 test "a rerun that follows a pin that's still being saved gets its warning" with test_tabs {
+  set_time_limit(3m)
   play(() => {
     class = wrongly_pinned()
     if each(false, true) { class.pin(["di"], 1) }  // The click then unpins her.
     tab = open_teams(class)
-    tab.set_network(each(:late_request(1s), :late_reply(1s)))
+    tab.set_network(each(:late_request(5s), :late_reply(5s)))
     tab.click("Pin di")
     tab.click("Rerun")
     wait(30s)

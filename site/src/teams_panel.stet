@@ -6,8 +6,9 @@ import locale
 import widgets/dialog
 import widgets/toasts
 import ../../share/sizes { Sizes }
-import ../../src/board { Board, Lineup, Status }
+import ../../src/board { Board, BoardTeam, Lineup, Status }
 import ../../src/drafts
+import ../../src/pins
 import ../../src/publishing
 import ../../src/teams { Member, Team }
 import ./draft_board { DraftBoard, PinAllButtons }
@@ -32,10 +33,18 @@ pub view TeamsPanel(id: Str, shown: Board, sizes: Sizes) {
   }
 }
 
-// A search that finds nothing is an answer and not a passing error, so it stays on the screen.
-helper builder(id: Str) {
+// A search that finds nothing is an answer and not a passing error, so it stays on the screen
+// until the pins change.
+helper builder(id: Str, teams: [BoardTeam]) {
   pub var found_none: Text? = none
   pub live is_busy = run.running
+  live pinned = teams.map(team => team.seats.filter(seat => seat.is_pinned).map(seat => seat.id))
+
+  task forget {
+    restart on @pinned
+
+    @found_none = none
+  }
 
   pub action run() {
     skip if running
@@ -52,7 +61,7 @@ helper builder(id: Str) {
 }
 
 view FirstDraft(id: Str, obstacle: Text?) {
-  live building = builder(id)
+  live building = builder(id, [])
 
   <div class="card first-draft">
     <span class="emblem"><Icon name={icons.shapes}/></span>
@@ -82,7 +91,7 @@ table advice(status: Status) -> (Str, Str) {
 }
 
 view DraftHeader(id: Str, lineup: Lineup, obstacle: Text?) {
-  live building = builder(id)
+  live building = builder(id, lineup.teams)
   live decision = calls.deciding_on(lineup)
   live is_ready = lineup.status is :ready
 
