@@ -63,7 +63,7 @@ test "hours and lists are saved together or not at all, even if the server crash
 
 // ## Through the page
 
-fn name_classmate(tab: BrowserTab, field: Str, name: Str) {
+pub fn name_classmate(tab: BrowserTab, field: Str, name: Str) {
   tab.type(field, name)
   tab.click(css("[role=option]", text: name))
 }

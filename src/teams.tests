@@ -1,8 +1,9 @@
-import test_tabs { css }
+import test_tabs { BrowserTab, css }
 import server/scenarios { becomes_true, kill, start }
+import ./answers { name_classmate }
 import ./board { open_teams, shown_teams }
 import ./main { play }
-import ./sample { Sample, answered_robotics }
+import ./sample { Sample, answered_robotics, rival_robotics }
 
 with scenarios
 
@@ -64,5 +65,33 @@ test "the instructor downloads a row for each student" with test_tabs {
     rows = tab.downloads()[0].text().replace("\"", "").lines().map(line => Text(line))
     expect rows.size == 5 and rows[1].starts_with("1,cy,cy@example.com,Mon 9 am–10 am, Tue")
     expect rows[4] == "2,bo,bo@example.com,Mon 9 am–11 am"
+  })
+}
+
+// ## Changes that weren't saved in time
+
+const too_late = "The teams were published before you saved, so your unsaved changes weren't used."
+
+// Waits for the published teams, and returns the notices that are shown with them.
+fn notices_with_teams(tab: BrowserTab) -> List<Text> {
+  expect becomes_true(1m, () => tab.is_visible("All teams"))
+  tab.texts(css("main [role=alert]"))
+}
+
+test "a student whose changes weren't saved when the teams were published is told so"
+    with test_tabs {
+  set_time_limit(2m)
+  play(() => {
+    class = rival_robotics()
+    class.build()
+    di = class.student("di").open_tab("/classes/{class.id}")
+    cy = class.student("cy").open_tab("/classes/{class.id}")
+    di.click("Tue 9 am")
+    di.click("Open my private list")
+    name_classmate(di, "Classmates to avoid", "bo")
+    class.publish()
+
+    expect notices_with_teams(di) == [too_late] and di.texts(css(".my-team strong")) == ["bo", "di"]
+    expect notices_with_teams(cy).is_empty() and cy.texts(css(".my-team strong")) == ["ann", "cy"]
   })
 }
