@@ -1,9 +1,10 @@
 import test_tabs { BrowserTab, css }
-import server/scenarios { becomes_true, kill, start }
+import server/scenarios { becomes_true, kill, start, wait }
 import ./answers { name_classmate }
 import ./board { open_teams, shown_teams }
 import ./main { play }
-import ./sample { Sample, answered_robotics, rival_robotics }
+import ./publishing
+import ./sample { Sample, answered_robotics, midday, rival_robotics }
 
 with scenarios
 
@@ -93,5 +94,74 @@ test "a student whose changes weren't saved when the teams were published is tol
 
     expect notices_with_teams(di) == [too_late] and di.texts(css(".my-team strong")) == ["bo", "di"]
     expect notices_with_teams(cy).is_empty() and cy.texts(css(".my-team strong")) == ["ann", "cy"]
+  })
+}
+
+// What Di last did before the teams were published.
+table Doing           | is_lost: Bool {
+  ticking             | true
+  picking             | true
+  avoiding            | true
+  saving_too_late     | true
+  editing_after_save  | true
+  undoing             | false
+  saving              | false
+  saving_unheard      | false
+  saving_elsewhere    | false
+  saving_while_hidden | false
+}
+
+fn Doing.act(self, class: Sample, tab: BrowserTab) {
+  match self {
+    :ticking | :saving_too_late => tab.click("Tue 9 am")
+    :picking => name_classmate(tab, "Classmates to join", "ann")
+    :avoiding => {
+      tab.click("Open my private list")
+      name_classmate(tab, "Classmates to avoid", "cy")
+    }
+    :editing_after_save => for button in ["Tue 9 am", "Save answers", "Wed 9 am"] {
+      tab.click(button)
+    }
+    :undoing => for button in ["Tue 9 am", "Tue 9 am"] { tab.click(button) }
+    :saving => for button in ["Tue 9 am", "Save answers"] { tab.click(button) }
+    :saving_unheard => {
+      // The server saves these in another order.
+      for name in ["cy", "bo"] { name_classmate(tab, "Classmates to join", name) }
+
+      tab.set_network(:late_reply(20s))
+      tab.click("Save answers")
+    }
+    :saving_elsewhere => class.answer("di", midday, picks: ["bo"])
+    :saving_while_hidden => {
+      tab.hide()
+      class.answer("di", midday, picks: ["bo"])
+    }
+  }
+
+  if self is :saving_too_late {
+    tab.set_network(:late_request(20s))
+    tab.click("Save answers")
+  }
+}
+
+test "a student gets the same notice whatever change was lost, and none if nothing was"
+    with test_tabs {
+  set_time_limit(5m)
+  doing = each(Doing.all)
+  play(() => {
+    class = rival_robotics()
+    tab = class.student("di").open_tab("/classes/{class.id}")
+    doing.act(class, tab)
+    class.build()
+    class.publish()
+    wait(30s)
+    tab.show()
+    expect notices_with_teams(tab) == if doing.is_lost { [too_late] } else { [] }
+
+    // After reopening, the form starts from the saved answers, so there's nothing more to lose.
+    class.ida.send(Server.publishing.reopen(class.id))
+    expect becomes_true(15s, () => tab.is_visible("Saved"))
+    class.publish()
+    expect notices_with_teams(tab).is_empty()
   })
 }
