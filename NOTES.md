@@ -38,6 +38,7 @@ None.
 - A student who hasn't answered has no free hours, so there's no draft until they answer or are removed.
 - Students can only name those who have joined, and nobody is told of a latecomer.
 - A student can keep changing their answers until teams are published, and each change puts the draft out of date. After that the instructor has to reopen the class, which takes the teams down.
+- If teams are published while a student has unsaved changes on their screen, they see a notice with their teams that those weren't used. It names nobody, is the same whatever they had changed, and lasts until they leave or reload that screen.
 - Deleted answers leave the class at once, but may linger on the server for a day, and longer in backups.
 - A removed student can come back with the code, until the instructor replaces it.
 - While either of two students avoids the other, a pick between them counts for nothing in a build. It stays on its author's list, nothing tells them that it didn't count, and it counts again once the avoid is gone.

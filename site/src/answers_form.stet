@@ -3,16 +3,23 @@ import editing { Draft }
 import icons { Icon }
 import router
 import ../../share/naming { max_named }
-import ../../src/answers { Sheet }
+import ../../src/answers { Answers, Sheet }
 import ./classmate_picker { ClassmatePicker }
 import ./hour_picker { HourPicker }
 
-pub view AnswersForm(id: Str, sheet: Sheet) {
+// `on.unsaved` is told what the form holds, or none when that's what is saved.
+pub view AnswersForm(id: Str, sheet: Sheet, on.unsaved: Answers?) {
   var draft = Draft.of(sheet.answers)
   live hours = @draft.hours.value() else []
   live picks = @draft.picks.value() else []
   live avoid = @draft.avoid.value() else []
   live is_unsaved = @draft.value() != sheet.answers
+
+  task report_unsaved {
+    restart on @draft, @is_unsaved
+
+    on.unsaved(if @is_unsaved { @draft.value() } else { none })
+  }
 
   task guard_unsaved {
     run while @is_unsaved
