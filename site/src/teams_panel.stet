@@ -8,7 +8,6 @@ import widgets/toasts
 import ../../share/sizes { Sizes }
 import ../../src/board { Board, BoardTeam, Lineup, Status }
 import ../../src/drafts
-import ../../src/pins
 import ../../src/publishing
 import ../../src/teams { Member, Team }
 import ./draft_board { DraftBoard, PinAllButtons }
