@@ -1,7 +1,7 @@
 # Notes
 
 ## Open questions
-None.
+- **Should a build's time be hidden too?** Rule 12 is kept for all that's shown or sent. But the search stops early once everyone has all of their picks and every team has three shared hours, so a quick build shows that. In a class of 12 it took 2 ms against about 55. It doesn't show who asked to avoid whom. Never stopping early would make every build as slow as a hard one, which is about four seconds for 300 students, and still left a gap of about a tenth. So it's left as it was.
 
 ## Rules that always hold
 1. Published teams have every student of the class on exactly one team, and nobody else.
@@ -41,7 +41,7 @@ None.
 - If teams are published while a student has unsaved changes on their screen, they see a notice with their teams that those weren't used. It names nobody, is the same whatever they had changed, and lasts until they leave or reload that screen.
 - Deleted answers leave the class at once, but may linger on the server for a day, and longer in backups.
 - A removed student can come back with the code, until the instructor replaces it.
-- While either of two students avoids the other, a pick between them counts for nothing in a build. It stays on its author's list, nothing tells them that it didn't count, and it counts again once the avoid is gone.
+- While either of two students avoids the other, a pick between them counts for nothing in a build. It stays on its author's list, nothing tells them that it didn't count, and it counts again once the avoid is gone. A draft that an earlier release built keeps its teams until it's rerun.
 - The least satisfied student is the one with the fewest of their picks on their team, among those who are missing any. So one student's first pick counts for more than any number of second picks. Ties go to teams with more shared hours, up to three.
 - The search is limited, so "found none" doesn't mean that none exists. Each rerun starts afresh for everyone who isn't pinned, and may try other numbers of teams. One that finds nothing leaves the last draft as it was, and its warning goes as soon as the pins change.
 - Pins and reruns are unlimited. Students are warned, beside their avoid list, that their instructor may guess why a pair can't be pinned together.

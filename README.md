@@ -2,10 +2,11 @@
 
 Splits a class into project teams with no public picking of sides. Students join with a code, tick their free hours, and privately name classmates to join or avoid. The instructor builds a draft, which is improved by swaps that help the least satisfied student first. They can pin or drag students, rerun it, and publish the teams with their shared meeting times.
 
-NOTES.md has the rules, who may see what, and the open questions.
+NOTES.md has the rules, who may see what, and any open question.
 
 ## Its limits
 - **An instructor may work out that a pair is kept apart,** since pins and reruns are unlimited, and pinning the two together finds no teams. They may also guess at picks from the teams. Students are warned of the first.
+- **A very quick build hints that everyone got all of their picks.** See the question in NOTES.md.
 - **Deleted answers may linger for a day,** in the store's files and in the server's kept reply to their author, and for longer in backups.
 - **An avoid follows an account,** so someone who joins from a second one isn't avoided. Letters that only look alike, such as a Latin and a Cyrillic A, make different names. Check the roster's addresses for both.
 - **A disabled account keeps its place,** and the instructor isn't told that it's disabled.
@@ -43,12 +44,12 @@ The search itself isn't proved. The first two hold because its answer is checked
 - The teams that a student gets have their own teammates' email addresses, and no others. Someone who isn't in the class is refused them, and only its instructor can get its roster or its draft.
 - The instructor gets a team's members in order of name, and they leave the search in order of id, so neither order says anything of the lists.
 
-**Who can learn of a list** (src/secrecy.stet and src/main.stet).
+**Who can learn of a list** (src/secrecy.stet, src/proofs/kept_apart.stet and src/main.stet).
 - Replacing someone else's lists changes no reply or refusal of the eight queries about classes, or of eleven of the thirteen mutations, including pinning and unpinning. Nor does it change what those save.
 - The same goes for publishing, as long as an up-to-date draft is sound with either list.
 - When a student changes their answers, whom they name makes no difference to any class, name or other list that's saved.
 - A build's teams do depend on the lists, but nothing else in its draft does. With any other lists, a build that finds the same teams gives the very same draft, and saving that adds nothing from the lists. A refusal either comes from the roster, hours, size limits and pins, or says only that no teams were found or that the server is busy.
-- The search is told that two students are kept apart if either avoids the other, and is given every pick between classmates who aren't, and no other. It gets just the same whichever of the two asked, and whether or not one picked the other.
+- A build reads the lists in one place, to make the search's input. In that, two students are kept apart if either avoids the other, and a pick between classmates counts unless they are. It's just the same whichever of the two asked, and whether or not one picked the other.
 - Those exports are listed by hand. For any other, the compiler checks that it can't open someone else's list, compare it with a guess, run the search or test a team for avoided pairs, except by calling one of them. It could still tell whether a student has answered, or gave the same lists in two classes, and it could copy its caller's own lists to where others see them.
 
 **Roles.** Stet is only ever asked to change an account's role on behalf of an admin. The role that a new account starts with is only tested.
@@ -58,10 +59,10 @@ The search itself isn't proved. The first two hold because its answer is checked
 - Published teams that another release saved, or that come from its backup, are checked as the server starts, and it won't start if they break a rule. The proofs of what people are sent rest on that. Such a release's drafts are only checked when they're published.
 
 ## What's only tested
-- **That a build finds good teams.** On 600 small classes, from saved answers to a draft, it does as well for the least satisfied and for shared hours as trying every split does, and is refused only if no split is allowed. On a large class it may miss better teams, or the only possible ones. A full class of 300 takes two to four seconds, and in test/large_class.py, whose picks and hours are random, about one student in twenty gets none of their picks.
+- **That a build finds good teams.** On 600 small classes, from saved answers to a draft, it does as well for the least satisfied and for shared hours as trying every split does, and is refused only if no split is allowed. On a large class it may miss better teams, or the only possible ones. A full class of 300 takes up to about five seconds, and in test/large_class.py, whose picks and hours are random, about one student in twenty gets none of their picks.
 - **That pinned students are helped too.**
 - **That the teams' numbers say nothing of the lists.** The proof about builds is for teams that come in the same order.
-- **That a whole build is the same whichever of a pair asked.** The proof stops at what the search is given.
+- **That a whole build is the same whichever of a pair asked.** The proof stops at the search's input.
 - **That a folded avoid list doesn't show on its author's screen.**
 - **That no two students in a class have the same name,** whatever blank or invisible characters they add.
 - **That no other route shows a student a draft, or another team's addresses,** and who may read the rest of a class or an account.
