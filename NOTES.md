@@ -1,29 +1,34 @@
 # Notes
 
 ## Open questions
-- **Should a build's time be hidden too?** Rule 12 is kept for all that's shown or sent. But the search stops early once everyone has all of their picks and every team has three shared hours, so a quick build shows that. In a class of 12 it took 2 ms against about 55. It doesn't show who asked to avoid whom. Never stopping early would make every build as slow as a hard one, which is about four seconds for 300 students, and still left a gap of about a tenth. So it's left as it was.
+- **May a new team take the number of one that went in an earlier revision?** "The highest published number" is taken to be the highest of the teams that are up. So if Team 3 of three goes, and that's published, the next revision's new team is Team 3. A gap below the highest is never filled.
+- **Should a revision start with the pins that the teams were published with?** It does, as reopening does. An instructor who pinned everyone before publishing has to unpin them before a rerun can move anyone.
 
 ## Rules that always hold
+Rules 1 to 4 hold at each publishing, for the class as it then is, and until a revision begins.
+
 1. Published teams have every student of the class on exactly one team, and nobody else.
 2. Every published team is within the class's size limits.
 3. Every published team has an hour when all of its members are free.
 4. Nobody is published on a team with someone they asked to avoid.
 5. Only its author sees an avoid list, or a list of picks. That goes for instructors and admins too, though an instructor may work out that a pair is kept apart, and guess at picks from the teams.
 6. A draft can't be published if anyone's answers, the roster or the size limits have changed since it was built.
-7. While teams are published, they stay as they are, and so does the rest of the class.
+7. Teams that are up keep their members, numbers and hours until the instructor publishes or reopens, except that a leaver isn't shown. Unless they're being revised, the rest of the class stays as it is too.
 8. Only a student can put themselves in a class, or give their answers.
-9. Only an instructor starts a class, and only that instructor can change its settings, draft, pin, publish, reopen or delete it.
+9. Only an instructor starts a class, and only that instructor can change its settings, draft, pin, publish, revise, reopen or delete it.
 10. A rerun keeps pinned students in place, and teams that ignore a pin can't be published.
 11. A student's answers are deleted when they leave or are removed, or when their class is deleted.
-12. All that a build gives out from the lists is the teams themselves, or that it found none. Nobody is shown or sent a count, score or rating made from other people's lists, even for teams that were saved with one.
+12. All that a build gives out from the lists is the teams themselves, or that it found none. That goes for a revision too, which gives no reason for a move. Nobody is shown or sent a count, score or rating made from other people's lists, even for teams that were saved with one.
 13. When two students are kept apart, neither which of them asked, nor whether one picked the other, makes any difference to a build or to anything else that the instructor is sent. By rule 6, changing such a pick still puts a draft out of date, as any other change does.
+14. In a revision with no newcomer, a rerun moves nobody if the published teams, without their leavers, still keep every rule and pin.
+15. Students never see a draft.
 
 | Who | May see | May do |
 |-|-|-|
 | A visitor | The sign-in page | Create an account, which is a student's |
-| Anyone signed in who has a class's code | Its title, instructor and size limits | Join it, unless they teach it or it's published |
-| A student in a class | Classmates' names and their own answers. Once published, every team with its shared hours, and their own teammates' email addresses | Answer, change their answers or leave, until it's published |
-| The class's instructor | Its code, the roster with email addresses, who has answered, free hours, and the draft, with its number of teams and fewest shared hours | Everything in rule 9, and remove a student |
+| Anyone signed in who has a class's code | Its title, instructor and size limits | Join it, unless they teach it or it's locked |
+| A student in a class | Classmates' names and their own answers. While teams are up, every team with its shared hours, their own teammates' email addresses, who is a newcomer, and whether a revision changed their own team | Answer, change their answers or leave, unless it's locked |
+| The class's instructor | Its code, the roster with email addresses, who has answered, free hours, and the draft, with its number of teams and fewest shared hours, and what a revision changes | Everything in rule 9, and remove a student |
 | Staff and admins | Every account, but nothing of a class that they aren't in | Teach their own classes, and invite or disable people. Admins give roles |
 
 ## Other rules
@@ -36,17 +41,29 @@
 - An avoid follows an account, and letters that only look alike make different names. The instructor has the roster's addresses to check both.
 - A disabled account keeps its place, and is put on a team.
 - A student who hasn't answered has no free hours, so there's no draft until they answer or are removed.
-- Students can only name those who have joined, and nobody is told of a latecomer.
-- A student can keep changing their answers until teams are published, and each change puts the draft out of date. After that the instructor has to reopen the class, which takes the teams down.
+- Students can only name those who have joined, and nobody is told of a latecomer except in a revision.
+- A student can keep changing their answers until teams are published, and each change puts the draft out of date. Publishing *locks* the class, until the instructor revises the teams, or reopens it, which takes them down.
 - If teams are published while a student has unsaved changes on their screen, they see a notice with their teams that those weren't used. It names nobody, is the same whatever they had changed, and lasts until they leave or reload that screen.
 - Deleted answers leave the class at once, but may linger on the server for a day, and longer in backups.
 - A removed student can come back with the code, until the instructor replaces it.
 - While either of two students avoids the other, a pick between them counts for nothing in a build. It stays on its author's list, nothing tells them that it didn't count, and it counts again once the avoid is gone. A draft that an earlier release built keeps its teams until it's rerun.
 - The least satisfied student is the one with the fewest of their picks on their team, among those who are missing any. So one student's first pick counts for more than any number of second picks. Ties go to teams with more shared hours, up to three.
-- The search is limited, so "found none" doesn't mean that none exists. Each rerun starts afresh for everyone who isn't pinned, and may try other numbers of teams. One that finds nothing leaves the last draft as it was, and its warning goes as soon as the pins change.
+- The search is limited, so "found none" doesn't mean that none exists. Outside a revision, each rerun starts afresh for everyone who isn't pinned, and may try other numbers of teams. One that finds nothing leaves the last draft as it was, and its warning goes as soon as the pins change.
 - Pins and reruns are unlimited. Students are warned, beside their avoid list, that their instructor may guess why a pair can't be pinned together.
 - Moving a student pins them in their new team, and the draft then needs a rerun. Unpinning them first puts them back.
 - A pinned student who leaves and comes back is still pinned, unless the instructor has rerun the draft or unpinned anyone in between.
-- A pinned team keeps its number, unless a rerun makes too few teams for that. Teams without pins are numbered at random.
+- Outside a revision, a pinned team keeps its number, unless a rerun makes too few teams for that. Teams without pins are numbered at random.
+- Publish is stopped once if the draft has been changed from elsewhere since the instructor opened the Teams tab, or last reran it there.
 - An invitation that staff send again keeps its role. An admin's has the role that they choose.
 - An instructor who loses that role can't open their classes until it's given back. Their students still can.
+
+### Revising published teams
+- A revision unlocks the class as reopening does, but its teams stay up, marked as being revised, with the numbers and hours that they were published with. Students see them with their answers form, and are warned beside their avoid list that avoiding a present teammate will split the two, so people may guess.
+- The draft starts as the published teams, so publishing it before anything has changed just ends the revision. Reopening ends it too, takes the teams down, and keeps the draft as it then is.
+- A *newcomer* is a student who isn't on the teams that are up. They're told that they have no team yet, and classmates see their name.
+- A leaver disappears from the teams at once, and so does a team that has nobody left. They have their place again if they come back before the next publishing, though they have to answer again.
+- A student is *moved* if their team's number differs from their published one. Placing a newcomer isn't a move. A rerun keeps every rule and pin, and moves as few students as it can. Only then do picks and hours decide.
+- After one student joins or leaves, a rerun finds the fewest moves whenever two would do, and is no slower than a build outside a revision. Beyond that, the search is limited.
+- A team keeps its number if anyone stays on it or is pinned to it. An emptied team goes, and leaves a gap in the numbers, on every screen and in the CSV. Nobody can be pinned to a gap. New teams are numbered on from the highest published number.
+- A team *changes* if its members differ from those last published, also by a leaver, or because it's new or has gone. With a draft that's ready to publish, the instructor sees who moves from which team to which, where each newcomer goes, and which teams change, or that none does.
+- Publishing replaces the teams in one step, and locks the class. Until the next revision or reopening, students on a changed team see a notice, and the instructor keeps the list of changes, with a button to copy those students' addresses.

@@ -6,7 +6,7 @@ NOTES.md has the rules, who may see what, and any open question.
 
 ## Its limits
 - **An instructor may work out that a pair is kept apart,** since pins and reruns are unlimited, and pinning the two together finds no teams. They may also guess at picks from the teams. Students are warned of the first.
-- **A very quick build hints that everyone got all of their picks.** See the question in NOTES.md.
+- **A very quick build hints that everyone got all of their picks.** The search stops early then, and a build's time isn't hidden. It doesn't show who asked to avoid whom.
 - **Deleted answers may linger for a day,** in the store's files and in the server's kept reply to their author, and for longer in backups.
 - **An avoid follows an account,** so someone who joins from a second one isn't avoided. Letters that only look alike, such as a Latin and a Cyrillic A, make different names. Check the roster's addresses for both.
 - **A disabled account keeps its place,** and the instructor isn't told that it's disabled.
