@@ -53,7 +53,7 @@ Rules 1 to 4 hold at each publishing, for the class as it then is, and until a r
 - Moving a student pins them in their new team, and the draft then needs a rerun. Unpinning them first puts them back.
 - A pinned student who leaves and comes back is still pinned, unless the instructor has rerun the draft or unpinned anyone in between.
 - Outside a revision, a pinned team keeps its number, unless a rerun makes too few teams for that. Teams without pins are numbered at random.
-- Publish is stopped once if the draft has been changed from elsewhere since the instructor opened the Teams tab, or last reran it there.
+- Publish is stopped once if the draft has been changed from elsewhere since the instructor opened the Teams tab, or last reran it there. It's disabled while that tab's rerun is under way.
 - An invitation that staff send again keeps its role. An admin's has the role that they choose.
 - An instructor who loses that role can't open their classes until it's given back. Their students still can.
 

@@ -142,6 +142,66 @@ test "an open draft goes out of date when someone joins" with test_tabs {
   })
 }
 
+// ## Publishing from a tab that has been open
+
+// Returns whether that published the teams.
+pub fn press_publish(class: Sample, tab: BrowserTab) -> Bool {
+  tab.click("Publish teams")
+  tab.click("Publish")
+  class.lineup().status is :published
+}
+
+// Bo changes his answers while the tab is open, and the instructor then reruns there.
+fn rerun_after_answers(class: Sample, is_reply_late: Bool) -> BrowserTab {
+  class.build()
+  tab = open_teams(class)
+  class.answer("bo", [1, 2])
+  expect becomes_true(15s, () => tab.is_visible("Out of date"))
+  wait(1s)
+  if is_reply_late { tab.set_network(:late_reply(5s)) }
+  tab.click("Rerun")
+  wait(30s)
+  tab.set_network(:ok)
+  tab
+}
+
+test "Publish works the first time after a rerun in the same tab" with test_tabs {
+  set_time_limit(2m)
+  play(() => {
+    class = answered_robotics()
+    expect press_publish(class, rerun_after_answers(class, each(false, true)))
+  })
+}
+
+test "a change from elsewhere since that rerun stops Publish once" with test_tabs {
+  set_time_limit(2m)
+  play(() => {
+    class = answered_robotics()
+    tab = rerun_after_answers(class, each(false, true))
+    if each(false, true) { class.pin(["ann", "di"], 0) } else { class.answer("bo", [1]) }
+    class.build()
+    wait(30s)
+    expect not press_publish(class, tab)
+    expect tab.screen().contains("changed since you opened it")
+    expect press_publish(class, tab)
+  })
+}
+
+test "Publish waits for a rerun that's under way" with test_tabs {
+  set_time_limit(2m)
+  play(() => {
+    class = answered_robotics()
+    class.build()
+    tab = open_teams(class)
+    tab.set_network(:late_request(5s))
+    tab.click("Rerun")
+    expect tab.is_disabled("Publish teams")
+    wait(30s)
+    tab.set_network(:ok)
+    expect press_publish(class, tab)
+  })
+}
+
 // ## "No teams were found"
 
 fn says_found_none(tab: BrowserTab) -> Bool { tab.has_text(css("main"), "No teams were found") }

@@ -36,6 +36,7 @@ pub view TeamsPanel(id: Str, shown: Board, sizes: Sizes) {
 // until the pins change.
 helper builder(id: Str, teams: [BoardTeam]) {
   pub var found_none: Text? = none
+  pub var drafts_built = 0
   pub live is_busy = run.running
   live pinned = teams.map(team => team.seats.filter(seat => seat.is_pinned).map(seat => seat.id))
 
@@ -55,6 +56,7 @@ helper builder(id: Str, teams: [BoardTeam]) {
       return
     }
 
+    @drafts_built += 1
     toasts.show("The draft is ready.", kind: :success)
   }
 }
@@ -91,6 +93,29 @@ table advice(status: Status) -> (Str, Str) {
 
 view DraftHeader(id: Str, lineup: Lineup, obstacle: Text?) {
   live building = builder(id, lineup.teams)
+  live is_ready = lineup.status is :ready
+
+  <Banner status={lineup.status}>
+    <button
+      class.primary={not @is_ready}
+      disabled={obstacle is not none}
+      aria-busy={if @building.is_busy { true }}
+      on.click={@building.run()}
+    >
+      <Icon name={icons.shuffle}/>"Rerun"
+    </button>
+    // Each rerun here starts a new decision, so that only a later change stops it.
+    <PublishButton key={@building.drafts_built} id={id} lineup={lineup} is_waiting={@building.is_busy}/>
+  </Banner>
+  if (obstacle else @building.found_none) is some(problem) {
+    <p class="alert warning" role="alert">{problem}</p>
+  }
+  if not lineup.unplaced.is_empty() {
+    <p class="alert">"Not on a team yet: {locale.list(lineup.unplaced)}."</p>
+  }
+}
+
+view PublishButton(id: Str, lineup: Lineup, is_waiting: Bool) {
   live decision = calls.deciding_on(lineup)
   live is_ready = lineup.status is :ready
 
@@ -104,25 +129,9 @@ view DraftHeader(id: Str, lineup: Lineup, obstacle: Text?) {
     }
   }
 
-  <Banner status={lineup.status}>
-    <button
-      class.primary={not @is_ready}
-      disabled={obstacle is not none}
-      aria-busy={if @building.is_busy { true }}
-      on.click={@building.run()}
-    >
-      <Icon name={icons.shuffle}/>"Rerun"
-    </button>
-    <button class.primary={@is_ready} disabled={not @is_ready} on.click={publish()}>
-      <Icon name={icons.send}/>"Publish teams"
-    </button>
-  </Banner>
-  if (obstacle else @building.found_none) is some(problem) {
-    <p class="alert warning" role="alert">{problem}</p>
-  }
-  if not lineup.unplaced.is_empty() {
-    <p class="alert">"Not on a team yet: {locale.list(lineup.unplaced)}."</p>
-  }
+  <button class.primary={@is_ready} disabled={is_waiting or not @is_ready} on.click={publish()}>
+    <Icon name={icons.send}/>"Publish teams"
+  </button>
 }
 
 view Published(id: Str, lineup: Lineup) {
