@@ -7,7 +7,8 @@ import ./state { Class, Draft, State }
 
 pub data Seat { key id: Text, name: Text, email: Text, is_pinned: Bool }
 
-pub data BoardTeam { seats: List<Seat>, hours: List<Hour> }
+// `place` is the team's number less one.
+pub data BoardTeam { key place: Int, seats: List<Seat>, hours: List<Hour> }
 
 pub type Status = ready | has_moves | out_of_date | published
 
@@ -38,13 +39,14 @@ export query get(user: User, db: State, id: Text) -> Board {
 }
 
 pub fn Lineup.new(class: Class, draft: Draft) -> Lineup {
+  proved require class.draft is some(saved) and identical(saved, draft)
   claim if class.is_seated() { shows_draft(result.teams, class) }
 
   teams = class.seating()
   unplaced = class.students.filter((id, _) => not teams.any(team => team.has(id)))
   Lineup {
     status: status_of(class, draft),
-    teams: teams.map(team => BoardTeam(class, draft, team)),
+    teams: draft.places().map(place => BoardTeam(class, draft, place, teams[place])),
     unplaced: unplaced.map((_, student) => student.name),
   }
 }
@@ -55,7 +57,8 @@ fn status_of(class: Class, draft: Draft) -> Status {
   if draft.follows_pins() { :ready } else { :has_moves }
 }
 
-fn BoardTeam.new(class: Class, draft: Draft, team: [Text]) -> BoardTeam {
+fn BoardTeam.new(class: Class, draft: Draft, place: Int, team: [Text]) -> BoardTeam {
+  claim result.place == place
   claim if every id in team { class.students.has(id) } { shows(result, class, team) }
 
   seats = team.filter_map(id => {
@@ -63,15 +66,17 @@ fn BoardTeam.new(class: Class, draft: Draft, team: [Text]) -> BoardTeam {
     Seat { id, name: student.name, email: student.email, is_pinned: draft.pins.has(id) }
   })
 
-  BoardTeam { seats: seats.sorted_by(it => it.name[..]), hours: class.shared_hours(team) }
+  BoardTeam { place, seats: seats.sorted_by(it => it.name[..]), hours: class.shared_hours(team) }
 }
 
 // ## What the claims mean
 
 spec fn shows_draft(shown: [BoardTeam], class: Class) -> Bool {
   class.draft is some(draft)
-    and shown.size == draft.teams.size
-    and every place, ids in draft.teams { shows(shown[place], class, ids) }
+    and shown.size == draft.places().size
+    and every i, place in draft.places() {
+      shown[i].place == place and shows(shown[i], class, draft.teams[place])
+    }
 }
 
 spec fn shows(shown: BoardTeam, class: Class, ids: [Text]) -> Bool {

@@ -17,8 +17,9 @@ pub data Wishes { picks: Named = [], avoid: Named = [] }
 
 // Other modules can only change a draft's pins, so they can't give old teams a new revision.
 pub type Draft {
-  pub readonly teams: List<List<Text>>,  // user ids
-  pub readonly revision: Int,            // the class's, when this was built
+  // User ids. A team's place here is its number less one, so a gap in the numbers is an empty list.
+  pub readonly teams: List<List<Text>>,
+  pub readonly revision: Int,  // the class's, when this was built
 
   // The place in `teams` of each pinned student, which may not be where the search put them.
   pub pins: Map<Text, Int> = Map(),
@@ -29,6 +30,17 @@ pub Draft is store.Row { removed = ["tally"] }
 // main.stet lets only the search call this.
 pub fn Draft.new(class: Class, take teams: List<List<Text>>) -> Draft {
   Draft { teams, revision: class.revision }
+}
+
+// The places that have a team, in order.
+pub fn Draft.places(self) -> List<Int> {
+  claim every place: Int {
+    result.has(place) == (0 <= place < @teams.size and not @teams[place].is_empty())
+  }
+
+  claim every i in 1..result.size { result[i - 1] < result[i] }
+
+  List.filled_by(@teams.size, place => place).filter(place => not @teams[place].is_empty())
 }
 
 // This is false from when a student is moved until the next rerun.

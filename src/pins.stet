@@ -18,14 +18,13 @@ export mutation add(user: User, edit db: State, id: Text, pins: List<Pin>) {
 
 fn draft_with(class: Class, pins: [Pin]) -> Draft {
   var draft = class.draft else fail calls.invalid("Build a draft first.")
+  places = draft.places()
   for pin in pins {
     if not class.students.has(pin.student_id) {
       fail calls.invalid("That student is no longer in this class.")
     }
 
-    if not (0 <= pin.team < draft.teams.size) {
-      fail calls.invalid("The draft no longer has that team.")
-    }
+    if not places.has(pin.team) { fail calls.invalid("The draft no longer has that team.") }
 
     draft.pins[pin.student_id] = pin.team
   }

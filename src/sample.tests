@@ -103,7 +103,7 @@ pub fn Sample.pin(self, names: [Str], team: Int) {
 }
 
 pub fn Sample.pin_everyone(self) {
-  for place, team in @lineup().teams { @pin(team.seats.map(seat => seat.name[..]), place) }
+  for team in @lineup().teams { @pin(team.seats.map(seat => seat.name[..]), team.place) }
 }
 
 pub fn Sample.lineup(self) -> Lineup {

@@ -17,12 +17,13 @@ pub fn is_sound(wishes: WishTable, id: Str, class: Class, draft: Draft) -> Bool 
     every member in team { class.students.has(member) }
   }
 
+  // An empty list is a gap in the numbers, and isn't shown as a team.
   spec fits_limits = every team in draft.teams {
-    class.sizes.smallest <= team.size <= class.sizes.largest
+    team.is_empty() or class.sizes.smallest <= team.size <= class.sizes.largest
   }
 
   spec all_can_meet = every team in draft.teams {
-    any hour: Hour { class.can_meet(team, hour) }
+    team.is_empty() or any hour: Hour { class.can_meet(team, hour) }
   }
 
   // Nobody has to work with someone on their avoid list.
@@ -41,8 +42,8 @@ pub fn is_sound(wishes: WishTable, id: Str, class: Class, draft: Draft) -> Bool 
   }
 
   seats_everyone_once(class, draft.teams)
-    and draft.teams.all(team => class.sizes.allows(team.size))
-    and draft.teams.all(team => not class.shared_hours(team).is_empty())
+    and draft.teams.all(team => team.is_empty() or class.sizes.allows(team.size))
+    and draft.teams.all(team => team.is_empty() or not class.shared_hours(team).is_empty())
     and draft.teams.all(team => keeps_apart(wishes, id, team))
 }
 

@@ -222,6 +222,11 @@ test "published teams are within the size limits" {
   expect not can_publish(drafted(teams: [["ann", "bo", "cy", "di"]]))
 }
 
+test "a gap in the numbers isn't a team" {
+  db = drafted(teams: [["ann", "bo"], [], ["cy", "di"]])
+  expect can_publish(db) and db.classes.get("c")?.draft?.places() == [0, 2]
+}
+
 test "a published team has a common free hour" {
   var db = drafted()
   db.edit_class(it => it.students["di"] = Student { ..someone, hours: [2] })

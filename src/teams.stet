@@ -7,7 +7,8 @@ import ./state { Class, State }
 // Only the user's own team has email addresses.
 pub data Member { key name: Text, email: Text? }
 
-pub data Team { members: List<Member>, hours: List<Hour>, is_mine: Bool }
+// `place` is the team's number less one.
+pub data Team { key place: Int, members: List<Member>, hours: List<Hour>, is_mine: Bool }
 
 export query published(user: User, db: State, id: Text) -> List<Team> {
   // The class's students get an answer, and nobody else does.
@@ -29,10 +30,15 @@ export query published(user: User, db: State, id: Text) -> List<Team> {
 fn teams_for(class: Class, user_id: Str) -> List<Team> {
   claim if class.is_seated() { shows_draft(result, class, user_id) }
 
-  class.seating().map(ids => Team(class, ids, is_mine: ids.has(user_id)))
+  draft = class.draft else return []
+  draft.places().map(place => {
+    ids = draft.teams[place]
+    Team(class, place, ids, is_mine: ids.has(user_id))
+  })
 }
 
-fn Team.new(class: Class, ids: [Text], is_mine: Bool) -> Team {
+fn Team.new(class: Class, place: Int, ids: [Text], is_mine: Bool) -> Team {
+  claim result.place == place
   claim if every id in ids { class.students.has(id) } { shows(result, class, ids, is_mine) }
   claim every i in 1..result.members.size { result.members[i - 1].name <= result.members[i].name }
 
@@ -41,16 +47,24 @@ fn Team.new(class: Class, ids: [Text], is_mine: Bool) -> Team {
     Member { name: student.name, email: if is_mine { student.email } else { none } }
   })
 
-  // The saved order would show who was pinned.
-  Team { members: members.sorted_by(it => it.name[..]), hours: class.shared_hours(ids), is_mine }
+  // A draft from an earlier release may be saved in an order that depends on the lists.
+  Team {
+    place,
+    members: members.sorted_by(it => it.name[..]),
+    hours: class.shared_hours(ids),
+    is_mine,
+  }
 }
 
 // ## What the claims mean
 
 spec fn shows_draft(shown: [Team], class: Class, user_id: Str) -> Bool {
   class.draft is some(draft)
-    and shown.size == draft.teams.size
-    and every place, ids in draft.teams { shows(shown[place], class, ids, ids.has(user_id)) }
+    and shown.size == draft.places().size
+    and every i, place in draft.places() {
+      ids = draft.teams[place]
+      shown[i].place == place and shows(shown[i], class, ids, ids.has(user_id))
+    }
 }
 
 spec fn shows(shown: Team, class: Class, ids: [Text], is_mine: Bool) -> Bool {
@@ -72,19 +86,4 @@ spec fn describes(member: Member, class: Class, id: Str, is_teammate: Bool) -> B
   class.students.get(id) is some(student)
     and member.name == student.name
     and if is_teammate { member.email == student.email } else { member.email is none }
-}
-
-proof fn order_is_ignored(
-  shown: Team,
-  class: Class,
-  ids: [Text],
-  reordered: [Text],
-  is_mine: Bool,
-) {
-  about shows(shown, class, ids, is_mine), is_permutation(ids, reordered)
-  claim if is_permutation(ids, reordered) and shows(shown, class, ids, is_mine) {
-    shows(shown, class, reordered, is_mine)
-  }
-
-  permutation_has_same_items(ids, reordered)
 }

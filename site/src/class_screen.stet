@@ -50,8 +50,8 @@ view ClassScreen(id: Text) at "/classes/{id}" in Shell {
         "The teams were published before you saved, so your unsaved changes weren't used."
       </p>
     }
-    for place, team in @published key place {
-      if team.is_mine { <MyTeam place={place} team={team}/> }
+    for team in @published {
+      if team.is_mine { <MyTeam team={team}/> }
     }
     <h2>"All teams"</h2>
     <TeamCards teams={@published}/>

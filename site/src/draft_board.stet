@@ -17,18 +17,20 @@ pub view DraftBoard(id: Str, teams: List<BoardTeam>, sizes: Sizes) {
     overlap if running
 
     if drop.to.list == drop.from.list { return }
-    await Server.pins.add(id, [Pin { student_id: drop.id, team: drop.to.list }])
+    await Server.pins.add(id, [Pin { student_id: drop.id, team: teams[drop.to.list].place }])
   }
 
   <ul class="cards draft">
-    for place, members in @seats key place {
-      <TeamCard place={place} hours={teams.get(place)?.hours else []}>
+    for column, members in @seats key column {
+      team = teams.get(column) else continue
+      place = team.place
+      <TeamCard place={place} hours={team.hours}>
         view tools() {
           if members.size < sizes.smallest { <span class="status danger">"Too small"</span> }
           if members.size > sizes.largest { <span class="status danger">"Too large"</span> }
           <PinButton id={id} name="Team {place + 1}" seats={members} team={place}/>
         }
-        <sortable.Column board={@dragging} index={place} label="Team {place + 1}" class="seats">
+        <sortable.Column board={@dragging} index={column} label="Team {place + 1}" class="seats">
           view row(seat) {
             <div class="person">
               <Avatar name={seat.name}/>
@@ -64,8 +66,7 @@ view PinButton(id: Str, name: Str, seats: List<Seat>, team: Int) {
 
 // Pinning everyone keeps the teams as they are through a rerun, as when a latecomer needs a place.
 pub view PinAllButtons(id: Str, teams: List<BoardTeam>) {
-  live everyone =
-    List.filled_by(teams.size, team => pins_for(teams[team].seats, team)).flat_map(it => copy it)
+  live everyone = teams.flat_map(team => pins_for(team.seats, team.place))
   live pinned = teams.flat_map(team => team.seats.filter(seat => seat.is_pinned))
 
   if @pinned.size < @everyone.size {
@@ -90,12 +91,13 @@ fn pins_for(seats: [Seat], team: Int) -> List<Pin> {
 // Pins that are still being saved show at once, so that a dropped student doesn't jump back.
 fn seats_after(teams: [BoardTeam], unsaved: [Pin]) -> List<List<Seat>> {
   var seats = List.filled(teams.size, List<Seat>())
-  for place, team in teams {
+  for column, team in teams {
     for seat in team.seats {
-      pin = unsaved.last_where(it => it.student_id == seat.id and it.team < teams.size)
-      seats[pin?.team else place].push(Seat {
+      pin = unsaved.last_where(it => it.student_id == seat.id)
+      pinned_to = teams.find_where(it => it.place == pin?.team)
+      seats[pinned_to else column].push(Seat {
         ..seat,
-        is_pinned: seat.is_pinned or pin is not none,
+        is_pinned: seat.is_pinned or pinned_to is not none,
       })
     }
   }

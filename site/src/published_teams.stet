@@ -9,8 +9,8 @@ import ./week_grid { WeekGrid }
 
 pub view TeamCards(teams: [Team]) {
   <ul class="cards">
-    for place, team in teams key place {
-      <TeamCard place={place} hours={team.hours}>
+    for team in teams {
+      <TeamCard place={team.place} hours={team.hours}>
         view tools() {
           if team.is_mine { <span class="status primary end">"Yours"</span> }
         }
@@ -20,10 +20,10 @@ pub view TeamCards(teams: [Team]) {
   </ul>
 }
 
-pub view MyTeam(place: Int, team: Team) {
+pub view MyTeam(team: Team) {
   <div class="card with-side my-team">
     <div class="stack">
-      <h2>"You're on Team {place + 1}"</h2>
+      <h2>"You're on Team {team.place + 1}"</h2>
       <Members members={team.members} shows_emails={true}/>
       <div class="row">
         <CopyButton

@@ -136,6 +136,7 @@ view PublishButton(id: Str, lineup: Lineup, is_waiting: Bool) {
 
 view Published(id: Str, lineup: Lineup) {
   live cards = lineup.teams.map(team => Team {
+    place: team.place,
     members: team.seats.map(seat => Member { name: seat.name, email: seat.email }),
     hours: team.hours,
     is_mine: false,

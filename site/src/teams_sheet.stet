@@ -9,10 +9,10 @@ const byte_order_mark = "\u{feff}"
 pub fn as_csv(teams: [BoardTeam]) -> Text {
   var sheet = csv.Writer.for_people(',', [:general, :words, :words, :words])
   sheet.write_row(["Team", "Name", "Email", "Shared hours"])
-  for place, team in teams {
+  for team in teams {
     times = week.describe_spans(team.hours).join(", ")
     for seat in team.seats.sorted_by(it => it.name[..]) {
-      sheet.write_row(["{place + 1}", seat.name, seat.email, times])
+      sheet.write_row(["{team.place + 1}", seat.name, seat.email, times])
     }
   }
 
