@@ -41,7 +41,7 @@ pub fn class_to_change(db: State, user: User, id: Str) -> Class {
 
   class = class_taught(db, user, id)
   if class.is_published {
-    fail calls.forbidden("The teams are published. Reopen the class to change it.")
+    fail calls.forbidden("The teams are published. Revise them, or reopen the class, to change it.")
   }
 
   class
@@ -67,7 +67,7 @@ pub fn class_taken(db: State, user: User, id: Str) -> Class {
 }
 
 pub const closed_to_students =
-  "This class's teams are already published. Ask your instructor to reopen it."
+  "This class's teams are already published. Ask your instructor to revise them."
 
 pub fn class_to_answer(db: State, user: User, id: Str) -> Class {
   class = class_taken(db, user, id)

@@ -225,6 +225,8 @@ fn set_up_users(name: Str) -> Customer {
   class.build()
   class.publish()
   teacher.send(Server.publishing.reopen(class.id))
+  class.publish()
+  class.revise()
   Customer {
     people: [teacher, user, class.student("friend-{name}")],
     staff: [copy admin, copy clerk],

@@ -51,6 +51,9 @@ pub fn Draft.follows_pins(self) -> Bool {
   @pins.all((id, place) => @teams.get(place) is some(team) and team.has(id))
 }
 
+// A team as it was published. Some of its members may have left since.
+pub data PostedTeam { members: List<Text>, hours: List<Hour> }
+
 pub data Class {
   instructor_id: Text,
   title: Title,
@@ -61,13 +64,46 @@ pub data Class {
   // This goes up whenever the roster, the size limits or anyone's answers change.
   revision: Int = 0,
   draft: Draft? = none,
-  is_published: Bool = false,
+  is_published: Bool = false,  // This locks the class, so it's false while teams are being revised.
+
+  // The teams that were up when the instructor last chose to revise them, by place. They stay up
+  // until the next publishing, and then show what that changed. Reopening drops them.
+  baseline: List<PostedTeam>? = none,
 }
 
-pub type Stage = collecting | drafted | published
+pub type Stage = collecting | drafted | published | being_revised
 
 pub fn Class.stage(self) -> Stage {
-  if @is_published { :published } else if @draft is none { :collecting } else { :drafted }
+  if @is_published { return :published }
+  if @is_being_revised() { return :being_revised }
+  if @draft is none { :collecting } else { :drafted }
+}
+
+pub fn Class.is_being_revised(self) -> Bool { not @is_published and @baseline is not none }
+
+// The teams that are up, by place.
+pub fn Class.posted(self) -> List<PostedTeam> {
+  claim if @is_published and @draft is some(checked) {
+    result.size == checked.teams.size and every place, ids in checked.teams {
+      result[place].members == ids
+        and every hour: Hour { result[place].hours.has(hour) == @can_meet(ids, hour) }
+    }
+  }
+
+  if not @is_published { return @baseline else [] }
+  draft = @draft else return []
+  draft.teams.map(members => PostedTeam { members, hours: @shared_hours(members) })
+}
+
+pub fn Class.without_leavers(self, team: [Text]) -> List<Text> {
+  claim every id: Text { result.has(id) == (team.has(id) and @students.has(id)) }
+
+  team.filter(id => @students.has(id))
+}
+
+// Where the student was when the revision began. A newcomer was nowhere.
+pub fn Class.home_of(self, student_id: Str) -> Int? {
+  (try @baseline).find_where(team => team.members.has(student_id))
 }
 
 pub fn Class.hours_of(self, student_id: Str) -> List<Hour> {

@@ -1,4 +1,4 @@
-// Publishing a draft, and taking it back.
+// Publishing a draft, revising it, and taking it back.
 import calls { Seen }
 import server/backend { User }
 import ./access
@@ -43,9 +43,34 @@ export mutation publish(user: User, edit db: State, id: Text, seen: Seen<Lineup>
   db.classes.put(id, class)
 }
 
+// Unlocks the class, and leaves its teams up.
+export mutation revise(user: User, edit db: State, id: Text) {
+  claim succeeds
+    == (access.class_taught(old db, user, id) returns was
+      and (was.is_published or was.is_being_revised()))
+
+  claim if succeeds {
+    (old db).classes.row(id) is some(was)
+      and db.classes.row(id) is some(now)
+      and now.is_being_revised()
+      and now.posted() == was.posted()
+  }
+
+  var class = access.class_taught(db, user, id)
+  if class.is_being_revised() { return }
+  if not class.is_published {
+    fail calls.invalid("This class has no published teams to revise.")
+  }
+
+  class.baseline = class.posted()
+  class.is_published = false
+  db.classes.put(id, class)
+}
+
 // The teams become a draft again, and students can change their answers.
 export mutation reopen(user: User, edit db: State, id: Text) {
   var class = access.class_taught(db, user, id)
   class.is_published = false
+  class.baseline = none
   db.classes.put(id, class)
 }

@@ -17,13 +17,25 @@ fn may_change_class(tx: saved_state.Tx, old_class: Class?, new_class: Class?) ->
 }
 
 fn changes_only_student(user_id: Str, was: Class, now: Class) -> Bool {
-  Class { instructor_id, title, sizes, code, students, revision: _, draft, is_published } = now
+  Class {
+    instructor_id,
+    title,
+    sizes,
+    code,
+    students,
+    revision: _,
+    draft,
+    is_published,
+    baseline,
+  } = now
+
   instructor_id == was.instructor_id
     and title == was.title
     and sizes == was.sizes
     and code == was.code
     and draft == was.draft
     and is_published == was.is_published
+    and baseline == was.baseline
     and was.students.all((id, _) => id == user_id or students.has(id))
 }
 
@@ -108,6 +120,15 @@ fn publishes_only_sound(after: State, id: Str, new_class: Class?) -> Bool {
 fn leaves_published_alone(old_class: Class?, new_class: Class?) -> Bool {
   (some(was), some(now)) = (old_class, new_class) else return true
   not (was.is_published and now.is_published) or was == now
+}
+
+// Only publishing puts other teams up, and only reopening takes them down.
+fn leaves_teams_up(old_class: Class?, new_class: Class?) -> Bool {
+  now = new_class else return true
+  was = old_class else return now.baseline is none
+  if now.is_published { return now.baseline == was.baseline }
+  still_up = now.baseline else return true
+  (was.is_published or was.is_being_revised()) and still_up == was.posted()
 }
 
 // ## What's true of every saved state

@@ -13,6 +13,7 @@ import ./people { invited }
 import ./pins { Pin }
 import ./publishing
 import ./roster
+import ./teams
 
 pub data Pupil { name: Text, id: Text, client: TestClient }
 
@@ -49,6 +50,36 @@ pub fn rival_robotics() -> Sample {
   class.answer("bo", midday, picks: ["cy"], avoid: ["ann"])
   class.answer("cy", morning)
   class.answer("di", midday)
+  class
+}
+
+// Each day's hour from 9 am.
+pub const monday: Hour = 1
+pub const tuesday: Hour = 15
+pub const wednesday: Hour = 29
+pub const thursday: Hour = 43
+pub const friday: Hour = 57
+
+// Teams are of 2 to 3. Team 1 is Ann and Bo, Team 2 is Cy and Di, and Team 3 is Ed and Flo. Each can
+// meet on Monday and on one day of its own. There are no lists and no pins.
+pub fn published_robotics() -> Sample {
+  names = ["ann", "bo", "cy", "di", "ed", "flo"]
+  class = robotics(names)
+  for i, name in names { class.answer(name, [monday, [tuesday, wednesday, thursday][i / 2]]) }
+
+  class.build()
+  for team in 0..3 { class.pin(names[2 * team..2 * team + 2], team) }
+
+  class.set_sizes(Sizes { smallest: 2, largest: 3 })
+  class.build()
+  class.ida.send(Server.pins.remove(class.id, class.pupils.map(it => it.id)))
+  class.publish()
+  class
+}
+
+pub fn revised_robotics() -> Sample {
+  class = published_robotics()
+  class.revise()
   class
 }
 
@@ -121,3 +152,22 @@ pub fn Sample.publishing(self) -> ExportCall<()> {
 }
 
 pub fn Sample.publish(self) { @ida.send(@publishing()) }
+
+pub fn Sample.revise(self) { @ida.send(Server.publishing.revise(@id)) }
+
+pub fn Sample.reopen(self) { @ida.send(Server.publishing.reopen(@id)) }
+
+pub fn Sample.remove(self, name: Str) { @ida.send(Server.roster.remove(@id, @id_of(name))) }
+
+pub fn Sample.set_sizes(self, sizes: Sizes) {
+  was = @ida.send(Server.classes.get(@id)).settings
+  _ = @ida.send(Server.classes.update(@id, Edit.of(was, classes.Settings { ..was, sizes })))
+}
+
+// The teams that this student is sent, as in "1: ann bo, Mon Tue".
+pub fn Sample.teams_up(self, name: Str) -> List<Text> {
+  @student(name).send(Server.teams.published(@id)).map(team => {
+    days = team.hours.map(hour => week.day_names[week.day_of(hour)])
+    "{team.place + 1}: {team.members.map(it => it.name).join(" ")}, {days.join(" ")}"
+  })
+}

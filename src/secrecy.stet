@@ -215,6 +215,12 @@ pub fn unpinning(worlds: Worlds, user: User, id: Text, student_ids: List<Text>) 
   worlds.agree((db, _) => pins.remove(user, edit db, id, student_ids))
 }
 
+pub fn revising(worlds: Worlds, user: User, id: Text) -> ProofOnly<Bool> fails nothing {
+  claim result
+
+  worlds.agree((db, _) => publishing.revise(user, edit db, id))
+}
+
 pub fn reopening(worlds: Worlds, user: User, id: Text) -> ProofOnly<Bool> fails nothing {
   claim result
 

@@ -134,6 +134,10 @@ pub State is saved_state.Stored {
       classes.all_changes(before.classes, (_, was, now) => leaves_published_alone(was, now))
     kept_fixed = tx.keeps_rule("a published class doesn't change", is_fixed)
     proved require kept_fixed
+
+    are_up = classes.all_changes(before.classes, (_, was, now) => leaves_teams_up(was, now))
+    kept_up = tx.keeps_rule("teams that are being revised stay as they were published", are_up)
+    proved require kept_up
   }
 
   // The rules never see rows that a backup or another release has left. A start tests those here,

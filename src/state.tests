@@ -257,6 +257,60 @@ test "a published class doesn't change" {
   })
 }
 
+// ## Revising
+
+fn published() -> State {
+  var db = drafted()
+  db.edit_class(it => it.is_published = true)
+  db
+}
+
+fn State.unlock(edit self, baseline: List<PostedTeam>?) {
+  @edit_class(it => {
+    it.is_published = false
+    it.baseline = baseline
+  })
+}
+
+fn posting(teams: [List<Text>], hours: List<Hour> = [1]) -> List<PostedTeam> {
+  teams.map(members => PostedTeam { members, hours })
+}
+
+test "only its instructor begins or ends a revision, and only of published teams" {
+  user_id = each("ida", "max", "ann")
+  var db = published()
+  expect is_allowed(db, user_id, it => it.unlock(posting(pairs))) == (user_id == "ida")
+  db.unlock(posting(pairs))
+  expect is_allowed(db, user_id, it => it.unlock(none)) == (user_id == "ida")
+  expect not is_allowed(drafted(), user_id, it => it.unlock(each(posting(pairs), [])))
+}
+
+test "teams that are being revised stay as they were published" {
+  var db = published()
+  other = each(posting(other_pairs), posting(pairs.reversed()), posting(pairs, hours: [1, 2]))
+  expect not is_allowed(db, "ida", it => it.unlock(other))
+  db.unlock(posting(pairs))
+  expect not is_allowed(db, "ida", it => it.unlock(other))
+  expect not is_allowed(db, "ida", it => it.edit_class(class => {
+    class.is_published = true
+    class.baseline = other
+  }))
+}
+
+test "a class doesn't start with teams up" {
+  class = Class {
+    instructor_id: "ida",
+    title: "Optics",
+    sizes: Sizes {},
+    code: "B",
+    baseline: posting(pairs),
+  }
+
+  expect not is_allowed(sample(), "ida", db => db.classes.put("d", class))
+}
+
+// ## Starting
+
 test "a start refuses published teams that no change could have saved" {
   var db = drafted()
   db.edit_class(it => it.is_published = true)

@@ -2,7 +2,7 @@
 import server/backend { User }
 import ../share/week { Hour }
 import ./access
-import ./state { Class, State }
+import ./state { Class, PostedTeam, State }
 
 // Only the user's own team has email addresses.
 pub data Member { key name: Text, email: Text? }
@@ -15,70 +15,96 @@ export query published(user: User, db: State, id: Text) -> List<Team> {
   claim succeeds == (db.classes.row(id) is some(saved) and saved.students.has(user.id))
 
   // They're shown no draft.
-  claim if succeeds and db.classes.row(id)?.is_published != true { result.is_empty() }
+  claim if succeeds and db.classes.row(id) is some(saved) and not saved.is_published {
+    match saved.baseline {
+      some(still_up) => shows_posted(result, saved, still_up, user.id)
+      none => result.is_empty()
+    }
+  }
 
   // They're shown the very teams that were checked and published.
   claim if succeeds and db.is_valid() and db.classes.row(id) is some(saved) and saved.is_published {
     shows_draft(result, saved, user.id)
   }
 
-  class = access.class_taken(db, user, id)
-  if not class.is_published { return [] }
-  teams_for(class, user.id)
+  teams_for(access.class_taken(db, user, id), user.id)
 }
 
-fn teams_for(class: Class, user_id: Str) -> List<Team> {
-  claim if class.is_seated() { shows_draft(result, class, user_id) }
+pub fn teams_for(class: Class, user_id: Str) -> List<Team> {
+  claim shows_posted(result, class, class.posted(), user_id)
+  claim if class.is_published and class.is_seated() { shows_draft(result, class, user_id) }
 
-  draft = class.draft else return []
-  draft.places().map(place => {
-    ids = draft.teams[place]
-    Team(class, place, ids, is_mine: ids.has(user_id))
-  })
+  posted = class.posted()
+  List
+    .filled_by(posted.size, place => place)
+    .filter(place => posted[place].members.any(id => class.students.has(id)))
+    .map(place => Team(class, place, posted[place], user_id))
 }
 
-fn Team.new(class: Class, place: Int, ids: [Text], is_mine: Bool) -> Team {
-  claim result.place == place
-  claim if every id in ids { class.students.has(id) } { shows(result, class, ids, is_mine) }
+fn Team.new(class: Class, place: Int, team: PostedTeam, user_id: Str) -> Team {
+  claim result.place == place and result.hours == team.hours
+  claim shows(result, class, class.without_leavers(team.members), user_id)
   claim every i in 1..result.members.size { result.members[i - 1].name <= result.members[i].name }
 
+  ids = class.without_leavers(team.members)
+  is_mine = ids.has(user_id)
   members = ids.filter_map(id => {
     student = try class.students.get(id)
     Member { name: student.name, email: if is_mine { student.email } else { none } }
   })
 
   // A draft from an earlier release may be saved in an order that depends on the lists.
-  Team {
-    place,
-    members: members.sorted_by(it => it.name[..]),
-    hours: class.shared_hours(ids),
-    is_mine,
-  }
+  Team { place, members: members.sorted_by(it => it.name[..]), hours: team.hours, is_mine }
 }
 
 // ## What the claims mean
 
-spec fn shows_draft(shown: [Team], class: Class, user_id: Str) -> Bool {
-  class.draft is some(draft)
-    and shown.size == draft.places().size
-    and every i, place in draft.places() {
-      ids = draft.teams[place]
-      shown[i].place == place and shows(shown[i], class, ids, ids.has(user_id))
+// Each team that has anyone left is shown once, with its number and hours, and without its leavers.
+spec fn shows_posted(shown: [Team], class: Class, posted: [PostedTeam], user_id: Str) -> Bool {
+  is_in_order(shown)
+    and (every team in shown {
+      posted.get(team.place) is some(was)
+        and was.members.any(id => class.students.has(id))
+        and team.hours == was.hours
+        and shows(team, class, class.without_leavers(was.members), user_id)
+    })
+    and every place, was in posted {
+      if was.members.any(id => class.students.has(id)) {
+        any team in shown { team.place == place }
+      }
     }
 }
 
-spec fn shows(shown: Team, class: Class, ids: [Text], is_mine: Bool) -> Bool {
+spec fn shows_draft(shown: [Team], class: Class, user_id: Str) -> Bool {
+  class.draft is some(draft)
+    and is_in_order(shown)
+    and (every team in shown {
+      draft.teams.get(team.place) is some(ids)
+        and not ids.is_empty()
+        and shows(team, class, ids, user_id)
+        and every hour: Hour { team.hours.has(hour) == class.can_meet(ids, hour) }
+    })
+    and every place, ids in draft.teams {
+      ids.is_empty() or any team in shown { team.place == place }
+    }
+}
+
+spec fn is_in_order(shown: [Team]) -> Bool {
+  every i in 1..shown.size { shown[i - 1].place < shown[i].place }
+}
+
+spec fn shows(shown: Team, class: Class, ids: [Text], user_id: Str) -> Bool {
   opaque
 
+  is_mine = ids.has(user_id)
   shown.is_mine == is_mine
     and shown.members.size == ids.size
     and (every id in ids {
       any member in shown.members { describes(member, class, id, is_mine) }
     })
-    and (every member in shown.members {
+    and every member in shown.members {
       any id in ids { describes(member, class, id, is_mine) }
-    })
-    and every hour: Hour { shown.hours.has(hour) == class.can_meet(ids, hour) }
+    }
 }
 
 // A teammate comes with their address, and anyone else with none.

@@ -56,6 +56,7 @@ view TaughtCard(taught: TaughtClass) {
       :collecting => <span class="badge">"{taught.answered} of {taught.students} answered"</span>
       :drafted => <span class="badge primary">"Draft in progress"</span>
       :published => <span class="badge success">"Published"</span>
+      :being_revised => <span class="badge primary">"Being revised"</span>
     }
   </li>
 }
