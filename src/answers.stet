@@ -10,14 +10,14 @@ import ./state { Class, State, Wishes }
 
 pub data Answers { hours: List<Hour>, picks: Named, avoid: Named }
 
-pub data Classmate { key id: Text, name: Text }
+pub data Classmate { key id: Text, name: Text, is_newcomer: Bool }
 
 pub data Sheet { answers: Answers, classmates: List<Classmate> }
 
 export query mine(user: User, db: State, id: Text) -> Sheet {
   class = access.class_taken(db, user, id)
   everyone =
-    class.students.map((student_id, student) => Classmate { id: student_id, name: student.name })
+    class.students.map((student_id, student) => Classmate { id: student_id, name: student.name, is_newcomer: class.is_newcomer(student_id) })
   Sheet {
     answers: own_answers(db, user, id, class),
     classmates: everyone.filter(it => it.id != user.id),

@@ -13,8 +13,8 @@ pub fn open_teams(class: Sample) -> BrowserTab { class.ida.open_tab("/teach/{cla
 
 // Each team's names and times, as in "ann bo: Mon 9 am–11 am".
 pub fn shown_teams(tab: BrowserTab) -> List<Text> {
-  List.filled_by(tab.count(css(".team")), place => {
-    card: Text = "[data-team='{place + 1}']"
+  tab.texts(css(".team h3")).map(heading => {
+    card: Text = "[data-team='{heading.replace("Team ", "")}']"
     "{tab.texts(css("{card} strong")).join(" ")}: {tab.texts(css("{card} .span")).join(", ")}"
   })
 }

@@ -101,6 +101,10 @@ pub fn Class.without_leavers(self, team: [Text]) -> List<Text> {
   team.filter(id => @students.has(id))
 }
 
+pub fn Class.is_newcomer(self, student_id: Str) -> Bool {
+  @is_being_revised() and @home_of(student_id) is none
+}
+
 // Where the student was when the revision began. A newcomer was nowhere.
 pub fn Class.home_of(self, student_id: Str) -> Int? {
   (try @baseline).find_where(team => team.members.has(student_id))

@@ -14,6 +14,7 @@ pub data TakenClass {
   sizes: Sizes,
   has_answered: Bool,
   is_published: Bool,
+  is_being_revised: Bool,
 }
 
 pub fn TakenClass.new(db: State, user: User, id: Str, class: Class) -> TakenClass {
@@ -24,6 +25,7 @@ pub fn TakenClass.new(db: State, user: User, id: Str, class: Class) -> TakenClas
     sizes: class.sizes,
     has_answered: not class.hours_of(user.id).is_empty(),
     is_published: class.is_published,
+    is_being_revised: class.is_being_revised(),
   }
 }
 

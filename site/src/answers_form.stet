@@ -8,7 +8,7 @@ import ./classmate_picker { ClassmatePicker }
 import ./hour_picker { HourPicker }
 
 // `on.unsaved` is told what the form holds, or none when that's what is saved.
-pub view AnswersForm(id: Str, sheet: Sheet, on.unsaved: Answers?) {
+pub view AnswersForm(id: Str, sheet: Sheet, is_being_revised: Bool, on.unsaved: Answers?) {
   var draft = Draft.of(sheet.answers)
   live hours = @draft.hours.value() else []
   live picks = @draft.picks.value() else []
@@ -64,7 +64,7 @@ pub view AnswersForm(id: Str, sheet: Sheet, on.unsaved: Answers?) {
             "{sheet.classmates.size.with_noun("classmate has", "classmates have")} joined so far. Come back if someone is missing."
           </small>
         </div>
-        <AvoidCard>
+        <AvoidCard is_being_revised={is_being_revised}>
           <ClassmatePicker
             label="Classmates to avoid"
             classmates={sheet.classmates}
@@ -93,7 +93,7 @@ pub view AnswersForm(id: Str, sheet: Sheet, on.unsaved: Answers?) {
 
 // The list starts folded, and then looks the same whether or not it's empty, since a classmate may
 // be in the next seat.
-view AvoidCard(children: view()) {
+view AvoidCard(is_being_revised: Bool, children: view()) {
   <div class="card stack">
     <span class="emblem"><Icon name={icons.eye_off}/></span>
     <hgroup>
@@ -102,6 +102,9 @@ view AvoidCard(children: view()) {
         "You won't be put on a team with them. Only you can see this list: your classmates and your instructor can't."
       </p>
     </hgroup>
+    if is_being_revised {
+      <p class="alert warning">"Avoiding a present teammate will split the two of you, so people may guess."</p>
+    }
     <details>
       <summary>"Open my private list"</summary>
       <div class="stack">

@@ -1,12 +1,13 @@
 // A class, as one of its students sees it.
+import locale
 import router
 import widgets/dialog
-import ../../src/answers { Answers }
+import ../../src/answers { Answers, Classmate }
 import ../../src/enrollment
 import ../../src/teams
 import ./answers_form { AnswersForm }
 import ./layout { Shell }
-import ./published_teams { MyTeam, TeamCards }
+import ./published_teams { MyTeam, RevisedBadge, TeamCards }
 
 view ClassScreen(id: Text) at "/classes/{id}" in Shell {
   live class = await Server.enrollment.get(id)
@@ -38,24 +39,47 @@ view ClassScreen(id: Text) at "/classes/{id}" in Shell {
       <p>"{@class.instructor} · Teams of {@class.sizes.describe()}"</p>
     </hgroup>
   </header>
-  if @published.is_empty() {
-    <AnswersForm id={id} sheet={@sheet} on.unsaved={@unsaved = value}/>
+  if @class.is_being_revised {
+    <RevisionNotice has_team={@published.any(team => team.is_mine)} classmates={@sheet.classmates}/>
+  }
+
+  // A save may have got through just before, with the form yet to hear of it.
+  if @class.is_published and @unsaved is some(typed) and not say_the_same(typed, @sheet.answers) {
+    <p class="alert warning" role="alert">
+      "The teams were published before you saved, so your unsaved changes weren't used."
+    </p>
+  }
+  for team in @published {
+    if team.is_mine { <MyTeam team={team} is_being_revised={@class.is_being_revised}/> }
+  }
+  if not @class.is_published {
+    <AnswersForm id={id} sheet={@sheet} is_being_revised={@class.is_being_revised} on.unsaved={@unsaved = value}/>
     <p class="muted">
       "Not taking this class? " <button class="link" on.click={leave()}>"Leave class"</button>
     </p>
-  } else {
-    // A save may have got through just before, with the form yet to hear of it.
-    if @unsaved is some(typed) and not say_the_same(typed, @sheet.answers) {
-      <p class="alert warning" role="alert">
-        "The teams were published before you saved, so your unsaved changes weren't used."
-      </p>
-    }
-    for team in @published {
-      if team.is_mine { <MyTeam team={team}/> }
-    }
-    <h2>"All teams"</h2>
+  }
+  if not @published.is_empty() {
+    <div class="row">
+      <h2>"All teams"</h2>
+      if @class.is_being_revised { <RevisedBadge/> }
+    </div>
     <TeamCards teams={@published}/>
   }
+}
+
+view RevisionNotice(has_team: Bool, classmates: [Classmate]) {
+  newcomers = classmates.filter(it => it.is_newcomer).map(it => it.name).sorted()
+
+  <div class="card stack revision">
+    <hgroup>
+      <h2>"The teams are being revised"</h2>
+      <p>"They stay as they are until your instructor publishes again. Until then you can change your answers below."</p>
+    </hgroup>
+    if not has_team { <p class="alert warning">"You have no team yet."</p> }
+    if not newcomers.is_empty() {
+      <p class="alert">"Joined since the teams were published: {locale.list(newcomers)}. You can pick or avoid them."</p>
+    }
+  </div>
 }
 
 fn say_the_same(one: Answers, other: Answers) -> Bool {

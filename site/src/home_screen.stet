@@ -67,6 +67,8 @@ view TakenCard(taken: TakenClass) {
     <p class="muted">"{taken.instructor} · Teams of {taken.sizes.describe()}"</p>
     if taken.is_published {
       <span class="badge success">"Your team is ready"</span>
+    } else if taken.has_answered and taken.is_being_revised {
+      <span class="badge primary">"Teams are being revised"</span>
     } else if taken.has_answered {
       <span class="badge">"Waiting for teams"</span>
     } else {

@@ -20,10 +20,15 @@ pub view TeamCards(teams: [Team]) {
   </ul>
 }
 
-pub view MyTeam(team: Team) {
+pub view RevisedBadge() {<span class="badge warning">"Being revised"</span>}
+
+pub view MyTeam(team: Team, is_being_revised: Bool) {
   <div class="card with-side my-team">
     <div class="stack">
-      <h2>"You're on Team {team.place + 1}"</h2>
+      <div class="row">
+        <h2>"You're on Team {team.place + 1}"</h2>
+        if is_being_revised { <RevisedBadge/> }
+      </div>
       <Members members={team.members} shows_emails={true}/>
       <div class="row">
         <CopyButton
@@ -31,7 +36,7 @@ pub view MyTeam(team: Team) {
           text={team.members.filter_map(it => it.email).join(", ")}
         />
       </div>
-      <h3>"When you're all free"</h3>
+      <h3>if is_being_revised { "Your shared hours, as published" } else { "When you're all free" }</h3>
       <div class="spans">
         for span in week.describe_spans(team.hours) { <span class="span">{span}</span> }
       </div>

@@ -9,7 +9,7 @@ import ../../src/roster { Roster, RosterRow }
 import ./copy_button { CopyButton }
 import ./week_grid { WeekGrid }
 
-// A class `is_open` until its teams are published.
+// A class `is_open` until its teams are published, and while they're being revised.
 pub view RosterPanel(id: Str, enrolled: Roster, is_open: Bool) {
   <div class="with-side">
     <div class="stack">
@@ -21,7 +21,7 @@ pub view RosterPanel(id: Str, enrolled: Roster, is_open: Bool) {
         <InviteCard id={id} code={enrolled.code}/>
       } else {
         <p class="alert">
-          "The teams are published. To add or remove a student, reopen the class on the Teams tab."
+          "The teams are published. To add or remove a student, revise them or reopen the class, on the Teams tab."
         </p>
       }
       <FreeHours free={enrolled.free}/>

@@ -25,7 +25,7 @@ pub view SettingsPanel(taught: TaughtClass) {
 
   if taught.stage is :published {
     <p class="alert short-form">
-      "The teams are published. To change the title or the size limits, reopen the class on the Teams tab."
+      "The teams are published. To change the title or the size limits, revise them or reopen the class, on the Teams tab."
     </p>
   } else {
     <SettingsForm id={taught.id} settings={taught.settings}/>

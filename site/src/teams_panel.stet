@@ -1,4 +1,4 @@
-// Where the instructor builds a draft, reruns it and publishes it.
+// Where the instructor builds a draft, reruns it, publishes it and revises it.
 import browser
 import calls
 import icons { Icon }
@@ -18,11 +18,16 @@ pub view TeamsPanel(id: Str, shown: Board, sizes: Sizes) {
   if shown.lineup is some(lineup) and lineup.status is :published {
     <Published id={id} lineup={lineup}/>
   } else if shown.lineup is some(lineup) {
+    if shown.still_up is some(teams) { <StillUp id={id} teams={teams}/> }
     <DraftHeader id={id} lineup={lineup} obstacle={shown.obstacle}/>
     if lineup.status is :ready { <Totals lineup={lineup}/> }
     <div class="row">
       <p class="muted">
-        "A rerun rearranges everyone who isn't pinned. Drag a student to pin them to another team."
+        if shown.still_up is none {
+          "A rerun rearranges everyone who isn't pinned. Drag a student to pin them to another team."
+        } else {
+          "A rerun moves as few students as it can. Drag a student to pin them to another team."
+        }
       </p>
       <div class="row end"><PinAllButtons id={id} teams={lineup.teams}/></div>
     </div>
@@ -123,7 +128,7 @@ view PublishButton(id: Str, lineup: Lineup, is_waiting: Bool) {
     skip if running
 
     detail =
-      "Students will see their teams, and can't change their answers unless you reopen the class."
+      "Students will see their teams, and can't change their answers unless you revise the teams or reopen the class."
     if await dialog.confirm("Publish these teams?", detail: detail, accept: "Publish") {
       await Server.publishing.publish(id, @decision.seen)
     }
@@ -142,23 +147,54 @@ view Published(id: Str, lineup: Lineup) {
     is_mine: false,
   })
 
-  action reopen() {
-    skip if running
-
-    detail = "Students will stop seeing their teams, and can join or change their answers again. You'll keep these teams as a draft."
-    if await dialog.confirm("Reopen this class?", detail: detail, accept: "Reopen") {
-      await Server.publishing.reopen(id)
-    }
-  }
-
   <Banner status={:published}>
-    <button class="ghost" on.click={reopen()}>"Reopen class"</button>
+    <ReopenButton id={id} is_being_revised={false}/>
+    <button on.click={await Server.publishing.revise(id)}>
+      <Icon name={icons.pencil}/>"Revise teams"
+    </button>
     <button on.click={Files.download(File([teams_sheet.as_csv(lineup.teams)], "teams.csv"))}>
       <Icon name={icons.download}/>"Download CSV"
     </button>
   </Banner>
   <Totals lineup={lineup}/>
   <TeamCards teams={@cards}/>
+}
+
+view StillUp(id: Str, teams: [Team]) {
+  var is_shown = false
+
+  <div class="card row banner revision">
+    <span class="emblem"><Icon name={icons.pencil}/></span>
+    <hgroup>
+      <h2>"Being revised"</h2>
+      <p>"Students still see the published teams, and can join, leave or change their answers until you publish again."</p>
+    </hgroup>
+    <div class="row">
+      <ReopenButton id={id} is_being_revised={true}/>
+      <button aria-expanded={@is_shown} on.click={@is_shown = not @is_shown}>
+        if @is_shown { "Hide published teams" } else { "Show published teams" }
+      </button>
+    </div>
+  </div>
+  if @is_shown { <TeamCards teams={teams}/> }
+}
+
+view ReopenButton(id: Str, is_being_revised: Bool) {
+  action reopen() {
+    skip if running
+
+    detail = if is_being_revised {
+      "Students will stop seeing their teams. You'll keep the draft, but a rerun will rearrange everyone who isn't pinned."
+    } else {
+      "Students will stop seeing their teams, and can join or change their answers again. You'll keep these teams as a draft."
+    }
+
+    if await dialog.confirm("Reopen this class?", detail: detail, accept: "Reopen") {
+      await Server.publishing.reopen(id)
+    }
+  }
+
+  <button class="ghost" on.click={reopen()}>"Reopen class"</button>
 }
 
 // The children are its buttons.
