@@ -9,6 +9,7 @@ const enough_hours = 3
 pub data Cost {
   // This is 0 if every team has a common hour and no avoided pair.
   faults: Int = 0,
+  moves: Int = 0,
 
   // `left_with[n]` counts the students who have just n of their picks, and named more. So helping
   // one student who has none beats helping any number who already have one.
@@ -25,6 +26,7 @@ pub fn Cost.minus(self, other: Cost) -> Cost { @plus_times(other, -1) }
 fn Cost.plus_times(self, other: Cost, factor: Int) -> Cost {
   var total = self
   total.faults += factor * other.faults
+  total.moves += factor * other.moves
   for n in 0..max_named { total.left_with[n] += factor * other.left_with[n] }
 
   total.hours_short += factor * other.hours_short
@@ -47,6 +49,7 @@ pub fn of_team(people: [Person], members: [Int], team_of: [Int]) -> Cost {
     cost.faults += people[member].apart.count(
       other => other < member and team_of[other] == team_of[member]
     )
+    if people[member].home is some(home) and home != team_of[member] { cost.moves += 1 }
     level = satisfaction(people, member, team_of)
     if level < max_named { cost.left_with[level] += 1 }
   }

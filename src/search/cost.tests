@@ -20,8 +20,10 @@ test "a team is more at fault the more members would miss its best hour" {
   expect of_hours(people, [0, 1, 2, 3, 4][..size]).faults == size - 2
 }
 
-test "the rules come first, then the least satisfied student, and then spare hours" {
+test "the rules come first, then moves, then the least satisfied student, and then spare hours" {
   expect Cost { left_with: [300, 0, 0, 0, 0] } < Cost { faults: 1 }
+  expect Cost { moves: 300 } < Cost { faults: 1 }
+  expect Cost { left_with: [300, 0, 0, 0, 0] } < Cost { moves: 1 }
   expect Cost { left_with: [0, 300, 0, 0, 0] } < Cost { left_with: [1, 0, 0, 0, 0] }
   expect Cost { hours_short: 300 } < Cost { left_with: [0, 0, 0, 0, 1] }
 }

@@ -4,8 +4,8 @@ import ../../share/week { Hour }
 
 // `free` has a bit for each hour of the week. `apart` has those whom this student avoids, and also
 // those who avoid them, and `picks` has none of either. So nothing that the search does can depend
-// on which of the two asked.
-pub data Person { free: i128, picks: List<Int> = [], apart: List<Int> = [] }
+// on which of the two asked. In a revision, it's a move to put them on any team but their `home`.
+pub data Person { free: i128, picks: List<Int> = [], apart: List<Int> = [], home: Int? = none }
 
 pub fn Person.new(hours: [Hour]) -> Person {
   var free: i128 = 0
@@ -21,4 +21,16 @@ pub fn Problem.unpinned(self) -> List<Int> {
   List
     .filled_by(@people.size, student => student)
     .filter(student => not @pinned.any(group => group.has(student)))
+}
+
+// The pinned groups' teams come first, and each of `movable` who has a home is on that team.
+pub fn Problem.home_teams(self, movable: [Int]) -> List<List<Int>> {
+  var teams = @pinned
+  for student in movable {
+    home = @people[student].home else continue
+    teams.grow_by(max(home + 1 - teams.size, 0), [])
+    teams[home].push(student)
+  }
+
+  teams
 }

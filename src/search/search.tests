@@ -45,7 +45,7 @@ pub fn every_split(size: Int) -> List<List<List<Int>>> {
   splits
 }
 
-fn keeps_rules(class: Problem, teams: [List<Int>]) -> Bool {
+pub fn keeps_rules(class: Problem, teams: [List<Int>]) -> Bool {
   teams.all(team => is_good_team(class, team))
     and teams.flat_map(team => copy team).sorted() == List.filled_by(class.people.size, i => i)
     and class.pinned.all(group => teams.any(team => group.all(student => team.has(student))))

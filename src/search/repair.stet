@@ -1,0 +1,235 @@
+// Mends published teams with the fewest moves. It tries every way to do that with no move, then
+// with one, and so on. Each step takes something that's wrong, and tries all that could put it
+// right.
+import ./cost { Cost }
+import ./problem { Problem }
+
+// No teams that keep the rules have fewer than `fewest_moves`, and `teams` have just so many. If it
+// `is_complete`, they're the best of those, or there are none at all.
+pub data Repaired { teams: List<List<Int>>?, fewest_moves: Int, is_complete: Bool }
+
+// With one newcomer at most, there are few enough ways to make this many moves to try them all.
+const certain_moves = 2
+
+// `movable` has the students who aren't pinned, in the order to try them in.
+pub fn fewest_moves(class: Problem, movable: [Int], effort: Int) -> Repaired {
+  var repair = Repair(class, movable, effort)
+  newcomers = repair.waiting.size
+  for moves in 0..=movable.size - newcomers {
+    repair.must_finish = newcomers <= 1 and moves <= certain_moves
+    repair.mend(class, moves)
+    if repair.best is not none or repair.was_cut_short {
+      return Repaired {
+        teams: repair.best?.teams,
+        fewest_moves: moves,
+        is_complete: not repair.was_cut_short,
+      }
+    }
+  }
+
+  Repaired { teams: none, fewest_moves: 0, is_complete: true }
+}
+
+// The team of a student who is waiting for one.
+const nowhere = -1
+
+data Mended { teams: List<List<Int>>, cost: Cost }
+
+type Repair {
+  teams: List<List<Int>>,
+  costs: List<Cost>,   // by team
+  team_of: List<Int>,  // by student
+  waiting: List<Int>,
+  movable: List<Int>,
+
+  // By student. Those who are pinned or have been placed stay where they are.
+  is_settled: List<Bool>,
+  best: Mended? = none,
+  effort: Int,
+  must_finish: Bool = false,
+  was_cut_short: Bool = false,
+}
+
+fn Repair.new(class: Problem, movable: [Int], effort: Int) -> Repair {
+  teams = class.home_teams(movable)
+  var team_of = List.filled(class.people.size, nowhere)
+  for team, members in teams {
+    for member in members { team_of[member] = team }
+  }
+
+  Repair {
+    costs: teams.map(members => cost.of_team(class.people, members, team_of)),
+    waiting: movable.filter(student => team_of[student] == nowhere),
+    is_settled: List.filled_by(class.people.size, student => not movable.has(student)),
+    teams,
+    team_of,
+    movable,
+    effort,
+  }
+}
+
+// Tries each way to finish the teams with `spare` more moves, and leaves them as they were.
+fn Repair.mend(edit self, class: Problem, spare: Int) {
+  @effort -= 10 + @teams.size / 4
+  if not @may_be_enough(class, spare) { return }
+
+  if @find_team(team => @must_shed(class, team)) is some(team) {
+    @shed(class, team, spare)
+  } else if @find_team(team => 0 < @teams[team].size < class.sizes.smallest) is some(team) {
+    @break_up(class, team, spare)
+    @fill(class, team, spare)
+  } else if @waiting.last() is some(student) {
+    @seat(class, student, spare)
+  } else {
+    @keep_if_best()
+  }
+}
+
+fn Repair.find_team(self, is_wanted: fn(Int) -> Bool) -> Int? {
+  for team in 0..@teams.size {
+    if is_wanted(team) { return team }
+  }
+
+  none
+}
+
+fn Repair.must_shed(self, class: Problem, team: Int) -> Bool {
+  @costs[team].faults > 0 or @teams[team].size > class.sizes.largest
+}
+
+fn Repair.keep_if_best(edit self) {
+  var total = Cost {}
+  for team_cost in @costs { total = total.plus(team_cost) }
+
+  @effort -= @teams.size / 4
+  if @best is some(best) and best.cost <= total { return }
+  @best = Mended { teams: @teams, cost: total }
+}
+
+fn Repair.should_stop(edit self) -> Bool {
+  if @best is some(best) and best.cost == (Cost { moves: best.cost.moves }) { return true }
+  if @effort <= 0 and not (@must_finish and @best is none) { @was_cut_short = true }
+  @was_cut_short
+}
+
+// ## What could put a team right
+
+// Each member leaves in turn. Once that has been tried, they stay while the others are.
+fn Repair.shed(edit self, class: Problem, team: Int, spare: Int) {
+  unsettled = @teams[team].filter(member => not @is_settled[member])
+  for member in unsettled {
+    if @should_stop() { break }
+    @put(class, member, nowhere)
+    @mend(class, spare - 1)
+    @put(class, member, team)
+    @is_settled[member] = true
+  }
+
+  for member in unsettled { @is_settled[member] = false }
+}
+
+fn Repair.break_up(edit self, class: Problem, team: Int, spare: Int) {
+  if @teams[team].size > spare or @teams[team].any(member => @is_settled[member]) { return }
+  members = copy @teams[team]
+  for member in members { @put(class, member, nowhere) }
+
+  @mend(class, spare - members.size)
+  for member in members { @put(class, member, team) }
+}
+
+// Someone who is waiting can come at no cost, and anyone else is one more move.
+fn Repair.fill(edit self, class: Problem, team: Int, spare: Int) {
+  for student in copy @waiting { @try_on(class, student, team, spare) }
+
+  if spare == 0 { return }
+  for i in 0..@movable.size {
+    student = @movable[i]
+    if not @is_settled[student] and @team_of[student] != nowhere {
+      @try_on(class, student, team, spare - 1)
+    }
+  }
+}
+
+// A team that has been emptied is no different from a new one.
+fn Repair.seat(edit self, class: Problem, student: Int, spare: Int) {
+  for team in 0..@teams.size {
+    if not @teams[team].is_empty() { @try_on(class, student, team, spare) }
+  }
+
+  @teams.push([])
+  @costs.push(Cost {})
+  @try_on(class, student, @teams.size - 1, spare)
+  _ = (@teams.pop(), @costs.pop())
+}
+
+fn Repair.try_on(edit self, class: Problem, student: Int, team: Int, spare: Int) {
+  @effort -= 1
+  if not @may_join(class, student, team, spare) or @should_stop() { return }
+  from = @team_of[student]
+  @put(class, student, team)
+  @is_settled[student] = true
+  @mend(class, spare)
+  @is_settled[student] = false
+  @put(class, student, from)
+}
+
+fn Repair.put(edit self, class: Problem, student: Int, team: Int) {
+  from = replace(edit @team_of[student], team)
+  edit old_list = if from == nowhere { @waiting } else { @teams[from] }
+  _ = old_list.swap_remove(old_list.find(student) else panic("team_of agrees with teams"))
+  edit new_list = if team == nowhere { @waiting } else { @teams[team] }
+  new_list.push(student)
+  for changed in [from, team] {
+    if changed == nowhere { continue }
+    @costs[changed] = cost.of_team(class.people, @teams[changed], @team_of)
+    @effort -= @teams[changed].size
+  }
+}
+
+// ## What can't work
+
+// The student has to fit with those who can't leave, which is everyone once the moves are used up.
+// Going back home would only undo a move.
+fn Repair.may_join(self, class: Problem, student: Int, team: Int, spare: Int) -> Bool {
+  person = class.people[student]
+  if person.home == team or @teams[team].size - spare >= class.sizes.largest { return false }
+  var free = person.free, staying = 0
+  for member in @teams[team] {
+    if spare > 0 and not @is_settled[member] { continue }
+    free &= class.people[member].free
+    staying += 1
+    if free == 0 or person.apart.has(member) { return false }
+  }
+
+  staying < class.sizes.largest
+}
+
+// A move takes one student off a team, and puts one on. So this counts how many have to leave a
+// team, and how many have to come to one, if the smallest are broken up when they can't be filled.
+fn Repair.may_be_enough(self, class: Problem, spare: Int) -> Bool {
+  (sizes, students) = (class.sizes, class.people.size)
+  var count = 0, shed = 0, leaving = 0, coming = -@waiting.size
+  var short = List.filled(sizes.smallest, 0)  // how many teams there are of each size
+  for team, members in @teams {
+    if members.is_empty() { continue }
+    count += 1
+    shed += max(members.size - sizes.largest, Int(@costs[team].faults > 0))
+    leaving += max(members.size - sizes.largest, 0)
+    if members.size < sizes.smallest {
+      short[members.size] += 1
+      coming += sizes.smallest - members.size
+    }
+  }
+
+  coming += max(students.ceil_div(sizes.largest) - count, 0) * sizes.smallest
+  for size in 1..sizes.smallest {
+    for _ in 0..short[size] {
+      if coming <= spare and count * sizes.smallest <= students { break }
+      count -= 1
+      leaving += size
+      coming -= sizes.smallest - size
+    }
+  }
+
+  shed <= spare and leaving <= spare and coming <= spare
+}
