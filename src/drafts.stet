@@ -5,7 +5,7 @@ import ./access
 import ./matching
 import ./obstacles
 import ./soundness
-import ./state { Class, Draft, State, database }
+import ./state { Class, Draft, PostedTeam, State, database }
 
 // This is the same whatever the cause, since the cause may be someone's avoid list.
 const found_none = "No teams were found that keep every rule. You can try again, pin fewer students, widen the size limits or ask for more free hours."
@@ -18,13 +18,17 @@ export mutation build(user: User, id: Text) -> After<NewDraft, ()> {
   db = database.state()
   class = access.class_to_change(db, user, id)
   draft = draft_for(db, id, class, Random.below(1 << 50))
-  After(NewDraft { id, draft, previous: class.draft })
+  After(NewDraft { id, draft, previous: class.draft, baseline: class.baseline })
 }
 
 pub fn draft_for(db: State, id: Str, class: Class, seed: Int) -> Draft {
   proved require db.classes.row(id) is some(saved) and identical(saved, class)
   claim if succeeds {
     obstacles.first(class) is none and matching.is_drawn_up_for(class, result)
+  }
+
+  claim if obstacles.first(class) is none and matching.still_work(db, id, class) {
+    succeeds and matching.moves_nobody(class, result)
   }
 
   claim if fails refusal {
@@ -43,10 +47,10 @@ pub spec fn gives_no_reason(refusal: CallError) -> Bool {
     or identical(refusal, calls.unreachable(matching.too_busy))
 }
 
-pub data NewDraft { id: Text, draft: Draft, previous: Draft? }
+pub data NewDraft { id: Text, draft: Draft, previous: Draft?, baseline: List<PostedTeam>? }
 
 fn NewDraft.still_fits(self, class: Class) -> Bool {
-  class.revision == @draft.revision and class.draft == @previous
+  class.revision == @draft.revision and class.draft == @previous and class.baseline == @baseline
 }
 
 pub NewDraft is backend.Change {

@@ -185,13 +185,14 @@ test "an avoid that's saved during a build is either in the draft, or stops it b
   })
 }
 
-test "a draft isn't saved over a pin or an answer that came while it was being built" {
+test "a draft isn't saved over a pin, an answer or a revision that came while it was being built" {
   var class = Class { instructor_id: "ida", title: "Robotics", sizes: Sizes {}, code: "" }
   draft = Draft(class, [["ann"]])
   class.draft = draft
-  built = NewDraft { id: "c", draft, previous: draft }
+  built = NewDraft { id: "c", draft, previous: draft, baseline: none }
   expect built.still_fits(class)
   expect not built.still_fits(Class { ..class, revision: 1 })
+  expect not built.still_fits(Class { ..class, baseline: [] })
   if edit class.draft is some(saved) { saved.pins["ann"] = 0 }
   expect not built.still_fits(class)
 }

@@ -43,6 +43,7 @@ claim never uses drafts.draft_for except [drafts.build]
 
 claim never uses soundness.keeps_apart except [
   drafts.NewDraft.save,
+  matching.propose,
   publishing.publish,
   state.State.invariants,
   state.State.rules,

@@ -11,7 +11,8 @@ import ./state { Student }
 // Students are numbered from 0. A list may also have the next number, for someone who has left.
 data Pupil { hours: List<Hour>, picks: List<Int>, avoid: List<Int>, pin: Int? }
 
-data Model { pupils: List<Pupil>, sizes: Sizes }
+// In a revision, `published` has the teams that are up, by place.
+data Model { pupils: List<Pupil>, sizes: Sizes, published: List<List<Int>>? = none }
 
 // These lie at each end of the week, and of the two words that the search keeps it in.
 const hours_in_use: List<Hour> = [0, 1, 40, 63, 64, 97]
@@ -104,6 +105,11 @@ fn Model.build(self, seed: Int) -> Draft {
   var last_draft = Draft(class, List.filled(old_team_count, List<Text>()))
   last_draft.pins = pins
   class.draft = last_draft
+  class.baseline = @published.map(teams => teams.map(team => PostedTeam {
+    members: team.map(it => "{it}"),
+    hours: [0],
+  }))
+
   db.classes.put("c", class)
   drafts.draft_for(db, "c", db.classes.get("c") else panic("it was just put"), seed)
 }
@@ -172,9 +178,10 @@ fn Model.with_other_lists(self, seed: Int) -> Model {
 // src/secrecy.stet proves this for teams that come in the same order.
 test "if other lists lead to the same teams, they lead to the same draft, in the same order" {
   set_time_limit(5m)
+  is_revision = each(false, true)
   var compared = 0
   for seed in 0..400 {
-    model = Model.drawn(seed)
+    model = if is_revision { Model.drawn_revision(seed) } else { Model.drawn(seed) }
     draft = model.build(seed) catch _ { continue }
     other = model.with_other_lists(seed).build(seed)
     if draft.teams.size < 2 or draft.teams.sorted() != other.teams.sorted() { continue }
@@ -213,9 +220,10 @@ fn Model.name(edit self, author: Int, named: Int, naming: Naming) {
 
 test "a build is the same whichever of a pair asked, and whether or not one picked the other" {
   set_time_limit(5m)
+  is_revision = each(false, true)
   var compared = 0
   for seed in 0..400 {
-    model = Model.drawn(seed)
+    model = if is_revision { Model.drawn_revision(seed) } else { Model.drawn(seed) }
     other = model.with_other_askers(seed)
     if other == model { continue }
     built: Draft? = model.build(seed) catch _ { none }
@@ -242,4 +250,126 @@ test "each pinned team keeps its number, if there are still that many teams" {
   for team, group in pinned {
     expect group.is_empty() or team >= teams.size or teams[team] == group
   }
+}
+
+// ## Revising
+
+// Up to three teams were published, perhaps with a gap. Some students have joined since, and one
+// has left. Any pin is to one of those teams, or to a new one.
+fn Model.drawn_revision(seed: Int) -> Model {
+  var model = Model.drawn(seed), rng = random.stream(seed, 2)
+  places: List<Int> = rng.sample([0, 1, 2], 1 + rng.below(3))
+  var teams = List.filled(3, List<Int>())
+  newcomer_odds = [0.0, 0.0, 0.15, 0.4][rng.below(4)]
+  teams[places[0]].push(model.pupils.size)
+  for number in 0..model.pupils.size {
+    if not rng.chance(newcomer_odds) { teams[places[number % places.size]].push(number) }
+  }
+
+  model.published = teams
+  for number in 0..model.pupils.size {
+    if (model.pupils[number].pin is some(place) and not model.may_number(place))
+        or rng.chance(0.5) {
+      model.pupils[number].pin = none
+    }
+  }
+
+  model
+}
+
+fn Model.published_team(self, place: Int) -> List<Int> { @published?.get(place) else [] }
+
+fn Model.first_new_place(self) -> Int {
+  List.filled_by(3, it => it).last_where(it => not @published_team(it).is_empty()).map(it => it + 1)
+    else never
+}
+
+fn Model.may_number(self, place: Int) -> Bool {
+  place >= @first_new_place() or not @published_team(place).is_empty()
+}
+
+fn Model.moves_to(self, team: [Int], place: Int) -> Int {
+  team.count(member => [0, 1, 2].any(home => home != place and @published_team(home).has(member)))
+}
+
+// The fewest moves of any way to number these teams that keeps the pins. 9 stands for a new number.
+fn Model.fewest_moves(self, teams: [List<Int>], free_places: [Int]) -> Int {
+  team = teams.first() else return 0
+  pin = team.filter_map(member => @pupils[member].pin).first()
+  choices: List<Int> = if pin is some(place) { [place] } else { free_places + [9] }
+  choices
+      .map(
+        place => @moves_to(team, place)
+          + @fewest_moves(teams[1..], free_places.filter(it => it != place))
+      )
+      .min()
+    else never
+}
+
+// The greater score is the better.
+fn Model.revision_score(self, teams: [List<Int>]) -> (Int, (List<Int>, Int)) {
+  free_places = [0, 1, 2].filter(place => not @pupils.any(pupil => pupil.pin == place))
+  (-@fewest_moves(teams, free_places), @score(teams))
+}
+
+// Checks the draft's rules, pins and numbers, and returns its score by the numbers that it has.
+fn Model.expect_to_revise(self, draft: Draft) -> (Int, (List<Int>, Int)) {
+  placed = draft.teams.map(team => team.map(id => id.to_int() else panic("not a student's id")))
+  teams = placed.filter(team => not team.is_empty())
+  expect teams.flat_map(team => copy team).sorted() == List.filled_by(@pupils.size, it => it)
+  expect @allows(teams) and draft.pins.size == @pupils.count(pupil => pupil.pin is not none)
+  var moves = 0
+  for place, team in placed {
+    moves += @moves_to(team, place)
+    for member in team {
+      pin = @pupils[member].pin
+      expect draft.pins.get("{member}") == pin and (pin is none or pin == place)
+    }
+
+    is_kept = team.any(it => @pupils[it].pin is not none or @published_team(place).has(it))
+    if team.is_empty() or is_kept { continue }
+    expect place >= @first_new_place()
+      and placed[@first_new_place()..place].all(earlier => not earlier.is_empty())
+  }
+
+  (-moves, @score(teams))
+}
+
+test "in 1,000 small revisions, a rerun has the fewest moves, and then the best teams" {
+  set_time_limit(5m)
+  var by_moves = List.filled(9, 0), settled_by_picks = 0
+  splits = List.filled_by(9, size => every_split(size))
+  for seed in 0..1000 {
+    model = Model.drawn_revision(seed)
+    scores =
+      splits[model.pupils.size].filter(it => model.allows(it)).map(it => model.revision_score(it))
+    built: Draft? = model.build(seed) catch _ { none }
+    expect (seed, built.map(it => model.expect_to_revise(it))) == (seed, scores.max())
+
+    best = scores.max() else continue
+    by_moves[-best.0] += 1
+    if scores.any(score => score.0 == best.0 and score.1 < best.1) { settled_by_picks += 1 }
+  }
+
+  expect by_moves[..5].all(count => count >= 5) and settled_by_picks >= 50
+}
+
+test "any revision keeps the rules, the pins and the numbers" (seed: u32) {
+  set_time_limit(2m)
+  model = Model.drawn_revision(seed)
+  draft = model.build(seed) catch _ { return }
+  _ = model.expect_to_revise(draft)
+}
+
+test "a rerun moves nobody while the published teams still work, whatever is picked" (seed: u32) {
+  set_time_limit(2m)
+  var model = Model.drawn(seed)
+  first = model.build(seed) catch _ { return }
+  model.published = model.expect_to_allow(first)
+  for number, edit pupil in model.pupils {
+    pupil.pin = first.pins.get("{number}")
+    pupil.picks = [(number + 1) % 3].filter(it => it != number and not pupil.avoid.has(it))
+  }
+
+  expect model.build(seed + 1) == first
 }

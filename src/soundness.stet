@@ -85,6 +85,13 @@ pub fn keeps_pins(class: Class, rerun: Draft) -> Bool {
     }
   }
 
+  // In a revision, there always are.
+  claim if result and class.is_being_revised() {
+    every student: Text {
+      if pinned_to(class, student) is some(place) { place < rerun.teams.size }
+    }
+  }
+
   // Even if there aren't, those pinned together share a team, and those pinned apart don't.
   claim if result {
     every one: Text, other: Text {
@@ -103,7 +110,7 @@ pub fn keeps_pins(class: Class, rerun: Draft) -> Bool {
     and rerun.pins.all((id, _) => class.students.has(id) and draft.pins.has(id))
     and pinned.all(id => {
       (some(was), some(now)) = (draft.pins.get(id), rerun.pins.get(id)) else return false
-      (now == was or was >= rerun.teams.size)
+      (now == was or (was >= rerun.teams.size and not class.is_being_revised()))
         and pinned.all(other => (draft.pins.get(other) == was) == (rerun.pins.get(other) == now))
     })
 }

@@ -297,6 +297,18 @@ test "teams that are being revised stay as they were published" {
   }))
 }
 
+test "in a revision, a pinned team keeps its number however few teams there are" {
+  var before = drafted(teams: [["ann"], ["bo"], ["cy"], ["di"]])
+  before.unlock(posting(pairs))
+  before.pin([("bo", 2)])
+  (teams, place): (List<List<Text>>, Int) =
+    each((other_pairs, 1), ([["ann", "cy"], [], ["bo", "di"]], 2))
+  expect (place == 2) == is_allowed(before, "ida", db => {
+    db.put_draft(teams)
+    db.pin([("bo", place)])
+  })
+}
+
 test "a class doesn't start with teams up" {
   class = Class {
     instructor_id: "ida",

@@ -22,7 +22,7 @@ pub fn find_teams(class: Problem, seed: Int) -> List<List<Int>>? {
 // The order that the search leaves its teams in depends on the lists. So those without pins get one
 // that depends only on who is in them, and on numbers that the search hasn't used. Just sorting
 // them would show students which teams had pins.
-fn in_drawn_order(class: Problem, teams: [List<Int>], seed: Int) -> List<List<Int>> {
+pub fn in_drawn_order(class: Problem, teams: [List<Int>], seed: Int) -> List<List<Int>> {
   var others = teams[class.pinned.size..].map(team => team.sorted()).sorted()
   var rng = random.stream(seed, 1)
   rng.shuffle(edit others)
@@ -67,8 +67,12 @@ fn deal(class: Problem, students: [Int], count: Int) -> List<List<Int>> {
 // This much keeps the largest class to a few seconds. One with few students to move needs far less.
 const max_effort = 20_000_000
 
+pub fn effort_for(class: Problem) -> Int {
+  min(2_000 * class.unpinned().size * class.people.size, max_effort)
+}
+
 fn refine(class: Problem, take current: Arrangement, edit rng: Rng) -> Arrangement {
-  var effort = min(2_000 * class.unpinned().size * class.people.size, max_effort)
+  var effort = effort_for(class)
   current.improve(class, edit effort)
   var best = current
   while effort > 0 and best.total() != (Cost {}) {
