@@ -54,7 +54,9 @@ pub fn Arrangement.improve(edit self, class: Problem, edit effort: Int) {
 
 fn Arrangement.least_satisfied(self, class: Problem, students: [Int]) -> Int? {
   students.min_by(student => {
-    (@costs[@team_of[student]].faults == 0, cost.satisfaction(class.people, student, @team_of))
+    team = @team_of[student]
+    is_at_home = class.people[student].home == team
+    (@costs[team].faults == 0, is_at_home, cost.satisfaction(class.people, student, @team_of))
   })
 }
 
@@ -71,13 +73,14 @@ pub fn Arrangement.shake(edit self, class: Problem, edit rng: Rng) {
   }
 }
 
-// If their team's only trouble is its picks, a student has nothing to gain but by joining one.
+// If their team's only trouble is its picks, a student has nothing to gain but by joining one, or
+// by going home.
 fn Arrangement.promising_swaps(self, class: Problem, student: Int) -> List<Swap> {
   own = @costs[@team_of[student]]
   var swaps = @swaps_for(class, student)
   if own.faults == 0 and own.hours_short == 0 {
     wanted = class.people[student].picks.map(pick => @team_of[pick])
-    swaps.retain(swap => wanted.has(swap.to))
+    swaps.retain(swap => wanted.has(swap.to) or class.people[student].home == swap.to)
   }
 
   swaps + @swaps_that_bring_picks(class, student)
@@ -104,7 +107,7 @@ fn Arrangement.swaps_for(self, class: Problem, student: Int) -> List<Swap> {
 
   if @teams[from].size <= class.sizes.smallest { return swaps }
   for to, members in @teams {
-    if to != from and members.size < class.sizes.largest {
+    if to != from and 0 < members.size < class.sizes.largest {
       swaps.push(Swap { student, from, to, partner: none })
     }
   }

@@ -33,11 +33,11 @@ fn Cost.plus_times(self, other: Cost, factor: Int) -> Cost {
   total
 }
 
-// Leaves out all but the first figure that isn't 0.
+// Leaves out all but the first figure that isn't 0, though moves don't hide the next.
 pub fn Cost.worst_part(self) -> Cost {
   if @faults > 0 { return Cost { faults: @faults } }
   level = @left_with.find_where(count => count > 0) else return self
-  var part = Cost {}
+  var part = Cost { moves: @moves }
   part.left_with[level] = @left_with[level]
   part
 }

@@ -27,3 +27,8 @@ test "the rules come first, then moves, then the least satisfied student, and th
   expect Cost { left_with: [0, 300, 0, 0, 0] } < Cost { left_with: [1, 0, 0, 0, 0] }
   expect Cost { hours_short: 300 } < Cost { left_with: [0, 0, 0, 0, 1] }
 }
+
+test "a student is a move on any team but their home, and a newcomer is none" {
+  people = [0, 1, 1].map(home => Person { ..Person([1]), home }) + [Person([1])]
+  expect of_team(people, [0, 1, 2, 3], [0, 0, 0, 0]).moves == 2
+}

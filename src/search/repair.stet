@@ -44,6 +44,9 @@ type Repair {
 
   // By student. Those who are pinned or have been placed stay where they are.
   is_settled: List<Bool>,
+
+  // The teams that each student isn't to be tried on. Going back home would only undo a move.
+  barred: List<List<Int>>,
   best: Mended? = none,
   effort: Int,
   must_finish: Bool = false,
@@ -61,6 +64,7 @@ fn Repair.new(class: Problem, movable: [Int], effort: Int) -> Repair {
     costs: teams.map(members => cost.of_team(class.people, members, team_of)),
     waiting: movable.filter(student => team_of[student] == nowhere),
     is_settled: List.filled_by(class.people.size, student => not movable.has(student)),
+    barred: class.people.map(person => if person.home is some(home) { [home] } else { [] }),
     teams,
     team_of,
     movable,
@@ -69,6 +73,7 @@ fn Repair.new(class: Problem, movable: [Int], effort: Int) -> Repair {
 }
 
 // Tries each way to finish the teams with `spare` more moves, and leaves them as they were.
+// allow(may-not-terminate): each step uses a move or settles a student.
 fn Repair.mend(edit self, class: Problem, spare: Int) {
   @effort -= 10 + @teams.size / 4
   if not @may_be_enough(class, spare) { return }
@@ -137,17 +142,22 @@ fn Repair.break_up(edit self, class: Problem, team: Int, spare: Int) {
   for member in members { @put(class, member, team) }
 }
 
-// Someone who is waiting can come at no cost, and anyone else is one more move.
+// Someone who is waiting can come at no cost, and anyone else is one more move. Once a student has
+// been tried, they're barred while the others are.
 fn Repair.fill(edit self, class: Problem, team: Int, spare: Int) {
-  for student in copy @waiting { @try_on(class, student, team, spare) }
-
-  if spare == 0 { return }
-  for i in 0..@movable.size {
-    student = @movable[i]
-    if not @is_settled[student] and @team_of[student] != nowhere {
-      @try_on(class, student, team, spare - 1)
-    }
+  var candidates = copy @waiting
+  if spare > 0 {
+    candidates += @movable.filter(
+      student => not @is_settled[student] and @team_of[student] != nowhere
+    )
   }
+
+  for student in candidates {
+    @try_on(class, student, team, spare - Int(@team_of[student] != nowhere))
+    @barred[student].push(team)
+  }
+
+  for student in candidates { _ = @barred[student].pop() }
 }
 
 // A team that has been emptied is no different from a new one.
@@ -156,6 +166,7 @@ fn Repair.seat(edit self, class: Problem, student: Int, spare: Int) {
     if not @teams[team].is_empty() { @try_on(class, student, team, spare) }
   }
 
+  if @waiting.size + spare < class.sizes.smallest { return }
   @teams.push([])
   @costs.push(Cost {})
   @try_on(class, student, @teams.size - 1, spare)
@@ -189,10 +200,9 @@ fn Repair.put(edit self, class: Problem, student: Int, team: Int) {
 // ## What can't work
 
 // The student has to fit with those who can't leave, which is everyone once the moves are used up.
-// Going back home would only undo a move.
 fn Repair.may_join(self, class: Problem, student: Int, team: Int, spare: Int) -> Bool {
   person = class.people[student]
-  if person.home == team or @teams[team].size - spare >= class.sizes.largest { return false }
+  if @teams[team].size - spare >= class.sizes.largest or @barred[student].has(team) { return false }
   var free = person.free, staying = 0
   for member in @teams[team] {
     if spare > 0 and not @is_settled[member] { continue }
@@ -231,5 +241,5 @@ fn Repair.may_be_enough(self, class: Problem, spare: Int) -> Bool {
     }
   }
 
-  shed <= spare and leaving <= spare and coming <= spare
+  sizes.can_split(students) and shed <= spare and leaving <= spare and coming <= spare
 }

@@ -8,11 +8,17 @@ import ./problem { Problem }
 // Returns none if it found no teams that keep the rules. The pinned groups' teams come first, in
 // the same order.
 pub fn find_teams(class: Problem, seed: Int) -> List<List<Int>>? {
+  find_with_effort(class, seed, effort_for(class))
+}
+
+// `effort` is for each attempt.
+pub fn find_with_effort(class: Problem, seed: Int, effort: Int) -> List<List<Int>>? {
   var rng = random.new(seed), attempts = List<Arrangement>()
   for count in counts_to_try(class, edit rng) {
     var students = class.unpinned()
     rng.shuffle(edit students)
-    attempts.push(refine(class, Arrangement(class, deal(class, students, count)), edit rng))
+    start = Arrangement(class, deal(class, students, count))
+    attempts.push(refine(class, start, effort, Cost {}, edit rng))
   }
 
   best = try attempts.min_by(attempt => attempt.total())
@@ -71,11 +77,17 @@ pub fn effort_for(class: Problem) -> Int {
   min(2_000 * class.unpinned().size * class.people.size, max_effort)
 }
 
-fn refine(class: Problem, take current: Arrangement, edit rng: Rng) -> Arrangement {
-  var effort = effort_for(class)
+// This stops early if it reaches `goal`, which nothing can better.
+pub fn refine(
+  class: Problem,
+  take current: Arrangement,
+  take effort: Int,
+  goal: Cost,
+  edit rng: Rng,
+) -> Arrangement {
   current.improve(class, edit effort)
   var best = current
-  while effort > 0 and best.total() != (Cost {}) {
+  while effort > 0 and best.total() > goal {
     effort -= class.people.size
     var next = copy current
     next.shake(class, edit rng)

@@ -3,7 +3,7 @@ import ../../share/sizes { Sizes }
 import ../../share/week
 import ./problem { Person, keep_apart }
 
-fn random_class(size: Int, sizes: Sizes, hours_in_use: Int, edit rng: Rng) -> Problem {
+pub fn random_class(size: Int, sizes: Sizes, hours_in_use: Int, edit rng: Rng) -> Problem {
   var class = Problem { people: [], sizes }
   for _ in 0..size {
     class.people.push(Person(week.hours_where(hour => hour < hours_in_use and rng.chance(0.6))))

@@ -1,0 +1,111 @@
+// matching.tests compares small revisions with a slow model. These are about those that are too
+// large to try in full.
+import ../../share/sizes { Sizes }
+import ./problem { Person, keep_apart }
+import ./repair { count_moves }
+import ./search { keeps_rules, random_class }
+
+fn in_teams_of(size: Int, students: Int) -> List<List<Int>> {
+  List.filled_by(students, student => student).chunks(size).map(team => team.map(it => it))
+}
+
+// Those who are no longer with most of their published team.
+fn count_parted(published: [List<Int>], teams: [List<Int>]) -> Int {
+  published.sum(was => was.size - (teams.map(team => was.count(it => team.has(it))).max() else 0))
+}
+
+fn by_swaps_alone(class: Problem, edit rng: Rng) -> List<List<Int>>? {
+  unknown = Repaired { teams: none, fewest_moves: 0, is_complete: false }
+  best_by_swaps(class, unknown, class.unpinned(), search.effort_for(class) / 2, edit rng)
+}
+
+// One student is new, and two of the others may be pinned, to each other's teams.
+fn drawn_revision(edit rng: Rng) -> Problem {
+  smallest = 2 + rng.below(2)
+  var class = random_class(
+    9 + rng.below(4),
+    Sizes { smallest, largest: smallest + rng.below(3) },
+    8,
+    edit rng,
+  )
+  if rng.chance(0.3) { class.pinned = [[4], [0]] }
+  with_homes(class, in_teams_of(2 + rng.below(3), class.people.size - 1), edit rng)
+}
+
+test "whatever the swaps find keeps the rules and the pins" (seed: u32) {
+  set_time_limit(2m)
+  var rng = random.new(seed)
+  class = drawn_revision(edit rng)
+  teams = by_swaps_alone(class, edit rng) else return
+  expect keeps_rules(class, teams.filter(team => not team.is_empty()))
+  for team, group in class.pinned { expect teams[team].has(group[0]) }
+}
+
+// They promise no more than to look hard, so these classes are the same in every run.
+test "the swaps nearly always find as few moves as trying every way does" {
+  set_time_limit(3m)
+  var solvable = 0, matched = 0
+  for seed in 0..100 {
+    var rng = random.new(seed)
+    class = drawn_revision(edit rng)
+    fewest = repair.fewest_moves(class, class.unpinned(), 100_000_000)
+    expect fewest.is_complete
+    if fewest.teams is none { continue }
+    solvable += 1
+    moves = by_swaps_alone(class, edit rng).map(teams => count_moves(class, teams))
+    expect moves is not some(found) or found >= fewest.fewest_moves
+    if moves == fewest.fewest_moves { matched += 1 }
+  }
+
+  expect solvable >= 50 and matched * 10 >= solvable * 9
+}
+
+test "among 300, splitting ten pairs on full teams takes ten moves" {
+  set_time_limit(3m)
+  var class = Problem {
+    people: List.filled(300, Person([1])),
+    sizes: Sizes { smallest: 4, largest: 4 },
+  }
+
+  for team in 0..10 { keep_apart(edit class, 4 * team, 4 * team + 1) }
+
+  published = in_teams_of(4, 300)
+  teams = find_teams(class, published, 1) else panic("there are plenty")
+  expect keeps_rules(class, teams) and count_parted(published, teams) == 10
+}
+
+test "a hundred newcomers are placed with no move" {
+  set_time_limit(3m)
+  var rng = random.new(1)
+  var class = random_class(300, Sizes { smallest: 4, largest: 5 }, 90, edit rng)
+  for edit person in class.people { person.apart = [] }
+
+  published = in_teams_of(4, 200)
+  teams = find_teams(class, published, 1) else panic("there are plenty")
+  expect keeps_rules(class, teams) and count_parted(published, teams) == 0
+}
+
+test "it finds the only teams that can meet, however far they are from the published ones" {
+  set_time_limit(3m)
+
+  // Each hour below 12 suits four students. The others are decoys, which suit three neighbors.
+  people = List.filled_by(48, student => Person([student % 12, 20 + student / 3]))
+  class = Problem { people, sizes: Sizes { smallest: 4, largest: 4 } }
+  expect find_teams(class, in_teams_of(4, 48), each(1, 2, 3)) is some(teams)
+    and keeps_rules(class, teams)
+}
+
+test "a tie doesn't always move the same student" {
+  class = Problem {
+    people: List.filled(7, Person([1, 2, 3])),
+    sizes: Sizes { smallest: 2, largest: 3 },
+  }
+
+  var movers = Set<Int>()
+  for seed in 0..60 {
+    teams = find_teams(class, in_teams_of(3, 7), seed) else panic("anyone can join the last")
+    movers.add(teams.first_where(team => team.has(6))?.first() else panic("they have a team"))
+  }
+
+  expect movers.size == 6
+}
