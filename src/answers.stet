@@ -16,8 +16,12 @@ pub data Sheet { answers: Answers, classmates: List<Classmate> }
 
 export query mine(user: User, db: State, id: Text) -> Sheet {
   class = access.class_taken(db, user, id)
-  everyone =
-    class.students.map((student_id, student) => Classmate { id: student_id, name: student.name, is_newcomer: class.is_newcomer(student_id) })
+  everyone = class.students.map((student_id, student) => Classmate {
+    id: student_id,
+    name: student.name,
+    is_newcomer: class.is_newcomer(student_id),
+  })
+
   Sheet {
     answers: own_answers(db, user, id, class),
     classmates: everyone.filter(it => it.id != user.id),

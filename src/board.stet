@@ -16,8 +16,8 @@ pub type Status = ready | has_moves | out_of_date | published
 // `unplaced` has the names of those who have joined since the draft was built.
 pub data Lineup { status: Status, teams: List<BoardTeam>, unplaced: List<Text> }
 
-// `obstacle` says why a draft can't be built now, if it can't. During a revision, `still_up` has the
-// teams that students see.
+// `obstacle` says why a draft can't be built now, if it can't. During a revision, `still_up` has
+// the teams that students see.
 pub data Board { obstacle: Text?, lineup: Lineup?, still_up: List<Team>? }
 
 export query get(user: User, db: State, id: Text) -> Board {
@@ -37,7 +37,11 @@ export query get(user: User, db: State, id: Text) -> Board {
   }
 
   class = access.class_taught(db, user, id)
-  Board { obstacle: obstacles.first(class), lineup: class.draft.map(draft => Lineup(class, draft)), still_up: if class.is_being_revised() { teams_for(class, user.id) } else { none } }
+  Board {
+    obstacle: obstacles.first(class),
+    lineup: class.draft.map(draft => Lineup(class, draft)),
+    still_up: if class.is_being_revised() { teams_for(class, user.id) } else { none },
+  }
 }
 
 pub fn Lineup.new(class: Class, draft: Draft) -> Lineup {

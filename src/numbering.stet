@@ -38,9 +38,11 @@ pub fn in_places(class: Class, baseline: [PostedTeam], found: [List<Text>]) -> L
 
 // Shares out `homes` so that the most students stay. A team on which nobody would stay gets none.
 fn best_homes(baseline: [PostedTeam], homes: [Int], teams: [List<Text>]) -> List<Int?> {
-  stayers = teams.flat_map(team => homes.map(home => team.count(id => baseline[home].members.has(id))))
+  stayers =
+    teams.flat_map(team => homes.map(home => team.count(id => baseline[home].members.has(id))))
   most = stayers.max() else 0
-  chosen = graph.min_cost_assignment(teams.size, homes.size, stayers.map(count => u32(most - count)))
+  chosen =
+    graph.min_cost_assignment(teams.size, homes.size, stayers.map(count => u32(most - count)))
   List.filled_by(teams.size, team => {
     column = Int(try chosen[team])
     if stayers[team * homes.size + column] > 0 { homes[column] } else { none }

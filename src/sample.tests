@@ -60,12 +60,14 @@ pub const wednesday: Hour = 29
 pub const thursday: Hour = 43
 pub const friday: Hour = 57
 
-// Teams are of 2 to 3. Team 1 is Ann and Bo, Team 2 is Cy and Di, and Team 3 is Ed and Flo. Each can
-// meet on Monday and on one day of its own. There are no lists and no pins.
+// Teams are of 2 to 3. Team 1 is Ann and Bo, Team 2 is Cy and Di, and Team 3 is Ed and Flo. Each
+// can meet on Monday and on one day of its own. There are no lists and no pins.
 pub fn published_robotics() -> Sample {
   names = ["ann", "bo", "cy", "di", "ed", "flo"]
   class = robotics(names)
-  for i, name in names { class.answer(name, [monday, [tuesday, wednesday, thursday][i / 2]]) }
+  for i, name in names {
+    class.answer(name, [monday, [tuesday, wednesday, thursday][i / 2]])
+  }
 
   class.build()
   for team in 0..3 { class.pin(names[2 * team..2 * team + 2], team) }

@@ -103,7 +103,9 @@ view AvoidCard(is_being_revised: Bool, children: view()) {
       </p>
     </hgroup>
     if is_being_revised {
-      <p class="alert warning">"Avoiding a present teammate will split the two of you, so people may guess."</p>
+      <p class="alert warning">
+        "Avoiding a present teammate will split the two of you, so people may guess."
+      </p>
     }
     <details>
       <summary>"Open my private list"</summary>

@@ -50,10 +50,17 @@ view ClassScreen(id: Text) at "/classes/{id}" in Shell {
     </p>
   }
   for team in @published {
-    if team.is_mine { <MyTeam team={team} is_being_revised={@class.is_being_revised}/> }
+    if team.is_mine {
+      <MyTeam team={team} is_being_revised={@class.is_being_revised}/>
+    }
   }
   if not @class.is_published {
-    <AnswersForm id={id} sheet={@sheet} is_being_revised={@class.is_being_revised} on.unsaved={@unsaved = value}/>
+    <AnswersForm
+      id={id}
+      sheet={@sheet}
+      is_being_revised={@class.is_being_revised}
+      on.unsaved={@unsaved = value}
+    />
     <p class="muted">
       "Not taking this class? " <button class="link" on.click={leave()}>"Leave class"</button>
     </p>
@@ -73,11 +80,15 @@ view RevisionNotice(has_team: Bool, classmates: [Classmate]) {
   <div class="card stack revision">
     <hgroup>
       <h2>"The teams are being revised"</h2>
-      <p>"They stay as they are until your instructor publishes again. Until then you can change your answers below."</p>
+      <p>
+        "They stay as they are until your instructor publishes again. Until then you can change your answers below."
+      </p>
     </hgroup>
     if not has_team { <p class="alert warning">"You have no team yet."</p> }
     if not newcomers.is_empty() {
-      <p class="alert">"Joined since the teams were published: {locale.list(newcomers)}. You can pick or avoid them."</p>
+      <p class="alert">
+        "Joined since the teams were published: {locale.list(newcomers)}. You can pick or avoid them."
+      </p>
     }
   </div>
 }

@@ -20,7 +20,7 @@ pub view TeamCards(teams: [Team]) {
   </ul>
 }
 
-pub view RevisedBadge() {<span class="badge warning">"Being revised"</span>}
+pub view RevisedBadge() { <span class="badge warning">"Being revised"</span> }
 
 pub view MyTeam(team: Team, is_being_revised: Bool) {
   <div class="card with-side my-team">
@@ -36,7 +36,9 @@ pub view MyTeam(team: Team, is_being_revised: Bool) {
           text={team.members.filter_map(it => it.email).join(", ")}
         />
       </div>
-      <h3>if is_being_revised { "Your shared hours, as published" } else { "When you're all free" }</h3>
+      <h3>
+        if is_being_revised { "Your shared hours, as published" } else { "When you're all free" }
+      </h3>
       <div class="spans">
         for span in week.describe_spans(team.hours) { <span class="span">{span}</span> }
       </div>

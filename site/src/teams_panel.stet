@@ -110,7 +110,12 @@ view DraftHeader(id: Str, lineup: Lineup, obstacle: Text?) {
       <Icon name={icons.shuffle}/>"Rerun"
     </button>
     // Each rerun here starts a new decision, so that only a later change stops it.
-    <PublishButton key={@building.drafts_built} id={id} lineup={lineup} is_waiting={@building.is_busy}/>
+    <PublishButton
+      key={@building.drafts_built}
+      id={id}
+      lineup={lineup}
+      is_waiting={@building.is_busy}
+    />
   </Banner>
   if (obstacle else @building.found_none) is some(problem) {
     <p class="alert warning" role="alert">{problem}</p>
@@ -127,8 +132,7 @@ view PublishButton(id: Str, lineup: Lineup, is_waiting: Bool) {
   action publish() {
     skip if running
 
-    detail =
-      "Students will see their teams, and can't change their answers unless you revise the teams or reopen the class."
+    detail = "Students will see their teams, and can't change their answers unless you revise the teams or reopen the class."
     if await dialog.confirm("Publish these teams?", detail: detail, accept: "Publish") {
       await Server.publishing.publish(id, @decision.seen)
     }
@@ -167,7 +171,9 @@ view StillUp(id: Str, teams: [Team]) {
     <span class="emblem"><Icon name={icons.pencil}/></span>
     <hgroup>
       <h2>"Being revised"</h2>
-      <p>"Students still see the published teams, and can join, leave or change their answers until you publish again."</p>
+      <p>
+        "Students still see the published teams, and can join, leave or change their answers until you publish again."
+      </p>
     </hgroup>
     <div class="row">
       <ReopenButton id={id} is_being_revised={true}/>
