@@ -2,6 +2,7 @@
 import server/backend { User }
 import ../share/week { Hour }
 import ./access
+import ./changes { Changes }
 import ./obstacles
 import ./state { Class, Draft, State }
 import ./teams { Team, teams_for }
@@ -18,7 +19,7 @@ pub data Lineup { status: Status, teams: List<BoardTeam>, unplaced: List<Text> }
 
 // `obstacle` says why a draft can't be built now, if it can't. During a revision, `still_up` has
 // the teams that students see.
-pub data Board { obstacle: Text?, lineup: Lineup?, still_up: List<Team>? }
+pub data Board { obstacle: Text?, lineup: Lineup?, still_up: List<Team>?, changes: Changes? }
 
 export query get(user: User, db: State, id: Text) -> Board {
   // Only its instructor gets an answer.
@@ -40,6 +41,7 @@ export query get(user: User, db: State, id: Text) -> Board {
   Board {
     obstacle: obstacles.first(class),
     lineup: class.draft.map(draft => Lineup(class, draft)),
+    changes: changes_in(class),
     still_up: if class.is_being_revised() { teams_for(class, user.id) } else { none },
   }
 }
@@ -54,6 +56,16 @@ pub fn Lineup.new(class: Class, draft: Draft) -> Lineup {
     status: status_of(class, draft),
     teams: draft.places().map(place => BoardTeam(class, draft, place, teams[place])),
     unplaced: unplaced.map((_, student) => student.name),
+  }
+}
+
+// There are none to show unless a revision's draft is ready, or has been published.
+fn changes_in(class: Class) -> Changes? {
+  (baseline, draft) = (try class.baseline, try class.draft)
+  if status_of(class, draft) is :ready | :published {
+    Changes(class, baseline, draft)
+  } else {
+    none
   }
 }
 

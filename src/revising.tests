@@ -1,10 +1,11 @@
 // Revising published teams, through the page.
 import test_tabs { BrowserTab, css }
-import server/scenarios { becomes_true, wait }
+import server/scenarios { becomes_true, kill, start, wait }
 import ./account { joined }
-import ./board { open_teams, shown_teams }
+import ./board { open_teams, press_publish, shown_teams }
+import ./enrollment
 import ./main { play }
-import ./sample { Sample, friday, published_robotics, revised_robotics }
+import ./sample { Sample, friday, monday, published_robotics, revised_robotics, tuesday, wednesday }
 import ./teams
 
 with scenarios
@@ -71,5 +72,112 @@ test "a newcomer sees the teams with no addresses, and classmates see who has jo
     expect not class.student("gus").post_call(Server.teams.published(class.id)).contains("@")
     expect ann.texts(css(".revision .alert"))
       == ["Joined since the teams were published: gus. You can pick or avoid them."]
+  })
+}
+
+// ## What changes
+
+// The lines about the changes, and then each row of moves, as in "cy, Team 2, Team 3".
+fn listed_changes(office: BrowserTab) -> List<Text> {
+  rows = office.texts(css(".changes tbody td")).chunks(3).map(cells => cells.join(", "))
+  office.texts(css(".changes > p")) + rows
+}
+
+const no_changes: List<Text> = ["No team changes.", "Nobody moves."]
+
+// Those whose screen says that their team changed.
+fn notified(class: Sample) -> List<Text> {
+  class.roster_names().filter(name => {
+    tab = open_class(class, name)
+    is_told = tab.is_visible("Your team changed when the teams were revised.")
+    tab.close()
+    is_told
+  })
+}
+
+fn rerun(office: BrowserTab) {
+  wait(15s)
+  office.click("Rerun")
+  wait(15s)
+}
+
+test "a dropout's teammate moves, and leaves a gap that the next revision doesn't fill"
+    with test_tabs {
+  set_time_limit(5m)
+  play(() => {
+    var class = revised_robotics()
+    class.remove("di")
+    kill()
+    start([])
+    expect shown_teams(open_class(class, "cy"))[1] == "cy: Mon 9 am–10 am, Wed 9 am–10 am"
+    class.answer("cy", [monday, wednesday], picks: ["ed"])
+    office = open_teams(class)
+    expect listed_changes(office).is_empty()
+    rerun(office)
+    changes: List<Text> = [
+      "2 teams change: Team 2 (emptied) and Team 3.",
+      "1 student moves.",
+      "cy, Team 2, Team 3",
+    ]
+    expect listed_changes(office) == changes and notified(class).is_empty()
+    expect office.texts(css(".team h3")) == ["Team 1", "Team 3"]
+
+    expect press_publish(class, office) and listed_changes(office) == changes
+    for tab in [office, open_class(class, "ann")] {
+      expect tab.texts(css(".team h3")) == ["Team 1", "Team 3"]
+      expect shown_teams(tab)
+        == ["ann bo: Mon 9 am–10 am, Tue 9 am–10 am", "cy ed flo: Mon 9 am–10 am"]
+    }
+
+    office.click("Download CSV")
+    rows = office.downloads()[0].text().replace("\"", "").lines().map(line => Text(line))
+    expect rows[1..].map(row => row.split(',').list()[..2].join(" "))
+      == ["1 ann", "1 bo", "3 cy", "3 ed", "3 flo"]
+    expect notified(class) == ["cy", "ed", "flo"]
+      and open_class(class, "cy").is_visible("You're on Team 3")
+    office.click("Copy addresses on changed teams")
+    expect office.copied() == "cy@example.com, ed@example.com, flo@example.com"
+
+    gus = joined("gus")
+    expect class.enroll("gus", gus) fails e and e.message.contains("published")
+    expect class.answer("cy", [friday]) fails e and e.message.contains("published")
+    expect class.student("cy").send(Server.enrollment.leave(class.id)) fails e
+      and e.message.contains("published")
+
+    office.click("Revise teams")
+    expect notified(class).is_empty() and listed_changes(office) == no_changes
+    class.enroll("gus", gus)
+    class.enroll("hal", joined("hal"))
+    for name in ["gus", "hal"] { class.answer(name, [friday]) }
+
+    rerun(office)
+    expect listed_changes(office) == [
+      "1 team changes: Team 4.",
+      "Nobody moves.",
+      "gus, Newcomer, Team 4",
+      "hal, Newcomer, Team 4",
+    ]
+    expect press_publish(class, office) and notified(class) == ["gus", "hal"]
+    class.reopen()
+    class.publish()
+    wait(15s)
+    expect notified(class).is_empty() and listed_changes(office).is_empty()
+  })
+}
+
+test "a team that only loses a leaver has changed" with test_tabs {
+  set_time_limit(3m)
+  play(() => {
+    var class = revised_robotics()
+    class.enroll("gus", joined("gus"))
+    class.answer("gus", [tuesday])
+    class.build()
+    class.publish()
+    class.revise()
+    class.remove("bo")
+    class.build()
+    class.publish()
+    expect listed_changes(open_teams(class)) == ["1 team changes: Team 1.", "Nobody moves."]
+    expect notified(class) == ["ann", "gus"]
   })
 }

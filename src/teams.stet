@@ -2,13 +2,20 @@
 import server/backend { User }
 import ../share/week { Hour }
 import ./access
+import ./changes
 import ./state { Class, PostedTeam, State }
 
 // Only the user's own team has email addresses.
 pub data Member { key name: Text, email: Text? }
 
-// `place` is the team's number less one.
-pub data Team { key place: Int, members: List<Member>, hours: List<Hour>, is_mine: Bool }
+// `place` is the team's number less one. Only the user's own team is said to have changed.
+pub data Team {
+  key place: Int,
+  members: List<Member>,
+  hours: List<Hour>,
+  is_mine: Bool,
+  has_changed: Bool = false,
+}
 
 export query published(user: User, db: State, id: Text) -> List<Team> {
   // The class's students get an answer, and nobody else does.
@@ -27,12 +34,22 @@ export query published(user: User, db: State, id: Text) -> List<Team> {
     shows_draft(result, saved, user.id)
   }
 
+  // They're told that their team changed just if a revision of it has been published.
+  claim if succeeds and db.classes.row(id) is some(saved) {
+    every team in result {
+      team.has_changed == (team.is_mine and was_changed(saved, team.place))
+    }
+  }
+
   teams_for(access.class_taken(db, user, id), user.id)
 }
 
 pub fn teams_for(class: Class, user_id: Str) -> List<Team> {
   claim shows_posted(result, class, class.posted(), user_id)
   claim if class.is_published and class.is_seated() { shows_draft(result, class, user_id) }
+  claim every team in result {
+    team.has_changed == (team.is_mine and was_changed(class, team.place))
+  }
 
   posted = class.posted()
   List
@@ -44,6 +61,7 @@ pub fn teams_for(class: Class, user_id: Str) -> List<Team> {
 fn Team.new(class: Class, place: Int, team: PostedTeam, user_id: Str) -> Team {
   claim result.place == place and result.hours == team.hours
   claim shows(result, class, class.without_leavers(team.members), user_id)
+  claim result.has_changed == (result.is_mine and was_changed(class, place))
   claim every i in 1..result.members.size { result.members[i - 1].name <= result.members[i].name }
 
   ids = class.without_leavers(team.members)
@@ -54,7 +72,25 @@ fn Team.new(class: Class, place: Int, team: PostedTeam, user_id: Str) -> Team {
   })
 
   // A draft from an earlier release may be saved in an order that depends on the lists.
-  Team { place, members: members.sorted_by(it => it.name[..]), hours: team.hours, is_mine }
+  Team {
+    place,
+    members: members.sorted_by(it => it.name[..]),
+    hours: team.hours,
+    is_mine,
+    has_changed: is_mine and was_changed(class, place),
+  }
+}
+
+// This is false until a revision is published, since it would tell of the draft.
+fn was_changed(class: Class, place: Int) -> Bool {
+  claim result
+    == (class.is_published
+      and class.baseline is some(was)
+      and class.draft is some(now)
+      and changes.differs(was, now, place))
+
+  (some(baseline), some(draft)) = (class.baseline, class.draft) else return false
+  class.is_published and changes.has_changed(baseline, draft, place)
 }
 
 // ## What the claims mean

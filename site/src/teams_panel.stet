@@ -7,19 +7,22 @@ import widgets/dialog
 import widgets/toasts
 import ../../share/sizes { Sizes }
 import ../../src/board { Board, BoardTeam, Lineup, Status }
+import ../../src/changes { Changes }
 import ../../src/drafts
 import ../../src/publishing
 import ../../src/teams { Member, Team }
+import ./changes_card { ChangesCard }
 import ./draft_board { DraftBoard, PinAllButtons }
 import ./published_teams { TeamCards }
 import ./teams_sheet
 
 pub view TeamsPanel(id: Str, shown: Board, sizes: Sizes) {
   if shown.lineup is some(lineup) and lineup.status is :published {
-    <Published id={id} lineup={lineup}/>
+    <Published id={id} lineup={lineup} changes={shown.changes}/>
   } else if shown.lineup is some(lineup) {
     if shown.still_up is some(teams) { <StillUp id={id} teams={teams}/> }
     <DraftHeader id={id} lineup={lineup} obstacle={shown.obstacle}/>
+    if shown.changes is some(listed) { <ChangesCard changes={listed} lineup={lineup}/> }
     if lineup.status is :ready { <Totals lineup={lineup}/> }
     <div class="row">
       <p class="muted">
@@ -143,7 +146,7 @@ view PublishButton(id: Str, lineup: Lineup, is_waiting: Bool) {
   </button>
 }
 
-view Published(id: Str, lineup: Lineup) {
+view Published(id: Str, lineup: Lineup, changes: Changes?) {
   live cards = lineup.teams.map(team => Team {
     place: team.place,
     members: team.seats.map(seat => Member { name: seat.name, email: seat.email }),
@@ -160,6 +163,7 @@ view Published(id: Str, lineup: Lineup) {
       <Icon name={icons.download}/>"Download CSV"
     </button>
   </Banner>
+  if changes is some(listed) { <ChangesCard changes={listed} lineup={lineup}/> }
   <Totals lineup={lineup}/>
   <TeamCards teams={@cards}/>
 }

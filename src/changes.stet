@@ -1,0 +1,64 @@
+// How a revision's draft differs from the teams that it began with. This comes from the class's own
+// row, which has nobody's lists, so it can't give a reason for a move.
+import fields
+import ./state { Class, Draft, PostedTeam }
+
+// `from` and `to` are places, and a newcomer comes from none.
+pub data Move { key id: Text, name: Text, from: Int?, to: Int }
+
+pub Move is fields.Fields
+
+// `teams` has the places of those that change, including any that are new or have gone.
+pub data Changes { moves: List<Move>, teams: List<Int> }
+
+pub fn Changes.new(class: Class, baseline: [PostedTeam], draft: Draft) -> Changes {
+  claim every place: Int { result.teams.has(place) == differs(baseline, draft, place) }
+
+  // Everyone who is listed is on a team that they weren't published on, and everyone who is, is
+  // listed.
+  claim every move in result.moves {
+    is_drafted(draft, move.to, move.id)
+      and move.from == class.home_of(move.id)
+      and move.from != move.to
+  }
+
+  claim every place, team in draft.teams {
+    every id in team {
+      if class.students.has(id) and class.home_of(id) != place {
+        any move in result.moves { move.id == id and move.to == place }
+      }
+    }
+  }
+
+  places = List.filled_by(max(baseline.size, draft.teams.size), place => place)
+  Changes {
+    moves: draft.places().flat_map(place => arrivals(class, draft.teams[place], place)),
+    teams: places.filter(place => has_changed(baseline, draft, place)),
+  }
+}
+
+fn arrivals(class: Class, team: [Text], place: Int) -> List<Move> {
+  team.filter_map(id => {
+    (student, from) = (try class.students.get(id), class.home_of(id))
+    if from == place { none } else { Move { id, name: student.name, from, to: place } }
+  })
+}
+
+pub fn has_changed(baseline: [PostedTeam], draft: Draft, place: Int) -> Bool {
+  claim result == differs(baseline, draft, place)
+
+  was = baseline.get(place)?.members else []
+  now = draft.teams.get(place) else []
+  was.any(id => not now.has(id)) or now.any(id => not was.has(id))
+}
+
+// Someone has come to the team, or gone from it, if only by leaving the class.
+pub spec fn differs(baseline: [PostedTeam], draft: Draft, place: Int) -> Bool {
+  any id: Text {
+    (baseline.get(place) is some(team) and team.members.has(id)) != is_drafted(draft, place, id)
+  }
+}
+
+spec fn is_drafted(draft: Draft, place: Int, id: Str) -> Bool {
+  draft.teams.get(place) is some(team) and team.has(id)
+}
