@@ -10,7 +10,7 @@ import ./main { play }
 import ./people { invited }
 import ./pins
 import ./publishing
-import ./sample { Sample, morning, rival_robotics, robotics }
+import ./sample { Sample, monday, morning, revised_robotics, rival_robotics, robotics, tuesday }
 
 // This fails if a user can see or change what's another's, or use what's only for staff. It finds
 // each export by itself.
@@ -165,6 +165,41 @@ test "only its instructor can tell what's in a draft" with scenarios {
       () => {
         class.pin(["cy"], 0)
         class.pin(["bo"], 1)
+        class.ida.post_call(Server.drafts.build(class.id))
+      },
+    )
+  })
+}
+
+test "a revision doesn't tell anyone which of two teammates avoids the other" with scenarios {
+  set_time_limit(10m)
+  two_worlds.run(play, worlds => {
+    class = revised_robotics()
+    (ann, bo) = (class.student("ann"), class.student("bo"))
+    avoiding_bo = class.answering("ann", [monday, tuesday], avoid: ["bo"])
+    avoiding_ann = class.answering("bo", [monday, tuesday], avoid: ["ann"])
+    _ = worlds.secretly_either(
+      owner: ann,
+      outsiders: [class.ida, class.student("cy")],
+      () => ann.post_call(avoiding_bo),
+      () => bo.post_call(avoiding_ann),
+    )
+
+    class.build()
+    class.publish()
+  })
+}
+
+test "only its instructor can tell what's in a revision's draft" with scenarios {
+  set_time_limit(10m)
+  two_worlds.run(play, worlds => {
+    class = revised_robotics()
+    _ = worlds.secretly_either(
+      owner: class.ida,
+      outsiders: [class.student("ann")],
+      () => class.ida.post_call(Server.drafts.build(class.id)),
+      () => {
+        class.pin(["ann"], 1)
         class.ida.post_call(Server.drafts.build(class.id))
       },
     )

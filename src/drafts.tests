@@ -124,7 +124,7 @@ fn sizes_of_first_team(class: Sample) -> List<Int> {
 
 // Reruns the draft. Returns the reply's bytes, and those of all that the instructor can then ask
 // for.
-fn sent_after_rerun(class: Sample) -> List<Text> {
+pub fn sent_after_rerun(class: Sample) -> List<Text> {
   replies = [
     class.ida.post_call(Server.drafts.build(class.id)),
     class.ida.post_call(Server.board.get(class.id)),

@@ -3,9 +3,14 @@ import test_tabs { BrowserTab, css }
 import server/scenarios { becomes_true, kill, start, wait }
 import ./account { joined }
 import ./board { open_teams, press_publish, shown_teams }
+import ./drafts { sent_after_rerun }
 import ./enrollment
 import ./main { play }
-import ./sample { Sample, friday, monday, published_robotics, revised_robotics, tuesday, wednesday }
+import ./pins
+import ./publishing { as_published }
+import ./sample {
+  Sample, friday, monday, published_robotics, revised_robotics, thursday, tuesday, wednesday,
+}
 import ./teams
 
 with scenarios
@@ -179,5 +184,171 @@ test "a team that only loses a leaver has changed" with test_tabs {
     class.publish()
     expect listed_changes(open_teams(class)) == ["1 team changes: Team 1.", "Nobody moves."]
     expect notified(class) == ["ann", "gus"]
+  })
+}
+
+// ## Reruns
+
+test "new wishes move nobody in a revision, though they do after reopening" with test_tabs {
+  set_time_limit(3m)
+  play(() => {
+    class = revised_robotics()
+    class.answer("ann", [monday, wednesday], picks: ["cy"])
+    class.answer("cy", [monday, wednesday], picks: ["ann"])
+    for name in ["ann", "bo"] { expect class.teams_up(name) == as_published }
+
+    office = open_teams(class)
+    if each(false, true) {
+      class.reopen()
+      expect class.teams_up("ann").is_empty()
+      rerun(office)
+      expect class.teams().sorted() == ["ann cy di", "bo ed flo"]
+    } else {
+      rerun(office)
+      expect listed_changes(office) == no_changes and press_publish(class, office)
+      expect class.teams_up("bo") == ["1: ann bo, Mon"] + as_published[1..]
+      expect notified(class).is_empty()
+    }
+  })
+}
+
+test "a newcomer goes where they're best off, and nobody moves for them" with test_tabs {
+  set_time_limit(3m)
+  play(() => {
+    var class = revised_robotics()
+    class.enroll("gus", joined("gus"))
+    expect class.build() fails e and e.message.starts_with("gus hasn't answered")
+    class.answer("gus", [monday, tuesday], picks: ["ed"])
+    office = open_teams(class)
+    rerun(office)
+    expect listed_changes(office)
+      == ["1 team changes: Team 3.", "Nobody moves.", "gus, Newcomer, Team 3"]
+    expect class.teams_up("gus") == as_published
+      and open_class(class, "gus").is_visible("You have no team yet.")
+
+    class.answer("flo", [monday, thursday], avoid: ["gus"])
+    expect class.publish() fails e and e.message.contains("changed since this draft was built")
+    expect becomes_true(15s, () => listed_changes(office).is_empty())
+    rerun(office)
+    expect listed_changes(office)
+      == ["1 team changes: Team 1.", "Nobody moves.", "gus, Newcomer, Team 1"]
+  })
+}
+
+test "a pair is split with two moves, and nothing shows which of them asked" with test_tabs {
+  set_time_limit(3m)
+  play(() => {
+    class = revised_robotics()
+    class.answer("bo", [monday, tuesday], picks: ["ed"])
+    bo = open_class(class, "bo")
+    before = bo.screen()
+    class.answer("ann", [monday, tuesday], picks: ["cy"], avoid: ["bo"])
+    sent = sent_after_rerun(class)
+    wait(30s)
+    expect bo.screen() == before and class.teams_up("ann") == as_published
+    expect listed_changes(open_teams(class))[1..]
+      == ["2 students move.", "ann, Team 1, Team 2", "bo, Team 1, Team 3"]
+
+    class.answer("ann", [monday, tuesday], picks: ["cy"])
+    class.answer("bo", [monday, tuesday], picks: ["ed"], avoid: ["ann"])
+    expect sent_after_rerun(class) == sent
+  })
+}
+
+test "a pin is a move like any other, and one that can't work leaves the teams up" with test_tabs {
+  set_time_limit(3m)
+  play(() => {
+    class = revised_robotics()
+    class.answer("bo", [monday, tuesday], picks: ["di"])
+    class.build()
+    class.pin(["ann"], 1)
+    office = open_teams(class)
+    expect listed_changes(office).is_empty()
+    rerun(office)
+    expect class.teams() == ["bo di", "ann cy", "ed flo"]
+    expect listed_changes(office)[1..]
+      == ["2 students move.", "ann, Team 1, Team 2", "di, Team 2, Team 1"]
+
+    class.answer("cy", [monday, wednesday], avoid: ["ann"])
+    office.click("Pin cy")
+    rerun(office)
+    expect office.has_text(css("main"), "No teams were found")
+      and office.is_disabled("Publish teams")
+    expect class.publish() fails e and e.message.contains("Rerun it first")
+    for pupil in class.pupils { expect class.teams_up(pupil.name) == as_published }
+  })
+}
+
+test "a student who leaves and comes back changes nothing, and Publish works at once"
+    with test_tabs {
+  set_time_limit(3m)
+  play(() => {
+    class = published_robotics()
+    (office, di) = (open_teams(class), open_class(class, "di"))
+    office.click("Revise teams")
+    expect becomes_true(15s, () => di.is_visible("Leave class"))
+    for button in ["Leave class", "Leave"] { di.click(button) }
+
+    expect class.teams_up("di") fails e and e.kind is :not_found
+    wait(15s)
+    _ = class.student("di").send(Server.enrollment.join(class.code, "di"))
+    di.visit("/classes/{class.id}")
+    expect di.is_visible("You're on Team 2")
+    for tab in [di, open_class(class, "ann")] { expect tab.count(css(".revision .alert")) == 0 }
+
+    expect class.build() fails e and e.message.starts_with("di hasn't answered")
+    class.answer("di", [monday, wednesday])
+    rerun(office)
+    expect listed_changes(office) == no_changes and press_publish(class, office)
+  })
+}
+
+// ## Gaps
+
+// The draft has Team 1, with Ann and Bo, and Team 3, with Ed and Flo.
+fn with_gap() -> Sample {
+  class = revised_robotics()
+  for name in ["cy", "di"] { class.remove(name) }
+
+  class.build()
+  class
+}
+
+test "pins and drags go by a team's number, and a gap takes none" with test_tabs {
+  set_time_limit(3m)
+  play(() => {
+    class = with_gap()
+    expect class.pin(["ann"], 1) fails e and e.message.contains("no longer has that team")
+    office = open_teams(class)
+    office.click(each("Pin Team 3", "Pin everyone"))
+    expect class.lineup().status is :ready and class.lineup().teams[1].seats.all(it => it.is_pinned)
+    office.drag(css(".team strong", text: "ann"), css(".team strong", text: "ed"))
+    expect becomes_true(5s, () => class.teams() == ["bo", "ann ed flo"])
+  })
+}
+
+test "a rerun after reopening closes the gaps" {
+  play(() => {
+    class = with_gap()
+    class.pin(["ed"], 2)
+    class.reopen()
+    class.build()
+    expect class.lineup().teams.map(team => team.place) == [0, 1]
+  })
+}
+
+test "a new team doesn't take the number of one whose members have all just left" {
+  play(() => {
+    var class = revised_robotics()
+    for name in ["ed", "flo"] { class.remove(name) }
+
+    for name in ["gus", "hal"] {
+      class.enroll(name, joined(name))
+      class.answer(name, [friday])
+    }
+
+    class.build()
+    class.publish()
+    expect class.teams_up("gus") == as_published[..2] + ["4: gus hal, Fri"]
   })
 }
