@@ -1,5 +1,5 @@
 #!/usr/bin/env python3
-"""Takes a full class of 300 through the built server, and checks the teams that it publishes."""
+"""Takes a full class of 300 through the built server, and checks the teams that it publishes and revises."""
 import random
 import time
 
@@ -44,6 +44,27 @@ def count_left_out(teams, answers):
     )
 
 
+def revise(admin, class_id, answers, leaving):
+    """Removes these students, and publishes a rerun. Returns how many students it moved."""
+    admin.call("publishing/revise", id=class_id)
+    before = admin.call("board/get", id=class_id)["lineup"]["teams"]
+    homes = {seat["id"]: team["place"] for team in before for seat in team["seats"]}
+    for seat in leaving:
+        admin.call("roster/remove", id=class_id, student_id=seat["id"])
+        del answers[seat["name"]]
+
+    started = time.monotonic()
+    admin.call("drafts/build", id=class_id)
+    board = admin.call("board/get", id=class_id)
+    print(f"The rerun without {len(leaving)} of them took {time.monotonic() - started:.2f} s.")
+    teams = board["lineup"]["teams"]
+    moved = [it["id"] for team in teams for it in team["seats"] if homes[it["id"]] != team["place"]]
+    assert sorted(moved) == sorted(move["id"] for move in board["changes"]["moves"])
+    admin.call("publishing/publish", id=class_id, seen=board["lineup"])
+    check(teams, answers)
+    return len(moved)
+
+
 def run_class():
     admin = signed_in("admin")
     settings = {"title": "Large", "sizes": {"smallest": 4, "largest": 6}}
@@ -62,6 +83,13 @@ def run_class():
     print(f"{count_left_out(lineup['teams'], answers)} students have none of their picks.")
     admin.call("publishing/publish", id=class_id, seen=lineup)
     check(lineup["teams"], answers)
+
+    # The first team is left one short, and then the next twenty are left with one student each,
+    # who make five teams of four.
+    assert revise(admin, class_id, answers, lineup["teams"][0]["seats"][3:]) == 1
+    others = admin.call("board/get", id=class_id)["lineup"]["teams"][1:21]
+    leaving = [seat for team in others for seat in team["seats"][1:]]
+    assert revise(admin, class_id, answers, leaving) == 15
 
 
 play(run_class)
