@@ -30,6 +30,17 @@ export query get(user: User, db: State, id: Text) -> Board {
     result.lineup is some(shown) and shows_draft(shown.teams, saved)
   }
 
+  // They're shown what a revision changes just while its draft is ready, or is published.
+  claim if succeeds and db.classes.row(id) is some(saved) {
+    if saved.baseline is some(was)
+        and saved.draft is some(now)
+        and (saved.is_published or (now.revision == saved.revision and now.follows_pins())) {
+      result.changes is some(listed) and identical(listed, Changes(saved, was, now))
+    } else {
+      result.changes is none
+    }
+  }
+
   // However a team was saved, the order of its seats shows nothing but their names.
   claim if succeeds and result.lineup is some(shown) {
     every team in shown.teams {

@@ -14,9 +14,17 @@ pub data Changes { moves: List<Move>, teams: List<Int> }
 pub fn Changes.new(class: Class, baseline: [PostedTeam], draft: Draft) -> Changes {
   claim every place: Int { result.teams.has(place) == differs(baseline, draft, place) }
 
+  places = List.filled_by(max(baseline.size, draft.teams.size), place => place)
+  Changes {
+    moves: moves_in(class, draft),
+    teams: places.filter(place => has_changed(baseline, draft, place)),
+  }
+}
+
+fn moves_in(class: Class, draft: Draft) -> List<Move> {
   // Everyone who is listed is on a team that they weren't published on, and everyone who is, is
   // listed.
-  claim every move in result.moves {
+  claim every move in result {
     is_drafted(draft, move.to, move.id)
       and move.from == class.home_of(move.id)
       and move.from != move.to
@@ -25,23 +33,20 @@ pub fn Changes.new(class: Class, baseline: [PostedTeam], draft: Draft) -> Change
   claim every place, team in draft.teams {
     every id in team {
       if class.students.has(id) and class.home_of(id) != place {
-        any move in result.moves { move.id == id and move.to == place }
+        any move in result { move.id == id and move.to == place }
       }
     }
   }
 
-  places = List.filled_by(max(baseline.size, draft.teams.size), place => place)
-  Changes {
-    moves: draft.places().flat_map(place => arrivals(class, draft.teams[place], place)),
-    teams: places.filter(place => has_changed(baseline, draft, place)),
+  var moves = List<Move>()
+  for to, team in draft.teams {
+    for id in team {
+      (student, from) = (class.students.get(id) else continue, class.home_of(id))
+      if from != to { moves.push(Move { id, name: student.name, from, to }) }
+    }
   }
-}
 
-fn arrivals(class: Class, team: [Text], place: Int) -> List<Move> {
-  team.filter_map(id => {
-    (student, from) = (try class.students.get(id), class.home_of(id))
-    if from == place { none } else { Move { id, name: student.name, from, to: place } }
-  })
+  moves
 }
 
 pub fn has_changed(baseline: [PostedTeam], draft: Draft, place: Int) -> Bool {

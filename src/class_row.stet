@@ -107,6 +107,13 @@ pub fn Class.is_newcomer(self, student_id: Str) -> Bool {
 
 // Where the student was when the revision began. A newcomer was nowhere.
 pub fn Class.home_of(self, student_id: Str) -> Int? {
+  claim if @baseline is some(teams) {
+    match result {
+      some(place) => teams.get(place) is some(team) and team.members.has(student_id)
+      none => every team in teams { not team.members.has(student_id) }
+    }
+  }
+
   (try @baseline).find_where(team => team.members.has(student_id))
 }
 

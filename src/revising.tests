@@ -6,7 +6,6 @@ import ./board { open_teams, press_publish, shown_teams }
 import ./drafts { sent_after_rerun }
 import ./enrollment
 import ./main { play }
-import ./pins
 import ./publishing { as_published }
 import ./sample {
   Sample, friday, monday, published_robotics, revised_robotics, thursday, tuesday, wednesday,

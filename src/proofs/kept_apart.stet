@@ -36,6 +36,15 @@ pub proof fn ignores_who_asked(
   }
 }
 
+// Nor does who asked make any difference to whether a revision leaves the teams as they are.
+pub proof fn keeps_teams_whoever_asked(db: State, other_db: State, id: Text, class: Class) {
+  require every one: Text, other: Text {
+    are_kept_apart(db, id, one, other) == are_kept_apart(other_db, id, one, other)
+  }
+
+  claim still_work(db, id, class) == still_work(other_db, id, class)
+}
+
 proof fn same_person(class: Class, these: [Author], those: [Author], i: Int) {
   require these.size == those.size, 0 <= i < these.size, these[i].id == those[i].id
   require every j in 0..these.size {
