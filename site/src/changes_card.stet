@@ -1,6 +1,6 @@
 // What a revision changes, before it's published and after.
 import locale
-import extra/data_table { DataTable }
+import extra/data_table
 import ../../src/board { Lineup }
 import ../../src/changes { Changes, Move }
 import ./copy_button { CopyButton }
@@ -49,9 +49,10 @@ view MoveTable(moves: List<Move>) {
     data_table.column("from", "From", searchable: false),
     data_table.column("to", "To", searchable: false),
   ]
-  live table = data_table.table(moves, move => move.id, @columns, default_sort: "name")
+  live table =
+    data_table.table(moves, move => move.id, @columns, default_sort: "name", is_paged: false)
 
-  <DataTable table={@table} label="Moves and newcomers">
+  <data_table.Table class="moves" table={@table} label="Moves and newcomers">
     view cell(move, field) {
       match field {
         "name" => "{move.name}"
@@ -59,5 +60,5 @@ view MoveTable(moves: List<Move>) {
         else => "Team {move.to + 1}"
       }
     }
-  </DataTable>
+  </data_table.Table>
 }

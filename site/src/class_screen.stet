@@ -51,7 +51,7 @@ view ClassScreen(id: Text) at "/classes/{id}" in Shell {
   }
   for team in @published {
     if team.has_changed {
-      <p class="alert" role="status">"Your team changed when the teams were revised."</p>
+      <p class="alert primary" role="status">"Your team changed when the teams were revised."</p>
     }
     if team.is_mine {
       <MyTeam team={team} is_being_revised={@class.is_being_revised}/>
