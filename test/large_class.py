@@ -84,9 +84,12 @@ def run_class():
     admin.call("publishing/publish", id=class_id, seen=lineup)
     check(lineup["teams"], answers)
 
-    # The first team is left one short, and then the next twenty are left with one student each,
-    # who make five teams of four.
-    assert revise(admin, class_id, answers, lineup["teams"][0]["seats"][3:]) == 1
+    # The first team is left with three, and is broken up only if no other can spare a student.
+    first, *others = lineup["teams"]
+    fewest = 1 if any(len(team["seats"]) > 4 for team in others) else 3
+    assert revise(admin, class_id, answers, first["seats"][3:]) == fewest
+
+    # Twenty teams are left with one student each, who make five teams of four.
     others = admin.call("board/get", id=class_id)["lineup"]["teams"][1:21]
     leaving = [seat for team in others for seat in team["seats"][1:]]
     assert revise(admin, class_id, answers, leaving) == 15
