@@ -59,11 +59,11 @@ Rules 1 to 4 hold at each publishing, for the class as it then is, and until a r
 
 ### Revising published teams
 - A revision unlocks the class as reopening does, but its teams stay up, marked as being revised, with the numbers and hours that they were published with. Students see them with their answers form, and are warned beside their avoid list that avoiding a present teammate will split the two, so people may guess.
-- The draft starts as the published teams, so publishing it before anything has changed just ends the revision. Reopening ends it too, takes the teams down, and keeps the draft as it then is.
+- The draft starts as the published teams, so publishing it before anything has changed just ends the revision. Reopening ends it too, takes the teams down, and keeps the draft as it then is, with any gaps in its numbers until it's rerun. The instructor can look at the teams that are up, but the CSV is only offered while the class is locked.
 - A *newcomer* is a student who isn't on the teams that are up. They're told that they have no team yet, and classmates see their name.
 - A leaver disappears from the teams at once, and so does a team that has nobody left. They have their place again if they come back before the next publishing, though they have to answer again.
 - A student is *moved* if their team's number differs from their published one. Placing a newcomer isn't a move. A rerun keeps every rule and pin, and moves as few students as it can. Only then do picks and hours decide.
-- After one student joins or leaves, a rerun finds the fewest moves whenever two would do, and is no slower than a build outside a revision. Beyond that, the search is limited.
+- After one student joins or leaves, a rerun finds the fewest moves whenever two would do, and is no slower than a build outside a revision. Beyond that, the search is limited. A tie is settled at random, so another rerun may move someone else.
 - A team keeps its number if anyone stays on it or is pinned to it. An emptied team goes, and leaves a gap in the numbers, on every screen and in the CSV. Nobody can be pinned to a gap. New teams are numbered on from the highest published number.
 - A team *changes* if its members differ from those last published, also by a leaver, or because it's new or has gone. With a draft that's ready to publish, the instructor sees who moves from which team to which, where each newcomer goes, and which teams change, or that none does.
 - Publishing replaces the teams in one step, and locks the class. Until the next revision or reopening, students on a changed team see a notice, and the instructor keeps the list of changes, with a button to copy those students' addresses.
