@@ -41,7 +41,9 @@ pub fn class_to_change(db: State, user: User, id: Str) -> Class {
 
   class = class_taught(db, user, id)
   if class.is_published {
-    fail calls.forbidden("The teams are published. Reopen the class, or revise its teams, to change it.")
+    fail calls.forbidden(
+      "The teams are published. Reopen the class, or revise its teams, to change it."
+    )
   }
 
   class

@@ -13,6 +13,7 @@ pub data Changes { moves: List<Move>, teams: List<Int> }
 
 pub fn Changes.new(class: Class, baseline: [PostedTeam], draft: Draft) -> Changes {
   claim every place: Int { result.teams.has(place) == differs(baseline, draft, place) }
+  claim identical(result.moves, moves_in(class, draft))
 
   places = List.filled_by(max(baseline.size, draft.teams.size), place => place)
   Changes {
