@@ -1,8 +1,7 @@
 # Notes
 
 ## Open questions
-- **May a new team take the number of one that went in an earlier revision?** "The highest published number" is taken to be the highest of the teams that are up. So if Team 3 of three goes, and that's published, the next revision's new team is Team 3. A gap below the highest is never filled.
-- **Should a revision start with the pins that the teams were published with?** It does, as reopening does. An instructor who pinned everyone before publishing has to unpin them before a rerun can move anyone.
+None.
 
 ## Rules that always hold
 Rules 1 to 4 hold at each publishing, for the class as it then is, and until a revision begins.
@@ -15,13 +14,14 @@ Rules 1 to 4 hold at each publishing, for the class as it then is, and until a r
 6. A draft can't be published if anyone's answers, the roster or the size limits have changed since it was built.
 7. Teams that are up keep their members, numbers and hours until the instructor publishes or reopens, except that a leaver isn't shown. Unless they're being revised, the rest of the class stays as it is too.
 8. Only a student can put themselves in a class, or give their answers.
-9. Only an instructor starts a class, and only that instructor can change its settings, draft, pin, publish, revise, reopen or delete it.
+9. Only an instructor starts a class, and only that instructor can change its settings, draft, pin, undo a rerun, publish, revise, reopen or delete it.
 10. A rerun keeps pinned students in place, and teams that ignore a pin can't be published.
 11. A student's answers are deleted when they leave or are removed, or when their class is deleted.
 12. All that a build gives out from the lists is the teams themselves, or that it found none. That goes for a revision too, which gives no reason for a move. Nobody is shown or sent a count, score or rating made from other people's lists, even for teams that were saved with one.
 13. When two students are kept apart, neither which of them asked, nor whether one picked the other, makes any difference to a build or to anything else that the instructor is sent. By rule 6, changing such a pick still puts a draft out of date, as any other change does.
 14. In a revision with no newcomer, a rerun moves nobody if the published teams, without their leavers, still keep every rule and pin.
 15. Students never see a draft.
+16. An undo brings back just the teams, numbers and pins that the last rerun replaced, and changes nothing that a student sees.
 
 | Who | May see | May do |
 |-|-|-|
@@ -51,19 +51,28 @@ Rules 1 to 4 hold at each publishing, for the class as it then is, and until a r
 - The search is limited, so "found none" doesn't mean that none exists. Outside a revision, each rerun starts afresh for everyone who isn't pinned, and may try other numbers of teams. One that finds nothing leaves the last draft as it was, and its warning goes as soon as the pins change.
 - Pins and reruns are unlimited. Students are warned, beside their avoid list, that their instructor may guess why a pair can't be pinned together.
 - Moving a student pins them in their new team, and the draft then needs a rerun. Unpinning them first puts them back.
-- A pinned student who leaves and comes back is still pinned, unless the instructor has rerun the draft or unpinned anyone in between.
+- A pinned student who leaves and comes back is still pinned, unless the instructor has rerun the draft or unpinned anyone in between. Undoing that rerun brings the pin back.
 - Outside a revision, a pinned team keeps its number, unless a rerun makes too few teams for that. Teams without pins are numbered at random.
-- Publish is stopped once if the draft has been changed from elsewhere since the instructor opened the Teams tab, or last reran it there. It's disabled while that tab's rerun is under way.
+- Publish is stopped once if the draft has been changed from elsewhere since the instructor opened the Teams tab, or last reran it or undid a rerun there. It's disabled while that tab's rerun or undo is under way.
 - An invitation that staff send again keeps its role. An admin's has the role that they choose.
 - An instructor who loses that role can't open their classes until it's given back. Their students still can.
 
+### Undoing a rerun
+- "Undo rerun" brings back the draft as it was just before the last rerun, whichever tab made that, and drops any pinning or unpinning since. It asks no question.
+- It goes back one step, and there's no redo. The button only shows when there's a rerun to undo, and otherwise the request is refused. A class's first build has none.
+- A rerun that's refused or finds no teams doesn't count. One that finds the same teams does.
+- It outlasts a reload, a restart and changes to the class, and goes on publishing or reopening. Pressing Reopen on a stale screen, when no teams are up, reopens nothing and leaves it.
+- By rules 6 and 10, the draft that comes back is out of date if answers, the roster or the size limits have changed since it was built, and needs a rerun if a student had been moved in it.
+- In a revision, the list of changes is that of the draft that came back.
+- While a tab's rerun or undo is under way, the other of the two is disabled there.
+
 ### Revising published teams
 - A revision unlocks the class as reopening does, but its teams stay up, marked as being revised, with the numbers and hours that they were published with. Students see them with their answers form, and are warned beside their avoid list that avoiding a present teammate will split the two, so people may guess.
-- The draft starts as the published teams, so publishing it before anything has changed just ends the revision. Reopening ends it too, takes the teams down, and keeps the draft as it then is, with any gaps in its numbers until it's rerun. The instructor can look at the teams that are up, but the CSV is only offered while the class is locked.
+- The draft starts as the published teams, with the pins that they were published with, so publishing it before anything has changed just ends the revision. Reopening ends it too, takes the teams down, and keeps the draft as it then is, with any gaps in its numbers until it's rerun. The instructor can look at the teams that are up, but the CSV is only offered while the class is locked.
 - A *newcomer* is a student who isn't on the teams that are up. They're told that they have no team yet, and classmates see their name.
 - A leaver disappears from the teams at once, and so does a team that has nobody left. They have their place again if they come back before the next publishing, though they have to answer again.
 - A student is *moved* if their team's number differs from their published one. Placing a newcomer isn't a move. A rerun keeps every rule and pin, and moves as few students as it can. Only then do picks and hours decide.
 - After one student joins or leaves, a rerun finds the fewest moves whenever two would do, and is no slower than a build outside a revision. Beyond that, the search is limited. A tie is settled at random, so another rerun may move someone else.
-- A team keeps its number if anyone stays on it or is pinned to it. An emptied team goes, and leaves a gap in the numbers, on every screen and in the CSV. Nobody can be pinned to a gap. New teams are numbered on from the highest published number.
+- A team keeps its number if anyone stays on it or is pinned to it. An emptied team goes, and leaves a gap in the numbers, on every screen and in the CSV. Nobody can be pinned to a gap. New teams are numbered on from the highest team that's up, even if its members have all just left. So a gap below that is never filled, but a higher number that went in an earlier revision is used again.
 - A team *changes* if its members differ from those last published, also by a leaver, or because it's new or has gone. With a draft that's ready to publish, the instructor sees who moves from which team to which, where each newcomer goes, and which teams change, or that none does.
-- Publishing replaces the teams in one step, and locks the class. Until the next revision or reopening, students on a changed team see a notice, and the instructor keeps the list of changes, with a button to copy those students' addresses.
+- Publishing replaces the teams in one step, and locks the class. Until the next revision or reopening, students on a changed team see a notice, and the instructor keeps the list of changes, in the past tense, with a button to copy those students' addresses.
