@@ -126,7 +126,9 @@ test "a dropout's teammate moves, and leaves a gap that the next revision doesn'
     expect listed_changes(office) == changes and notified(class).is_empty()
     expect office.texts(css(".team h3")) == ["Team 1", "Team 3"]
 
-    expect press_publish(class, office) and listed_changes(office) == changes
+    expect press_publish(class, office)
+    expect listed_changes(office)
+      == ["2 teams changed: Team 2 (emptied) and Team 3.", "1 student moved.", "cy, Team 2, Team 3"]
     for tab in [office, open_class(class, "ann")] {
       expect tab.texts(css(".team h3")) == ["Team 1", "Team 3"]
       expect shown_teams(tab)
@@ -181,7 +183,7 @@ test "a team that only loses a leaver has changed" with test_tabs {
     class.remove("bo")
     class.build()
     class.publish()
-    expect listed_changes(open_teams(class)) == ["1 team changes: Team 1.", "Nobody moves."]
+    expect listed_changes(open_teams(class)) == ["1 team changed: Team 1.", "Nobody moved."]
     expect notified(class) == ["ann", "gus"]
   })
 }
@@ -205,6 +207,7 @@ test "new wishes move nobody in a revision, though they do after reopening" with
     } else {
       rerun(office)
       expect listed_changes(office) == no_changes and press_publish(class, office)
+      expect listed_changes(office) == ["No team changed.", "Nobody moved."]
       expect class.teams_up("bo") == ["1: ann bo, Mon"] + as_published[1..]
       expect notified(class).is_empty()
     }

@@ -28,19 +28,22 @@ pub view ChangesCard(changes: Changes, lineup: Lineup) {
         />
       }
     </div>
-    if names.is_empty() {
-      <p>"No team changes."</p>
-    } else {
-      <p>"{names.size.with_noun("team changes", "teams change")}: {locale.list(names)}."</p>
-    }
-    <p>{count_moved(changes.moves)}</p>
+    <p>{list_changed(names, is_published)}</p>
+    <p>{count_moved(changes.moves, is_published)}</p>
     if not changes.moves.is_empty() { <MoveTable moves={changes.moves}/> }
   </div>
 }
 
-fn count_moved(moves: [Move]) -> Text {
+fn list_changed(names: [Text], is_published: Bool) -> Text {
+  verb = if is_published { "changed" } else if names.size > 1 { "change" } else { "changes" }
+  if names.is_empty() { return "No team {verb}." }
+  "{names.size.with_noun("team", "teams")} {verb}: {locale.list(names)}."
+}
+
+fn count_moved(moves: [Move], is_published: Bool) -> Text {
   moved = moves.count(move => move.from is not none)
-  if moved == 0 { "Nobody moves." } else { "{moved.with_noun("student moves", "students move")}." }
+  verb = if is_published { "moved" } else if moved > 1 { "move" } else { "moves" }
+  if moved == 0 { "Nobody {verb}." } else { "{moved.with_noun("student", "students")} {verb}." }
 }
 
 view MoveTable(moves: List<Move>) {
