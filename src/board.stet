@@ -18,8 +18,14 @@ pub type Status = ready | has_moves | out_of_date | published
 pub data Lineup { status: Status, teams: List<BoardTeam>, unplaced: List<Text> }
 
 // `obstacle` says why a draft can't be built now, if it can't. During a revision, `still_up` has
-// the teams that students see.
-pub data Board { obstacle: Text?, lineup: Lineup?, still_up: List<Team>?, changes: Changes? }
+// the teams that students see. `can_undo` says that there's a rerun to undo.
+pub data Board {
+  obstacle: Text?,
+  lineup: Lineup?,
+  still_up: List<Team>?,
+  changes: Changes?,
+  can_undo: Bool,
+}
 
 export query get(user: User, db: State, id: Text) -> Board {
   // Only its instructor gets an answer.
@@ -54,6 +60,7 @@ export query get(user: User, db: State, id: Text) -> Board {
     lineup: class.draft.map(draft => Lineup(class, draft)),
     changes: changes_in(class),
     still_up: if class.is_being_revised() { teams_for(class, user.id) } else { none },
+    can_undo: class.before_rerun is not none,
   }
 }
 

@@ -69,6 +69,10 @@ pub data Class {
   // The teams that were up when the instructor last chose to revise them, by place. They stay up
   // until the next publishing, and then show what that changed. Reopening drops them.
   baseline: List<PostedTeam>? = none,
+
+  // The draft as it was just before the last rerun, while that can be undone. It keeps its own
+  // revision, so old teams don't come back looking up to date.
+  before_rerun: Draft? = none,
 }
 
 pub type Stage = collecting | drafted | published | being_revised

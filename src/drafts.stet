@@ -1,4 +1,4 @@
-// Building a draft of a class's teams.
+// Building a draft of a class's teams, and undoing a rerun.
 import calls { CallError }
 import server/backend { After, Tx, User }
 import ./access
@@ -71,7 +71,13 @@ pub NewDraft is backend.Change {
     if not soundness.is_sound(db.wishes, @id, class, @draft) { panic("the search broke a rule") }
     if not soundness.keeps_pins(class, @draft) { panic("the search ignored a pin") }
 
-    class.draft = @draft
+    class.before_rerun = replace(edit class.draft, @draft)
     db.classes.put(@id, class)
   }
+}
+
+export mutation undo_rerun(user: User, edit db: State, id: Text) {
+  var class = access.class_to_change(db, user, id)
+  class.draft = class.before_rerun.take() else fail calls.invalid("There's no rerun to undo.")
+  db.classes.put(id, class)
 }

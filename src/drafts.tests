@@ -7,7 +7,10 @@ import ./classes
 import ./enrollment
 import ./main { play }
 import ./roster
-import ./sample { Sample, answered_robotics, midday, morning, rival_robotics, robotics }
+import ./sample {
+  Sample, answered_robotics, midday, mismatched_robotics, monday, morning, rival_robotics, robotics,
+  tuesday,
+}
 
 with scenarios
 
@@ -195,4 +198,110 @@ test "a draft isn't saved over a pin, an answer or a revision that came while it
   expect not built.still_fits(Class { ..class, baseline: [] })
   if edit class.draft is some(saved) { saved.pins["ann"] = 0 }
   expect not built.still_fits(class)
+}
+
+// ## Undoing a rerun
+
+test "a draft that comes back is out of date if answers changed, before the rerun or after it" {
+  play(() => {
+    class = mismatched_robotics()
+    is_before = each(true, false)
+    if not is_before { class.build() }
+    class.answer("cy", [monday], avoid: ["ann"])
+    if is_before { class.build() }
+    class.undo()
+    expect class.teams() == ["ann cy", "bo di"] and class.lineup().status is :out_of_date
+    expect class.publish() fails e and e.message.contains("changed since this draft was built")
+  })
+}
+
+test "a move that the rerun made room for comes back, and needs a rerun again" {
+  play(() => {
+    class = mismatched_robotics()
+    class.pin(["ann", "bo"], 0)
+    before = class.lineup()
+    class.build()
+    class.undo()
+    expect class.lineup() == before and before.status is :has_moves
+    expect class.publish() fails e and e.message.starts_with("You've moved someone")
+  })
+}
+
+test "a rerun that finds the same teams counts, and one that's refused doesn't" {
+  play(() => {
+    class = mismatched_robotics()
+    class.pin_everyone()
+    before = class.lineup()
+    class.build()
+    class.pin(["bo"], 0)
+    expect class.build() fails e and e.message.starts_with("Team 1 has 3 students pinned")
+    class.undo()
+    expect class.lineup() == before and not class.can_undo()
+  })
+}
+
+test "an undo doesn't bring back a leaver or drop a newcomer, but does bring back a leaver's pin" {
+  play(() => {
+    var class = mismatched_robotics()
+    class.pin(["di"], 1)
+    class.remove("di")
+    class.enroll("ed", joined("ed"))
+    class.answer("ed", [monday, tuesday])
+    class.build()
+    class.undo()
+    expect class.teams() == ["ann cy", "bo"] and class.lineup().unplaced == ["ed"]
+    _ = class.student("di").send(Server.enrollment.join(class.code, "di"))
+    expect class.lineup().teams[1].seats.map(it => it.is_pinned) == [false, true]
+  })
+}
+
+test "reopening drops the undo, unless no teams were up" {
+  play(() => {
+    class = mismatched_robotics()
+    class.reopen()
+    expect class.can_undo()
+    class.publish()
+    class.revise()
+    class.build()
+    expect class.can_undo()
+    class.reopen()
+    expect class.undo() fails e and e.message == "There's no rerun to undo."
+  })
+}
+
+test "of an undo and a publishing, or of two undos, that come at once, only one succeeds" {
+  play(() => {
+    class = mismatched_robotics()
+    class.build()
+    undoing = Server.drafts.undo_rerun(class.id)
+    rivals = [undoing, each(undoing, class.publishing())]
+    simulate(only: [], () => {
+      succeeded = tasks.map_index(2, i => class.ida.post_call(rivals[i]).status() == 200)
+      expect succeeded[0] != succeeded[1] and not class.can_undo()
+      expect class.teams().has("ann bo") == (class.lineup().status is :published)
+    })
+  })
+}
+
+test "an undo that comes during a rerun either undoes it, stops it, or is what it replaces" {
+  play(() => {
+    class = mismatched_robotics()
+    starting = class.lineup()
+    class.build()
+    rerun = class.lineup()
+    rivals = [Server.drafts.build(class.id), Server.drafts.undo_rerun(class.id)]
+    simulate(only: [], () => {
+      replies = tasks.map_index(2, i => class.ida.post_call(rivals[i]))
+      expect replies[1].status() == 200
+      if replies[0].status() != 200 {
+        expect replies[0].contains("changed while its teams were being built")
+        expect class.lineup() == starting and not class.can_undo()
+      } else if class.can_undo() {
+        class.undo()
+        expect class.lineup() == starting
+      } else {
+        expect class.lineup() == rerun
+      }
+    })
+  })
 }

@@ -40,6 +40,7 @@ export mutation publish(user: User, edit db: State, id: Text, seen: Seen<Lineup>
   }
 
   class.is_published = true
+  class.before_rerun = none
   db.classes.put(id, class)
 }
 
@@ -70,7 +71,9 @@ export mutation revise(user: User, edit db: State, id: Text) {
 // The teams become a draft again, and students can change their answers.
 export mutation reopen(user: User, edit db: State, id: Text) {
   var class = access.class_taught(db, user, id)
+  if not (class.is_published or class.is_being_revised()) { return }
   class.is_published = false
   class.baseline = none
+  class.before_rerun = none
   db.classes.put(id, class)
 }

@@ -91,6 +91,7 @@ test "a published class can't change until it's reopened" {
     (ida, bo, ed) = (class.ida, class.student("bo"), joined("ed"))
     for call in [
       Server.drafts.build(class.id),
+      Server.drafts.undo_rerun(class.id),
       Server.pins.add(class.id, []),
       Server.pins.remove(class.id, []),
       Server.roster.remove(class.id, class.id_of("bo")),
@@ -121,6 +122,7 @@ test "nobody but its instructor can run a class, not even an admin" {
       for call in [
         class.publishing(),
         Server.drafts.build(class.id),
+        Server.drafts.undo_rerun(class.id),
         Server.publishing.reopen(class.id),
         Server.publishing.revise(class.id),
         Server.roster.remove(class.id, class.id_of("bo")),

@@ -27,6 +27,7 @@ fn changes_only_student(user_id: Str, was: Class, now: Class) -> Bool {
     draft,
     is_published,
     baseline,
+    before_rerun,
   } = now
 
   instructor_id == was.instructor_id
@@ -36,6 +37,7 @@ fn changes_only_student(user_id: Str, was: Class, now: Class) -> Bool {
     and draft == was.draft
     and is_published == was.is_published
     and baseline == was.baseline
+    and before_rerun == was.before_rerun
     and was.students.all((id, _) => id == user_id or students.has(id))
 }
 
@@ -77,11 +79,13 @@ fn has_moved_on(before: State, after: State, class_id: Str) -> Bool {
 
 // ## Drafting
 
-// Returns the class's draft, unless it had that one before and at most the pins have changed.
+// Returns the class's draft, unless it had that one before and at most the pins have changed, or an
+// undo has brought it back.
 fn new_draft(old_class: Class?, now: Class) -> read Draft? {
   from now
 
   draft = try now.draft
+  if old_class is some(was) and is_undo(was, now) { return none }
   earlier = old_class?.draft else return draft
   is_same = draft.teams == earlier.teams and draft.revision == earlier.revision
   if is_same { none } else { draft }
@@ -99,6 +103,25 @@ fn drafts_only_sound(after: State, id: Str, old_class: Class?, new_class: Class?
   (some(was), some(now)) = (old_class, new_class) else return true
   draft = new_draft(old_class, now) else return true
   soundness.is_sound(after.wishes, id, was, draft) and soundness.keeps_pins(was, draft)
+}
+
+// ## Undoing
+
+fn is_undo(was: Class, now: Class) -> Bool {
+  was.before_rerun is not none and now.draft == was.before_rerun and now.before_rerun is none
+}
+
+// What an undo brings back isn't checked as a new draft, so it can only ever be the class's last.
+fn keeps_replaced_draft(old_class: Class?, new_class: Class?) -> Bool {
+  now = new_class else return true
+  was = old_class else return now.before_rerun is none
+  is_reopened = was.is_being_revised() and now.baseline is none
+  if now.is_published or is_reopened { return now.before_rerun is none }
+
+  // A rerun that finds the same teams makes no new draft, but still counts.
+  now.before_rerun == was.draft
+    or is_undo(was, now)
+    or (now.before_rerun == was.before_rerun and new_draft(old_class, now) is none)
 }
 
 // ## Publishing

@@ -85,6 +85,21 @@ pub fn revised_robotics() -> Sample {
   class
 }
 
+// Ann and Bo pick each other, and so do Cy and Di. Ann avoids Di. The draft has Ann and Cy on Team
+// 1, Bo and Di on Team 2, and no pins.
+pub fn mismatched_robotics() -> Sample {
+  class = robotics(["ann", "bo", "cy", "di"])
+  class.answer("ann", [monday], picks: ["bo"], avoid: ["di"])
+  class.answer("bo", [monday], picks: ["ann"])
+  class.answer("cy", [monday], picks: ["di"])
+  class.answer("di", [monday], picks: ["cy"])
+  class.build()
+  class.pin(["ann", "cy"], 0)
+  class.build()
+  class.unpin(["ann", "cy"])
+  class
+}
+
 pub fn Sample.taught_by(ida: TestClient, title: Str, sizes: Sizes) -> Sample {
   id = start_class(ida, title, sizes)
   Sample { id, code: ida.send(Server.roster.get(id)).code, ida }
@@ -130,6 +145,14 @@ pub fn Sample.answer(self, name: Str, hours: List<Hour>, picks: [Str] = [], avoi
 }
 
 pub fn Sample.build(self) { @ida.send(Server.drafts.build(@id)) }
+
+pub fn Sample.undo(self) { @ida.send(Server.drafts.undo_rerun(@id)) }
+
+pub fn Sample.can_undo(self) -> Bool { @ida.send(Server.board.get(@id)).can_undo }
+
+pub fn Sample.unpin(self, names: [Str]) {
+  @ida.send(Server.pins.remove(@id, names.map(name => @id_of(name))))
+}
 
 pub fn Sample.pin(self, names: [Str], team: Int) {
   @ida.send(Server.pins.add(@id, names.map(name => Pin { student_id: @id_of(name), team })))

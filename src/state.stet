@@ -118,6 +118,14 @@ pub State is saved_state.Stored {
       tx.keeps_rule("a new draft is fit to publish, and keeps the last one's pins", is_good_draft)
     proved require kept_good_draft
 
+    is_undoable =
+      classes.all_changes(before.classes, (_, was, now) => keeps_replaced_draft(was, now))
+    kept_undoable = tx.keeps_rule(
+      "the draft that a rerun replaced is kept until it's undone, published or reopened",
+      is_undoable,
+    )
+    proved require kept_undoable
+
     is_fresh = classes.all_changes(before.classes, (_, was, now) => publishes_only_fresh(was, now))
     kept_fresh = tx.keeps_rule("a draft that's out of date isn't published", is_fresh)
     proved require kept_fresh

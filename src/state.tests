@@ -132,7 +132,7 @@ const pairs: List<List<Text>> = [["ann", "bo"], ["cy", "di"]]
 const other_pairs: List<List<Text>> = [["ann", "cy"], ["bo", "di"]]
 
 fn State.put_draft(edit self, teams: List<List<Text>>, revision: Int = 0) {
-  @edit_class(it => it.draft = Draft { teams, revision })
+  @edit_class(it => it.before_rerun = replace(edit it.draft, Draft { teams, revision }))
 }
 
 fn drafted(teams: List<List<Text>> = pairs) -> State {
@@ -319,6 +319,61 @@ test "a class doesn't start with teams up" {
   }
 
   expect not is_allowed(sample(), "ida", db => db.classes.put("d", class))
+}
+
+// ## Undoing
+
+// A rerun has replaced `pairs` with `other_pairs`, after a change to the class.
+fn after_rerun() -> State {
+  var db = drafted()
+  db.revise(_ => {})
+  db.put_draft(other_pairs, revision: 1)
+  db
+}
+
+fn State.undo(edit self) { @edit_class(it => it.draft = it.before_rerun.take()) }
+
+test "only its instructor can undo a rerun, or change what that would bring back" {
+  user_id = each("ida", "max", "admin", "ann")
+  expect is_allowed(after_rerun(), user_id, db => db.undo()) == (user_id == "ida")
+  expect is_allowed(after_rerun(), user_id, db => db.put_draft(other_pairs, revision: 1))
+    == (user_id == "ida")
+}
+
+test "an undo brings back the draft that was replaced, and leaves no redo" {
+  expect not is_allowed(after_rerun(), "ida", db => db.put_draft(pairs))
+  expect not is_allowed(after_rerun(), "ida", db => {
+    db.undo()
+    match each(0..3) {
+      0 => db.pin([("ann", 0)])
+      1 => db.edit_class(it => it.draft = Draft { teams: pairs.reversed(), revision: 0 })
+      else => db.edit_class(it => it.draft = Draft { teams: pairs, revision: 1 })
+    }
+  })
+}
+
+test "a rerun keeps the draft that it replaced, and nothing else changes that" {
+  kept: Draft? = each(none, Draft { teams: pairs, revision: 1 })
+  expect not is_allowed(after_rerun(), "ida", db => db.edit_class(it => it.before_rerun = kept))
+  expect not is_allowed(
+    each(drafted(), after_rerun()),
+    "ida",
+    db => db.edit_class(it => it.draft = Draft(it, pairs.reversed())),
+  )
+}
+
+test "there's nothing to undo in a new class, or after publishing or reopening" {
+  var class = Class { instructor_id: "ida", title: "Optics", sizes: Sizes {}, code: "B" }
+  class.before_rerun = Draft(class, pairs)
+  expect not is_allowed(sample(), "ida", db => db.classes.put("d", class))
+
+  var before = after_rerun()
+  before.unlock(posting(pairs))
+  (is_reopened, is_dropped) = (each(false, true), each(false, true))
+  expect is_dropped == is_allowed(before, "ida", db => db.edit_class(it => {
+    if is_reopened { it.baseline = none } else { it.is_published = true }
+    if is_dropped { it.before_rerun = none }
+  }))
 }
 
 // ## Starting
