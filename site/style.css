@@ -75,6 +75,10 @@ h1, h2 { overflow-wrap: anywhere }
 .banner { gap: 1rem }
 .banner hgroup { flex: 1 1 14rem }
 .banner.attention .emblem { color: var(--warning); background: color-mix(in oklab, var(--warning) 15%, transparent) }
+/* On a phone the buttons start from the left, where "Undo rerun" would appear under a finger on Rerun. */
+@media (max-width: 45rem) {
+  .banner .rerun { order: -1 }
+}
 .moves { max-width: 40rem }
 .team { display: flex; flex-direction: column; gap: 0.75rem; padding: 1rem; break-inside: avoid }
 .team h3 { font-size: 0.9rem; font-weight: 650 }

@@ -14,7 +14,7 @@ import ./teams
 
 with scenarios
 
-fn open_class(class: Sample, name: Str) -> BrowserTab {
+pub fn open_class(class: Sample, name: Str) -> BrowserTab {
   class.student(name).open_tab("/classes/{class.id}")
 }
 
@@ -82,7 +82,7 @@ test "a newcomer sees the teams with no addresses, and classmates see who has jo
 // ## What changes
 
 // The lines about the changes, and then each row of moves, as in "cy, Team 2, Team 3".
-fn listed_changes(office: BrowserTab) -> List<Text> {
+pub fn listed_changes(office: BrowserTab) -> List<Text> {
   rows = office.texts(css(".changes tbody td")).chunks(3).map(cells => cells.join(", "))
   office.texts(css(".changes > p")) + rows
 }
@@ -90,7 +90,7 @@ fn listed_changes(office: BrowserTab) -> List<Text> {
 const no_changes: List<Text> = ["No team changes.", "Nobody moves."]
 
 // Those whose screen says that their team changed.
-fn notified(class: Sample) -> List<Text> {
+pub fn notified(class: Sample) -> List<Text> {
   class.roster_names().filter(name => {
     tab = open_class(class, name)
     is_told = tab.is_visible("Your team changed when the teams were revised.")
@@ -99,7 +99,7 @@ fn notified(class: Sample) -> List<Text> {
   })
 }
 
-fn rerun(office: BrowserTab) {
+pub fn rerun(office: BrowserTab) {
   wait(15s)
   office.click("Rerun")
   wait(15s)

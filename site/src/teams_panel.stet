@@ -1,4 +1,4 @@
-// Where the instructor builds a draft, reruns it, publishes it and revises it.
+// Where the instructor builds a draft, reruns it or undoes that, publishes it and revises it.
 import browser
 import calls
 import icons { Icon }
@@ -21,7 +21,7 @@ pub view TeamsPanel(id: Str, shown: Board, sizes: Sizes) {
     <Published id={id} lineup={lineup} changes={shown.changes}/>
   } else if shown.lineup is some(lineup) {
     if shown.still_up is some(teams) { <StillUp id={id} teams={teams}/> }
-    <DraftHeader id={id} lineup={lineup} obstacle={shown.obstacle}/>
+    <DraftHeader id={id} lineup={lineup} obstacle={shown.obstacle} can_undo={shown.can_undo}/>
     if shown.changes is some(listed) { <ChangesCard changes={listed} lineup={lineup}/> }
     if lineup.status is :ready { <Totals lineup={lineup}/> }
     <div class="row">
@@ -99,25 +99,40 @@ table advice(status: Status) -> (Str, Str) {
   :published   => ("Published", "Students can see their teams, and their answers are locked.")
 }
 
-view DraftHeader(id: Str, lineup: Lineup, obstacle: Text?) {
+view DraftHeader(id: Str, lineup: Lineup, obstacle: Text?, can_undo: Bool) {
+  var reruns_undone = 0
   live building = builder(id, lineup.teams)
   live is_ready = lineup.status is :ready
 
+  action undo() {
+    skip if running
+
+    await Server.drafts.undo_rerun(id)
+    @reruns_undone += 1
+    toasts.show("The earlier draft is back.", kind: :success)
+  }
+
   <Banner status={lineup.status}>
+    if can_undo {
+      <button disabled={@building.is_busy} aria-busy={if undo.running { true }} on.click={undo()}>
+        <Icon name={icons.undo_2}/>"Undo rerun"
+      </button>
+    }
     <button
+      class="rerun"
       class.primary={not @is_ready}
-      disabled={obstacle is not none}
+      disabled={obstacle is not none or undo.running}
       aria-busy={if @building.is_busy { true }}
       on.click={@building.run()}
     >
       <Icon name={icons.shuffle}/>"Rerun"
     </button>
-    // Each rerun here starts a new decision, so that only a later change stops it.
+    // Each rerun or undo here starts a new decision, so that only a later change stops it.
     <PublishButton
-      key={@building.drafts_built}
+      key={@building.drafts_built + @reruns_undone}
       id={id}
       lineup={lineup}
-      is_waiting={@building.is_busy}
+      is_waiting={@building.is_busy or undo.running}
     />
   </Banner>
   if (obstacle else @building.found_none) is some(problem) {
@@ -217,7 +232,8 @@ view Banner(status: Status, children: view()) {
       if is_good { <Icon name={icons.circle_check}/> } else { <Icon name={icons.triangle_alert}/> }
     </span>
     <hgroup aria-live="polite"><h2>{heading}</h2><p>{detail}</p></hgroup>
-    <div class="row">children()</div>
+    // This takes the focus from a button that goes once it's pressed.
+    <div class="row" tabindex="-1">children()</div>
   </div>
 }
 
