@@ -206,6 +206,21 @@ test "only its instructor can tell what's in a revision's draft" with scenarios 
   })
 }
 
+test "nobody else can tell that a revision's rerun was undone" with scenarios {
+  set_time_limit(10m)
+  two_worlds.run(play, worlds => {
+    class = revised_robotics()
+    class.pin(["ann"], 1)
+    class.build()
+    _ = worlds.secretly_either(
+      owner: class.ida,
+      outsiders: [class.student("ann")],
+      () => class.ida.post_call(Server.drafts.undo_rerun(class.id)),
+      () => class.ida.post_call(Server.pins.add(class.id, [])),
+    )
+  })
+}
+
 // Signing in is left out, since the test would hand Ann both Di's address and her password.
 test "a student can't tell the email address of someone on another team" with scenarios {
   set_time_limit(10m)

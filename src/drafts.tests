@@ -255,6 +255,17 @@ test "an undo doesn't bring back a leaver or drop a newcomer, but does bring bac
   })
 }
 
+test "an undo outlasts new settings and a new code" {
+  play(() => {
+    class = mismatched_robotics()
+    class.build()
+    class.set_sizes(Sizes { smallest: 2, largest: 3 })
+    class.ida.send(Server.roster.replace_code(class.id))
+    class.undo()
+    expect class.teams() == ["ann cy", "bo di"] and class.lineup().status is :out_of_date
+  })
+}
+
 test "reopening drops the undo, unless no teams were up" {
   play(() => {
     class = mismatched_robotics()

@@ -65,6 +65,16 @@ def revise(admin, class_id, answers, leaving):
     return len(moved)
 
 
+def rerun_and_undo(admin, class_id, lineup):
+    admin.call("drafts/build", id=class_id)
+    assert admin.call("board/get", id=class_id)["lineup"] != lineup
+    started = time.monotonic()
+    admin.call("drafts/undo_rerun", id=class_id)
+    board = admin.call("board/get", id=class_id)
+    print(f"The undo took {time.monotonic() - started:.3f} s.")
+    assert board["lineup"] == lineup and not board["can_undo"]
+
+
 def run_class():
     admin = signed_in("admin")
     settings = {"title": "Large", "sizes": {"smallest": 4, "largest": 6}}
@@ -81,6 +91,7 @@ def run_class():
     lineup = admin.call("board/get", id=class_id)["lineup"]
     print(f"The draft took {time.monotonic() - started:.1f} s.")
     print(f"{count_left_out(lineup['teams'], answers)} students have none of their picks.")
+    rerun_and_undo(admin, class_id, lineup)
     admin.call("publishing/publish", id=class_id, seen=lineup)
     check(lineup["teams"], answers)
 

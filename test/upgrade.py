@@ -35,6 +35,11 @@ def check_class():
     admin.call("publishing/reopen", id=class_id)
     check_teams(admin.call("board/get", id=class_id)["lineup"], "ready")
 
+    assert not admin.call("board/get", id=class_id)["can_undo"]
+    admin.call("drafts/build", id=class_id)
+    admin.call("drafts/undo_rerun", id=class_id)
+    check_teams(admin.call("board/get", id=class_id)["lineup"], "ready")
+
 
 shutil.unpack_archive(pathlib.Path(__file__).with_name("saved_with_totals.tar.gz"))
 play(check_class)
