@@ -47,6 +47,11 @@ export query get(user: User, db: State, id: Text) -> Board {
     }
   }
 
+  // They're offered an undo just if there's a draft to bring back.
+  claim if succeeds and db.classes.row(id) is some(saved) {
+    result.can_undo == (saved.before_rerun is not none)
+  }
+
   // However a team was saved, the order of its seats shows nothing but their names.
   claim if succeeds and result.lineup is some(shown) {
     every team in shown.teams {

@@ -63,6 +63,13 @@ pub NewDraft is backend.Change {
         and soundness.keeps_pins(was, saved)
     }
 
+    // Every rerun leaves the draft that it replaced to be brought back, and a first build none.
+    claim if succeeds {
+      (old db).classes.row(@id) is some(was)
+        and db.classes.row(@id) is some(now)
+        and identical(now.before_rerun, was.draft)
+    }
+
     var class = access.class_to_change(db, user, @id)
     if not @still_fits(class) {
       fail calls.invalid("The class changed while its teams were being built. Try again.")
@@ -77,6 +84,21 @@ pub NewDraft is backend.Change {
 }
 
 export mutation undo_rerun(user: User, edit db: State, id: Text) {
+  // Its instructor can undo a rerun whenever there's one, and nobody else ever can.
+  claim succeeds
+    == ((old db).classes.row(id) is some(was)
+      and was.instructor_id == user.id
+      and access.may_teach(user)
+      and not was.is_published
+      and was.before_rerun is not none)
+
+  // The replaced draft comes back whole, there's no redo, and the rest of the class is left alone.
+  claim if succeeds {
+    (old db).classes.row(id) is some(was)
+      and db.classes.row(id) is some(now)
+      and identical(now, Class { ..was, draft: was.before_rerun, before_rerun: none })
+  }
+
   var class = access.class_to_change(db, user, id)
   class.draft = class.before_rerun.take() else fail calls.invalid("There's no rerun to undo.")
   db.classes.put(id, class)

@@ -11,6 +11,8 @@ pub data Pin { student_id: Text, team: Int }
 
 // Pinning a student to another team moves them there.
 export mutation add(user: User, edit db: State, id: Text, pins: List<Pin>) {
+  claim keeps_undo(old db, db, id)
+
   var class = access.class_to_change(db, user, id)
   class.draft = draft_with(class, pins)
   db.classes.put(id, class)
@@ -41,6 +43,8 @@ export mutation remove(user: User, edit db: State, id: Text, student_ids: List<T
     }
   }
 
+  claim keeps_undo(old db, db, id)
+
   var class = access.class_to_change(db, user, id)
   var draft = class.draft else return
   draft.pins.retain(
@@ -48,4 +52,9 @@ export mutation remove(user: User, edit db: State, id: Text, student_ids: List<T
   )
   class.draft = draft
   db.classes.put(id, class)
+}
+
+// Pinning and unpinning make no difference to what an undo brings back.
+spec fn keeps_undo(before: State, after: State, id: Text) -> Bool {
+  identical(after.classes.row(id)?.before_rerun, before.classes.row(id)?.before_rerun)
 }

@@ -115,7 +115,7 @@ fn is_undo(was: Class, now: Class) -> Bool {
 fn keeps_replaced_draft(old_class: Class?, new_class: Class?) -> Bool {
   now = new_class else return true
   was = old_class else return now.before_rerun is none
-  is_reopened = was.is_being_revised() and now.baseline is none
+  is_reopened = (was.is_published or was.is_being_revised()) and now.baseline is none
   if now.is_published or is_reopened { return now.before_rerun is none }
 
   // A rerun that finds the same teams makes no new draft, but still counts.

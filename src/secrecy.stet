@@ -215,6 +215,12 @@ pub fn unpinning(worlds: Worlds, user: User, id: Text, student_ids: List<Text>) 
   worlds.agree((db, _) => pins.remove(user, edit db, id, student_ids))
 }
 
+pub fn undoing(worlds: Worlds, user: User, id: Text) -> ProofOnly<Bool> fails nothing {
+  claim result
+
+  worlds.agree((db, _) => drafts.undo_rerun(user, edit db, id))
+}
+
 pub fn revising(worlds: Worlds, user: User, id: Text) -> ProofOnly<Bool> fails nothing {
   claim result
 
@@ -284,6 +290,31 @@ pub fn saving_draft(worlds: Worlds, user: User, built: drafts.NewDraft) -> Proof
   claim result
 
   worlds.agree((db, tx) => built.save(user, edit db, edit tx))
+}
+
+// ## Undoing
+
+// An undo makes no difference to what anyone else is sent, even in a refusal. A proof can't follow
+// the two queries that find classes by an index, so access.tests covers those.
+pub fn undo_goes_unseen(
+  edit db: State,
+  instructor: User,
+  id: Text,
+  user: User,
+  asked: Text,
+) -> ProofOnly<Bool> fails nothing {
+  claim result
+
+  if instructor.id == user.id { return proof_only(true) }
+  before = Replies(db, user, asked)
+  was = db.classes.get(id) else return proof_only(true)
+  drafts.undo_rerun(instructor, edit db, id) catch _ { return proof_only(true) }
+  now = db.classes.get(id) else return proof_only(false)
+  proof teams.draft_is_ignored(was, now, user.id)
+  after = Replies(db, user, asked)
+  proof_only(
+    identical(before, Replies { ..after, listed: before.listed, invitation: before.invitation })
+  )
 }
 
 // ## Replies and refusals

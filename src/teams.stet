@@ -93,6 +93,22 @@ fn was_changed(class: Class, place: Int) -> Bool {
   class.is_published and changes.has_changed(baseline, draft, place)
 }
 
+// Until a class is published, its teams come from its roster and the teams that are still up.
+pub proof fn draft_is_ignored(class: Class, other: Class, user_id: Str) {
+  require not class.is_published, not other.is_published
+  require identical(class.students, other.students), identical(class.baseline, other.baseline)
+  claim identical(teams_for(class, user_id), teams_for(other, user_id))
+
+  prove identical(class.posted(), other.posted())
+  prove every team: PostedTeam {
+    identical(class.without_leavers(team.members), other.without_leavers(team.members))
+  }
+
+  prove every place: Int, team: PostedTeam {
+    identical(Team(class, place, team, user_id), Team(other, place, team, user_id))
+  }
+}
+
 // ## What the claims mean
 
 // Each team that has anyone left is shown once, with its number and hours, and without its leavers.
