@@ -1,6 +1,6 @@
 # Team Picks
 
-Splits a class into project teams with no public picking of sides. Students join with a code, tick their free hours, and privately name classmates to join or avoid. The instructor builds a draft, which is improved by swaps that help the least satisfied student first. They can pin or drag students, rerun it, and publish the teams with their shared meeting times. When students join late or drop out, Revise teams leaves the published teams up while a rerun moves as few students as it can.
+Splits a class into project teams with no public picking of sides. Students join with a code, tick their free hours, and privately name classmates to join or avoid. The instructor builds a draft, which is improved by swaps that help the least satisfied student first. They can pin or drag students, rerun it, undo the last rerun, and publish the teams with their shared meeting times. When students join late or drop out, Revise teams leaves the published teams up while a rerun moves as few students as it can.
 
 NOTES.md has the rules, who may see what, and any open question.
 
@@ -30,6 +30,7 @@ The proofs trust Stet's store and sign-in, and say nothing of timing or of a cal
 - A new draft, and teams as they're published, revised or not, have every student exactly once, and nobody else. Each team is within the size limits, has an hour when all its members are free, and has nobody who is on another member's avoid list.
 - A rerun keeps the pins of those who are still in the class, and adds none. Students who were pinned together stay together, and those pinned apart stay apart. Their team keeps its number if there are still that many teams, and always in a revision.
 - Any change to answers, the roster or the size limits raises the class's revision, and only a draft that has the current revision, and follows its pins, can be published. A new draft has the revision of answers that are already saved.
+- The draft that an undo brings back isn't checked as a new one, and may be out of date. It can only be one that the class had, with the revision that it had then. None is kept once the class is published or reopened.
 - A class doesn't change while it's published and locked, though it can be deleted. During a revision, the teams that are up keep the members, numbers and hours that they were published with, until the instructor publishes or reopens.
 - Only a student can put themselves in a class or give their answers, and their lists are deleted from it when they leave or the class is deleted. Only its instructor can remove someone else, or change a class's settings or teams.
 
@@ -41,6 +42,12 @@ The search itself isn't proved. The first two hold because its answer is checked
 - When answers are saved, they have just the hours that the student ticked, and just the names that they put on each list.
 - Unpinning leaves just the other pins of those who are still in the class.
 
+**What an undo does.**
+- Each rerun that's saved keeps the draft that it replaced, even if it found the same teams, and a first build keeps none. Pinning, unpinning and whatever students do leave that as it is.
+- The class's instructor is offered an undo just if such a draft is kept, and it's then accepted. Everyone else is refused.
+- It brings back that draft's very teams, numbers and pins, leaves nothing to undo or redo, and changes nothing else in the class.
+- It makes no difference to what six of the eight queries about classes send anyone else, including a student's teams and answers.
+
 **What a revision leaves alone.** If there's no newcomer, and the published teams without their leavers still keep every rule and pin, a build moves nobody. That's unless it's refused for a plain reason, such as too few students, and that those reasons never stop good teams is only tested.
 
 **What people are sent.**
@@ -50,7 +57,7 @@ The search itself isn't proved. The first two hold because its answer is checked
 - The instructor gets a team's members in order of name, and they leave the search in order of id, so neither order says anything of the lists.
 
 **Who can learn of a list** (src/secrecy.stet, src/proofs/kept_apart.stet and src/main.stet).
-- Replacing someone else's lists changes no reply or refusal of the eight queries about classes, or of twelve of the fourteen mutations, including pinning, unpinning and revising. Nor does it change what those save.
+- Replacing someone else's lists changes no reply or refusal of the eight queries about classes, or of thirteen of the fifteen mutations, including pinning, unpinning, undoing and revising. Nor does it change what those save.
 - The same goes for publishing, as long as an up-to-date draft is sound with either list.
 - When a student changes their answers, whom they name makes no difference to any class, name or other list that's saved.
 - A build's teams do depend on the lists, but nothing else in its draft does. With any other lists, a build that finds the same teams gives the very same draft, and saving that adds nothing from the lists. A refusal either comes from the roster, hours, size limits and pins, or says only that no teams were found or that the server is busy.
@@ -74,6 +81,7 @@ The search itself isn't proved. The first two hold because its answer is checked
 - **That no other route shows a student a draft, or another team's addresses,** and who may read the rest of a class or an account.
 - **That the other valid requests are accepted,** and save what was asked for, such as picks and pins.
 - **That a class from the release that saved totals keeps its answers, pins and teams,** and sends no totals (test/upgrade.py), and that one which was published before revisions existed can be revised (test/revise_upgraded.py).
+- **That an undo outlasts a failed rerun, new settings, a new code and a student's removal,** and doesn't show in anyone else's list of classes or invitation.
 - **Who is shown as a newcomer,** and the instructor's view of the teams that are still up.
 - **Every screen and the CSV,** along with stale screens, simultaneous saves, lost replies and restarts.
 
@@ -87,7 +95,7 @@ The page uses Stet's look, data table, sortable board, MultiSelect, tabs, menus,
 ## Putting it online
 Stet's pages are experimental, and `stet doc KNOWN.pages` lists their known bugs.
 
-Take a backup before you upgrade. A release from before revisions won't start on data in which a class has been revised, and the one that showed totals of picks won't start on any that this one has written.
+Take a backup before you upgrade. A release from before "Undo rerun" won't start on data in which this one has rerun a draft. One from before revisions won't start on data in which a class has been revised, and the one that showed totals of picks won't start on any that this one has written.
 
 For a hosting service, run `stet release --verify --target x86_64-linux-gnu` and then `stet deploy docker`, which adds a Dockerfile and out/backup. Ship everything in out/, and give it these settings. `stet doc DEPLOY BACKUPS` has the rest.
 - HOST=0.0.0.0 serves other machines, and PORT is 8080 by default. HOSTS lists the names that people call it by, separated by commas, such as notes.example.com or a router's nas.lan or nas.fritz.box. The server refuses any other, apart from an address or a local name such as localhost.
