@@ -24,54 +24,53 @@ Open http://127.0.0.1:8081, sign in with those, and choose New class. Students c
     stet test --thorough --scripts
 
 ## What's proved
-The proofs trust Stet's store and sign-in, and say nothing of timing or of a call that panics.
+The proofs are about what the server saves and sends, and not about the screens. They trust Stet's store and sign-in, and say nothing of timing or of a call that panics.
 
-**What can be saved.** These are proved for every mutation, and checked again whenever anything is saved:
-- A new draft, and teams as they're published, revised or not, have every student exactly once, and nobody else. Each team is within the size limits, has an hour when all its members are free, and has nobody who is on another member's avoid list.
+**What can be saved.** These are proved for every request, and checked again whenever anything is saved:
+- A new draft, and teams as they're published, have every student exactly once, and nobody else. Each team is within the size limits, has an hour when all its members are free, and has nobody who is on another member's avoid list.
 - A rerun keeps the pins of those who are still in the class, and adds none. Students who were pinned together stay together, and those pinned apart stay apart. Their team keeps its number if there are still that many teams, and always in a revision.
-- Any change to answers, the roster or the size limits raises the class's revision, and only a draft that has the current revision, and follows its pins, can be published. A new draft has the revision of answers that are already saved.
-- The draft that an undo brings back isn't checked as a new one, and may be out of date. It can only be one that the class had, with the revision that it had then. None is kept once the class is published or reopened.
-- A class doesn't change while it's published and locked, though it can be deleted. During a revision, the teams that are up keep the members, numbers and hours that they were published with, until the instructor publishes or reopens.
+- A draft can't be published if answers, the roster or the size limits have changed since it was built, or if a student is pinned to a team that it didn't put them on. That goes for a draft that an undo brought back, too.
+- A published class doesn't change until it's revised, reopened or deleted. During a revision, the teams that are up keep the members, numbers and hours that they were published with.
 - Only a student can put themselves in a class or give their answers, and their lists are deleted from it when they leave or the class is deleted. Only its instructor can remove someone else, or change a class's settings or teams.
 
-The search itself isn't proved. The first two hold because its answer is checked on every build, and the teams again on publishing. The compiler checks that no code outside the state's own module can change a draft's teams or revision, and that only the search makes a draft.
+The search itself isn't proved. The first two hold because its answer is checked on every build, and the teams again on publishing. That a rerun saves the teams that it found, in place of the old ones, is only tested.
 
 **What's accepted.**
-- Its instructor can publish a draft that's up to date, sound and as they saw it, if it follows its pins.
-- Its instructor can revise a class just if its teams are up, and that leaves them as they are.
-- When answers are saved, they have just the hours that the student ticked, and just the names that they put on each list.
-- Unpinning leaves just the other pins of those who are still in the class.
+- The instructor can publish a draft that's up to date, keeps the rules and its pins, and hasn't changed since they saw it.
+- They can revise a class whenever its teams are up, and only then. That leaves the teams as they are.
+- A student's saved answers have just the hours that they sent, and just the names that they sent for each list.
+- Unpinning leaves every other pin alone, except that it drops those of students who have left.
 
 **What an undo does.**
-- Each rerun that's saved keeps the draft that it replaced, even if it found the same teams, and a first build keeps none. Pinning, unpinning and whatever students do leave that as it is.
-- The class's instructor is offered an undo just if such a draft is kept, and it's then accepted. Everyone else is refused.
+- Each rerun that's saved keeps the draft that it replaced, even if it found the same teams, and a first build keeps none. Pinning, unpinning and whatever students do leave that draft alone. Publishing or reopening drops it.
+- While one is kept, and only then, the class's instructor is offered an undo, and it's accepted. Everyone else is refused.
 - It brings back that draft's very teams, numbers and pins, leaves nothing to undo or redo, and changes nothing else in the class.
-- It makes no difference to what six of the eight queries about classes send anyone else, including a student's teams and answers.
+- It makes no difference to the teams, answers or class details that anyone else is sent.
 
-**What a revision leaves alone.** If there's no newcomer, and the published teams without their leavers still keep every rule and pin, a build moves nobody. That's unless it's refused for a plain reason, such as too few students, and that those reasons never stop good teams is only tested.
+**What a revision leaves alone.** If there's no newcomer, and the published teams without their leavers still keep every rule and pin, a rerun moves nobody. What's proved is that teams which pass the rerun's check of that are kept. It's only tested that good teams do pass it, as after a dropout, and that the rerun isn't first refused for a reason such as too few students.
 
 **What people are sent.**
-- A class's students get no teams until they're published. Then they and the instructor get the very teams that were checked, each with its number and exactly the hours that all its members ticked. During a revision students get those same teams, numbers and hours, without the leavers, and never the draft.
-- While a revision's draft is ready or published, and only then, the instructor gets its changes. Those have just the students who are on a team that they weren't published on, and just the teams whose members differ. A student is told that their team changed just if it did, and only once that's published.
+- A class's students get no teams until they're published. Then they and the instructor get the very teams that were checked, each with its number and exactly the hours that all its members ticked. That the instructor gets the right teams and pins *before* publishing is only tested.
+- During a revision, students get the published teams, numbers and hours, without the leavers, and never the draft.
+- While a revision's draft is ready or published, and only then, the instructor gets its changes. Those list just the students who move or are new, and just the teams whose members differ. A student is told that their team changed if it did, and only once that's published.
 - The teams that a student gets have their own teammates' email addresses, and no others. Someone who isn't in the class is refused them, and only its instructor can get its roster or its draft.
-- The instructor gets a team's members in order of name, and they leave the search in order of id, so neither order says anything of the lists.
+- The instructor gets a team's members in order of name, so their order says nothing of anyone's picks or avoid list.
 
-**Who can learn of a list** (src/secrecy.stet, src/proofs/kept_apart.stet and src/main.stet).
-- Replacing someone else's lists changes no reply or refusal of the eight queries about classes, or of thirteen of the fifteen mutations, including pinning, unpinning, undoing and revising. Nor does it change what those save.
-- The same goes for publishing, as long as an up-to-date draft is sound with either list.
-- When a student changes their answers, whom they name makes no difference to any class, name or other list that's saved.
-- A build's teams do depend on the lists, but nothing else in its draft does. With any other lists, a build that finds the same teams gives the very same draft, and saving that adds nothing from the lists. A refusal either comes from the roster, hours, size limits and pins, or says only that no teams were found or that the server is busy.
-- A build reads the lists to make the search's input. In that, two students are kept apart if either avoids the other, and a pick between classmates counts unless they are. It's just the same whichever of the two asked, and whether or not one picked the other. A revision also reads them to see whether the published teams still work, and who asked makes no difference to that either.
-- Those exports are listed by hand. For any other, the compiler checks that it can't open someone else's list, compare it with a guess, run the search or test a team for avoided pairs, except by calling one of them. It could still tell whether a student has answered, or gave the same lists in two classes, and it could copy its caller's own lists to where others see them.
+**Who can learn of a student's picks or avoid list** (src/secrecy.stet, src/proofs/kept_apart.stet and src/main.stet). A build's teams depend on those lists, and so does whether it finds any. "Its limits", above, says what an instructor can work out from that.
+- Apart from building and publishing, no request about a class gets a different reply or refusal, or saves anything different, because of someone else's lists. Nor does publishing a draft that has no avoided pair, which is checked when it's built.
+- When a student changes their answers, whom they name makes no difference to anything that's saved but their own lists.
+- A build gives out nothing from the lists but its teams and their numbers, or that it found none. Any other reason for a refusal has nothing to do with the lists.
+- The search is told to keep two students apart if either avoids the other, and gets every other pick between classmates. It's told just the same whichever of the two asked, and whether or not one picked the other. Nor does who asked affect whether a revision keeps the published teams.
+- These proofs name each request that exists today. The compiler stops a new one from opening someone else's list, comparing it with a guess, running the search or testing a team for avoided pairs, except by calling one of today's. It could still tell whether a student has answered, or gave the same lists in two classes, or copy its caller's own lists to where others see them.
 
-**Roles.** Stet is only ever asked to change an account's role on behalf of an admin. The role that a new account starts with is only tested.
+**Roles.** Only an admin can change an account's role. The role that a new account starts with is only tested.
 
 ## What's only checked at run time
 - Only staff can set someone else's name.
 - Published teams that another release saved, or that come from its backup, are checked as the server starts, and it won't start if they break a rule. The proofs of what people are sent rest on that. Such a release's drafts are only checked when they're published.
 
 ## What's only tested
-- **That a build finds good teams.** On 600 small classes, from saved answers to a draft, it does as well for the least satisfied and for shared hours as trying every split does, and is refused only if no split is allowed. On a large class it may miss better teams, or the only possible ones. A full class of 300 takes up to about five seconds, and in test/large_class.py, whose picks and hours are random, about one student in twenty gets none of their picks.
+- **That a build finds good teams.** On 600 small classes, from saved answers to a draft, it does as well for the least satisfied and for shared hours as trying every split does, and is refused only if no split is allowed. In a larger class, even one of 60, it may miss better teams, or find none when some exist (REVIEWS.md has examples). A full class of 300 takes up to about five seconds, and in test/large_class.py, whose picks and hours are random, about one student in twenty gets none of their picks.
 - **That a revision moves as few students as it can, and numbers its teams by the rules.** On 1,000 small revisions it does as well for moves, and then for picks and hours, as trying every split and numbering does. With one newcomer at most, it tries every way to make two moves, however large the class is. Beyond that it stops after less effort than a build makes, and may miss fewer moves, or better picks. Among 300, a rerun after one dropout takes from a few milliseconds to about a second, and one that finds nothing takes about as long as a build.
 - **That pinned students are helped too.**
 - **That the teams' numbers say nothing of the lists.** The proof about builds is for teams that come in the same order.
