@@ -1,5 +1,7 @@
 // What becomes of a name that a student types in one of their lists.
+import random { Rng }
 import test_tabs { BrowserTab, css }
+import unicode
 import server/scenarios
 import ./account { joined }
 import ./answers { Answers }
@@ -99,5 +101,54 @@ test "leaving asks first if a name has been typed" with test_tabs {
     tab.click("Classes")
     expect tab.browser_messages() == ["Leave without saving your answers?"]
     expect tab.address() == "/classes/{class.id}"
+  })
+}
+
+// ## Whatever is done to the form
+
+type Step = typing | choosing | pressing | removing | ticking | folding | saving
+
+// Each is done to one of the two lists, if it's done to any.
+fn Step.perform(self, tab: BrowserTab, edit rng: Rng) {
+  field = if tab.is_visible(to_avoid) and rng.chance(0.5) { to_avoid } else { to_join }
+  match self {
+    :typing => tab.type(field, ["Dina", "o", "Deena", " ", "\u{a0}", ""][rng.below(6)])
+    :choosing => for key in ["down", "enter"] { tab.press_in(field, key) }
+    :pressing => tab.press_in(field, ["enter", "escape", "backspace", "tab"][rng.below(4)])
+    :removing => for key in ["ctrl+a", "backspace", "backspace"] { tab.press_in(field, key) }
+    :ticking => tab.click("Tue 9 am")
+    :folding => fold_or_unfold(tab)
+    :saving => tab.click("Save answers")
+  }
+}
+
+// The chosen names and the typed ones, in both lists. It leaves the avoid list as it was.
+fn names_on_form(tab: BrowserTab) -> List<Text> {
+  is_folded = not tab.is_visible(to_avoid)
+  if is_folded { fold_or_unfold(tab) }
+  typed = [to_join, to_avoid].map(field => Text(unicode.trim(tab.value(field))))
+  names = tab.texts(css(".chip")) + typed.filter(text => not text.is_empty())
+  if is_folded { fold_or_unfold(tab) }
+  names.sorted()
+}
+
+test "the bar says Saved if the form shows just what's saved, and only then" with test_tabs {
+  set_time_limit(5m)
+  seed = each(1, 2, 3)
+  play(() => {
+    class = four_students()
+    tab = open_class(class, "Ann")
+    var rng = random.new(seed), times_saved = 0
+    for _ in 0..60 {
+      Step.all[rng.below(Step.all.size)].perform(tab, edit rng)
+      saved = class.answers_of("Ann")
+      named = class.pupils.filter(it => (saved.picks + saved.avoid).has(it.id))
+      is_saved = names_on_form(tab) == named.map(it => "{it.name} ×")
+        and (tab.attribute("Tue 9 am", "aria-pressed") == "true") == saved.hours.has(tuesday)
+      expect save_bar(tab) == if is_saved { "Saved" } else { "Not saved yet" }
+      if is_saved { times_saved += 1 }
+    }
+
+    expect 5 <= times_saved <= 55
   })
 }
