@@ -102,6 +102,7 @@ table Doing           | is_lost: Bool {
   ticking             | true
   picking             | true
   avoiding            | true
+  typing              | true
   saving_too_late     | true
   editing_after_save  | true
   undoing             | false
@@ -119,6 +120,7 @@ fn Doing.act(self, class: Sample, tab: BrowserTab) {
       tab.click("Open my private list")
       name_classmate(tab, "Classmates to avoid", "cy")
     }
+    :typing => tab.type("Classmates to join", "ann")
     :editing_after_save => for button in ["Tue 9 am", "Save answers", "Wed 9 am"] {
       tab.click(button)
     }

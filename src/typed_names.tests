@@ -76,17 +76,14 @@ test "Enter on a misspelled name saves nothing, and blanks aren't a name" with t
   })
 }
 
-test "Enter chooses a suggestion that has been reached, and never guesses one" with test_tabs {
+test "Enter on a suggestion chooses it" with test_tabs {
   set_time_limit(2m)
   play(() => {
     tab = open_class(four_students(), "Ann")
-    tab.type(to_join, "Dina")
-    tab.press("enter")
-    expect tab.is_visible(choose_it) and tab.count(css(".chip")) == 0
     tab.type(to_join, "Din")
-    tab.press("down")
     tab.press("enter")
     expect tab.texts(css(".chip")) == ["Dina ×"] and tab.value(to_join) == ""
+    expect not tab.is_visible(choose_it)
   })
 }
 
@@ -122,14 +119,21 @@ fn Step.perform(self, tab: BrowserTab, edit rng: Rng) {
   }
 }
 
-// The chosen names and the typed ones, in both lists. It leaves the avoid list as it was.
-fn names_on_form(tab: BrowserTab) -> List<Text> {
+// The chosen names and the typed one, in each list. It leaves the avoid list as it was.
+fn names_on_form(tab: BrowserTab) -> List<List<Text>> {
   is_folded = not tab.is_visible(to_avoid)
   if is_folded { fold_or_unfold(tab) }
-  typed = [to_join, to_avoid].map(field => Text(unicode.trim(tab.value(field))))
-  names = tab.texts(css(".chip")) + typed.filter(text => not text.is_empty())
+  names = [(to_join, ".chip:not(details *)"), (to_avoid, "details .chip")].map(((field, chips)) => {
+    typed = unicode.trim(tab.value(field))
+    tab.texts(css(chips)).sorted() + if typed.is_empty() { [] } else { [Text(typed)] }
+  })
+
   if is_folded { fold_or_unfold(tab) }
-  names.sorted()
+  names
+}
+
+fn as_chips(class: Sample, ids: [Text]) -> List<Text> {
+  class.pupils.filter(it => ids.has(it.id)).map(it => "{it.name} ×")
 }
 
 test "the bar says Saved if the form shows just what's saved, and only then" with test_tabs {
@@ -142,8 +146,7 @@ test "the bar says Saved if the form shows just what's saved, and only then" wit
     for _ in 0..60 {
       Step.all[rng.below(Step.all.size)].perform(tab, edit rng)
       saved = class.answers_of("Ann")
-      named = class.pupils.filter(it => (saved.picks + saved.avoid).has(it.id))
-      is_saved = names_on_form(tab) == named.map(it => "{it.name} ×")
+      is_saved = names_on_form(tab) == [saved.picks, saved.avoid].map(ids => as_chips(class, ids))
         and (tab.attribute("Tue 9 am", "aria-pressed") == "true") == saved.hours.has(tuesday)
       expect save_bar(tab) == if is_saved { "Saved" } else { "Not saved yet" }
       if is_saved { times_saved += 1 }

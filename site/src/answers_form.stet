@@ -1,24 +1,36 @@
 // Where a student gives their free hours and names classmates.
+import calls
 import editing { Draft }
 import icons { Icon }
 import router
+import unicode
 import ../../share/naming { max_named }
 import ../../src/answers { Answers, Sheet }
 import ./classmate_picker { ClassmatePicker }
 import ./hour_picker { HourPicker }
 
+// This is the same for either list, since the avoid list may be folded.
+const choose_typed_name = "Choose the name you typed from the suggestions, or clear it. Check both lists."
+
+// What a form holds. A name that's typed isn't among its answers until it's chosen.
+pub data Unsaved { answers: Answers, has_typed_name: Bool }
+
 // `on.unsaved` is told what the form holds, or none when that's what is saved.
-pub view AnswersForm(id: Str, sheet: Sheet, is_being_revised: Bool, on.unsaved: Answers?) {
+pub view AnswersForm(id: Str, sheet: Sheet, is_being_revised: Bool, on.unsaved: Unsaved?) {
   var draft = Draft.of(sheet.answers)
+  var typed_pick = ""
+  var typed_avoid = ""
   live hours = @draft.hours.value() else []
   live picks = @draft.picks.value() else []
   live avoid = @draft.avoid.value() else []
-  live is_unsaved = @draft.value() != sheet.answers
+  live has_typed_name = not unicode.trim(@typed_pick + @typed_avoid).is_empty()
+  live is_unsaved = @has_typed_name or @draft.value() != sheet.answers
 
   task report_unsaved {
-    restart on @draft, @is_unsaved
+    restart on @draft, @has_typed_name, @is_unsaved
 
-    on.unsaved(if @is_unsaved { @draft.value() } else { none })
+    held = @draft.value().map(answers => Unsaved { answers, has_typed_name: @has_typed_name })
+    on.unsaved(if @is_unsaved { held } else { none })
   }
 
   task guard_unsaved {
@@ -33,7 +45,10 @@ pub view AnswersForm(id: Str, sheet: Sheet, is_being_revised: Bool, on.unsaved: 
     edits={edit @draft}
     key={id}
     data-never-store=""
-    on.submit={await Server.answers.save(id, form)}
+    on.submit={
+      if @has_typed_name { fail calls.invalid(choose_typed_name) }
+      await Server.answers.save(id, form)
+    }
   >
     <div class="with-side">
       <div class="card stack">
@@ -58,6 +73,7 @@ pub view AnswersForm(id: Str, sheet: Sheet, is_being_revised: Bool, on.unsaved: 
             label="Classmates to join"
             classmates={sheet.classmates}
             chosen={@picks}
+            typed={edit @typed_pick}
             on.change={@draft.picks.set(value)}
           />
           <small class="muted">
@@ -69,6 +85,7 @@ pub view AnswersForm(id: Str, sheet: Sheet, is_being_revised: Bool, on.unsaved: 
             label="Classmates to avoid"
             classmates={sheet.classmates}
             chosen={@avoid}
+            typed={edit @typed_avoid}
             on_other_list={@picks}
             on.change={@draft.avoid.set(value)}
           />

@@ -5,7 +5,7 @@ import widgets/dialog
 import ../../src/answers { Answers, Classmate }
 import ../../src/enrollment
 import ../../src/teams
-import ./answers_form { AnswersForm }
+import ./answers_form { AnswersForm, Unsaved }
 import ./layout { Shell }
 import ./published_teams { MyTeam, RevisedBadge, TeamCards }
 
@@ -15,7 +15,7 @@ view ClassScreen(id: Text) at "/classes/{id}" in Shell {
   live published = await Server.teams.published(id)
 
   // This outlasts the form, which goes when the teams are published.
-  var unsaved: Answers? = none
+  var unsaved: Unsaved? = none
 
   action leave() {
     skip if running
@@ -44,7 +44,7 @@ view ClassScreen(id: Text) at "/classes/{id}" in Shell {
   }
 
   // A save may have got through just before, with the form yet to hear of it.
-  if @class.is_published and @unsaved is some(typed) and not say_the_same(typed, @sheet.answers) {
+  if @class.is_published and @unsaved is some(held) and not is_all_saved(held, @sheet.answers) {
     <p class="alert warning" role="alert">
       "The teams were published before you saved, so your unsaved changes weren't used."
     </p>
@@ -96,8 +96,9 @@ view RevisionNotice(has_team: Bool, classmates: [Classmate]) {
   </div>
 }
 
-fn say_the_same(one: Answers, other: Answers) -> Bool {
-  one.hours.sorted() == other.hours.sorted()
-    and one.picks.sorted() == other.picks.sorted()
-    and one.avoid.sorted() == other.avoid.sorted()
+fn is_all_saved(held: Unsaved, saved: Answers) -> Bool {
+  not held.has_typed_name
+    and held.answers.hours.sorted() == saved.hours.sorted()
+    and held.answers.picks.sorted() == saved.picks.sorted()
+    and held.answers.avoid.sorted() == saved.avoid.sorted()
 }

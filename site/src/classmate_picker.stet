@@ -6,16 +6,15 @@ import widgets/toasts
 import ../../share/naming { Named, max_named }
 import ../../src/answers { Classmate }
 
-// Those who are `on_other_list` aren't offered.
+// `typed` follows what's in the field. Those who are `on_other_list` aren't offered.
 pub view ClassmatePicker(
   label: Str,
   classmates: [Classmate],
   chosen: [Text],
+  edit typed: Text,
   on_other_list: [Text] = [],
   on.change: Named,
 ) {
-  var search = ""
-
   fn choose(options: [Option]) {
     named = Named.of(options.map(option => option.value)) else return toasts.show(
       "You can name up to {max_named}. Take someone off first.",
@@ -29,9 +28,9 @@ pub view ClassmatePicker(
     aria-label={label}
     placeholder="Type a name"
     chosen={chosen.map(id => option_for(id, classmates))}
-    options={matching(classmates.filter(it => not on_other_list.has(it.id)), @search)}
+    options={matching(classmates.filter(it => not on_other_list.has(it.id)), @typed)}
     no_options="No other classmate matches. They may not have joined yet."
-    on.search={@search = value}
+    on.search={@typed = value}
     on.change={choose(value)}
   />
 }
