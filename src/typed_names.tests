@@ -2,7 +2,7 @@
 import random { Rng }
 import test_tabs { BrowserTab, css }
 import unicode
-import server/scenarios
+import server/scenarios { becomes_true }
 import ./account { joined }
 import ./answers { Answers }
 import ./main { play }
@@ -153,5 +153,30 @@ test "the bar says Saved if the form shows just what's saved, and only then" wit
     }
 
     expect 5 <= times_saved <= 55
+  })
+}
+
+// ## When the form goes
+
+const too_late = "The teams were published before you saved, so your unsaved changes weren't used."
+
+test "a name that was typed in a folded list isn't shown with the teams" with test_tabs {
+  set_time_limit(2m)
+  play(() => {
+    class = four_students()
+    tab = open_class(class, "Ann")
+    fold_or_unfold(tab)
+    tab.type(to_avoid, "Dina")
+    fold_or_unfold(tab)
+    tab.click("Save answers")
+    expect tab.is_visible(choose_it) and not tab.is_visible(to_avoid)
+    expect not tab.screen().contains("Dina")
+
+    class.build()
+    class.publish()
+    expect becomes_true(1m, () => tab.is_visible("All teams"))
+    expect tab.texts(css("[role=alert], [role=status]")).filter(it => not it.is_empty())
+      == [too_late]
+    expect not tab.screen().contains("“Dina”")
   })
 }
