@@ -1,10 +1,12 @@
 // What becomes of a name that a student types in one of their lists.
+import calls { Seen }
 import random { Rng }
 import test_tabs { BrowserTab, css }
 import unicode
-import server/scenarios { becomes_true }
-import ./account { joined }
-import ./answers { Answers }
+import server/scenarios { becomes_true, wait }
+import ./account { joined, sign_in_by_form }
+import ./answers { Answers, name_classmate }
+import ./classes
 import ./main { play }
 import ./revising { open_class }
 import ./sample { Sample, monday, robotics, tuesday }
@@ -178,5 +180,84 @@ test "a name that was typed in a folded list isn't shown with the teams" with te
     expect tab.texts(css("[role=alert], [role=status]")).filter(it => not it.is_empty())
       == [too_late]
     expect not tab.screen().contains("“Dina”")
+  })
+}
+
+// Each way that a form can be taken away or drawn afresh.
+type Ending =
+  | publishing
+  | removal
+  | deletion
+  | leaving_class
+  | session_end
+  | signing_in_again
+  | link_and_back
+  | reloading
+  | saving_elsewhere
+
+fn Ending.happen(self, class: Sample, tab: BrowserTab) {
+  match self {
+    :publishing => {
+      class.build()
+      class.publish()
+    }
+    :removal => class.remove("Ann")
+    :deletion => {
+      class.ida.send(Server.classes.delete(Seen.of(class.ida.send(Server.classes.get(class.id)))))
+    }
+    :leaving_class => for button in ["Leave class", "Leave"] { tab.click(button) }
+    :session_end => {
+      expect class.student("Ann").post("/_calls/sign_out", "").status() == 204
+      expect becomes_true(2m, () => tab.is_visible("Your session has ended."))
+    }
+    :signing_in_again => {
+      Ending.session_end.happen(class, tab)
+      class.remove("Ann")
+      sign_in_by_form(tab, "ann", "a-password")
+    }
+    :link_and_back => {
+      tab.set_allowed(:dialogs, true)
+      tab.click("Classes")
+      tab.back()
+    }
+    :reloading => tab.reload()
+    :saving_elsewhere => class.answer("Ann", [tuesday], avoid: ["Cy"])
+  }
+}
+
+type Place = folded_list | open_list | picks
+
+test "typed text shows nowhere but in its own open field, whatever ends the form" with test_tabs {
+  set_time_limit(5m)
+  (ending, place) = (each(Ending.all), each(Place.all))
+  play(() => {
+    class = four_students()
+    tab = open_class(class, "Ann")
+    fold_or_unfold(tab)
+    tab.type(if place is :picks { to_join } else { to_avoid }, "Zelda")
+    if place is :folded_list { fold_or_unfold(tab) }
+    tab.click("Tue 9 am")
+    ending.happen(class, tab)
+    for _ in 0..4 {
+      in_field = if place is :folded_list { "<nowhere>" } else { `: "Zelda">` }
+      expect not tab.screen().replace(in_field, "").contains("Zelda")
+      wait(10s)
+    }
+  })
+}
+
+test "a folded list shows no name when it has also been changed elsewhere" with test_tabs {
+  set_time_limit(2m)
+  play(() => {
+    class = four_students()
+    tab = open_class(class, "Ann")
+    fold_or_unfold(tab)
+    name_classmate(tab, to_avoid, "Dina")
+    fold_or_unfold(tab)
+    class.answer("Ann", [monday], avoid: ["Cy"])
+    wait(30s)
+    tab.click("Save answers")
+    expect class.answers_of("Ann").avoid == [class.id_of("Cy")]
+    expect not tab.screen().contains("Dina") and not tab.screen().contains("Cy")
   })
 }
