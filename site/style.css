@@ -66,6 +66,7 @@ h1, h2 { overflow-wrap: anywhere }
   padding-block: 0.7rem;
   box-shadow: 0 4px 24px #0002;
 }
+.save-bar > .alert { flex-basis: 100%; max-width: none; margin: 0 }
 .save-bar > div { flex: 1; row-gap: 0 }
 
 /* Teams. */

@@ -4,6 +4,7 @@ import random { Rng }
 import test_tabs { BrowserTab, css }
 import unicode
 import server/scenarios { becomes_true, wait }
+import ../share/sizes { Sizes }
 import ./account { joined, sign_in_by_form }
 import ./answers { Answers, name_classmate }
 import ./classes
@@ -259,5 +260,40 @@ test "a folded list shows no name when it has also been changed elsewhere" with 
     tab.click("Save answers")
     expect class.answers_of("Ann").avoid == [class.id_of("Cy")]
     expect not tab.screen().contains("Dina") and not tab.screen().contains("Cy")
+  })
+}
+
+// A form holds keys back while it's being sent, and can't enter them in a field that's hidden.
+test "a name that's typed during a slow save and then folded away isn't quoted" with test_tabs {
+  set_time_limit(2m)
+  play(() => {
+    tab = open_class(four_students(), "Ann")
+    fold_or_unfold(tab)
+    tab.click("Tue 9 am")
+    tab.set_network(:late_request(20s))
+    tab.click("Save answers")
+    tab.click(to_avoid)
+    for key in ["z", "e", "l"] { tab.press(key) }
+
+    fold_or_unfold(tab)
+    expect becomes_true(1m, () => tab.is_visible("Some of what you typed wasn't saved."))
+    expect not tab.screen().contains("zel")
+    wait(30s)
+    expect not tab.screen().contains("zel")
+  })
+}
+
+test "typing that's lost on another screen is still quoted" with test_tabs {
+  set_time_limit(2m)
+  play(() => {
+    class = four_students()
+    other = Sample.taught_by(class.ida, "Pottery", Sizes {})
+    tab = open_class(class, "Ann")
+    tab.click("Classes")
+    tab.type("Class code", other.code)
+    tab.click("Find class")
+    tab.type("Your name in this class", "Annie")
+    Ending.deletion.happen(other, tab)
+    expect becomes_true(1m, () => tab.screen().contains("You had typed: “Annie”"))
   })
 }

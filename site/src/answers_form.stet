@@ -1,5 +1,4 @@
 // Where a student gives their free hours and names classmates.
-import calls
 import editing { Draft }
 import icons { Icon }
 import router
@@ -8,9 +7,7 @@ import ../../share/naming { max_named }
 import ../../src/answers { Answers, Sheet }
 import ./classmate_picker { ClassmatePicker }
 import ./hour_picker { HourPicker }
-
-// This is the same for either list, since the avoid list may be folded.
-const choose_typed_name = "Choose the name you typed from the suggestions, or clear it. Check both lists."
+import ./private_typing { PrivateTyping }
 
 // What a form holds. A name that's typed isn't among its answers until it's chosen.
 pub data Unsaved { answers: Answers, has_typed_name: Bool }
@@ -20,6 +17,7 @@ pub view AnswersForm(id: Str, sheet: Sheet, is_being_revised: Bool, on.unsaved: 
   var draft = Draft.of(sheet.answers)
   var typed_pick = ""
   var typed_avoid = ""
+  var was_stopped = false
   live hours = @draft.hours.value() else []
   live picks = @draft.picks.value() else []
   live avoid = @draft.avoid.value() else []
@@ -31,6 +29,12 @@ pub view AnswersForm(id: Str, sheet: Sheet, is_being_revised: Bool, on.unsaved: 
 
     held = @draft.value().map(answers => Unsaved { answers, has_typed_name: @has_typed_name })
     on.unsaved(if @is_unsaved { held } else { none })
+  }
+
+  task forget_stop {
+    run while not @has_typed_name
+
+    @was_stopped = false
   }
 
   task guard_unsaved {
@@ -46,10 +50,10 @@ pub view AnswersForm(id: Str, sheet: Sheet, is_being_revised: Bool, on.unsaved: 
     key={id}
     data-never-store=""
     on.submit={
-      if @has_typed_name { fail calls.invalid(choose_typed_name) }
-      await Server.answers.save(id, form)
+      if @has_typed_name { @was_stopped = true } else { await Server.answers.save(id, form) }
     }
   >
+    <PrivateTyping/>
     <div class="with-side">
       <div class="card stack">
         <hgroup>
@@ -93,6 +97,13 @@ pub view AnswersForm(id: Str, sheet: Sheet, is_being_revised: Bool, on.unsaved: 
       </div>
     </div>
     <div class="save-bar card row">
+      // This is the same for either list, since the avoid list may be folded. Unlike a failure's
+      // message, it goes when the form does.
+      if @was_stopped {
+        <p class="alert danger" role="alert">
+          "Choose the name you typed from the suggestions, or clear it. Check both lists."
+        </p>
+      }
       <div class="row">
         <strong>{@hours.size.with_noun("free hour", "free hours")}</strong>
         <span role="status">
