@@ -297,3 +297,28 @@ test "typing that's lost on another screen is still quoted" with test_tabs {
     expect becomes_true(1m, () => tab.screen().contains("You had typed: “Annie”"))
   })
 }
+
+// ## Finding a classmate
+
+fn offered_for(tab: BrowserTab, field: Str, typed: Str) -> List<Text> {
+  tab.type(field, typed)
+  tab.texts(css("[role=option]"))
+}
+
+test "blanks and invisible characters don't hide a classmate" with test_tabs {
+  set_time_limit(2m)
+  field = each(to_join, to_avoid)
+  play(() => {
+    var class = four_students()
+    class.enroll("Mary  Jo", joined("mary"))
+    class.enroll("Ed\u{200b}na", joined("edna"))
+    tab = open_class(class, "Ann")
+    fold_or_unfold(tab)
+    for typed in ["Bo ", " bo", "BO"] { expect offered_for(tab, field, typed) == ["Bo"] }
+
+    expect offered_for(tab, field, "Mary Jo") == ["Mary Jo"]
+    expect offered_for(tab, field, "Edna") == ["Ed\u{200b}na"]
+    expect offered_for(tab, field, "ina") == ["Dina"]
+    expect offered_for(tab, field, "Zed ").is_empty()
+  })
+}
