@@ -1,7 +1,7 @@
 // How a student gets into a class, and out of it.
 import calls
-import unicode
 import server/backend { Tx, User }
+import ../share/naming { name_key }
 import ../share/sizes { Sizes }
 import ./access
 import ./account
@@ -96,22 +96,6 @@ fn check_name_is_free(class: Class, name: Str) {
     )
   }
 }
-
-// A page doesn't draw invisible characters, and one run of blanks looks much like another.
-fn name_key(name: Str) -> Text {
-  var drawn = ""
-  for letter in name.chars {
-    if letter.is_space() or letter == braille_blank {
-      drawn.push(' ')
-    } else if not unicode.is_default_ignorable(letter) {
-      drawn.push_char(letter)
-    }
-  }
-
-  unicode.name_key(drawn).words().list().join(" ")
-}
-
-const braille_blank: Char = '\u{2800}'
 
 export mutation leave(user: User, edit db: State, edit tx: Tx, id: Text) {
   drop_student(edit db, id, access.class_to_answer(db, user, id), tx.user_id)

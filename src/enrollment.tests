@@ -1,5 +1,6 @@
 import tasks
 import test_tabs { css, open_tab }
+import unicode
 import server/scenarios
 import ./account { join_by_form, joined }
 import ./classes

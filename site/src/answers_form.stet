@@ -2,8 +2,7 @@
 import editing { Draft }
 import icons { Icon }
 import router
-import unicode
-import ../../share/naming { max_named }
+import ../../share/naming { max_named, name_key }
 import ../../src/answers { Answers, Sheet }
 import ./classmate_picker { ClassmatePicker }
 import ./hour_picker { HourPicker }
@@ -21,7 +20,7 @@ pub view AnswersForm(id: Str, sheet: Sheet, is_being_revised: Bool, on.unsaved: 
   live hours = @draft.hours.value() else []
   live picks = @draft.picks.value() else []
   live avoid = @draft.avoid.value() else []
-  live has_typed_name = not unicode.trim(@typed_pick + @typed_avoid).is_empty()
+  live has_typed_name = not name_key(@typed_pick + @typed_avoid).is_empty()
   live is_unsaved = @has_typed_name or @draft.value() != sheet.answers
 
   task report_unsaved {

@@ -3,7 +3,7 @@ import locale
 import text_search
 import widgets/combobox { MultiSelect, Option }
 import widgets/toasts
-import ../../share/naming { Named, max_named }
+import ../../share/naming { Named, max_named, name_key }
 import ../../src/answers { Classmate }
 
 // `typed` follows what's in the field. Those who are `on_other_list` aren't offered.
@@ -42,8 +42,13 @@ fn option_for(id: Str, classmates: [Classmate]) -> Option {
   }
 }
 
+// A key may join letters into one, as in Korean, so part of a name is also sought as it's written.
 fn matching(classmates: [Classmate], search: Str) -> List<Option> {
-  var found = classmates.filter(it => text_search.contains(it.name, search))
+  wanted = name_key(search)
+  var found = classmates.filter(it => {
+    text_search.contains(it.name, search) or text_search.contains(name_key(it.name), wanted)
+  })
+
   locale.sort_by(edit found, it => it.name)
   found.map(it => Option { value: it.id, label: it.name })
 }
