@@ -148,3 +148,44 @@ test "reruns come to try every number of teams that the size limits allow" {
   class = Problem { people, sizes: Sizes { smallest: 2, largest: 12 } }
   expect List.filled_by(10, seed => seed).any(seed => find_teams(class, seed)?.size == count)
 }
+
+// ## Plain teams
+
+// From 9 am to noon. Monday is 0.
+pub fn morning_of(day: Int) -> Person { Person([1, 2, 3].map(row => week.hour_at(day, row))) }
+
+pub fn saturday_only() -> Person { Person([week.hour_at(5, 1)]) }
+
+// Student 0 is only free on Saturday, and the next few can make that as well as Monday.
+fn with_rare_hour(students: Int, sharers: Int, sizes: Sizes) -> Problem {
+  var people: List<Person> = [saturday_only()] + List.filled(students - 1, morning_of(0))
+  for student in 1..=sharers { people[student].free |= saturday_only().free }
+
+  Problem { people, sizes }
+}
+
+test "five groups of twelve, each free on its own day, make five teams" {
+  set_time_limit(5m)
+  (goes_round, seed) = (each(false, true), each(0..20))
+  people = List.filled_by(60, it => morning_of(if goes_round { it % 5 } else { it / 12 }))
+  class = Problem { people, sizes: Sizes { smallest: 10, largest: 12 } }
+  expect find_teams(class, seed) is some(teams) and teams.size == 5 and keeps_rules(class, teams)
+}
+
+test "a student with a rare hour is put with the three who share it, whatever is picked" {
+  set_time_limit(5m)
+  var class = with_rare_hour(60, 3, Sizes { smallest: 4, largest: 5 })
+  for student, edit person in class.people {
+    person.picks = [7, 19, 31].map(step => (student + step) % 60)
+  }
+
+  expect find_teams(class, each(0..20)) is some(teams)
+    and keeps_rules(class, teams)
+    and teams.has([0, 1, 2, 3])
+}
+
+test "among 300, a student with a rare hour is put with some of the ten who share it" {
+  set_time_limit(5m)
+  class = with_rare_hour(300, 10, Sizes { smallest: 5, largest: 6 })
+  expect find_teams(class, each(0..10)) is some(teams) and keeps_rules(class, teams)
+}
