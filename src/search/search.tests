@@ -189,3 +189,40 @@ test "among 300, a student with a rare hour is put with some of the ten who shar
   class = with_rare_hour(300, 10, Sizes { smallest: 5, largest: 6 })
   expect find_teams(class, each(0..10)) is some(teams) and keeps_rules(class, teams)
 }
+
+// Up to 300 students are made into teams, each free on one day. The first team may instead be held
+// together by one student's only hour. Then the class is shuffled, and its teams are forgotten.
+fn class_from_teams(edit rng: Rng) -> Problem {
+  smallest = 2 + rng.below(11)
+  sizes = Sizes { smallest, largest: min(smallest + rng.below(4), 12) }
+  team_sizes = List.filled_by(1 + rng.below(300 / sizes.largest), _ => {
+    rng.choice([smallest, sizes.largest, rng.between(smallest, sizes.largest)]) else never
+  })
+
+  days = [1, 1 + rng.below(5)][rng.below(2)]
+  var people = List<Person>()
+  for size in team_sizes { people.grow_by(size, morning_of(rng.below(days))) }
+
+  if days == 1 {
+    people[0] = saturday_only()
+    sharers = min(team_sizes[0] + [0, 0, 1, 6][rng.below(4)], people.size)
+    for student in 1..sharers { people[student].free |= saturday_only().free }
+  }
+
+  rng.shuffle(edit people)
+  students = List.filled_by(people.size, student => student)
+  for student, edit person in people {
+    person.picks =
+      rng.sample(students, min(rng.below(6), students.size)).filter(it => it != student)
+  }
+
+  Problem { people, sizes }
+}
+
+// The swaps get little effort, so that luck can't help.
+test "a class of groups by day, or with one rare hour, always gets teams" (seed: u32) {
+  set_time_limit(5m)
+  var rng = random.new(seed)
+  class = class_from_teams(edit rng)
+  expect find_with_effort(class, seed, 10_000) is some(teams) and keeps_rules(class, teams)
+}
