@@ -52,7 +52,7 @@ Rules 1 to 4 hold at each publishing, for the class as it then is, and until a r
 - A removed student can come back with the code, until the instructor replaces it.
 - While either of two students avoids the other, a pick between them counts for nothing in a build. It stays on its author's list, nothing tells them that it didn't count, and it counts again once the avoid is gone. A draft that an earlier release built keeps its teams until it's rerun.
 - The least satisfied student is the one with the fewest of their picks on their team, among those who are missing any. So one student's first pick counts for more than any number of second picks. Ties go to teams with more shared hours, up to three.
-- The search is limited, so "found none" doesn't mean that none exists. Outside a revision, each rerun starts afresh for everyone who isn't pinned, and may try other numbers of teams. One that finds nothing leaves the last draft as it was, and its warning goes as soon as the pins change.
+- Without avoids or pins, a class of groups that are each free on their own day gets teams on its first build if there are any, and so does one where a single student has only a rare hour, which a few others share. Beyond that the search is limited, so "found none" doesn't mean that none exists. Outside a revision, each rerun starts afresh for everyone who isn't pinned, and may try other numbers of teams. One that finds nothing leaves the last draft as it was, and its warning goes as soon as the pins change.
 - Pins and reruns are unlimited. Students are warned, beside their avoid list, that their instructor may guess why a pair can't be pinned together.
 - Moving a student pins them in their new team, and the draft then needs a rerun. Unpinning them first puts them back.
 - A pinned student who leaves and comes back is still pinned, unless the instructor has rerun the draft or unpinned anyone in between. Undoing that rerun brings the pin back.

@@ -14,6 +14,8 @@ pub fn Person.new(hours: [Hour]) -> Person {
   Person { free }
 }
 
+pub fn Person.is_free_at(self, hour: Hour) -> Bool { (@free >> hour) & 1 == 1 }
+
 // Each group in `pinned` stays together, on a different team from the other groups.
 pub data Problem { people: List<Person>, sizes: Sizes, pinned: List<List<Int>> = [] }
 
@@ -21,6 +23,12 @@ pub fn Problem.unpinned(self) -> List<Int> {
   List
     .filled_by(@people.size, student => student)
     .filter(student => not @pinned.any(group => group.has(student)))
+}
+
+// By student, how many of the class share an hour with them. The fewer do, the harder they are to
+// place.
+pub fn Problem.company(self) -> List<Int> {
+  @people.map(person => @people.count(other => other.free & person.free != 0))
 }
 
 // The pinned groups' teams come first, and each of `movable` who has a home is on that team.

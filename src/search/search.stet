@@ -1,7 +1,9 @@
 // Looks for good teams. It deals the class out at random and improves that by swaps. Then it keeps
 // shaking the result and improving it again, to get past teams that no single swap can better.
+// If that finds none that keep the rules, it starts once more, from teams that are made by hours.
 import random { Rng }
 import ./arrangement { Arrangement }
+import ./by_hours
 import ./cost { Cost }
 import ./problem { Problem }
 
@@ -18,6 +20,11 @@ pub fn find_with_effort(class: Problem, seed: Int, effort: Int) -> List<List<Int
     var students = class.unpinned()
     rng.shuffle(edit students)
     start = Arrangement(class, deal(class, students, count))
+    attempts.push(refine(class, start, effort, Cost {}, edit rng))
+  }
+
+  if attempts.all(attempt => attempt.total().faults > 0) {
+    start = Arrangement(class, try by_hours.find_teams(class, edit rng))
     attempts.push(refine(class, start, effort, Cost {}, edit rng))
   }
 

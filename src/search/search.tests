@@ -157,7 +157,7 @@ pub fn morning_of(day: Int) -> Person { Person([1, 2, 3].map(row => week.hour_at
 pub fn saturday_only() -> Person { Person([week.hour_at(5, 1)]) }
 
 // Student 0 is only free on Saturday, and the next few can make that as well as Monday.
-fn with_rare_hour(students: Int, sharers: Int, sizes: Sizes) -> Problem {
+pub fn with_rare_hour(students: Int, sharers: Int, sizes: Sizes) -> Problem {
   var people: List<Person> = [saturday_only()] + List.filled(students - 1, morning_of(0))
   for student in 1..=sharers { people[student].free |= saturday_only().free }
 
