@@ -1,9 +1,10 @@
 // matching.tests compares small revisions with a slow model. These are about those that are too
 // large to try in full.
+import graph
 import ../../share/sizes { Sizes }
 import ./problem { Person, keep_apart }
 import ./repair { count_moves }
-import ./search { keeps_rules, random_class }
+import ./search { keeps_rules, morning_of, random_class, saturday_only }
 
 fn in_teams_of(size: Int, students: Int) -> List<List<Int>> {
   List.filled_by(students, student => student).chunks(size).map(team => team.map(it => it))
@@ -108,4 +109,50 @@ test "a tie doesn't always move the same student" {
   }
 
   expect movers.size == 6
+}
+
+// ## Changes that have nothing to do with each other
+
+// Returns how many students a rerun moves, if its teams are numbered so that the most stay.
+fn moves_in_rerun(class: Problem, published: [List<Int>], seed: Int) -> Int {
+  teams = find_teams(class, published, seed) else panic("there are teams")
+  expect keeps_rules(class, teams)
+  stayers = teams.flat_map(team => published.map(was => was.count(it => team.has(it))))
+  homes = graph.min_cost_assignment(teams.size, published.size, stayers.map(it => u32(12 - it)))
+  var moves = published.sum(was => was.size)
+  for team, home in homes {
+    if home is some(place) { moves -= stayers[team * published.size + Int(place)] }
+  }
+
+  moves
+}
+
+// Monday's students were published in order, in the smallest teams. Since then a newcomer has come
+// who is only free on Saturday, which the `sharers` have added, and a pair has to be parted.
+fn moves_for_rare_hour_and_pair(
+  students: Int,
+  smallest: Int,
+  sharers: [Int],
+  pair: [Int],
+  seed: Int,
+) -> Int {
+  var class = Problem {
+    people: List.filled(students, morning_of(0)) + [saturday_only()],
+    sizes: Sizes { smallest, largest: smallest + 1 },
+  }
+
+  for student in sharers { class.people[student].free |= saturday_only().free }
+
+  keep_apart(edit class, pair[0], pair[1])
+  moves_in_rerun(class, in_teams_of(smallest, students), seed)
+}
+
+test "among 60, a newcomer's rare hour and a pair to part take six moves" {
+  set_time_limit(3m)
+  expect moves_for_rare_hour_and_pair(60, 4, [8, 12, 16], [0, 1], each(0..20)) == 6
+}
+
+test "among 297, a newcomer's rare hour and a pair to part take four moves" {
+  set_time_limit(3m)
+  expect moves_for_rare_hour_and_pair(297, 3, [6, 9], [0, 1], each(0..10)) == 4
 }
