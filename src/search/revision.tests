@@ -2,6 +2,7 @@
 // large to try in full.
 import graph
 import ../../share/sizes { Sizes }
+import ../../share/week { Hour }
 import ./problem { Person, keep_apart }
 import ./repair { count_moves }
 import ./search { keeps_rules, morning_of, random_class, saturday_only }
@@ -155,4 +156,78 @@ test "among 60, a newcomer's rare hour and a pair to part take six moves" {
 test "among 297, a newcomer's rare hour and a pair to part take four moves" {
   set_time_limit(3m)
   expect moves_for_rare_hour_and_pair(297, 3, [6, 9], [0, 1], each(0..10)) == 4
+}
+
+// Anyone but the pair may be on the same team, which can only save moves.
+test "they take no more, wherever in the class they fall" (seed: u32) {
+  set_time_limit(5m)
+  var rng = random.new(seed)
+  (students, smallest, fewest) = [(60, 4, 6), (297, 3, 4)][rng.below(2)]
+  teams = rng.sample(in_teams_of(smallest, students), smallest)
+  pair = rng.sample(teams[0], 2)
+  sharers = teams[1..].map(team => team[rng.below(smallest)])
+  expect moves_for_rare_hour_and_pair(students, smallest, sharers, pair, seed) == fewest
+
+  nearby = rng.sample(teams.flat_map(team => copy team).filter(it => it != pair[0]), smallest - 1)
+  expect moves_for_rare_hour_and_pair(students, smallest, nearby, pair, seed) <= fewest
+}
+
+type Change = rare_newcomer | hour_turns_rare | pair_to_part | plain_newcomer
+
+// Makes the change to some of `teams`, which are of the smallest size and meet at the same hours.
+// Returns a number of moves that's enough to settle it, with no help from another change.
+fn Change.make(self, edit class: Problem, teams: [List<Int>], rare_hour: Hour) -> Int {
+  (size, first) = (class.sizes.smallest, teams[0][0])
+  match self {
+    :pair_to_part => {
+      keep_apart(edit class, first, teams[0][1])
+      return 2
+    }
+    :plain_newcomer => {
+      class.people.push(Person { free: class.people[first].free })
+      return 0
+    }
+    :rare_newcomer => class.people.push(Person([rare_hour]))
+    :hour_turns_rare => class.people[first] = Person([rare_hour])
+  }
+
+  // Those who share the hour take over one team, and its members take their places.
+  for team in teams[1..size] { class.people[team[0]].free |= Person([rare_hour]).free }
+
+  if self is :rare_newcomer { 2 * size - 3 } else { 2 * size - 2 }
+}
+
+// The class meets on one day or on several, and each change is to teams of its own.
+fn expect_changes_to_add_up(seed: Int) {
+  var rng = random.new(seed)
+  (size, days) = (2 + rng.below(4), 1 + rng.below(2))
+  students = (250 + rng.below(45)) / size * size
+  var class = Problem {
+    people: List.filled_by(students, student => morning_of(student / size % days)),
+    sizes: Sizes { smallest: size, largest: size + 1 + rng.below(2) },
+  }
+
+  published = in_teams_of(size, students)
+  var untouched = copy published, enough = 0
+  rng.shuffle(edit untouched)
+  for number in 0..2 + rng.below(4) {
+    day = rng.below(days)
+    teams = untouched.filter(team => team[0] / size % days == day)[..size].map(team => copy team)
+    untouched.retain(team => not teams.has(team))
+    enough += Change.all[rng.below(Change.all.size)].make(edit class, teams, 70 + number)
+  }
+
+  if rng.chance(0.5) {
+    for student, edit person in class.people {
+      person.picks = [(student + 17) % students, (student + 40) % students]
+    }
+  }
+
+  expect moves_in_rerun(class, published, seed) <= enough
+}
+
+// The search promises no more than to look hard, so these classes are the same in every run.
+test "a few unrelated changes take no more moves together than they would one by one" {
+  set_time_limit(5m)
+  expect_changes_to_add_up(each(0..40))
 }
