@@ -38,7 +38,9 @@ data Mended { teams: List<List<Int>>, cost: Cost }
 type Repair {
   teams: List<List<Int>>,
   costs: List<Cost>,   // by team
+  to_shed: List<Int>,  // by team, the fewest who have to leave it
   team_of: List<Int>,  // by student
+  company: List<Int>,  // by student
   waiting: List<Int>,
   movable: List<Int>,
 
@@ -60,16 +62,25 @@ fn Repair.new(class: Problem, movable: [Int], effort: Int) -> Repair {
     for member in members { team_of[member] = team }
   }
 
-  Repair {
-    costs: teams.map(members => cost.of_team(class.people, members, team_of)),
+  var is_settled = List.filled(class.people.size, true)
+  for student in movable { is_settled[student] = false }
+
+  var repair = Repair {
+    costs: List.filled(teams.size, Cost {}),
+    to_shed: List.filled(teams.size, 0),
     waiting: movable.filter(student => team_of[student] == nowhere),
-    is_settled: List.filled_by(class.people.size, student => not movable.has(student)),
     barred: class.people.map(person => if person.home is some(home) { [home] } else { [] }),
     teams,
     team_of,
+    is_settled,
     movable,
+    company: class.company(),
     effort,
   }
+
+  for team in 0..repair.teams.size { repair.assess(class, team) }
+
+  repair
 }
 
 // Tries each way to finish the teams with `spare` more moves, and leaves them as they were.
@@ -78,28 +89,33 @@ fn Repair.mend(edit self, class: Problem, spare: Int) {
   @effort -= 10 + @teams.size / 4
   if not @may_be_enough(class, spare) { return }
 
-  if @find_team(team => @must_shed(class, team)) is some(team) {
-    @shed(class, team, spare)
-  } else if @find_team(team => 0 < @teams[team].size < class.sizes.smallest) is some(team) {
-    @break_up(class, team, spare)
-    @fill(class, team, spare)
-  } else if @waiting.last() is some(student) {
-    @seat(class, student, spare)
-  } else {
-    @keep_if_best()
+  if @to_shed.find_where(count => count > 0) is some(team) { return @shed(class, team, spare) }
+
+  @effort -= @waiting.size
+  (_, gap) = @hardest_gap(class) else return @keep_if_best()
+  match gap {
+    :short(team) => {
+      @break_up(class, team, spare)
+      @fill(class, team, spare)
+    }
+    :waiting(student) => @seat(class, student, spare)
   }
 }
 
-fn Repair.find_team(self, is_wanted: fn(Int) -> Bool) -> Int? {
-  for team in 0..@teams.size {
-    if is_wanted(team) { return team }
+type Gap = short(team: Int) | waiting(student: Int)
+
+// Returns the gap whose student has the least company, and how much that is. It has the fewest ways
+// to be filled, so a dead end shows before the others' ways have multiplied it.
+fn Repair.hardest_gap(self, class: Problem) -> (Int, Gap)? {
+  var gaps = List<(Int, Gap)>()
+  for team, members in @teams {
+    if members.size >= class.sizes.smallest { continue }
+    for member in members { gaps.push((@company[member], :short(team))) }
   }
 
-  none
-}
+  for student in reverse @waiting { gaps.push((@company[student], :waiting(student))) }
 
-fn Repair.must_shed(self, class: Problem, team: Int) -> Bool {
-  @costs[team].faults > 0 or @teams[team].size > class.sizes.largest
+  gaps.min_by(gap => gap.0)
 }
 
 fn Repair.keep_if_best(edit self) {
@@ -131,6 +147,8 @@ fn Repair.shed(edit self, class: Problem, team: Int, spare: Int) {
   }
 
   for member in unsettled { @is_settled[member] = false }
+
+  @assess(class, team)
 }
 
 fn Repair.break_up(edit self, class: Problem, team: Int, spare: Int) {
@@ -152,33 +170,52 @@ fn Repair.fill(edit self, class: Problem, team: Int, spare: Int) {
     )
   }
 
+  @effort -= candidates.size
+  candidates.retain(student => @may_join(class, student, team, spare - @cost_to_take(student)))
+  needed = class.sizes.smallest - @teams[team].size
+  if needed > candidates.size or needed > spare + candidates.count(it => @team_of[it] == nowhere) {
+    return
+  }
+
+  // The first to come has to leave enough after them.
+  candidates.truncate(candidates.size - needed + 1)
   for student in candidates {
-    @try_on(class, student, team, spare - Int(@team_of[student] != nowhere))
+    @try_on(class, student, team, spare - @cost_to_take(student))
     @barred[student].push(team)
   }
 
   for student in candidates { _ = @barred[student].pop() }
 }
 
-// A team that has been emptied is no different from a new one.
+fn Repair.cost_to_take(self, student: Int) -> Int { Int(@team_of[student] != nowhere) }
+
+// With moves to spare, a new team is tried first, since joining another can set off any chain of
+// them. Otherwise it's tried last, since larger teams grant more picks.
 fn Repair.seat(edit self, class: Problem, student: Int, spare: Int) {
+  if spare > 0 { @begin_team(class, student, spare) }
   for team in 0..@teams.size {
     if not @teams[team].is_empty() { @try_on(class, student, team, spare) }
   }
 
+  if spare == 0 { @begin_team(class, student, spare) }
+}
+
+// A team that has been emptied is no different from a new one.
+fn Repair.begin_team(edit self, class: Problem, student: Int, spare: Int) {
   if @waiting.size + spare < class.sizes.smallest { return }
   @teams.push([])
   @costs.push(Cost {})
+  @to_shed.push(0)
   @try_on(class, student, @teams.size - 1, spare)
-  _ = (@teams.pop(), @costs.pop())
+  _ = (@teams.pop(), @costs.pop(), @to_shed.pop())
 }
 
 fn Repair.try_on(edit self, class: Problem, student: Int, team: Int, spare: Int) {
   @effort -= 1
   if not @may_join(class, student, team, spare) or @should_stop() { return }
   from = @team_of[student]
-  @put(class, student, team)
   @is_settled[student] = true
+  @put(class, student, team)
   @mend(class, spare)
   @is_settled[student] = false
   @put(class, student, from)
@@ -191,10 +228,18 @@ fn Repair.put(edit self, class: Problem, student: Int, team: Int) {
   edit new_list = if team == nowhere { @waiting } else { @teams[team] }
   new_list.push(student)
   for changed in [from, team] {
-    if changed == nowhere { continue }
-    @costs[changed] = cost.of_team(class.people, @teams[changed], @team_of)
-    @effort -= @teams[changed].size
+    if changed != nowhere { @assess(class, changed) }
   }
+}
+
+fn Repair.assess(edit self, class: Problem, team: Int) {
+  size = @teams[team].size
+  @costs[team] = cost.of_team(class.people, @teams[team], @team_of)
+  @to_shed[team] = max(size - class.sizes.largest, 0)
+  @effort -= size
+  if @costs[team].faults == 0 { return }
+  @to_shed[team] = max(@to_shed[team], max(@fewest_absent(class, team), 1))
+  @effort -= size
 }
 
 // ## What can't work
@@ -214,6 +259,20 @@ fn Repair.may_join(self, class: Problem, student: Int, team: Int, spare: Int) ->
   staying < class.sizes.largest
 }
 
+// The fewest members who can't make an hour that suits all who are settled. With no such hour, no
+// number of moves is enough.
+fn Repair.fewest_absent(self, class: Problem, team: Int) -> Int {
+  var missed_by = List.filled(@teams[team].size + 1, i128(-1))  // the hours that at most n miss
+  for member in @teams[team] {
+    for n in reverse 0..missed_by.size {
+      missed_by[n] &= class.people[member].free
+      if n > 0 and not @is_settled[member] { missed_by[n] |= missed_by[n - 1] }
+    }
+  }
+
+  missed_by.find_where(hours => hours != 0) else class.people.size + 1
+}
+
 // A move takes one student off a team, and puts one on. So this counts how many have to leave a
 // team, and how many have to come to one, if the smallest are broken up when they can't be filled.
 fn Repair.may_be_enough(self, class: Problem, spare: Int) -> Bool {
@@ -223,7 +282,7 @@ fn Repair.may_be_enough(self, class: Problem, spare: Int) -> Bool {
   for team, members in @teams {
     if members.is_empty() { continue }
     count += 1
-    shed += max(members.size - sizes.largest, Int(@costs[team].faults > 0))
+    shed += @to_shed[team]
     leaving += max(members.size - sizes.largest, 0)
     if members.size < sizes.smallest {
       short[members.size] += 1
