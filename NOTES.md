@@ -76,7 +76,7 @@ Rules 1 to 4 hold at each publishing, for the class as it then is, and until a r
 - A *newcomer* is a student who isn't on the teams that are up. They're told that they have no team yet, and classmates see their name.
 - A leaver disappears from the teams at once, and so does a team that has nobody left. They have their place again if they come back before the next publishing, though they have to answer again.
 - A student is *moved* if their team's number differs from their published one. Placing a newcomer isn't a move. A rerun keeps every rule and pin, and moves as few students as it can. Only then do picks and hours decide.
-- After one student joins or leaves, a rerun finds the fewest moves whenever two would do, and is no slower than a build outside a revision. Beyond that, the search is limited. A tie is settled at random, so another rerun may move someone else.
+- After one student joins or leaves, a rerun finds the fewest moves whenever two would do, and is no slower than a build outside a revision. It also finds the fewest for a newcomer with a rare hour and a pair to part, in teams of three or four. When a few unrelated changes can each be settled by a few moves, the other teams stay as they are. Beyond that, the search is limited. A tie is settled at random, so another rerun may move someone else.
 - A team keeps its number if anyone stays on it or is pinned to it. An emptied team goes, and leaves a gap in the numbers, on every screen and in the CSV. Nobody can be pinned to a gap. New teams are numbered on from the highest team that's up, even if its members have all just left. So a gap below that is never filled, but a higher number that went in an earlier revision is used again.
 - A team *changes* if its members differ from those last published, also by a leaver, or because it's new or has gone. With a draft that's ready to publish, the instructor sees who moves from which team to which, where each newcomer goes, and which teams change, or that none does.
 - Publishing replaces the teams in one step, and locks the class. Until the next revision or reopening, students on a changed team see a notice, and the instructor keeps the list of changes, in the past tense, with a button to copy those students' addresses.

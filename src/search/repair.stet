@@ -13,7 +13,7 @@ const certain_moves = 2
 
 // `movable` has the students who aren't pinned, in the order to try them in.
 pub fn fewest_moves(class: Problem, movable: [Int], effort: Int) -> Repaired {
-  var repair = Repair(class, movable, effort)
+  var repair = Repair(class, movable, class.company(), effort)
   newcomers = repair.waiting.size
   for moves in 0..=movable.size - newcomers {
     repair.must_finish = newcomers <= 1 and moves <= certain_moves
@@ -30,6 +30,35 @@ pub fn fewest_moves(class: Problem, movable: [Int], effort: Int) -> Repaired {
   Repaired { teams: none, fewest_moves: 0, is_complete: true }
 }
 
+// Looks for any way to mend the teams with so many moves, among those who are pinned or `movable`.
+// Failing that, it settles for placing the hardest students, and leaves gaps that have over twice
+// their `company`. So the result may have short teams, and students who are on none.
+pub fn first_found(
+  class: Problem,
+  movable: [Int],
+  company: [Int],
+  moves: Int,
+  edit effort: Int,
+) -> List<List<Int>>? {
+  var repair = Repair(class, movable, company, effort)
+  var troubled = copy repair.waiting
+  for team, members in repair.teams {
+    if repair.to_shed[team] > 0 or members.size < class.sizes.smallest { troubled += members }
+  }
+
+  // The hardest part is quick to rule out, so it's tried first.
+  repair.most_company = 2 * (troubled.map(student => company[student]).min() else 0)
+  repair.mend(class, moves)
+  hardest_part = repair.best.take()
+  if hardest_part is not none {
+    repair.most_company = class.people.size
+    repair.mend(class, moves)
+  }
+
+  effort = repair.effort
+  repair.best?.teams else hardest_part?.teams
+}
+
 // The team of a student who is waiting for one.
 const nowhere = -1
 
@@ -41,6 +70,7 @@ type Repair {
   to_shed: List<Int>,  // by team, the fewest who have to leave it
   team_of: List<Int>,  // by student
   company: List<Int>,  // by student
+  student_count: Int,
   waiting: List<Int>,
   movable: List<Int>,
 
@@ -49,13 +79,17 @@ type Repair {
 
   // The teams that each student isn't to be tried on. Going back home would only undo a move.
   barred: List<List<Int>>,
+
+  // With this, the first teams that are found will do, and they may leave gaps that have more
+  // company than it.
+  most_company: Int? = none,
   best: Mended? = none,
   effort: Int,
   must_finish: Bool = false,
   was_cut_short: Bool = false,
 }
 
-fn Repair.new(class: Problem, movable: [Int], effort: Int) -> Repair {
+fn Repair.new(class: Problem, movable: [Int], company: [Int], effort: Int) -> Repair {
   teams = class.home_teams(movable)
   var team_of = List.filled(class.people.size, nowhere)
   for team, members in teams {
@@ -68,13 +102,14 @@ fn Repair.new(class: Problem, movable: [Int], effort: Int) -> Repair {
   var repair = Repair {
     costs: List.filled(teams.size, Cost {}),
     to_shed: List.filled(teams.size, 0),
+    student_count: movable.size + class.pinned.sum(group => group.size),
     waiting: movable.filter(student => team_of[student] == nowhere),
     barred: class.people.map(person => if person.home is some(home) { [home] } else { [] }),
     teams,
     team_of,
     is_settled,
     movable,
-    company: class.company(),
+    company,
     effort,
   }
 
@@ -92,7 +127,8 @@ fn Repair.mend(edit self, class: Problem, spare: Int) {
   if @to_shed.find_where(count => count > 0) is some(team) { return @shed(class, team, spare) }
 
   @effort -= @waiting.size
-  (_, gap) = @hardest_gap(class) else return @keep_if_best()
+  (company, gap) = @hardest_gap(class) else return @keep_if_best()
+  if @most_company is some(most) and company > most { return @keep_if_best() }
   match gap {
     :short(team) => {
       @break_up(class, team, spare)
@@ -128,6 +164,7 @@ fn Repair.keep_if_best(edit self) {
 }
 
 fn Repair.should_stop(edit self) -> Bool {
+  if @best is not none and @most_company is not none { return true }
   if @best is some(best) and best.cost == (Cost { moves: best.cost.moves }) { return true }
   if @effort <= 0 and not (@must_finish and @best is none) { @was_cut_short = true }
   @was_cut_short
@@ -276,7 +313,7 @@ fn Repair.fewest_absent(self, class: Problem, team: Int) -> Int {
 // A move takes one student off a team, and puts one on. So this counts how many have to leave a
 // team, and how many have to come to one, if the smallest are broken up when they can't be filled.
 fn Repair.may_be_enough(self, class: Problem, spare: Int) -> Bool {
-  (sizes, students) = (class.sizes, class.people.size)
+  (sizes, students) = (class.sizes, @student_count)
   var count = 0, shed = 0, leaving = 0, coming = -@waiting.size
   var short = List.filled(sizes.smallest, 0)  // how many teams there are of each size
   for team, members in @teams {

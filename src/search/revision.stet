@@ -1,8 +1,10 @@
 // Looks for teams that move as few students as it can, and only then for good ones. It tries every
-// way to make a few moves. If there are too many of those, it goes on by swaps, as a build does.
+// way to make a few moves. If there are too many of those, it mends one trouble at a time, and goes
+// on by swaps, as a build does.
 import random { Rng }
 import ./arrangement { Arrangement }
 import ./cost { Cost }
+import ./piecemeal
 import ./problem { Problem }
 import ./repair { Repaired }
 import ./search
@@ -15,7 +17,7 @@ pub fn find_teams(class: Problem, published: [List<Int>], seed: Int) -> List<Lis
   var movable = class.unpinned()
   rng.shuffle(edit movable)
 
-  // There are seven parts at most, so this takes no longer than a build's four attempts.
+  // An attempt of a build is two parts, so all of this takes about as long as a build at most.
   part = search.effort_for(class) / 2
   repaired = repair.fewest_moves(revised, movable, part)
   teams = if repaired.is_complete {
@@ -54,6 +56,8 @@ fn best_by_swaps(
   goal = Cost { moves: repaired.fewest_moves }
   starts = if repaired.teams is some(teams) {
     [Arrangement(class, teams)]
+  } else if piecemeal.mend(class, movable, effort) is some(teams) {
+    [Arrangement(class, teams)] + starts_to_try(class, movable)
   } else {
     starts_to_try(class, movable)
   }

@@ -22,7 +22,7 @@ fn by_swaps_alone(class: Problem, edit rng: Rng) -> List<List<Int>>? {
 }
 
 // One student is new, and two of the others may be pinned, to each other's teams.
-fn drawn_revision(edit rng: Rng) -> Problem {
+pub fn drawn_revision(edit rng: Rng) -> Problem {
   smallest = 2 + rng.below(2)
   var class = random_class(
     9 + rng.below(4),
