@@ -120,10 +120,12 @@ fn Arrangement.best_of(edit self, class: Problem, swaps: [Swap]) -> Swap? {
   var best: Swap? = none, best_change = Cost {}
   for swap in swaps {
     @exchange(swap)
-    after = @cost_now(class, swap.from).plus(@cost_now(class, swap.to))
+    var change = @cost_now(class, swap.to).minus(@costs[swap.from]).minus(@costs[swap.to])
+
+    // The other team can only add to that, so a swap that's already no better needs no more work.
+    if change < best_change { change = change.plus(@cost_now(class, swap.from)) }
     @exchange(Swap { ..swap, from: swap.to, to: swap.from })
 
-    change = after.minus(@costs[swap.from]).minus(@costs[swap.to])
     if change < best_change { (best, best_change) = (swap, change) }
   }
 
