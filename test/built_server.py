@@ -47,6 +47,16 @@ def signed_in(name):
     return client
 
 
+def enroll(name, class_code):
+    student = Client()
+    account = {"name": name, "email": f"{name}@example.com", "password": PASSWORD}
+    student.call("account/join", **account, code=None)
+    mailed = wait_for_log(rf"{name}@example\.com.*?\b(\w{{4}}-\w{{4}}-\w{{4}})\s")[1]
+    student.call("account/join", **account, code=mailed)
+    student.call("enrollment/join", code=class_code, name=name)
+    return student
+
+
 def play(scene):
     settings = {"ADMIN_EMAIL": "admin@example.com", "ADMIN_PASSWORD": PASSWORD, "SMTP": "log"}
     with open("server.log", "w") as log:

@@ -3,19 +3,9 @@
 import random
 import time
 
-from built_server import PASSWORD, Client, play, signed_in, wait_for_log
+from built_server import enroll, play, signed_in
 
 STUDENTS = 300
-
-
-def enroll(name, class_code):
-    student = Client()
-    account = {"name": name, "email": f"{name}@example.com", "password": PASSWORD}
-    student.call("account/join", **account, code=None)
-    mailed = wait_for_log(rf"{name}@example\.com.*?\b(\w{{4}}-\w{{4}}-\w{{4}})\s")[1]
-    student.call("account/join", **account, code=mailed)
-    student.call("enrollment/join", code=class_code, name=name)
-    return student
 
 
 def answer(student, class_id, rng):
