@@ -38,7 +38,7 @@ Rules 1 to 4 hold at each publishing, for the class as it then is, and until a r
 - The week runs from Monday to Sunday, 8 am to 10 pm, in whole hours of the class's local time.
 - A student ticks at least one hour, and names up to five classmates to join (their *picks*) and five to avoid. Nobody can be on both lists. The avoid list starts folded, and the rest of the screen doesn't show what's on it, so someone who is avoided is still offered as a pick, and only saving refuses that.
 - A typed name is never taken for a classmate until it's chosen from the suggestions. Anything but blanks in either list's field is an unsaved change, and saving then saves nothing. Its message is the same for both lists, and doesn't unfold the avoid list.
-- What's typed in either list is never quoted in a notice, whatever takes the form away, though lost typing is on other screens. If keys that were pressed during a slow save can't be entered, the student is only told that some typing wasn't saved.
+- What's typed in either list is never quoted in a notice, whatever takes the form away. Other screens do quote typing that's lost. If keys that were pressed during a slow save can't be entered, the student is only told that some typing wasn't saved.
 - No two students in a class go by the same name, so that nobody avoids the wrong person. Capitals, kinds of space and invisible characters don't make a name different, and one with a control character or a direction mark is refused. The lists' suggestions ignore the same things, both in what's typed and in a classmate's name, and accents too.
 - Saving answers as they were doesn't put a draft out of date. The instructor isn't told whose answers changed.
 - A student who leaves stays on other people's lists, so leaving and coming back doesn't get round an avoid. While they're away, a pick of them counts for nothing.

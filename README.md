@@ -70,13 +70,16 @@ The search itself isn't proved. The first two hold because its answer is checked
 - Published teams that another release saved, or that come from its backup, are checked as the server starts, and it won't start if they break a rule. The proofs of what people are sent rest on that. Such a release's drafts are only checked when they're published.
 
 ## What's only tested
-- **That a build finds good teams.** On 600 small classes, from saved answers to a draft, it does as well for the least satisfied and for shared hours as trying every split does, and is refused only if no split is allowed. In a larger class, even one of 60, it may miss better teams, or find none when some exist (REVIEWS.md has examples). A full class of 300 takes up to about five seconds, and in test/large_class.py, whose picks and hours are random, about one student in twenty gets none of their picks.
-- **That a revision moves as few students as it can, and numbers its teams by the rules.** On 1,000 small revisions it does as well for moves, and then for picks and hours, as trying every split and numbering does. With one newcomer at most, it tries every way to make two moves, however large the class is. Beyond that it stops after less effort than a build makes, and may miss fewer moves, or better picks. Among 300, a rerun after one dropout takes from a few milliseconds to about a second, and one that finds nothing takes about as long as a build.
+- **That a build finds good teams.** On 600 small classes, from saved answers to a draft, it does as well for the least satisfied and for shared hours as trying every split does, and is refused only if no split is allowed. Classes of up to 300 get teams on the first build, whatever their picks, if they come in groups that are each free on their own day, or if one student has only a rare hour that a few others share. In a larger class, even one of 60, it may miss better teams, such as by splitting a group of friends who could have stayed together (REVIEWS.md has an example). It may also find none when some exist, if hours are scarce and hardly any split works, or if many avoids or pins get in the way. A full class of 300 takes up to about five seconds, and in test/large_class.py, whose picks and hours are random, about one student in twenty gets none of their picks.
+- **That a revision moves as few students as it can, and numbers its teams by the rules.** On 1,000 small revisions it does as well for moves, and then for picks and hours, as trying every split and numbering does. With one newcomer at most, it tries every way to make two moves, however large the class is. It finds the fewest for a newcomer with a rare hour and a pair to part, wherever they fall among 60 in fours or 297 in threes. In 40 large classes with two to five unrelated changes, it moves no more students than settling each alone would. Among 300, a rerun after one dropout takes from a few milliseconds to about a second, and one that finds nothing takes about as long as a build.
+  - Beyond that it stops after about as much effort as a build makes, and may miss better picks, or fewer moves. It may miss a move that could serve two changes, and make several more than it needs where hours are scarce or one change takes many moves.
+  - If there are very many changes, or hardly any teams near the published ones work, it may build the class afresh, which moves most students. The instructor isn't told that it did, but sees every move before publishing.
 - **That pinned students are helped too.**
 - **That the teams' numbers say nothing of the lists.** The proof about builds is for teams that come in the same order.
 - **That a whole build is the same whichever of a pair asked.** The proof stops at the search's input.
-- **That a folded avoid list doesn't show on its author's screen.**
-- **That no two students in a class have the same name,** whatever blank or invisible characters they add.
+- **That a folded avoid list doesn't show on its author's screen,** and that nothing typed in either list is quoted when the form goes.
+- **That "Saved" is only shown when every name in a student's lists is saved,** and that a typed name stops a save until it's chosen or cleared.
+- **That no two students in a class have the same name,** whatever blank or invisible characters they add, and that those don't keep a classmate from being found.
 - **That no other route shows a student a draft, or another team's addresses,** and who may read the rest of a class or an account.
 - **That the other valid requests are accepted,** and save what was asked for, such as picks and pins.
 - **That a class from the release that saved totals keeps its answers, pins and teams,** and sends no totals (test/upgrade.py), and that one which was published before revisions existed can be revised (test/revise_upgraded.py).
@@ -86,8 +89,8 @@ The search itself isn't proved. The first two hold because its answer is checked
 
 ## Finding your way
 - src/class_row.stet and src/state.stet have the saved data, src/rules.stet and src/soundness.stet have its rules, and src/access.stet says who may do what.
-- src/search/ finds teams, and src/matching.stet gives it a class's answers. For a revision, src/search/revision.stet leads the search, src/numbering.stet numbers its teams, and src/changes.stet compares them with the published ones.
-- site/src/ is the page, and share/ is what both sides use.
+- src/search/ finds teams, and src/matching.stet gives it a class's answers. If swaps find none, src/search/by_hours.stet makes some to start from. For a revision, src/search/revision.stet leads the search, src/numbering.stet numbers its teams, and src/changes.stet compares them with the published ones.
+- site/src/ is the page, and share/ is what both sides use. Stet quotes lost typing in a notice, and site/src/private_typing.stet withholds that for a student's lists.
 
 The page uses Stet's look, data table, sortable board, MultiSelect, tabs, menus, dialogs, toasts, tooltips, avatars and icons. The week's grid isn't a data table, since its cells are toggles to paint by dragging and not records to sort.
 

@@ -22,7 +22,9 @@ pub view WithholdQuotes(children: view(), ...div) {
   // Stet shows a notice in its usual way if nothing is drawn for it here.
   <Notices status class="sr-only">
     view show(notice) {
-      if @private_address is not none and not notice.quote.is_empty() { <Withheld notice={notice}/> }
+      if @private_address is not none and not notice.quote.is_empty() {
+        <Withheld notice={notice}/>
+      }
     }
   </Notices>
 }
