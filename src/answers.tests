@@ -3,6 +3,7 @@ import server/scenarios { wait }
 import ./enrollment
 import ./main { play }
 import ./sample { Sample, midday, morning, rival_robotics, robotics }
+import ./screens { name_classmate, open_class }
 
 with scenarios
 
@@ -63,15 +64,10 @@ test "hours and lists are saved together or not at all, even if the server crash
 
 // ## Through the page
 
-pub fn name_classmate(tab: BrowserTab, field: Str, name: Str) {
-  tab.type(field, name)
-  tab.click(css("[role=option]", text: name))
-}
-
 test "a student's answers are saved despite a lost reply, and shown again" with test_tabs {
   play(() => {
     class = robotics(["ann", "bo", "cy"])
-    tab = class.student("ann").open_tab("/classes/{class.id}")
+    tab = open_class(class, "ann")
     tab.click("Save answers")
     expect tab.is_visible("Tick at least one hour when you're free.")
     tab.click("Tue 10 am")
@@ -101,7 +97,7 @@ test "the names that are offered to join don't show who is on a folded avoid lis
   play(() => {
     class = robotics(["ann", "bo", "cy"])
     class.answer("ann", [1], avoid: ["cy"])
-    tab = class.student("ann").open_tab("/classes/{class.id}")
+    tab = open_class(class, "ann")
     tab.click("Classmates to join")
     expect tab.texts(css("[role=option]")) == ["bo", "cy"]
 
@@ -116,7 +112,7 @@ test "the names that are offered to join don't show who is on a folded avoid lis
 // What a neighbor sees as Ann fills in her form, and leaves her avoid list folded.
 fn seen_from_next_seat(class: Sample, avoid: [Str]) -> List<Text> {
   class.answer("ann", [1], avoid: avoid)
-  tab = class.student("ann").open_tab("/classes/{class.id}")
+  tab = open_class(class, "ann")
   var seen: List<Text> = [tab.screen()]
   tab.click("Classmates to join")
   seen.push(tab.screen())
@@ -147,7 +143,7 @@ test "a pick of someone who avoids its author stays, and counts once the avoid i
     class = rival_robotics()
     class.build()
     expect class.teams().sorted() == ["ann cy", "bo di"]
-    tab = class.student("ann").open_tab("/classes/{class.id}")
+    tab = open_class(class, "ann")
     expect tab.texts(css(".chip")) == ["bo ×", "cy ×"]
     while_avoided = tab.screen()
 
@@ -164,7 +160,7 @@ test "a pick of someone who avoids its author stays, and counts once the avoid i
 test "hours are ticked by the day, by dragging and by the keys" with test_tabs {
   play(() => {
     class = robotics(["ann"])
-    tab = class.student("ann").open_tab("/classes/{class.id}")
+    tab = open_class(class, "ann")
     tab.click("All of Sun")
     expect tab.is_visible("14 free hours")
     tab.drag("Sun 8 am", "Sun 8 pm")
@@ -181,7 +177,7 @@ test "hours are ticked by the day, by dragging and by the keys" with test_tabs {
 test "a sixth pick is refused" with test_tabs {
   play(() => {
     class = robotics(["ann", "bo", "cy", "di", "ed", "flo", "gus"])
-    tab = class.student("ann").open_tab("/classes/{class.id}")
+    tab = open_class(class, "ann")
     for pupil in class.pupils[1..] { name_classmate(tab, "Classmates to join", pupil.name) }
 
     expect tab.is_visible("You can name up to 5. Take someone off first.")

@@ -6,18 +6,9 @@ import ./account { joined }
 import ./enrollment
 import ./main { play }
 import ./sample { Sample, answered_robotics, midday, morning, rival_robotics, robotics }
+import ./screens { open_teams, press_publish, says_found_none, shown_teams }
 
 with scenarios
-
-pub fn open_teams(class: Sample) -> BrowserTab { class.ida.open_tab("/teach/{class.id}?tab=teams") }
-
-// Each team's names and times, as in "ann bo: Mon 9 am–11 am".
-pub fn shown_teams(tab: BrowserTab) -> List<Text> {
-  tab.texts(css(".team h3")).map(heading => {
-    card: Text = "[data-team='{heading.replace("Team ", "")}']"
-    "{tab.texts(css("{card} strong")).join(" ")}: {tab.texts(css("{card} .span")).join(", ")}"
-  })
-}
 
 test "the instructor builds a draft, and sees its teams, times and totals" with test_tabs {
   play(() => {
@@ -77,7 +68,7 @@ test "the page says what it's waiting for, and then that it found no teams" with
     class.answer("bo", [1])
     expect becomes_true(15s, () => tab.is_enabled("Build a draft"))
     tab.click("Build a draft")
-    expect becomes_true(5s, () => tab.has_text(css("main"), "No teams were found"))
+    expect becomes_true(5s, () => says_found_none(tab))
   })
 }
 
@@ -144,13 +135,6 @@ test "an open draft goes out of date when someone joins" with test_tabs {
 
 // ## Publishing from a tab that has been open
 
-// Returns whether that published the teams.
-pub fn press_publish(class: Sample, tab: BrowserTab) -> Bool {
-  tab.click("Publish teams")
-  tab.click("Publish")
-  class.lineup().status is :published
-}
-
 // Bo changes his answers while the tab is open, and the instructor then reruns there.
 fn rerun_after_answers(class: Sample, is_reply_late: Bool) -> BrowserTab {
   class.build()
@@ -203,8 +187,6 @@ test "Publish waits for a rerun that's under way" with test_tabs {
 }
 
 // ## "No teams were found"
-
-fn says_found_none(tab: BrowserTab) -> Bool { tab.has_text(css("main"), "No teams were found") }
 
 test "the warning stays until everyone is unpinned, and the draft is then ready" with test_tabs {
   set_time_limit(3m)

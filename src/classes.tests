@@ -4,6 +4,7 @@ import ./account { joined }
 import ./main { play }
 import ./people { invited }
 import ./sample { answered_robotics, robotics }
+import ./screens { card_badges, open_class, open_roster }
 
 with scenarios
 
@@ -50,7 +51,7 @@ test "new size limits put a draft out of date, and a new title doesn't" with tes
   play(() => {
     class = answered_robotics()
     class.build()
-    tab = class.ida.open_tab("/teach/{class.id}")
+    tab = open_roster(class)
     tab.click("Settings")
     tab.type("Title", "Robots")
     tab.click("Save settings")
@@ -74,7 +75,7 @@ test "a published class's settings are locked, but its instructor can delete it"
     expect ann.send(Server.classes.delete(Seen.of(taught))) fails e and e.kind is :not_found
 
     (tab, anns_tab) =
-      (class.ida.open_tab("/teach/{class.id}?tab=settings"), ann.open_tab("/classes/{class.id}"))
+      (class.ida.open_tab("/teach/{class.id}?tab=settings"), open_class(class, "ann"))
     expect not tab.is_visible("Save settings")
     tab.click("Delete class")
     tab.click("Delete")
@@ -86,21 +87,18 @@ test "a published class's settings are locked, but its instructor can delete it"
   })
 }
 
-fn badge(person: TestClient) -> Text {
-  person.open_tab("/").texts(css(".class-card .badge")).join("")
-}
-
 test "a class's card says how far it has got" with test_tabs {
   play(() => {
     class = robotics(["ann", "bo"])
     (ida, ann, bo) = (class.ida, class.student("ann"), class.student("bo"))
     class.answer("ann", [1])
-    expect badge(ida) == "1 of 2 answered"
-    expect badge(ann) == "Waiting for teams" and badge(bo) == "Your answers are needed"
+    expect card_badges(ida) == ["1 of 2 answered"]
+    expect card_badges(ann) == ["Waiting for teams"]
+      and card_badges(bo) == ["Your answers are needed"]
     class.answer("bo", [1])
     class.build()
-    expect badge(ida) == "Draft in progress" and badge(ann) == "Waiting for teams"
+    expect card_badges(ida) == ["Draft in progress"] and card_badges(ann) == ["Waiting for teams"]
     class.publish()
-    expect badge(ida) == "Published" and badge(ann) == "Your team is ready"
+    expect card_badges(ida) == ["Published"] and card_badges(ann) == ["Your team is ready"]
   })
 }

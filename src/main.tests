@@ -1,4 +1,5 @@
-// Scenes run the real main on a simulated network, disk and clock. sample.tests sets up a class.
+// Scenes run the real main on a simulated network, disk and clock. sample.tests sets up a class,
+// and screens.tests drives its page.
 import server/scenarios
 import ./account { joined }   // so that stet eval has it
 import ./sample { robotics }  // and this

@@ -2,7 +2,6 @@
 import test_tabs { BrowserTab, css }
 import server/scenarios { becomes_true, kill, start, wait }
 import ./account { joined }
-import ./board { open_teams, press_publish, shown_teams }
 import ./drafts { sent_after_rerun }
 import ./enrollment
 import ./main { play }
@@ -10,13 +9,13 @@ import ./publishing { as_published }
 import ./sample {
   Sample, friday, monday, published_robotics, revised_robotics, thursday, tuesday, wednesday,
 }
+import ./screens {
+  card_badges, listed_changes, notified, open_class, open_teams, press_publish, rerun,
+  says_found_none, shown_teams,
+}
 import ./teams
 
 with scenarios
-
-pub fn open_class(class: Sample, name: Str) -> BrowserTab {
-  class.student(name).open_tab("/classes/{class.id}")
-}
 
 const may_guess = "Avoiding a present teammate will split the two of you, so people may guess."
 
@@ -59,8 +58,7 @@ test "the instructor can see the teams that are up, and change the roster and th
     expect office.is_visible("Save settings")
     office.visit("/")
     expect office.texts(css(".class-card .badge")) == ["Being revised"]
-    expect class.student("bo").open_tab("/").texts(css(".class-card .badge"))
-      == ["Teams are being revised"]
+    expect card_badges(class.student("bo")) == ["Teams are being revised"]
   })
 }
 
@@ -81,29 +79,7 @@ test "a newcomer sees the teams with no addresses, and classmates see who has jo
 
 // ## What changes
 
-// The lines about the changes, and then each row of moves, as in "cy, Team 2, Team 3".
-pub fn listed_changes(office: BrowserTab) -> List<Text> {
-  rows = office.texts(css(".changes tbody td")).chunks(3).map(cells => cells.join(", "))
-  office.texts(css(".changes > p")) + rows
-}
-
 const no_changes: List<Text> = ["No team changes.", "Nobody moves."]
-
-// Those whose screen says that their team changed.
-pub fn notified(class: Sample) -> List<Text> {
-  class.roster_names().filter(name => {
-    tab = open_class(class, name)
-    is_told = tab.is_visible("Your team changed when the teams were revised.")
-    tab.close()
-    is_told
-  })
-}
-
-pub fn rerun(office: BrowserTab) {
-  wait(15s)
-  office.click("Rerun")
-  wait(15s)
-}
 
 test "a dropout's teammate moves, and leaves a gap that the next revision doesn't fill"
     with test_tabs {
@@ -274,8 +250,7 @@ test "a pin is a move like any other, and one that can't work leaves the teams u
     class.answer("cy", [monday, wednesday], avoid: ["ann"])
     office.click("Pin cy")
     rerun(office)
-    expect office.has_text(css("main"), "No teams were found")
-      and office.is_disabled("Publish teams")
+    expect says_found_none(office) and office.is_disabled("Publish teams")
     expect class.publish() fails e and e.message.contains("Rerun it first")
     for pupil in class.pupils { expect class.teams_up(pupil.name) == as_published }
   })

@@ -3,13 +3,14 @@ import server/scenarios { becomes_true }
 import ./account { joined }
 import ./main { play }
 import ./sample { robotics }
+import ./screens { open_roster }
 
 with scenarios
 
 test "the roster is in order of name, and follows those who join and are removed" with test_tabs {
   play(() => {
     var class = robotics(["cy", "ann"])
-    tab = class.ida.open_tab("/teach/{class.id}")
+    tab = open_roster(class)
     class.enroll("bo", joined("bo"))
     expect becomes_true(15s, () => tab.texts(css("td strong")) == ["ann", "bo", "cy"])
 
@@ -23,7 +24,7 @@ test "the roster is in order of name, and follows those who join and are removed
 test "the link that's copied has the latest code" with test_tabs {
   play(() => {
     class = robotics([])
-    tab = class.ida.open_tab("/teach/{class.id}")
+    tab = open_roster(class)
     expect tab.is_visible(class.code)
     tab.click("Replace code")
     tab.click("Replace")
@@ -41,7 +42,7 @@ test "the instructor sees who has answered, and when the class is free" with tes
     class = robotics(["ann", "bo", "cy"])
     class.answer("ann", [1, 16, 97])
     class.answer("cy", [16])
-    tab = class.ida.open_tab("/teach/{class.id}")
+    tab = open_roster(class)
     expect tab.is_visible("2 of 3 answered")
     expect tab.texts(css("td:nth-child(2)")) == ["3 hours", "No answer yet", "1 hour"]
     expect tab.is_visible(role(:img, "Tue 10 am: 2 free"))

@@ -1,10 +1,9 @@
 import test_tabs { BrowserTab, css }
 import server/scenarios { becomes_true, kill, start, wait }
-import ./answers { name_classmate }
-import ./board { open_teams, shown_teams }
 import ./main { play }
 import ./publishing
 import ./sample { Sample, answered_robotics, midday, rival_robotics }
+import ./screens { name_classmate, open_class, open_teams, shown_teams, too_late }
 
 with scenarios
 
@@ -33,7 +32,7 @@ test "students see no draft, and once it's published only their own team's addre
 test "a student's form gives way to their team, until the class is reopened" with test_tabs {
   play(() => {
     class = drafted_robotics()
-    tab = class.student("ann").open_tab("/classes/{class.id}")
+    tab = open_class(class, "ann")
     class.publish()
     expect becomes_true(15s, () => tab.is_visible("You're on Team 2"))
     expect tab.texts(css(".my-team small")) == ["ann@example.com", "bo@example.com"]
@@ -71,8 +70,6 @@ test "the instructor downloads a row for each student" with test_tabs {
 
 // ## Changes that weren't saved in time
 
-const too_late = "The teams were published before you saved, so your unsaved changes weren't used."
-
 // Waits for the published teams, and returns the notices that are shown with them.
 fn notices_with_teams(tab: BrowserTab) -> List<Text> {
   expect becomes_true(1m, () => tab.is_visible("All teams"))
@@ -85,8 +82,8 @@ test "a student whose changes weren't saved when the teams were published is tol
   play(() => {
     class = rival_robotics()
     class.build()
-    di = class.student("di").open_tab("/classes/{class.id}")
-    cy = class.student("cy").open_tab("/classes/{class.id}")
+    di = open_class(class, "di")
+    cy = open_class(class, "cy")
     di.click("Tue 9 am")
     di.click("Open my private list")
     name_classmate(di, "Classmates to avoid", "bo")
@@ -152,7 +149,7 @@ test "a student gets the same notice whatever change was lost, and none if nothi
   doing = each(Doing.all)
   play(() => {
     class = rival_robotics()
-    tab = class.student("di").open_tab("/classes/{class.id}")
+    tab = open_class(class, "di")
     doing.act(class, tab)
     class.build()
     class.publish()

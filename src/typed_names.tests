@@ -6,11 +6,11 @@ import unicode
 import server/scenarios { becomes_true, wait }
 import ../share/sizes { Sizes }
 import ./account { joined, sign_in_by_form }
-import ./answers { Answers, name_classmate }
+import ./answers { Answers }
 import ./classes
 import ./main { play }
-import ./revising { open_class }
 import ./sample { Sample, monday, robotics, tuesday }
+import ./screens { name_classmate, open_class, too_late }
 
 with scenarios
 
@@ -160,8 +160,6 @@ test "the bar says Saved if the form shows just what's saved, and only then" wit
 }
 
 // ## When the form goes
-
-const too_late = "The teams were published before you saved, so your unsaved changes weren't used."
 
 test "a name that was typed in a folded list isn't shown with the teams" with test_tabs {
   set_time_limit(2m)

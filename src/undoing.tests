@@ -2,38 +2,21 @@
 import test_tabs { BrowserTab, css }
 import server/scenarios { becomes_true, kill, start, wait }
 import ./account { signed_in }
-import ./board { open_teams, press_publish }
 import ./main { play }
 import ./people { invited }
-import ./revising { listed_changes, notified, open_class, rerun }
 import ./sample { Sample, answered_robotics, mismatched_robotics }
+import ./screens {
+  listed_changes, notified, numbered_teams, open_class, open_teams, pinned_names, press_publish,
+  rerun, says_found_none, undo,
+}
 
 with scenarios
 
 const starting: List<Text> = ["1: ann cy", "2: bo di"]
 const no_rerun = "There's no rerun to undo."
 
-// Each team's number and names, as in "1: ann cy".
-fn numbered_teams(tab: BrowserTab) -> List<Text> {
-  tab.texts(css(".team h3")).map(heading => {
-    number = heading.replace("Team ", "")
-    "{number}: {tab.texts(css("[data-team='{number}'] strong")).join(" ")}"
-  })
-}
-
-fn pinned(office: BrowserTab) -> List<Text> {
-  office.texts(css(".team strong"))
-    .filter(name => office.attribute("Pin {name}", "aria-pressed") == "true")
-}
-
 fn puts_ann_with_bo(office: BrowserTab) -> Bool {
   numbered_teams(office).map(team => Text(team[3..])).sorted() == ["ann bo", "cy di"]
-}
-
-fn undo(office: BrowserTab) {
-  wait(15s)
-  office.click("Undo rerun")
-  wait(15s)
 }
 
 test "an undo brings back the draft unseen, and Publish then works the first time" with test_tabs {
@@ -45,7 +28,7 @@ test "an undo brings back the draft unseen, and Publish then works the first tim
     rerun(office)
     expect puts_ann_with_bo(office) and ann.screen() == before
     undo(office)
-    expect numbered_teams(office) == starting and pinned(office).is_empty()
+    expect numbered_teams(office) == starting and pinned_names(office).is_empty()
     expect not office.is_visible("Undo rerun") and ann.screen() == before
     for pupil in class.pupils { expect class.teams_up(pupil.name).is_empty() }
 
@@ -65,9 +48,9 @@ test "an undo brings back the pins from before the rerun, and drops later ones" 
     expect numbered_teams(office) == ["1: ann bo", "2: cy di"]
     for button in ["Pin ann", "Pin di"] { office.click(button) }
 
-    expect pinned(office) == ["di"]
+    expect pinned_names(office) == ["di"]
     undo(office)
-    expect numbered_teams(office) == starting and pinned(office) == ["ann"]
+    expect numbered_teams(office) == starting and pinned_names(office) == ["ann"]
   })
 }
 
@@ -121,12 +104,12 @@ test "an undo outlasts a rerun that finds no teams, and a restart" with test_tab
     expect puts_ann_with_bo(office)
     class.pin(["ann", "di"], 0)
     rerun(office)
-    expect office.has_text(css("main"), "No teams were found")
+    expect says_found_none(office)
     kill()
     start([])
     undo(office)
-    expect numbered_teams(office) == starting and pinned(office).is_empty()
-    expect not office.has_text(css("main"), "No teams were found")
+    expect numbered_teams(office) == starting and pinned_names(office).is_empty()
+    expect not says_found_none(office)
   })
 }
 
@@ -230,7 +213,7 @@ test "a pin that's still being saved is dropped by an undo too" with test_tabs {
     office.set_network(:ok)
     office.click("Undo rerun")
     wait(30s)
-    expect numbered_teams(office) == starting and pinned(office).is_empty()
+    expect numbered_teams(office) == starting and pinned_names(office).is_empty()
   })
 }
 
