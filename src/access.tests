@@ -9,7 +9,6 @@ import ./drafts
 import ./main { play }
 import ./people { invited }
 import ./pins
-import ./publishing
 import ./sample { Sample, monday, morning, revised_robotics, rival_robotics, robotics, tuesday }
 
 // This fails if a user can see or change what's another's, or use what's only for staff. It finds
@@ -109,7 +108,7 @@ test "pinning a pair together, and unpinning them, doesn't show that one avoids 
     class.pin(["bo"], 1)
     expect class.teams() == ["ann cy", "bo di"]
     expect class.publish() fails e and e.message.starts_with("You've moved someone")
-    class.ida.send(Server.pins.remove(class.id, [class.id_of("bo"), class.id_of("cy")]))
+    class.unpin(["bo", "cy"])
     expect class.teams() == ["ann bo", "cy di"]
     class.publish()
   })
@@ -274,7 +273,7 @@ fn set_up_users(name: Str) -> Customer {
   class.answer("friend-{name}", [1])
   class.build()
   class.publish()
-  teacher.send(Server.publishing.reopen(class.id))
+  class.reopen()
   class.publish()
   class.revise()
   Customer {

@@ -1,6 +1,5 @@
 import test_tabs { BrowserTab, css }
 import server/scenarios { wait }
-import ./enrollment
 import ./main { play }
 import ./sample { Sample, midday, morning, rival_robotics, robotics }
 import ./screens { name_classmate, open_class }
@@ -20,7 +19,7 @@ test "answers are saved in order and without repeats" {
 test "answers that make no sense are refused, with the reason" {
   play(() => {
     class = robotics(["ann", "bo", "cy"])
-    class.student("cy").send(Server.enrollment.leave(class.id))
+    class.leave("cy")
     expect class.answer("ann", []) fails e and e.message.starts_with("Tick at least one hour")
     expect class.answer("ann", [1], avoid: ["ann"]) fails e and e.message.contains("yourself")
     expect class.answer("ann", [1], picks: ["cy"]) fails e and e.message.contains("no longer in")
@@ -34,9 +33,9 @@ test "leaving deletes a student's answers, but doesn't take them off an avoid li
     class = robotics(["ann", "bo"])
     class.answer("ann", [1], avoid: ["bo"])
     class.answer("bo", [1], picks: ["ann"])
-    class.student("bo").send(Server.enrollment.leave(class.id))
+    class.leave("bo")
     class.answer("ann", [1, 2], avoid: ["bo"])
-    _ = class.student("bo").send(Server.enrollment.join(class.code, "bo"))
+    class.rejoin("bo")
     expect class.answers_of("ann").avoid == [class.id_of("bo")]
     expect class.answers_of("bo") == Answers { hours: [], picks: [], avoid: [] }
   })

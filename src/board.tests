@@ -3,7 +3,6 @@ import test_tabs { BrowserTab, css }
 import server/scenarios { becomes_true, consistently, wait }
 import ../share/sizes { Sizes }
 import ./account { joined }
-import ./enrollment
 import ./main { play }
 import ./sample { Sample, answered_robotics, midday, morning, rival_robotics, robotics }
 import ./screens { open_teams, press_publish, says_found_none, shown_teams }
@@ -114,9 +113,9 @@ test "once everyone is unpinned, a student who was away doesn't come back pinned
     class = answered_robotics()
     class.build()
     class.pin(["ann", "bo"], 0)
-    class.student("bo").send(Server.enrollment.leave(class.id))
+    class.leave("bo")
     open_teams(class).click("Unpin everyone")
-    _ = class.student("bo").send(Server.enrollment.join(class.code, "bo"))
+    class.rejoin("bo")
     expect class.lineup().teams.sum(team => team.seats.count(it => it.is_pinned)) == 0
   })
 }
@@ -245,7 +244,7 @@ test "the warning goes if the pins change in any way, even before it comes, and 
         class.pin(["ann"], 0)
       }
       :move_elsewhere => class.pin(["bo"], 1)
-      :pinned_student_leaves => class.student("bo").send(Server.enrollment.leave(class.id))
+      :pinned_student_leaves => class.leave("bo")
       :same_pin_elsewhere => class.pin(["bo"], 0)
       :new_answers => class.answer("di", [3])
     }

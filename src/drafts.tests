@@ -4,7 +4,6 @@ import ../share/sizes { Sizes }
 import ./account { joined }
 import ./board
 import ./classes
-import ./enrollment
 import ./main { play }
 import ./roster
 import ./sample {
@@ -157,7 +156,7 @@ test "those who have left are out of the draft, and a newcomer is unplaced" {
   play(() => {
     var class = answered_robotics()
     class.build()
-    class.student("bo").send(Server.enrollment.leave(class.id))
+    class.leave("bo")
     class.enroll("ed", joined("ed"))
     expect class.teams().sorted() == ["ann", "cy di"] and class.lineup().unplaced == ["ed"]
     class.answer("ed", [1])
@@ -250,7 +249,7 @@ test "an undo doesn't bring back a leaver or drop a newcomer, but does bring bac
     class.build()
     class.undo()
     expect class.teams() == ["ann cy", "bo"] and class.lineup().unplaced == ["ed"]
-    _ = class.student("di").send(Server.enrollment.join(class.code, "di"))
+    class.rejoin("di")
     expect class.lineup().teams[1].seats.map(it => it.is_pinned) == [false, true]
   })
 }

@@ -50,10 +50,9 @@ test "a student can't join under a name that's drawn just like a classmate's" {
 test "a removed student can't come back once the code is replaced" {
   play(() => {
     class = robotics(["ann", "bo"])
-    class.ida.send(Server.roster.remove(class.id, class.id_of("ann")))
+    class.remove("ann")
     class.ida.send(Server.roster.replace_code(class.id))
-    expect class.student("ann").send(Server.enrollment.join(class.code, "ann")) fails e
-      and e.message.starts_with("No class has that code.")
+    expect class.rejoin("ann") fails e and e.message.starts_with("No class has that code.")
     expect class.roster_names() == ["bo"]
   })
 }

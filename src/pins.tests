@@ -1,5 +1,4 @@
 import server/scenarios
-import ./enrollment
 import ./main { play }
 import ./sample { answered_robotics }
 
@@ -23,7 +22,7 @@ test "a pin moves a student at once, and unpinning puts them back" {
     before = class.teams()
     class.pin(["ann"], before.find("cy di") else never)
     expect class.teams().sorted() == ["ann cy di", "bo"]
-    class.ida.send(Server.pins.remove(class.id, [class.id_of("ann")]))
+    class.unpin(["ann"])
     expect class.teams() == before
   })
 }
@@ -61,7 +60,7 @@ test "a pinned team is renumbered if there are now too few teams for its number"
     class.build()
     class.pin(["cy"], 0)
     class.pin(["ann"], 1)
-    for name in ["cy", "di"] { class.student(name).send(Server.enrollment.leave(class.id)) }
+    for name in ["cy", "di"] { class.leave(name) }
 
     expect class.pin(["di"], 0) fails e and e.message.contains("no longer in this class")
     class.build()

@@ -27,8 +27,8 @@ test "a draft can't be published after any change to the answers or the roster" 
         class.answer("bo", [1, 2, 16])
       }
       :joining => class.enroll("ed", joined("ed"))
-      :leaving => class.student("bo").send(Server.enrollment.leave(class.id))
-      :removal => class.ida.send(Server.roster.remove(class.id, class.id_of("bo")))
+      :leaving => class.leave("bo")
+      :removal => class.remove("bo")
     }
 
     // Editing the draft doesn't make it any fresher.
@@ -88,7 +88,7 @@ test "a published class can't change until it's reopened" {
     var class = answered_robotics()
     class.build()
     class.publish()
-    (ida, bo, ed) = (class.ida, class.student("bo"), joined("ed"))
+    (ida, ed) = (class.ida, joined("ed"))
     for call in [
       Server.drafts.build(class.id),
       Server.drafts.undo_rerun(class.id),
@@ -101,10 +101,10 @@ test "a published class can't change until it's reopened" {
     }
 
     expect class.answer("bo", [50]) fails e and e.message.contains("published")
-    expect bo.send(Server.enrollment.leave(class.id)) fails e and e.message.contains("published")
+    expect class.leave("bo") fails e and e.message.contains("published")
     expect class.enroll("ed", ed) fails e and e.message.contains("published")
 
-    ida.send(Server.publishing.reopen(class.id))
+    class.reopen()
     expect class.lineup().status is :ready
     class.answer("bo", [50])
   })
@@ -175,12 +175,10 @@ test "leavers go from the teams at once, with their team if it's empty, until th
     class.remove("di")
     expect class.teams_up("cy")[1] == "2: cy, Mon Wed"
     expect class.teams_up("di") fails e and e.kind is :not_found
-    class.student("cy").send(Server.enrollment.leave(class.id))
+    class.leave("cy")
     expect class.teams_up("ann") == ["1: ann bo, Mon Tue", "3: ed flo, Mon Thu"]
     class.build()
-    for name in ["cy", "di"] {
-      _ = class.student(name).send(Server.enrollment.join(class.code, name))
-    }
+    for name in ["cy", "di"] { class.rejoin(name) }
 
     expect class.teams_up("di") == as_published
   })

@@ -3,7 +3,6 @@ import test_tabs { BrowserTab, css }
 import server/scenarios { becomes_true, kill, start, wait }
 import ./account { joined }
 import ./drafts { sent_after_rerun }
-import ./enrollment
 import ./main { play }
 import ./publishing { as_published }
 import ./sample {
@@ -123,8 +122,7 @@ test "a dropout's teammate moves, and leaves a gap that the next revision doesn'
     gus = joined("gus")
     expect class.enroll("gus", gus) fails e and e.message.contains("published")
     expect class.answer("cy", [friday]) fails e and e.message.contains("published")
-    expect class.student("cy").send(Server.enrollment.leave(class.id)) fails e
-      and e.message.contains("published")
+    expect class.leave("cy") fails e and e.message.contains("published")
 
     office.click("Revise teams")
     expect notified(class).is_empty() and listed_changes(office) == no_changes
@@ -268,7 +266,7 @@ test "a student who leaves and comes back changes nothing, and Publish works at 
 
     expect class.teams_up("di") fails e and e.kind is :not_found
     wait(15s)
-    _ = class.student("di").send(Server.enrollment.join(class.code, "di"))
+    class.rejoin("di")
     di.visit("/classes/{class.id}")
     expect di.is_visible("You're on Team 2")
     for tab in [di, open_class(class, "ann")] { expect tab.count(css(".revision .alert")) == 0 }

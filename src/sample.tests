@@ -74,7 +74,7 @@ pub fn published_robotics() -> Sample {
 
   class.set_sizes(Sizes { smallest: 2, largest: 3 })
   class.build()
-  class.ida.send(Server.pins.remove(class.id, class.pupils.map(it => it.id)))
+  class.unpin(names)
   class.publish()
   class
 }
@@ -110,6 +110,13 @@ pub fn Sample.enroll(edit self, name: Str, client: TestClient) {
   row = @ida.send(Server.roster.get(@id)).students.first_where(it => it.name == name)
     else panic("not listed")
   @pupils.push(Pupil { name, id: row.id, client })
+}
+
+pub fn Sample.leave(self, name: Str) { @student(name).send(Server.enrollment.leave(@id)) }
+
+// A student who has left, or was removed, comes back with the class's first code.
+pub fn Sample.rejoin(self, name: Str) {
+  _ = @student(name).send(Server.enrollment.join(@code, name))
 }
 
 fn Sample.pupil(self, name: Str) -> Pupil {

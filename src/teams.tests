@@ -1,7 +1,6 @@
 import test_tabs { BrowserTab, css }
 import server/scenarios { becomes_true, kill, start, wait }
 import ./main { play }
-import ./publishing
 import ./sample { Sample, answered_robotics, midday, rival_robotics }
 import ./screens { name_classmate, open_class, open_teams, shown_teams, too_late }
 
@@ -158,7 +157,7 @@ test "a student gets the same notice whatever change was lost, and none if nothi
     expect notices_with_teams(tab) == if doing.is_lost { [too_late] } else { [] }
 
     // After reopening, the form starts from the saved answers, so there's nothing more to lose.
-    class.ida.send(Server.publishing.reopen(class.id))
+    class.reopen()
     expect becomes_true(15s, () => tab.is_visible("Saved"))
     class.publish()
     expect notices_with_teams(tab).is_empty()
