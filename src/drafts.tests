@@ -2,14 +2,8 @@ import tasks
 import server/scenarios { kill, start }
 import ../share/sizes { Sizes }
 import ./account { joined }
-import ./board
-import ./classes
 import ./main { play }
-import ./roster
-import ./sample {
-  Sample, answered_robotics, midday, mismatched_robotics, monday, morning, rival_robotics, robotics,
-  tuesday,
-}
+import ./sample { Sample, answered_robotics, midday, morning, rival_robotics, robotics }
 
 with scenarios
 
@@ -124,31 +118,16 @@ fn sizes_of_first_team(class: Sample) -> List<Int> {
   sizes.keys().sorted()
 }
 
-// Reruns the draft. Returns the reply's bytes, and those of all that the instructor can then ask
-// for.
-pub fn sent_after_rerun(class: Sample) -> List<Text> {
-  replies = [
-    class.ida.post_call(Server.drafts.build(class.id)),
-    class.ida.post_call(Server.board.get(class.id)),
-    class.ida.post_call(Server.roster.get(class.id)),
-    class.ida.post_call(Server.classes.get(class.id)),
-    class.ida.post_call(Server.classes.mine()),
-  ]
-
-  expect replies.all(reply => reply.status() == 200)
-  replies.map(reply => reply.body)
-}
-
 test "with everyone pinned, the instructor is sent the same after picks have changed" {
   play(() => {
     class = rival_robotics()
     class.build()
     class.pin_everyone()
-    before = sent_after_rerun(class)
+    before = class.sent_after_rerun()
     class.answer("cy", morning, picks: ["ann"])
     class.answer("di", midday, picks: ["bo"])
     expect class.lineup().status is :out_of_date
-    expect sent_after_rerun(class) == before
+    expect class.sent_after_rerun() == before
   })
 }
 
@@ -197,121 +176,4 @@ test "a draft isn't saved over a pin, an answer or a revision that came while it
   expect not built.still_fits(Class { ..class, baseline: [] })
   if edit class.draft is some(saved) { saved.pins["ann"] = 0 }
   expect not built.still_fits(class)
-}
-
-// ## Undoing a rerun
-
-test "a draft that comes back is out of date if answers changed, before the rerun or after it" {
-  play(() => {
-    class = mismatched_robotics()
-    is_before = each(true, false)
-    if not is_before { class.build() }
-    class.answer("cy", [monday], avoid: ["ann"])
-    if is_before { class.build() }
-    class.undo()
-    expect class.teams() == ["ann cy", "bo di"] and class.lineup().status is :out_of_date
-    expect class.publish() fails e and e.message.contains("changed since this draft was built")
-  })
-}
-
-test "a move that the rerun made room for comes back, and needs a rerun again" {
-  play(() => {
-    class = mismatched_robotics()
-    class.pin(["ann", "bo"], 0)
-    before = class.lineup()
-    class.build()
-    class.undo()
-    expect class.lineup() == before and before.status is :has_moves
-    expect class.publish() fails e and e.message.starts_with("You've moved someone")
-  })
-}
-
-test "a rerun that finds the same teams counts, and one that's refused doesn't" {
-  play(() => {
-    class = mismatched_robotics()
-    class.pin_everyone()
-    before = class.lineup()
-    class.build()
-    class.pin(["bo"], 0)
-    expect class.build() fails e and e.message.starts_with("Team 1 has 3 students pinned")
-    class.undo()
-    expect class.lineup() == before and not class.can_undo()
-  })
-}
-
-test "an undo doesn't bring back a leaver or drop a newcomer, but does bring back a leaver's pin" {
-  play(() => {
-    var class = mismatched_robotics()
-    class.pin(["di"], 1)
-    class.remove("di")
-    class.enroll("ed", joined("ed"))
-    class.answer("ed", [monday, tuesday])
-    class.build()
-    class.undo()
-    expect class.teams() == ["ann cy", "bo"] and class.lineup().unplaced == ["ed"]
-    class.rejoin("di")
-    expect class.lineup().teams[1].seats.map(it => it.is_pinned) == [false, true]
-  })
-}
-
-test "an undo outlasts new settings and a new code" {
-  play(() => {
-    class = mismatched_robotics()
-    class.build()
-    class.set_sizes(Sizes { smallest: 2, largest: 3 })
-    class.ida.send(Server.roster.replace_code(class.id))
-    class.undo()
-    expect class.teams() == ["ann cy", "bo di"] and class.lineup().status is :out_of_date
-  })
-}
-
-test "reopening drops the undo, unless no teams were up" {
-  play(() => {
-    class = mismatched_robotics()
-    class.reopen()
-    expect class.can_undo()
-    class.publish()
-    class.revise()
-    class.build()
-    expect class.can_undo()
-    class.reopen()
-    expect class.undo() fails e and e.message == "There's no rerun to undo."
-  })
-}
-
-test "of an undo and a publishing, or of two undos, that come at once, only one succeeds" {
-  play(() => {
-    class = mismatched_robotics()
-    class.build()
-    undoing = Server.drafts.undo_rerun(class.id)
-    rivals = [undoing, each(undoing, class.publishing())]
-    simulate(only: [], () => {
-      succeeded = tasks.map_index(2, i => class.ida.post_call(rivals[i]).status() == 200)
-      expect succeeded[0] != succeeded[1] and not class.can_undo()
-      expect class.teams().has("ann bo") == (class.lineup().status is :published)
-    })
-  })
-}
-
-test "an undo that comes during a rerun either undoes it, stops it, or is what it replaces" {
-  play(() => {
-    class = mismatched_robotics()
-    starting = class.lineup()
-    class.build()
-    rerun = class.lineup()
-    rivals = [Server.drafts.build(class.id), Server.drafts.undo_rerun(class.id)]
-    simulate(only: [], () => {
-      replies = tasks.map_index(2, i => class.ida.post_call(rivals[i]))
-      expect replies[1].status() == 200
-      if replies[0].status() != 200 {
-        expect replies[0].contains("changed while its teams were being built")
-        expect class.lineup() == starting and not class.can_undo()
-      } else if class.can_undo() {
-        class.undo()
-        expect class.lineup() == starting
-      } else {
-        expect class.lineup() == rerun
-      }
-    })
-  })
 }

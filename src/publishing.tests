@@ -1,14 +1,12 @@
 import tasks
 import server/scenarios { kill, start }
-import ../share/sizes { Sizes }
 import ./account { joined, signed_in }
 import ./drafts
-import ./enrollment
 import ./main { play }
 import ./people { invited }
 import ./pins
 import ./roster
-import ./sample { Sample, answered_robotics, friday, published_robotics, revised_robotics }
+import ./sample { Sample, answered_robotics }
 
 with scenarios
 
@@ -131,85 +129,5 @@ test "nobody but its instructor can run a class, not even an admin" {
         expect intruder.send(call) fails e and e.kind is :not_found
       }
     }
-  })
-}
-
-// ## Revising
-
-pub const as_published: List<Text> = [
-  "1: ann bo, Mon Tue", "2: cy di, Mon Wed", "3: ed flo, Mon Thu",
-]
-
-test "only published teams can be revised, and asking again changes nothing" {
-  play(() => {
-    class = revised_robotics()
-    class.answer("ann", [friday])
-    class.revise()
-    expect class.teams_up("ann") == as_published
-    class.reopen()
-    expect class.teams_up("ann").is_empty()
-    expect class.revise() fails e and e.message.contains("no published teams")
-  })
-}
-
-test "the teams stay up as they were, whatever is answered, set, pinned or drafted" {
-  play(() => {
-    var class = published_robotics()
-    expect class.teams_up("ann") == as_published
-    class.revise()
-    class.enroll("gus", joined("gus"))
-    for pupil in class.pupils { class.answer(pupil.name, [friday]) }
-
-    class.set_sizes(Sizes { smallest: 7, largest: 7 })
-    class.pin(["ann"], 1)
-    class.build()
-    kill()
-    start([])
-    for pupil in class.pupils { expect class.teams_up(pupil.name) == as_published }
-  })
-}
-
-test "leavers go from the teams at once, with their team if it's empty, until they come back" {
-  play(() => {
-    class = revised_robotics()
-    class.remove("di")
-    expect class.teams_up("cy")[1] == "2: cy, Mon Wed"
-    expect class.teams_up("di") fails e and e.kind is :not_found
-    class.leave("cy")
-    expect class.teams_up("ann") == ["1: ann bo, Mon Tue", "3: ed flo, Mon Thu"]
-    class.build()
-    for name in ["cy", "di"] { class.rejoin(name) }
-
-    expect class.teams_up("di") == as_published
-  })
-}
-
-test "publishing before anything has changed just ends a revision" {
-  play(() => {
-    class = revised_robotics()
-    class.publish()
-    expect class.teams_up("ann") == as_published
-    expect class.answer("ann", [friday]) fails e and e.message.contains("published")
-  })
-}
-
-test "if a student leaves just as a revision is published, only one succeeds" {
-  play(() => {
-    class = revised_robotics()
-    (publishing, leaving) = (class.publishing(), Server.enrollment.leave(class.id))
-    simulate(only: [], () => {
-      succeeded = tasks.map_index(2, i => {
-        reply = if i == 0 {
-          class.ida.post_call(publishing)
-        } else {
-          class.student("di").post_call(leaving)
-        }
-
-        reply.status() == 200
-      })
-
-      expect succeeded[0] != succeeded[1]
-      expect (class.teams_up("cy") == as_published) == succeeded[0]
-    })
   })
 }

@@ -1,20 +1,98 @@
-// Revising published teams, through the page.
+// Revising published teams.
+import tasks
 import test_tabs { BrowserTab, css }
 import server/scenarios { becomes_true, kill, start, wait }
+import ../share/sizes { Sizes }
 import ./account { joined }
-import ./drafts { sent_after_rerun }
 import ./main { play }
-import ./publishing { as_published }
 import ./sample {
-  Sample, friday, monday, published_robotics, revised_robotics, thursday, tuesday, wednesday,
+  Sample, as_published, friday, monday, published_robotics, revised_robotics, thursday, tuesday,
+  wednesday,
 }
 import ./screens {
   card_badges, listed_changes, notified, open_class, open_teams, press_publish, rerun,
   says_found_none, shown_teams,
 }
 import ./teams
+import ./enrollment
 
 with scenarios
+
+test "only published teams can be revised, and asking again changes nothing" {
+  play(() => {
+    class = revised_robotics()
+    class.answer("ann", [friday])
+    class.revise()
+    expect class.teams_up("ann") == as_published
+    class.reopen()
+    expect class.teams_up("ann").is_empty()
+    expect class.revise() fails e and e.message.contains("no published teams")
+  })
+}
+
+test "the teams stay up as they were, whatever is answered, set, pinned or drafted" {
+  play(() => {
+    var class = published_robotics()
+    expect class.teams_up("ann") == as_published
+    class.revise()
+    class.enroll("gus", joined("gus"))
+    for pupil in class.pupils { class.answer(pupil.name, [friday]) }
+
+    class.set_sizes(Sizes { smallest: 7, largest: 7 })
+    class.pin(["ann"], 1)
+    class.build()
+    kill()
+    start([])
+    for pupil in class.pupils { expect class.teams_up(pupil.name) == as_published }
+  })
+}
+
+test "leavers go from the teams at once, with their team if it's empty, until they come back" {
+  play(() => {
+    class = revised_robotics()
+    class.remove("di")
+    expect class.teams_up("cy")[1] == "2: cy, Mon Wed"
+    expect class.teams_up("di") fails e and e.kind is :not_found
+    class.leave("cy")
+    expect class.teams_up("ann") == ["1: ann bo, Mon Tue", "3: ed flo, Mon Thu"]
+    class.build()
+    for name in ["cy", "di"] { class.rejoin(name) }
+
+    expect class.teams_up("di") == as_published
+  })
+}
+
+test "publishing before anything has changed just ends a revision" {
+  play(() => {
+    class = revised_robotics()
+    class.publish()
+    expect class.teams_up("ann") == as_published
+    expect class.answer("ann", [friday]) fails e and e.message.contains("published")
+  })
+}
+
+test "if a student leaves just as a revision is published, only one succeeds" {
+  play(() => {
+    class = revised_robotics()
+    (publishing, leaving) = (class.publishing(), Server.enrollment.leave(class.id))
+    simulate(only: [], () => {
+      succeeded = tasks.map_index(2, i => {
+        reply = if i == 0 {
+          class.ida.post_call(publishing)
+        } else {
+          class.student("di").post_call(leaving)
+        }
+
+        reply.status() == 200
+      })
+
+      expect succeeded[0] != succeeded[1]
+      expect (class.teams_up("cy") == as_published) == succeeded[0]
+    })
+  })
+}
+
+// ## Through the page
 
 const may_guess = "Avoiding a present teammate will split the two of you, so people may guess."
 
@@ -219,7 +297,7 @@ test "a pair is split with two moves, and nothing shows which of them asked" wit
     bo = open_class(class, "bo")
     before = bo.screen()
     class.answer("ann", [monday, tuesday], picks: ["cy"], avoid: ["bo"])
-    sent = sent_after_rerun(class)
+    sent = class.sent_after_rerun()
     wait(30s)
     expect bo.screen() == before and class.teams_up("ann") == as_published
     expect listed_changes(open_teams(class))[1..]
@@ -227,7 +305,7 @@ test "a pair is split with two moves, and nothing shows which of them asked" wit
 
     class.answer("ann", [monday, tuesday], picks: ["cy"])
     class.answer("bo", [monday, tuesday], picks: ["ed"], avoid: ["ann"])
-    expect sent_after_rerun(class) == sent
+    expect class.sent_after_rerun() == sent
   })
 }
 

@@ -79,6 +79,11 @@ pub fn published_robotics() -> Sample {
   class
 }
 
+// What `Sample.teams_up` gives for that class.
+pub const as_published: List<Text> = [
+  "1: ann bo, Mon Tue", "2: cy di, Mon Wed", "3: ed flo, Mon Thu",
+]
+
 pub fn revised_robotics() -> Sample {
   class = published_robotics()
   class.revise()
@@ -202,4 +207,19 @@ pub fn Sample.teams_up(self, name: Str) -> List<Text> {
     days = team.hours.map(hour => week.day_names[week.day_of(hour)])
     "{team.place + 1}: {team.members.map(it => it.name).join(" ")}, {days.join(" ")}"
   })
+}
+
+// Reruns the draft. Returns the reply's bytes, and those of all that the instructor can then ask
+// for.
+pub fn Sample.sent_after_rerun(self) -> List<Text> {
+  replies = [
+    @ida.post_call(Server.drafts.build(@id)),
+    @ida.post_call(Server.board.get(@id)),
+    @ida.post_call(Server.roster.get(@id)),
+    @ida.post_call(Server.classes.get(@id)),
+    @ida.post_call(Server.classes.mine()),
+  ]
+
+  expect replies.all(reply => reply.status() == 200)
+  replies.map(reply => reply.body)
 }
