@@ -5,7 +5,7 @@ import server/private_rows { Private }
 import ../share/sizes { Sizes }
 import ../share/week { Hour }
 import ./drafts
-import ./search/search { every_split }
+import ./search/slow_model { every_split }
 import ./state { Student }
 
 // Students are numbered from 0. A list may also have the next number, for someone who has left.

@@ -1,9 +1,6 @@
 import ../../share/sizes { Sizes }
-import ./problem { Person, keep_apart }
-
-fn everyone_free(count: Int, sizes: Sizes) -> Problem {
-  Problem { people: List.filled(count, Person([1, 2, 3])), sizes }
-}
+import ./problem { Person }
+import ./sample_classes { everyone_free, keep_apart }
 
 fn improved(class: Problem, teams: List<List<Int>>) -> List<List<Int>> {
   var draft = Arrangement(class, teams), effort = 10_000

@@ -1,7 +1,8 @@
 // search.tests has the classes that must get teams. These are about avoids and pins.
 import ../../share/sizes { Sizes }
-import ./problem { Person, keep_apart }
-import ./search { keeps_rules, morning_of, random_class, with_rare_hour }
+import ./problem { Person }
+import ./sample_classes { keep_apart, morning_of, random_class, with_rare_hour }
+import ./slow_model { keeps_rules }
 
 fn teams_for(class: Problem, seed: Int) -> List<List<Int>>? {
   var rng = random.new(seed)

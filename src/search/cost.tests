@@ -1,5 +1,6 @@
 import ../../share/sizes { Sizes }
-import ./problem { Problem, keep_apart }
+import ./problem { Problem }
+import ./sample_classes { keep_apart }
 
 test "a team's cost counts avoided pairs, missing picks and scarce hours" {
   people: List<Person> = [Person([0, 97]), Person([5, 97]), Person([97]), Person([5])]

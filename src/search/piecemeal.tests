@@ -1,10 +1,9 @@
 // revision.tests has the moves that a whole rerun makes.
 import random
 import ../../share/sizes { Sizes }
-import ./problem { Person, keep_apart }
-import ./repair { at_home, count_moves }
-import ./revision { drawn_revision }
-import ./search { keeps_rules }
+import ./problem { Person }
+import ./sample_classes { at_home, drawn_revision, keep_apart }
+import ./slow_model { count_moves, keeps_rules }
 
 test "whatever it mends keeps the rules and the pins" (seed: u32) {
   set_time_limit(2m)

@@ -1,25 +1,9 @@
 // Here the repair has no effort to spend, so it finds only what it's certain to.
 import random { Rng }
 import ../../share/sizes { Sizes }
-import ./problem { Person, keep_apart }
-import ./search { every_split, keeps_rules }
-
-// Students are at home in order, in teams of these sizes. They're all free at hour 0.
-pub fn at_home(team_sizes: [Int], sizes: Sizes) -> Problem {
-  var class = Problem { people: [], sizes }
-  for home, size in team_sizes { class.people.grow_by(size, Person { ..Person([0]), home }) }
-
-  class
-}
-
-pub fn count_moves(class: Problem, teams: [List<Int>]) -> Int {
-  var moves = 0
-  for team, members in teams {
-    moves += members.count(member => class.people[member].home is some(home) and home != team)
-  }
-
-  moves
-}
+import ./problem { Person }
+import ./sample_classes { at_home, keep_apart }
+import ./slow_model { count_moves, every_split, keeps_rules }
 
 // Returns the number of moves, having checked the teams.
 fn moves_found(class: Problem) -> Int? {

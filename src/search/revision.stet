@@ -33,7 +33,7 @@ pub fn find_teams(class: Problem, published: [List<Int>], seed: Int) -> List<Lis
 
 // A pinned student gets no home, since their move isn't the search's choice. The order is drawn so
 // that a tie doesn't always go against the same team.
-fn with_homes(take class: Problem, published: [List<Int>], edit rng: Rng) -> Problem {
+pub fn with_homes(take class: Problem, published: [List<Int>], edit rng: Rng) -> Problem {
   var others = published[class.pinned.size..].filter(team => not team.is_empty())
   rng.shuffle(edit others)
   movable = class.unpinned()

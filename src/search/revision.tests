@@ -3,13 +3,11 @@
 import graph
 import ../../share/sizes { Sizes }
 import ../../share/week { Hour }
-import ./problem { Person, keep_apart }
-import ./repair { count_moves }
-import ./search { keeps_rules, morning_of, random_class, saturday_only }
-
-fn in_teams_of(size: Int, students: Int) -> List<List<Int>> {
-  List.filled_by(students, student => student).chunks(size).map(team => team.map(it => it))
+import ./problem { Person }
+import ./sample_classes {
+  drawn_revision, in_teams_of, keep_apart, morning_of, random_class, saturday_only,
 }
+import ./slow_model { count_moves, keeps_rules }
 
 // Those who are no longer with most of their published team.
 fn count_parted(published: [List<Int>], teams: [List<Int>]) -> Int {
@@ -19,19 +17,6 @@ fn count_parted(published: [List<Int>], teams: [List<Int>]) -> Int {
 fn by_swaps_alone(class: Problem, edit rng: Rng) -> List<List<Int>>? {
   unknown = Repaired { teams: none, fewest_moves: 0, is_complete: false }
   best_by_swaps(class, unknown, class.unpinned(), search.effort_for(class) / 2, edit rng)
-}
-
-// One student is new, and two of the others may be pinned, to each other's teams.
-pub fn drawn_revision(edit rng: Rng) -> Problem {
-  smallest = 2 + rng.below(2)
-  var class = random_class(
-    9 + rng.below(4),
-    Sizes { smallest, largest: smallest + rng.below(3) },
-    8,
-    edit rng,
-  )
-  if rng.chance(0.3) { class.pinned = [[4], [0]] }
-  with_homes(class, in_teams_of(2 + rng.below(3), class.people.size - 1), edit rng)
 }
 
 test "whatever the swaps find keeps the rules and the pins" (seed: u32) {

@@ -1,77 +1,10 @@
 // The search is compared with a slow model, which tries every way to split a small class.
 import ../../share/sizes { Sizes }
-import ../../share/week
-import ./problem { Person, keep_apart }
-
-pub fn random_class(size: Int, sizes: Sizes, hours_in_use: Int, edit rng: Rng) -> Problem {
-  var class = Problem { people: [], sizes }
-  for _ in 0..size {
-    class.people.push(Person(week.hours_where(hour => hour < hours_in_use and rng.chance(0.6))))
-  }
-
-  for student in 0..size {
-    others = List.filled_by(size - 1, i => (student + 1 + i) % size)
-    class.people[student].picks = rng.sample(others, rng.below(4))
-    if rng.chance(0.4) {
-      keep_apart(edit class, student, others[rng.below(others.size)])
-    }
-  }
-
-  class
+import ./problem { Person }
+import ./sample_classes {
+  class_from_teams, keep_apart, morning_of, random_class, small_class, with_rare_hour,
 }
-
-fn small_class(seed: Int) -> Problem {
-  var rng = random.new(seed)
-  smallest = 2 + rng.below(2)
-  sizes = Sizes { smallest, largest: smallest + rng.below(3) }
-  size = 4 + rng.below(5)
-  var class = random_class(size, sizes, 5, edit rng)
-  if rng.chance(0.3) { class.pinned = [[2], [0, 3]] }
-  class
-}
-
-pub fn every_split(size: Int) -> List<List<List<Int>>> {
-  if size == 0 { return [[]] }
-  var splits = List<List<List<Int>>>()
-  for smaller in every_split(size - 1) {
-    for team in 0..=smaller.size {
-      var split = copy smaller
-      if team == smaller.size { split.push([]) }
-      split[team].push(size - 1)
-      splits.push(split)
-    }
-  }
-
-  splits
-}
-
-pub fn keeps_rules(class: Problem, teams: [List<Int>]) -> Bool {
-  teams.all(team => is_good_team(class, team))
-    and teams.flat_map(team => copy team).sorted() == List.filled_by(class.people.size, i => i)
-    and class.pinned.all(group => teams.any(team => group.all(student => team.has(student))))
-}
-
-fn is_good_team(class: Problem, team: [Int]) -> Bool {
-  class.sizes.smallest <= team.size <= class.sizes.largest
-    and team.all(a => team.all(b => not class.people[a].apart.has(b)))
-    and class.pinned.count(group => team.has(group[0])) <= 1
-    and not week
-      .hours_where(hour => team.all(a => (class.people[a].free >> hour) % 2 == 1))
-      .is_empty()
-}
-
-// How many picks each student has, from the least satisfied up. Having them all counts as 9.
-fn happiness(class: Problem, teams: [List<Int>]) -> List<Int> {
-  var levels = List<Int>()
-  for team in teams {
-    for student in team {
-      picks = class.people[student].picks
-      levels.push(if picks.all(it => team.has(it)) { 9 } else { picks.count(it => team.has(it)) })
-    }
-  }
-
-  levels.sorted()
-}
+import ./slow_model { every_split, happiness, keeps_rules }
 
 // The search promises no more than to look hard, so these classes are the same in every run.
 test "in 200 small classes, it finds the best teams for the least satisfied, if there are any" {
@@ -151,19 +84,6 @@ test "reruns come to try every number of teams that the size limits allow" {
 
 // ## Plain teams
 
-// From 9 am to noon. Monday is 0.
-pub fn morning_of(day: Int) -> Person { Person([1, 2, 3].map(row => week.hour_at(day, row))) }
-
-pub fn saturday_only() -> Person { Person([week.hour_at(5, 1)]) }
-
-// Student 0 is only free on Saturday, and the next few can make that as well as Monday.
-pub fn with_rare_hour(students: Int, sharers: Int, sizes: Sizes) -> Problem {
-  var people: List<Person> = [saturday_only()] + List.filled(students - 1, morning_of(0))
-  for student in 1..=sharers { people[student].free |= saturday_only().free }
-
-  Problem { people, sizes }
-}
-
 test "five groups of twelve, each free on its own day, make five teams" {
   set_time_limit(5m)
   (goes_round, seed) = (each(false, true), each(0..20))
@@ -188,35 +108,6 @@ test "among 300, a student with a rare hour is put with some of the ten who shar
   set_time_limit(5m)
   class = with_rare_hour(300, 10, Sizes { smallest: 5, largest: 6 })
   expect find_teams(class, each(0..10)) is some(teams) and keeps_rules(class, teams)
-}
-
-// Up to 300 students are made into teams, each free on one day. The first team may instead be held
-// together by one student's only hour. Then the class is shuffled, and its teams are forgotten.
-fn class_from_teams(edit rng: Rng) -> Problem {
-  smallest = 2 + rng.below(11)
-  sizes = Sizes { smallest, largest: min(smallest + rng.below(4), 12) }
-  team_sizes = List.filled_by(1 + rng.below(300 / sizes.largest), _ => {
-    rng.choice([smallest, sizes.largest, rng.between(smallest, sizes.largest)]) else never
-  })
-
-  days = [1, 1 + rng.below(5)][rng.below(2)]
-  var people = List<Person>()
-  for size in team_sizes { people.grow_by(size, morning_of(rng.below(days))) }
-
-  if days == 1 {
-    people[0] = saturday_only()
-    sharers = min(team_sizes[0] + [0, 0, 1, 6][rng.below(4)], people.size)
-    for student in 1..sharers { people[student].free |= saturday_only().free }
-  }
-
-  rng.shuffle(edit people)
-  students = List.filled_by(people.size, student => student)
-  for student, edit person in people {
-    person.picks =
-      rng.sample(students, min(rng.below(6), students.size)).filter(it => it != student)
-  }
-
-  Problem { people, sizes }
 }
 
 // The swaps get little effort, so that luck can't help.
