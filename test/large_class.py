@@ -1,99 +1,87 @@
 #!/usr/bin/env python3
 """Takes a full class of 300 through the built server, and checks the teams that it publishes and revises."""
 import random
-import time
 
-from built_server import enroll, play, signed_in
+from built_server import play
+from course import Course
 
 STUDENTS = 300
 
 
-def answer(student, class_id, rng):
-    sheet = student.call("answers/mine", id=class_id)
-    named = [classmate["id"] for classmate in rng.sample(sheet["classmates"], 10)]
-    given = {"hours": rng.sample(range(98), 50), "picks": named[:5], "avoid": named[5:]}
-    student.call("answers/save", id=class_id, change={"was": sheet["answers"], "now": given})
-    return given
+def draw_answers(number, rng):
+    named = rng.sample([other for other in range(STUDENTS) if other != number], 10)
+    return {"hours": rng.sample(range(98), 50), "picks": named[:5], "avoid": named[5:]}
 
 
-def check(teams, answers):
-    assert sorted(seat["name"] for team in teams for seat in team["seats"]) == sorted(answers)
-    for team in teams:
-        given = [answers[seat["name"]] for seat in team["seats"]]
+def check(course, board, answers):
+    teams = course.teams_on(board)
+    assert sorted(student for team in teams.values() for student in team) == sorted(answers)
+    for shown in board["lineup"]["teams"]:
+        team = teams[shown["place"]]
+        assert [seat["name"] for seat in shown["seats"]] == [f"student{it}" for it in team]
+        given = [answers[student] for student in team]
         shared = set.intersection(*(set(each["hours"]) for each in given))
-        assert 4 <= len(given) <= 6
-        assert shared and team["hours"] == sorted(shared)
-        assert not any(seat["id"] in each["avoid"] for seat in team["seats"] for each in given)
+        assert 4 <= len(team) <= 6
+        assert shared and shown["hours"] == sorted(shared)
+        assert not any(student in each["avoid"] for student in team for each in given)
 
 
 def count_left_out(teams, answers):
     return sum(
-        not any(mate["id"] in answers[seat["name"]]["picks"] for mate in team["seats"])
+        not any(mate in answers[student]["picks"] for mate in team)
         for team in teams
-        for seat in team["seats"]
+        for student in team
     )
 
 
-def revise(admin, class_id, answers, leaving):
-    """Removes these students, and publishes a rerun. Returns how many students it moved."""
-    admin.call("publishing/revise", id=class_id)
-    before = admin.call("board/get", id=class_id)["lineup"]["teams"]
-    homes = {seat["id"]: team["place"] for team in before for seat in team["seats"]}
-    for seat in leaving:
-        admin.call("roster/remove", id=class_id, student_id=seat["id"])
-        del answers[seat["name"]]
+def places_on(course, board):
+    return {student: place for place, team in course.teams_on(board).items() for student in team}
 
-    started = time.monotonic()
-    admin.call("drafts/build", id=class_id)
-    board = admin.call("board/get", id=class_id)
-    print(f"The rerun without {len(leaving)} of them took {time.monotonic() - started:.2f} s.")
-    teams = board["lineup"]["teams"]
-    moved = [it["id"] for team in teams for it in team["seats"] if homes[it["id"]] != team["place"]]
+
+def revise(course, answers, leaving):
+    """Removes these students, and publishes a rerun. Returns how many students it moved."""
+    course.call("publishing/revise")
+    homes = places_on(course, course.board())
+    for student in leaving:
+        course.call("roster/remove", student_id=course.ids[student])
+        del answers[student]
+
+    board = course.build(f"The rerun without {len(leaving)} of them")
+    moved = [course.ids[it] for it, place in places_on(course, board).items() if place != homes[it]]
     assert sorted(moved) == sorted(move["id"] for move in board["changes"]["moves"])
-    admin.call("publishing/publish", id=class_id, seen=board["lineup"])
-    check(teams, answers)
+    course.publish(board)
+    check(course, board, answers)
     return len(moved)
 
 
-def rerun_and_undo(admin, class_id, lineup):
-    admin.call("drafts/build", id=class_id)
-    assert admin.call("board/get", id=class_id)["lineup"] != lineup
-    started = time.monotonic()
-    admin.call("drafts/undo_rerun", id=class_id)
-    board = admin.call("board/get", id=class_id)
-    print(f"The undo took {time.monotonic() - started:.3f} s.")
+def rerun_and_undo(course, lineup):
+    assert course.build("The rerun")["lineup"] != lineup
+    board = course.timed("drafts/undo_rerun", "The undo")
     assert board["lineup"] == lineup and not board["can_undo"]
 
 
 def run_class():
-    admin = signed_in("admin")
-    settings = {"title": "Large", "sizes": {"smallest": 4, "largest": 6}}
-    class_id = admin.call("classes/start", settings=settings)
-    code = admin.call("roster/get", id=class_id)["code"]
+    course, rng = Course("Large", 4, 6), random.Random(1)
+    course.admit(STUDENTS)
+    answers = {number: draw_answers(number, rng) for number in range(STUDENTS)}
+    for number, given in answers.items():
+        course.answer(number, **given)
 
-    names = [f"student{number}" for number in range(STUDENTS)]
-    students = [enroll(name, code) for name in names]
-    rng = random.Random(1)
-    answers = {name: answer(student, class_id, rng) for name, student in zip(names, students)}
-
-    started = time.monotonic()
-    admin.call("drafts/build", id=class_id)
-    lineup = admin.call("board/get", id=class_id)["lineup"]
-    print(f"The draft took {time.monotonic() - started:.1f} s.")
-    print(f"{count_left_out(lineup['teams'], answers)} students have none of their picks.")
-    rerun_and_undo(admin, class_id, lineup)
-    admin.call("publishing/publish", id=class_id, seen=lineup)
-    check(lineup["teams"], answers)
+    board = course.build("The draft")
+    teams = list(course.teams_on(board).values())
+    print(f"{count_left_out(teams, answers)} students have none of their picks.")
+    rerun_and_undo(course, board["lineup"])
+    course.publish(board)
+    check(course, board, answers)
 
     # The first team is left with three, and is broken up only if no other can spare a student.
-    first, *others = lineup["teams"]
-    fewest = 1 if any(len(team["seats"]) > 4 for team in others) else 3
-    assert revise(admin, class_id, answers, first["seats"][3:]) == fewest
+    first, *others = teams
+    fewest = 1 if any(len(team) > 4 for team in others) else 3
+    assert revise(course, answers, first[3:]) == fewest
 
     # Twenty teams are left with one student each, who make five teams of four.
-    others = admin.call("board/get", id=class_id)["lineup"]["teams"][1:21]
-    leaving = [seat for team in others for seat in team["seats"][1:]]
-    assert revise(admin, class_id, answers, leaving) == 15
+    others = list(course.teams_on(course.board()).values())[1:21]
+    assert revise(course, answers, [student for team in others for student in team[1:]]) == 15
 
 
 play(run_class)
