@@ -1,10 +1,10 @@
 import test_tabs { css }
 import server/scenarios { TestClient, anonymous, becomes_true }
-import ./account { joined }
+import ./account { joined, signed_in }
 import ./main { play }
-import ./people { invited }
-import ./sample { answered_robotics, robotics }
-import ./screens { card_badges, open_class, open_roster }
+import ./people { id_of, invited }
+import ./sample { answered_robotics, published_robotics, robotics }
+import ./screens { card_badges, numbered_teams, open_class, open_roster, open_teams }
 
 with scenarios
 
@@ -100,5 +100,23 @@ test "a class's card says how far it has got" with test_tabs {
     expect card_badges(ida) == ["Draft in progress"] and card_badges(ann) == ["Waiting for teams"]
     class.publish()
     expect card_badges(ida) == ["Published"] and card_badges(ann) == ["Your team is ready"]
+  })
+}
+
+test "an instructor who loses the role can't open their class until it's given back"
+    with test_tabs {
+  set_time_limit(2m)
+  play(() => {
+    (class, admin) = (published_robotics(), signed_in("admin"))
+    ida_id = id_of(admin, "ida")
+    admin.send(Server.people.set_role(ida_id, :student))
+    expect card_badges(class.ida).is_empty()
+    expect open_roster(class).is_visible("You don't teach that class, or it has been deleted.")
+    expect open_class(class, "ann").texts(css(".my-team strong")) == ["ann", "bo"]
+
+    admin.send(Server.people.set_role(ida_id, :instructor))
+    office = open_teams(class)
+    expect office.is_visible("Published")
+    expect numbered_teams(office) == ["1: ann bo", "2: cy di", "3: ed flo"]
   })
 }

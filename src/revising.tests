@@ -3,18 +3,19 @@ import tasks
 import test_tabs { BrowserTab, css }
 import server/scenarios { becomes_true, kill, start, wait }
 import ../share/sizes { Sizes }
-import ./account { joined }
+import ./account { joined, signed_in }
 import ./main { play }
 import ./sample {
   Sample, as_published, friday, monday, published_robotics, revised_robotics, thursday, tuesday,
   wednesday,
 }
 import ./screens {
-  card_badges, listed_changes, notified, open_class, open_teams, press_publish, rerun,
-  says_found_none, shown_teams,
+  card_badges, listed_changes, name_classmate, notified, open_class, open_teams, press_publish,
+  rerun, says_found_none, shown_teams,
 }
 import ./teams
 import ./enrollment
+import ./people
 
 with scenarios
 
@@ -92,6 +93,33 @@ test "if a student leaves just as a revision is published, only one succeeds" {
   })
 }
 
+test "a pin that was published carries over, and every rerun works around it" {
+  set_time_limit(2m)
+  play(() => {
+    class = published_robotics(pinned: ["ann"])
+    class.revise()
+    seats = class.lineup().teams.flat_map(team => copy team.seats)
+    expect seats.filter(seat => seat.is_pinned).map(seat => seat.name) == ["ann"]
+    class.answer("ann", [monday, tuesday], picks: ["cy"], avoid: ["bo"])
+    for _ in 0..10 {
+      class.build()
+      expect class.teams() == ["ann cy", "bo di", "ed flo"]
+      expect class.lineup().teams.map(team => team.place) == [0, 1, 2]
+    }
+  })
+}
+
+test "a student whose account is disabled keeps their place" {
+  play(() => {
+    class = revised_robotics()
+    signed_in("admin").send(Server.people.set_disabled(class.id_of("bo"), true))
+    expect class.lineup().status is :ready
+    class.build()
+    class.publish()
+    expect class.teams_up("ann") == as_published
+  })
+}
+
 // ## Through the page
 
 const may_guess = "Avoiding a present teammate will split the two of you, so people may guess."
@@ -151,6 +179,49 @@ test "a newcomer sees the teams with no addresses, and classmates see who has jo
     expect not class.student("gus").post_call(Server.teams.published(class.id)).contains("@")
     expect ann.texts(css(".revision .alert"))
       == ["Joined since the teams were published: gus. You can pick or avoid them."]
+  })
+}
+
+test "a latecomer can't join until the teams are revised, and is then asked for answers"
+    with test_tabs {
+  set_time_limit(2m)
+  play(() => {
+    class = published_robotics()
+    gus = joined("gus")
+    tab = gus.open_tab("/join/{class.code}")
+    expect tab.is_visible(
+      "This class's teams are already published. Ask your instructor to revise them."
+    )
+    expect not tab.is_visible("Join the class")
+
+    open_teams(class).click("Revise teams")
+    expect becomes_true(15s, () => tab.is_visible("Join the class"))
+    wait(1s)
+    tab.click("Join the class")
+    expect card_badges(gus) == ["Your answers are needed"]
+    for button in ["Mon 9 am", "Save answers"] { tab.click(button) }
+
+    expect card_badges(gus) == ["Teams are being revised"]
+  })
+}
+
+test "a pick who leaves has no name until they come back, and doesn't stop a save" with test_tabs {
+  set_time_limit(2m)
+  play(() => {
+    class = revised_robotics()
+    ann = open_class(class, "ann")
+    name_classmate(ann, "Classmates to join", "cy")
+    ann.click("Save answers")
+    class.leave("cy")
+    expect becomes_true(15s, () => ann.texts(css(".chip")) == ["Someone who left ×"])
+    wait(1s)
+    for button in ["Fri 9 am", "Save answers"] { ann.click(button) }
+
+    saved = class.answers_of("ann")
+    expect ann.is_visible("Saved")
+    expect saved.hours == [monday, tuesday, friday] and saved.picks == [class.id_of("cy")]
+    class.rejoin("cy")
+    expect becomes_true(15s, () => ann.texts(css(".chip")) == ["cy ×"])
   })
 }
 
@@ -403,5 +474,31 @@ test "a new team doesn't take the number of one whose members have all just left
     class.build()
     class.publish()
     expect class.teams_up("gus") == as_published[..2] + ["4: gus hal, Fri"]
+  })
+}
+
+test "the highest number is used again once a revision without it has been published"
+    with test_tabs {
+  set_time_limit(2m)
+  play(() => {
+    var class = revised_robotics()
+    for name in ["ed", "flo"] { class.remove(name) }
+
+    class.build()
+    class.publish()
+    expect class.teams_up("ann") == as_published[..2]
+    class.revise()
+    for name in ["gus", "hal"] {
+      class.enroll(name, joined(name))
+      class.answer(name, [friday])
+    }
+
+    class.build()
+    expect listed_changes(open_teams(class)) == [
+      "1 team changes: Team 3.",
+      "Nobody moves.",
+      "gus, Newcomer, Team 3",
+      "hal, Newcomer, Team 3",
+    ]
   })
 }

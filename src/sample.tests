@@ -61,8 +61,8 @@ pub const thursday: Hour = 43
 pub const friday: Hour = 57
 
 // Teams are of 2 to 3. Team 1 is Ann and Bo, Team 2 is Cy and Di, and Team 3 is Ed and Flo. Each
-// can meet on Monday and on one day of its own. There are no lists and no pins.
-pub fn published_robotics() -> Sample {
+// can meet on Monday and on one day of its own. There are no lists, and no pins but those given.
+pub fn published_robotics(pinned: [Str] = []) -> Sample {
   names = ["ann", "bo", "cy", "di", "ed", "flo"]
   class = robotics(names)
   for i, name in names {
@@ -74,7 +74,7 @@ pub fn published_robotics() -> Sample {
 
   class.set_sizes(Sizes { smallest: 2, largest: 3 })
   class.build()
-  class.unpin(names)
+  class.unpin(names.filter(name => not pinned.has(name)))
   class.publish()
   class
 }
