@@ -15,11 +15,7 @@ pub type Arrangement {
 }
 
 pub fn Arrangement.new(class: Problem, take teams: List<List<Int>>) -> Arrangement {
-  var team_of = List.filled(class.people.size, 0)
-  for team, members in teams {
-    for member in members { team_of[member] = team }
-  }
-
+  team_of = class.team_by_student(teams)
   costs = teams.map(members => cost.of_team(class.people, members, team_of))
   movable = class.unpinned()
   helpable = movable + class.pinned.flat_map(group => {

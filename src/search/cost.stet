@@ -1,6 +1,6 @@
 // How the search tells better teams from worse.
 import ../../share/naming { max_named }
-import ./problem { Person }
+import ./problem { Person, no_team }
 
 // A team with this many shared hours has enough choice of when to meet.
 const enough_hours = 3
@@ -49,7 +49,8 @@ pub fn of_team(people: [Person], members: [Int], team_of: [Int]) -> Cost {
     cost.faults += people[member].apart.count(
       other => other < member and team_of[other] == team_of[member]
     )
-    if people[member].home is some(home) and home != team_of[member] { cost.moves += 1 }
+    home = people[member].home
+    if home != no_team and home != team_of[member] { cost.moves += 1 }
     level = satisfaction(people, member, team_of)
     if level < max_named { cost.left_with[level] += 1 }
   }

@@ -2,7 +2,7 @@
 // each multiplied together, and here they only add up. It may move more students than it has to,
 // where one move could have served two troubles.
 import ./cost
-import ./problem { Problem }
+import ./problem { Problem, no_team }
 import ./repair
 
 // A student who has no team, or the members of a team that breaks a rule.
@@ -50,19 +50,9 @@ type Mending {
 // A trouble is tried with no move, then with one, and so on.
 fn Mending.moves_for(self, trouble: Trouble) -> Int { @failures.get(trouble) else 0 }
 
-// By student.
-fn Mending.places(self, class: Problem) -> List<Int?> {
-  var places = List.filled<Int?>(class.people.size, none)
-  for team, members in @teams {
-    for member in members { places[member] = team }
-  }
-
-  places
-}
-
 fn Mending.troubles(self, class: Problem) -> List<Trouble> {
-  team_of = @places(class).map(place => place else -1)
-  waiting: List<Trouble> = @movable.filter(it => team_of[it] == -1).map(it => [it])
+  team_of = class.team_by_student(@teams)
+  waiting: List<Trouble> = @movable.filter(it => team_of[it] == no_team).map(it => [it])
   waiting + @teams.filter(members => {
     not members.is_empty()
       and (not class.sizes.allows(members.size)
@@ -85,7 +75,7 @@ fn Mending.next_of(self, class: Problem, troubles: [Trouble]) -> Trouble? {
 fn Mending.mend_without(edit self, class: Problem, others: [Trouble], moves: Int) -> Bool {
   absent = Set.of(others.flat_map(trouble => copy trouble))
   var rest = class
-  for student, place in @places(class) { rest.people[student].home = place }
+  for student, team in class.team_by_student(@teams) { rest.people[student].home = team }
 
   // A group for every team keeps a new one from taking the place of one that's absent.
   rest.pinned = class.pinned.map(group => group.filter(student => not absent.has(student)))

@@ -2,10 +2,15 @@
 import ../../share/sizes { Sizes }
 import ../../share/week { Hour }
 
+// The search knows each team by its place in a list. This stands for the team of a student who has
+// none.
+pub const no_team = -1
+
 // `free` has a bit for each hour of the week. `apart` has those whom this student avoids, and also
 // those who avoid them, and `picks` has none of either. So nothing that the search does can depend
-// on which of the two asked. In a revision, it's a move to put them on any team but their `home`.
-pub data Person { free: i128, picks: List<Int> = [], apart: List<Int> = [], home: Int? = none }
+// on which of the two asked. In a revision, it's a move to put them on any team but their `home`,
+// if they have one.
+pub data Person { free: i128, picks: List<Int> = [], apart: List<Int> = [], home: Int = no_team }
 
 pub fn Person.new(hours: [Hour]) -> Person {
   var free: i128 = 0
@@ -25,6 +30,16 @@ pub fn Problem.unpinned(self) -> List<Int> {
     .filter(student => not @pinned.any(group => group.has(student)))
 }
 
+// By student, which of `teams` they're on.
+pub fn Problem.team_by_student(self, teams: [List<Int>]) -> List<Int> {
+  var team_of = List.filled(@people.size, no_team)
+  for team, members in teams {
+    for member in members { team_of[member] = team }
+  }
+
+  team_of
+}
+
 // By student, how many of the class share an hour with them. The fewer do, the harder they are to
 // place.
 pub fn Problem.company(self) -> List<Int> {
@@ -35,7 +50,8 @@ pub fn Problem.company(self) -> List<Int> {
 pub fn Problem.home_teams(self, movable: [Int]) -> List<List<Int>> {
   var teams = @pinned
   for student in movable {
-    home = @people[student].home else continue
+    home = @people[student].home
+    if home == no_team { continue }
     teams.grow_by(max(home + 1 - teams.size, 0), [])
     teams[home].push(student)
   }

@@ -2,7 +2,7 @@
 // with one, and so on. Each step takes something that's wrong, and tries all that could put it
 // right.
 import ./cost { Cost }
-import ./problem { Problem }
+import ./problem { Problem, no_team }
 
 // No teams that keep the rules have fewer than `fewest_moves`, and `teams` have just so many. If it
 // `is_complete`, they're the best of those, or there are none at all.
@@ -59,9 +59,6 @@ pub fn first_found(
   repair.best?.teams else hardest_part?.teams
 }
 
-// The team of a student who is waiting for one.
-const nowhere = -1
-
 data Mended { teams: List<List<Int>>, cost: Cost }
 
 type Repair {
@@ -91,11 +88,7 @@ type Repair {
 
 fn Repair.new(class: Problem, movable: [Int], company: [Int], effort: Int) -> Repair {
   teams = class.home_teams(movable)
-  var team_of = List.filled(class.people.size, nowhere)
-  for team, members in teams {
-    for member in members { team_of[member] = team }
-  }
-
+  team_of = class.team_by_student(teams)
   var is_settled = List.filled(class.people.size, true)
   for student in movable { is_settled[student] = false }
 
@@ -103,8 +96,8 @@ fn Repair.new(class: Problem, movable: [Int], company: [Int], effort: Int) -> Re
     costs: List.filled(teams.size, Cost {}),
     to_shed: List.filled(teams.size, 0),
     student_count: movable.size + class.pinned.sum(group => group.size),
-    waiting: movable.filter(student => team_of[student] == nowhere),
-    barred: class.people.map(person => if person.home is some(home) { [home] } else { [] }),
+    waiting: movable.filter(student => team_of[student] == no_team),
+    barred: class.people.map(person => if person.home == no_team { [] } else { [person.home] }),
     teams,
     team_of,
     is_settled,
@@ -177,7 +170,7 @@ fn Repair.shed(edit self, class: Problem, team: Int, spare: Int) {
   unsettled = @teams[team].filter(member => not @is_settled[member])
   for member in unsettled {
     if @should_stop() { break }
-    @put(class, member, nowhere)
+    @put(class, member, no_team)
     @mend(class, spare - 1)
     @put(class, member, team)
     @is_settled[member] = true
@@ -191,7 +184,7 @@ fn Repair.shed(edit self, class: Problem, team: Int, spare: Int) {
 fn Repair.break_up(edit self, class: Problem, team: Int, spare: Int) {
   if @teams[team].size > spare or @teams[team].any(member => @is_settled[member]) { return }
   members = copy @teams[team]
-  for member in members { @put(class, member, nowhere) }
+  for member in members { @put(class, member, no_team) }
 
   @mend(class, spare - members.size)
   for member in members { @put(class, member, team) }
@@ -203,14 +196,14 @@ fn Repair.fill(edit self, class: Problem, team: Int, spare: Int) {
   var candidates = copy @waiting
   if spare > 0 {
     candidates += @movable.filter(
-      student => not @is_settled[student] and @team_of[student] != nowhere
+      student => not @is_settled[student] and @team_of[student] != no_team
     )
   }
 
   @effort -= candidates.size
   candidates.retain(student => @may_join(class, student, team, spare - @cost_to_take(student)))
   needed = class.sizes.smallest - @teams[team].size
-  if needed > candidates.size or needed > spare + candidates.count(it => @team_of[it] == nowhere) {
+  if needed > candidates.size or needed > spare + candidates.count(it => @team_of[it] == no_team) {
     return
   }
 
@@ -224,7 +217,7 @@ fn Repair.fill(edit self, class: Problem, team: Int, spare: Int) {
   for student in candidates { _ = @barred[student].pop() }
 }
 
-fn Repair.cost_to_take(self, student: Int) -> Int { Int(@team_of[student] != nowhere) }
+fn Repair.cost_to_take(self, student: Int) -> Int { Int(@team_of[student] != no_team) }
 
 // With moves to spare, a new team is tried first, since joining another can set off any chain of
 // them. Otherwise it's tried last, since larger teams grant more picks.
@@ -260,12 +253,12 @@ fn Repair.try_on(edit self, class: Problem, student: Int, team: Int, spare: Int)
 
 fn Repair.put(edit self, class: Problem, student: Int, team: Int) {
   from = replace(edit @team_of[student], team)
-  edit old_list = if from == nowhere { @waiting } else { @teams[from] }
+  edit old_list = if from == no_team { @waiting } else { @teams[from] }
   _ = old_list.swap_remove(old_list.find(student) else panic("team_of agrees with teams"))
-  edit new_list = if team == nowhere { @waiting } else { @teams[team] }
+  edit new_list = if team == no_team { @waiting } else { @teams[team] }
   new_list.push(student)
   for changed in [from, team] {
-    if changed != nowhere { @assess(class, changed) }
+    if changed != no_team { @assess(class, changed) }
   }
 }
 

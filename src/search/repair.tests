@@ -15,7 +15,7 @@ fn moves_found(class: Problem) -> Int? {
 // The fewest moves that any numbering of these teams makes, if only `homes` are still to give out.
 fn moves_in_split(class: Problem, split: [List<Int>], homes: [Int]) -> Int {
   team = split.first() else return 0
-  movers = team.filter(member => class.people[member].home is not none)
+  movers = team.filter(member => class.people[member].home != no_team)
   var fewest = movers.size + moves_in_split(class, split[1..], homes)
   for home in homes {
     rest = moves_in_split(class, split[1..], homes.filter(other => other != home))

@@ -5,7 +5,7 @@ import random { Rng }
 import ./arrangement { Arrangement }
 import ./cost { Cost }
 import ./piecemeal
-import ./problem { Problem }
+import ./problem { Problem, no_team }
 import ./repair { Repaired }
 import ./search
 
@@ -99,7 +99,7 @@ fn resized(class: Problem, movable: [Int], count: Int) -> List<List<Int>>? {
     .filled_by(teams.size, team => team)
     .sorted_by(team => (team >= pinned.size, -teams[team].size))[..count]
 
-  var waiting = movable.filter(student => class.people[student].home is none)
+  var waiting = movable.filter(student => class.people[student].home == no_team)
   for team, edit members in teams {
     room = if kept.has(team) { sizes.largest } else { 0 }
     while members.size > room { waiting.push(members.pop() else never) }

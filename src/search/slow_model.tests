@@ -1,6 +1,6 @@
 // What the search's tests judge its teams by. None of this uses the search's own code.
 import ../../share/week
-import ./problem { Problem }
+import ./problem { Problem, no_team }
 
 pub fn every_split(size: Int) -> List<List<List<Int>>> {
   if size == 0 { return [[]] }
@@ -48,7 +48,7 @@ pub fn happiness(class: Problem, teams: [List<Int>]) -> List<Int> {
 pub fn count_moves(class: Problem, teams: [List<Int>]) -> Int {
   var moves = 0
   for team, members in teams {
-    moves += members.count(member => class.people[member].home is some(home) and home != team)
+    moves += members.count(member => not [no_team, team].has(class.people[member].home))
   }
 
   moves
