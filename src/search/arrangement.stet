@@ -25,12 +25,7 @@ pub fn Arrangement.new(class: Problem, take teams: List<List<Int>>) -> Arrangeme
   Arrangement { teams, team_of, costs, movable, helpable, unsettled: Set.of(helpable) }
 }
 
-pub fn Arrangement.total(self) -> Cost {
-  var sum = Cost {}
-  for team_cost in @costs { sum = sum.plus(team_cost) }
-
-  sum
-}
+pub fn Arrangement.total(self) -> Cost { cost.sum(@costs) }
 
 fn Arrangement.is_pinned(self, student: Int) -> Bool { not @movable.has(student) }
 

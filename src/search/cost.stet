@@ -33,6 +33,13 @@ fn Cost.plus_times(self, other: Cost, factor: Int) -> Cost {
   total
 }
 
+pub fn sum(costs: [Cost]) -> Cost {
+  var total = Cost {}
+  for each_cost in costs { total = total.plus(each_cost) }
+
+  total
+}
+
 // Leaves out all but the first figure that isn't 0, though moves don't hide the next.
 pub fn Cost.worst_part(self) -> Cost {
   if @faults > 0 { return Cost { faults: @faults } }

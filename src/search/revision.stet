@@ -1,12 +1,12 @@
 // Looks for teams that move as few students as it can, and only then for good ones. It tries every
-// way to make a few moves. If there are too many of those, it mends one trouble at a time, and goes
-// on by swaps, as a build does.
+// way to make a few moves. If there are too many of those, it settles one trouble at a time, and
+// goes on by swaps, as a build does.
 import random { Rng }
 import ./arrangement { Arrangement }
 import ./cost { Cost }
+import ./fewest_moves { Fewest }
 import ./piecemeal
 import ./problem { Problem, no_team }
-import ./repair { Repaired }
 import ./search
 
 // `published` has the members of the teams that are up, beginning with a list for each pinned
@@ -17,14 +17,16 @@ pub fn find_teams(class: Problem, published: [List<Int>], seed: Int) -> List<Lis
   var movable = class.unpinned()
   rng.shuffle(edit movable)
 
-  // An attempt of a build is two parts, so all of this takes about as long as a build at most.
+  // A build's four attempts come to eight parts, and this takes about as many at most. The
+  // fewest moves get one, going piecemeal gets one, and each start of the swaps gets one. That
+  // leaves three for the four attempts of building afresh.
   part = search.effort_for(class) / 2
-  repaired = repair.fewest_moves(revised, movable, part)
-  teams = if repaired.is_complete {
-    try repaired.teams
+  fewest = fewest_moves.find(revised, movable, part)
+  teams = if fewest.is_complete {
+    try fewest.teams
   } else {
     // Where hardly any teams work, those near the published ones may all be dead ends.
-    best_by_swaps(revised, repaired, movable, part, edit rng)
+    best_by_swaps(revised, fewest, movable, part, edit rng)
       else return search.find_with_effort(class, seed, part * 3 / 4)
   }
 
@@ -48,15 +50,15 @@ pub fn with_homes(take class: Problem, published: [List<Int>], edit rng: Rng) ->
 
 fn best_by_swaps(
   class: Problem,
-  repaired: Repaired,
+  fewest: Fewest,
   movable: [Int],
   effort: Int,
   edit rng: Rng,
 ) -> List<List<Int>>? {
-  goal = Cost { moves: repaired.fewest_moves }
-  starts = if repaired.teams is some(teams) {
+  goal = Cost { moves: fewest.moves }
+  starts = if fewest.teams is some(teams) {
     [Arrangement(class, teams)]
-  } else if piecemeal.mend(class, movable, effort) is some(teams) {
+  } else if piecemeal.find_teams(class, movable, effort) is some(teams) {
     [Arrangement(class, teams)] + starts_to_try(class, movable)
   } else {
     starts_to_try(class, movable)

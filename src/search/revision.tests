@@ -15,7 +15,7 @@ fn count_parted(published: [List<Int>], teams: [List<Int>]) -> Int {
 }
 
 fn by_swaps_alone(class: Problem, edit rng: Rng) -> List<List<Int>>? {
-  unknown = Repaired { teams: none, fewest_moves: 0, is_complete: false }
+  unknown = Fewest { teams: none, moves: 0, is_complete: false }
   best_by_swaps(class, unknown, class.unpinned(), search.effort_for(class) / 2, edit rng)
 }
 
@@ -35,13 +35,13 @@ test "the swaps nearly always find as few moves as trying every way does" {
   for seed in 0..100 {
     var rng = random.new(seed)
     class = drawn_revision(edit rng)
-    fewest = repair.fewest_moves(class, class.unpinned(), 100_000_000)
+    fewest = fewest_moves.find(class, class.unpinned(), 100_000_000)
     expect fewest.is_complete
     if fewest.teams is none { continue }
     solvable += 1
     moves = by_swaps_alone(class, edit rng).map(teams => count_moves(class, teams))
-    expect moves is not some(found) or found >= fewest.fewest_moves
-    if moves == fewest.fewest_moves { matched += 1 }
+    expect moves is not some(found) or found >= fewest.moves
+    if moves == fewest.moves { matched += 1 }
   }
 
   expect solvable >= 50 and matched * 10 >= solvable * 9

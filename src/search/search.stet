@@ -80,8 +80,12 @@ fn deal(class: Problem, students: [Int], count: Int) -> List<List<Int>> {
 // This much keeps the largest class to a few seconds. One with few students to move needs far less.
 const max_effort = 20_000_000
 
+// Seeking a swap for one student looks at the whole class. This many passes over the class, for
+// each student who can move, let a small one be shaken and improved many times.
+const passes_per_student = 2_000
+
 pub fn effort_for(class: Problem) -> Int {
-  min(2_000 * class.unpinned().size * class.people.size, max_effort)
+  min(passes_per_student * class.unpinned().size * class.people.size, max_effort)
 }
 
 // This stops early if it reaches `goal`, which nothing can better.

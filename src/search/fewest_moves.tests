@@ -1,4 +1,4 @@
-// Here the repair has no effort to spend, so it finds only what it's certain to.
+// Here the search has no effort to spend, so it finds only what it's certain to.
 import random { Rng }
 import ../../share/sizes { Sizes }
 import ./problem { Person }
@@ -7,7 +7,7 @@ import ./slow_model { count_moves, every_split, keeps_rules }
 
 // Returns the number of moves, having checked the teams.
 fn moves_found(class: Problem) -> Int? {
-  teams = try fewest_moves(class, class.unpinned(), 0).teams
+  teams = try find(class, class.unpinned(), 0).teams
   expect keeps_rules(class, teams.filter(team => not team.is_empty()))
   count_moves(class, teams)
 }
