@@ -78,7 +78,7 @@ export mutation save(
   if answers == saved { return saved }
 
   if edit class.students.get(tx.user_id) is some(student) { student.hours = answers.hours }
-  class.revision += 1
+  class.change_count += 1
   db.classes.put(id, class)
   wishes = Wishes { picks: answers.picks, avoid: answers.avoid }
   db.wishes.put((id, tx.user_id), Private(tx.user_id, wishes))

@@ -40,7 +40,8 @@ export query get(user: User, db: State, id: Text) -> Board {
   claim if succeeds and db.classes.row(id) is some(saved) {
     if saved.baseline is some(was)
         and saved.draft is some(now)
-        and (saved.is_published or (now.revision == saved.revision and now.follows_pins())) {
+        and (saved.is_published
+          or (now.change_count == saved.change_count and now.follows_pins())) {
       result.changes is some(listed) and identical(listed, Changes(saved, was, now))
     } else {
       result.changes is none
@@ -94,7 +95,7 @@ fn changes_in(class: Class) -> Changes? {
 
 fn status_of(class: Class, draft: Draft) -> Status {
   if class.is_published { return :published }
-  if draft.revision != class.revision { return :out_of_date }
+  if draft.change_count != class.change_count { return :out_of_date }
   if draft.follows_pins() { :ready } else { :has_moves }
 }
 

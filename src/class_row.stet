@@ -15,21 +15,26 @@ pub fn Student.has_answered(self) -> Bool { not @hours.is_empty() }
 // The classmates that a student would like to join, and to avoid.
 pub data Wishes { picks: Named = [], avoid: Named = [] }
 
-// Other modules can only change a draft's pins, so they can't give old teams a new revision.
+// Other modules can only change a draft's pins, so they can't make old teams look up to date.
 pub type Draft {
   // User ids. A team's place here is its number less one, so a gap in the numbers is an empty list.
   pub readonly teams: List<List<Text>>,
-  pub readonly revision: Int,  // the class's, when this was built
+  pub readonly change_count: Int,  // the class's, when this was built
 
   // The place in `teams` of each pinned student, which may not be where the search put them.
   pub pins: Map<Text, Int> = Map(),
 }
 
-pub Draft is store.Row { removed = ["tally"] }
+// An earlier release saved a `tally` of granted picks with each draft, which hinted at the lists.
+// Listing it here lets those rows be read without it. `change_count` is saved as a class's is.
+pub Draft is store.Row {
+  change_count as "revision"
+  removed = ["tally"]
+}
 
 // main.stet lets only the search call this.
 pub fn Draft.new(class: Class, take teams: List<List<Text>>) -> Draft {
-  Draft { teams, revision: class.revision }
+  Draft { teams, change_count: class.change_count }
 }
 
 // The places that have a team, in order.
@@ -61,8 +66,9 @@ pub data Class {
   code: Text,
   students: Map<Text, Student> = Map(),  // by user id
 
-  // This goes up whenever the roster, the size limits or anyone's answers change.
-  revision: Int = 0,
+  // This goes up whenever the roster, the size limits or anyone's answers change. A draft is
+  // out of date unless it has the same count.
+  change_count: Int = 0,
   draft: Draft? = none,
   is_published: Bool = false,  // This locks the class, so it's false while teams are being revised.
 
@@ -71,9 +77,13 @@ pub data Class {
   baseline: List<PostedTeam>? = none,
 
   // The draft as it was just before the last rerun, while that can be undone. It keeps its own
-  // revision, so old teams don't come back looking up to date.
+  // change count, so old teams don't come back looking up to date.
   before_rerun: Draft? = none,
 }
+
+// Saved rows keep the names that they were first written with. Anywhere else, a revision is only
+// ever the revising of published teams.
+pub Class is store.Row { change_count as "revision" }
 
 pub type Stage = collecting | drafted | published | being_revised
 

@@ -64,7 +64,7 @@ export mutation update(user: User, edit db: State, id: Text, change: Edit<Settin
   var class = access.class_to_change(db, user, id)
   settings = change.over(Settings { title: class.title, sizes: class.sizes })
   check_sizes(settings.sizes)
-  if settings.sizes != class.sizes { class.revision += 1 }
+  if settings.sizes != class.sizes { class.change_count += 1 }
   class.title = settings.title
   class.sizes = settings.sizes
   db.classes.put(id, class)

@@ -49,8 +49,12 @@ pub spec fn gives_no_reason(refusal: CallError) -> Bool {
 
 pub data NewDraft { id: Text, draft: Draft, previous: Draft?, baseline: List<PostedTeam>? }
 
+// While it was being built, no answer changed, nobody pinned or reran, and no revision began or
+// ended.
 fn NewDraft.still_fits(self, class: Class) -> Bool {
-  class.revision == @draft.revision and class.draft == @previous and class.baseline == @baseline
+  class.change_count == @draft.change_count
+    and class.draft == @previous
+    and class.baseline == @baseline
 }
 
 pub NewDraft is backend.Change {

@@ -172,7 +172,7 @@ test "a draft isn't saved over a pin, an answer or a revision that came while it
   class.draft = draft
   built = NewDraft { id: "c", draft, previous: draft, baseline: none }
   expect built.still_fits(class)
-  expect not built.still_fits(Class { ..class, revision: 1 })
+  expect not built.still_fits(Class { ..class, change_count: 1 })
   expect not built.still_fits(Class { ..class, baseline: [] })
   if edit class.draft is some(saved) { saved.pins["ann"] = 0 }
   expect not built.still_fits(class)

@@ -63,7 +63,7 @@ export mutation join(edit db: State, edit tx: Tx, code: Text, name: UserName) ->
 
   email = tx.members.get(tx.user_id)?.name else panic("whoever is signed in has an account")
   class.students[tx.user_id] = Student { name, email }
-  class.revision += 1
+  class.change_count += 1
   db.classes.put(id, class)
   id
 }
@@ -103,7 +103,7 @@ export mutation leave(user: User, edit db: State, edit tx: Tx, id: Text) {
 
 pub fn drop_student(edit db: State, id: Str, take class: Class, student_id: Str) {
   if class.students.swap_remove(student_id) is none { return }
-  class.revision += 1
+  class.change_count += 1
   db.classes.put(id, class)
   db.wishes.remove((id, student_id))
 }

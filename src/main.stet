@@ -49,7 +49,7 @@ claim never uses soundness.keeps_apart except [
   state.State.rules,
 ]
 
-// Only a search of a class's answers can make a draft that has their revision.
+// Only a search of a class's answers can make a draft that has their change count.
 claim never uses state.Draft.new except [matching.propose]
 
 // Only an admin can give someone a role, or take one away.

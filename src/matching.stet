@@ -16,7 +16,7 @@ pub const too_busy = "The server is too busy to build teams. Try again in a mome
 
 // Returns none if the search found no teams. `uses` keeps it from logging, sending or saving.
 pub fn propose(db: State, id: Str, class: Class, seed: Int) -> Draft? uses tasks {
-  // The lists come from the same moment as the class, and the draft has that moment's revision.
+  // The lists come from the same moment as the class, and the draft has that moment's count.
   proved require db.classes.row(id) is some(saved) and identical(saved, class)
   claim if succeeds and result is some(built) { is_drawn_up_for(class, built) }
   claim if fails refusal { identical(refusal, calls.unreachable(too_busy)) }
@@ -62,9 +62,9 @@ fn draft_of(class: Class, teams: [List<Text>]) -> Draft {
   draft
 }
 
-// The draft's revision and pins follow from its teams and the class's row, which has no lists.
+// The draft's change count and pins follow from its teams and the class's row, which has no lists.
 pub spec fn is_drawn_up_for(class: Class, draft: Draft) -> Bool {
-  draft.revision == class.revision
+  draft.change_count == class.change_count
     and identical(draft.pins, pins_in(draft.teams, class.pinned_by_team()))
 }
 

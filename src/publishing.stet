@@ -11,7 +11,7 @@ export mutation publish(user: User, edit db: State, id: Text, seen: Seen<Lineup>
   // `State.rules` says what can't be published. This says that a good draft is.
   claim if access.class_to_change(old db, user, id) returns was
       and was.draft is some(saved)
-      and saved.revision == was.revision
+      and saved.change_count == was.change_count
       and saved.follows_pins()
       and soundness.is_sound((old db).wishes, id, was, saved)
       and seen.check_unchanged(Lineup(was, saved)) returns _ {
@@ -23,7 +23,7 @@ export mutation publish(user: User, edit db: State, id: Text, seen: Seen<Lineup>
 
   var class = access.class_to_change(db, user, id)
   draft = class.draft else fail calls.invalid("Build a draft first.")
-  if draft.revision != class.revision {
+  if draft.change_count != class.change_count {
     fail calls.invalid(
       "Answers, the roster or the size limits have changed since this draft was built. Rerun it first."
     )

@@ -23,7 +23,7 @@ fn changes_only_student(user_id: Str, was: Class, now: Class) -> Bool {
     sizes,
     code,
     students,
-    revision: _,
+    change_count: _,
     draft,
     is_published,
     baseline,
@@ -67,14 +67,16 @@ fn erases_leavers_wishes(after: State, id: Str, old_class: Class?, new_class: Cl
 
 fn counts_changes(old_class: Class?, new_class: Class?) -> Bool {
   (some(was), some(now)) = (old_class, new_class) else return true
-  now.revision > was.revision
-    or (now.revision == was.revision and now.sizes == was.sizes and now.students == was.students)
+  now.change_count > was.change_count
+    or (now.change_count == was.change_count
+      and now.sizes == was.sizes
+      and now.students == was.students)
 }
 
 fn has_moved_on(before: State, after: State, class_id: Str) -> Bool {
   was = before.classes.get(class_id) else return true
   now = after.classes.get(class_id) else return true
-  now.revision > was.revision
+  now.change_count > was.change_count
 }
 
 // ## Drafting
@@ -87,16 +89,18 @@ fn new_draft(old_class: Class?, now: Class) -> read Draft? {
   draft = try now.draft
   if old_class is some(was) and is_undo(was, now) { return none }
   earlier = old_class?.draft else return draft
-  is_same = draft.teams == earlier.teams and draft.revision == earlier.revision
+  is_same = draft.teams == earlier.teams and draft.change_count == earlier.change_count
   if is_same { none } else { draft }
 }
 
-// A draft with a later revision would come to look fresh as answers changed, and so would one that
+// A draft with a higher count would come to look fresh as answers changed, and so would one that
 // was saved along with a change to them.
 fn drafts_from_saved_answers(old_class: Class?, new_class: Class?) -> Bool {
   now = new_class else return true
   draft = new_draft(old_class, now) else return true
-  old_class is some(was) and draft.revision == was.revision and now.revision == was.revision
+  old_class is some(was)
+    and draft.change_count == was.change_count
+    and now.change_count == was.change_count
 }
 
 fn drafts_only_sound(after: State, id: Str, old_class: Class?, new_class: Class?) -> Bool {
@@ -130,7 +134,7 @@ fn publishes_only_fresh(old_class: Class?, new_class: Class?) -> Bool {
   now = new_class else return true
   if not now.is_published { return true }
   (some(was), some(draft)) = (old_class, now.draft) else return false
-  was.draft == draft and draft.revision == now.revision and draft.follows_pins()
+  was.draft == draft and draft.change_count == now.change_count and draft.follows_pins()
 }
 
 fn publishes_only_sound(after: State, id: Str, new_class: Class?) -> Bool {
@@ -139,7 +143,7 @@ fn publishes_only_sound(after: State, id: Str, new_class: Class?) -> Bool {
     or (now.draft is some(draft) and soundness.is_sound(after.wishes, id, now, draft))
 }
 
-// This covers the students' lists too, since a change to one has to raise the class's revision.
+// This covers the students' lists too, since a change to one has to raise the class's count.
 fn leaves_published_alone(old_class: Class?, new_class: Class?) -> Bool {
   (some(was), some(now)) = (old_class, new_class) else return true
   not (was.is_published and now.is_published) or was == now

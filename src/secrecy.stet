@@ -245,7 +245,7 @@ pub fn publishing_draft(
 
   if worlds.db.classes.get(id) is some(class)
       and class.draft is some(draft)
-      and draft.revision == class.revision {
+      and draft.change_count == class.change_count {
     is_sound_in_both = soundness.is_sound(worlds.db.wishes, id, class, draft)
       and soundness.is_sound(worlds.other_db().wishes, id, class, draft)
     if not is_sound_in_both { return proof_only(true) }

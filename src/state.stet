@@ -109,7 +109,8 @@ pub State is saved_state.Stored {
 
     is_dated =
       classes.all_changes(before.classes, (_, was, now) => drafts_from_saved_answers(was, now))
-    kept_dated = tx.keeps_rule("a new draft has the revision of answers that are saved", is_dated)
+    kept_dated =
+      tx.keeps_rule("a new draft has the change count of answers that are saved", is_dated)
     proved require kept_dated
 
     is_good_draft =

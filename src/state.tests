@@ -35,10 +35,9 @@ fn is_allowed(before: State, user_id: Str, change: fn(edit State)) -> Bool {
 
 fn State.edit_class(edit self, change: fn(edit Class)) { _ = @classes.update("c", change) }
 
-// Edits the class, and counts that as a change.
-fn State.revise(edit self, change: fn(edit Class)) {
+fn State.edit_and_count(edit self, change: fn(edit Class)) {
   @edit_class(change)
-  @edit_class(it => it.revision += 1)
+  @edit_class(it => it.change_count += 1)
 }
 
 fn State.put_avoid(edit self, author_id: Str, avoided_id: Str) {
@@ -68,13 +67,13 @@ test "only its instructor can change or delete a class" {
 
 test "only a student can put themselves in a class" {
   user_id = each("ed", "ann", "ida")
-  expect is_allowed(sample(), user_id, db => db.revise(it => it.students["ed"] = someone))
+  expect is_allowed(sample(), user_id, db => db.edit_and_count(it => it.students["ed"] = someone))
     == (user_id == "ed")
 }
 
 test "only a student or their instructor can take them out" {
   user_id = each("ann", "ida", "bo", "max")
-  expect is_allowed(sample(), user_id, db => db.revise(it => {
+  expect is_allowed(sample(), user_id, db => db.edit_and_count(it => {
     _ = it.students.swap_remove("ann")
   })) == (user_id is "ann" | "ida")
 }
@@ -82,14 +81,14 @@ test "only a student or their instructor can take them out" {
 test "only a student can give their own answers" {
   user_id = each("ann", "bo", "ida", "admin")
   is_ann = user_id == "ann"
-  expect is_allowed(sample(), user_id, db => db.revise(it => it.students["ann"] = Student {
+  expect is_allowed(sample(), user_id, db => db.edit_and_count(it => it.students["ann"] = Student {
     ..someone,
     hours: [7],
   })) == is_ann
 
   expect is_ann == is_allowed(sample(), user_id, db => {
     db.put_avoid("ann", "bo")
-    db.revise(_ => {})
+    db.edit_and_count(_ => {})
   })
 }
 
@@ -99,7 +98,7 @@ test "an instructor can't drop an avoid list and keep its author" {
   is_removed = each(true, false)
   expect is_removed == is_allowed(before, "ida", db => {
     db.wishes.remove(("c", "ann"))
-    db.revise(it => if is_removed { _ = it.students.swap_remove("ann") })
+    db.edit_and_count(it => if is_removed { _ = it.students.swap_remove("ann") })
   })
 }
 
@@ -110,7 +109,7 @@ test "a student's lists are deleted when they leave, or their class is" {
   expect not is_allowed(
     before,
     "ann",
-    db => db.revise(it => it.students.retain((id, _) => id != "ann")),
+    db => db.edit_and_count(it => it.students.retain((id, _) => id != "ann")),
   )
 }
 
@@ -123,7 +122,7 @@ test "no change to answers, the roster or the size limits goes unnoticed" {
 
   expect not is_allowed(sample(), "ed", db => db.edit_class(it => it.students["ed"] = someone))
   expect not is_allowed(sample(), "ida", db => db.edit_class(it => it.sizes.largest = 9))
-  expect not is_allowed(sample(), "ida", db => db.edit_class(it => it.revision -= 1))
+  expect not is_allowed(sample(), "ida", db => db.edit_class(it => it.change_count -= 1))
 }
 
 // ## Drafting
@@ -131,8 +130,8 @@ test "no change to answers, the roster or the size limits goes unnoticed" {
 const pairs: List<List<Text>> = [["ann", "bo"], ["cy", "di"]]
 const other_pairs: List<List<Text>> = [["ann", "cy"], ["bo", "di"]]
 
-fn State.put_draft(edit self, teams: List<List<Text>>, revision: Int = 0) {
-  @edit_class(it => it.before_rerun = replace(edit it.draft, Draft { teams, revision }))
+fn State.put_draft(edit self, teams: List<List<Text>>, change_count: Int = 0) {
+  @edit_class(it => it.before_rerun = replace(edit it.draft, Draft { teams, change_count }))
 }
 
 fn drafted(teams: List<List<Text>> = pairs) -> State {
@@ -141,18 +140,18 @@ fn drafted(teams: List<List<Text>> = pairs) -> State {
   db
 }
 
-test "a new draft has the revision of answers that are saved" {
+test "a new draft has the change count of answers that are saved" {
   var before = each(sample(), drafted())
-  before.revise(_ => {})
-  revision = each(0, 1, 2)
-  expect is_allowed(before, "ida", db => db.put_draft(other_pairs, revision: revision))
-    == (revision == 1)
+  before.edit_and_count(_ => {})
+  change_count = each(0, 1, 2)
+  expect is_allowed(before, "ida", db => db.put_draft(other_pairs, change_count: change_count))
+    == (change_count == 1)
 }
 
-test "a change to the class can't bring its draft along to the new revision" {
+test "a change to the class can't bring its draft along to the new change count" {
   expect not is_allowed(drafted(), "ida", db => {
-    db.revise(it => it.sizes.largest = 9)
-    db.put_draft(pairs, revision: 1)
+    db.edit_and_count(it => it.sizes.largest = 9)
+    db.put_draft(pairs, change_count: 1)
   })
 }
 
@@ -242,7 +241,7 @@ test "a published team has no avoided pair" {
 
 test "a draft isn't published if it's out of date, or ignores a pin" {
   var stale = drafted(), moved = drafted()
-  stale.revise(_ => {})
+  stale.edit_and_count(_ => {})
   moved.edit_class(it => if edit it.draft is some(draft) { draft.pins["ann"] = 1 })
   expect not can_publish(stale) and not can_publish(moved)
 }
@@ -253,7 +252,7 @@ test "a published class doesn't change" {
   expect not is_allowed(before, "ida", db => db.edit_class(it => it.title = "Optics"))
   expect not is_allowed(before, "ann", db => {
     db.put_avoid("ann", "cy")
-    db.revise(_ => {})
+    db.edit_and_count(_ => {})
   })
 }
 
@@ -326,8 +325,8 @@ test "a class doesn't start with teams up" {
 // A rerun has replaced `pairs` with `other_pairs`, after a change to the class.
 fn after_rerun() -> State {
   var db = drafted()
-  db.revise(_ => {})
-  db.put_draft(other_pairs, revision: 1)
+  db.edit_and_count(_ => {})
+  db.put_draft(other_pairs, change_count: 1)
   db
 }
 
@@ -336,7 +335,7 @@ fn State.undo(edit self) { @edit_class(it => it.draft = it.before_rerun.take()) 
 test "only its instructor can undo a rerun, or change what that would bring back" {
   user_id = each("ida", "max", "admin", "ann")
   expect is_allowed(after_rerun(), user_id, db => db.undo()) == (user_id == "ida")
-  expect is_allowed(after_rerun(), user_id, db => db.put_draft(other_pairs, revision: 1))
+  expect is_allowed(after_rerun(), user_id, db => db.put_draft(other_pairs, change_count: 1))
     == (user_id == "ida")
 }
 
@@ -346,14 +345,14 @@ test "an undo brings back the draft that was replaced, and leaves no redo" {
     db.undo()
     match each(0..3) {
       0 => db.pin([("ann", 0)])
-      1 => db.edit_class(it => it.draft = Draft { teams: pairs.reversed(), revision: 0 })
-      else => db.edit_class(it => it.draft = Draft { teams: pairs, revision: 1 })
+      1 => db.edit_class(it => it.draft = Draft { teams: pairs.reversed(), change_count: 0 })
+      else => db.edit_class(it => it.draft = Draft { teams: pairs, change_count: 1 })
     }
   })
 }
 
 test "a rerun keeps the draft that it replaced, and nothing else changes that" {
-  kept: Draft? = each(none, Draft { teams: pairs, revision: 1 })
+  kept: Draft? = each(none, Draft { teams: pairs, change_count: 1 })
   expect not is_allowed(after_rerun(), "ida", db => db.edit_class(it => it.before_rerun = kept))
   expect not is_allowed(
     each(drafted(), after_rerun()),
