@@ -17,8 +17,9 @@ pub type Status = ready | has_moves | out_of_date | published
 // `unplaced` has the names of those who have joined since the draft was built.
 pub data Lineup { status: Status, teams: List<BoardTeam>, unplaced: List<Text> }
 
-// `obstacle` says why a draft can't be built now, if it can't. During a revision, `still_up` has
-// the teams that students see. `can_undo` says that there's a rerun to undo.
+// `obstacle` says why a draft can't be built now, if it can't. `can_undo` says that there's a rerun
+// to undo. During a revision, `still_up` has the published teams. It keeps that name because open
+// pages read it from the reply.
 pub data Board {
   obstacle: Text?,
   lineup: Lineup?,
@@ -38,7 +39,7 @@ export query get(user: User, db: State, id: Text) -> Board {
 
   // They're shown what a revision changes just while its draft is ready, or is published.
   claim if succeeds and db.classes.row(id) is some(saved) {
-    if saved.baseline is some(was)
+    if saved.before_revision is some(was)
         and saved.draft is some(now)
         and (saved.is_published
           or (now.change_count == saved.change_count and now.follows_pins())) {
@@ -85,9 +86,9 @@ pub fn Lineup.new(class: Class, draft: Draft) -> Lineup {
 
 // There are none to show unless a revision's draft is ready, or has been published.
 fn changes_in(class: Class) -> Changes? {
-  (baseline, draft) = (try class.baseline, try class.draft)
+  (before_revision, draft) = (try class.before_revision, try class.draft)
   if status_of(class, draft) is :ready | :published {
-    Changes(class, baseline, draft)
+    Changes(class, before_revision, draft)
   } else {
     none
   }

@@ -1,7 +1,7 @@
 // How a revision's draft differs from the teams that it began with. This comes from the class's own
 // row, which has nobody's lists, so it can't give a reason for a move.
 import fields
-import ./state { Class, Draft, PostedTeam }
+import ./state { Class, Draft, PublishedTeam }
 
 // `from` and `to` are places, and a newcomer comes from none.
 pub data Move { key id: Text, name: Text, from: Int?, to: Int }
@@ -11,14 +11,17 @@ pub Move is fields.Fields
 // `teams` has the places of those that change, including any that are new or have gone.
 pub data Changes { moves: List<Move>, teams: List<Int> }
 
-pub fn Changes.new(class: Class, baseline: [PostedTeam], draft: Draft) -> Changes {
-  claim every place: Int { result.teams.has(place) == differs(baseline, draft, place) }
+pub fn Changes.new(class: Class, before_revision: [PublishedTeam], draft: Draft) -> Changes {
+  claim every place: Int {
+    result.teams.has(place) == differs(before_revision, draft, place)
+  }
+
   claim identical(result.moves, moves_in(class, draft))
 
-  places = List.filled_by(max(baseline.size, draft.teams.size), place => place)
+  places = List.filled_by(max(before_revision.size, draft.teams.size), place => place)
   Changes {
     moves: moves_in(class, draft),
-    teams: places.filter(place => has_changed(baseline, draft, place)),
+    teams: places.filter(place => has_changed(before_revision, draft, place)),
   }
 }
 
@@ -50,18 +53,19 @@ fn moves_in(class: Class, draft: Draft) -> List<Move> {
   moves
 }
 
-pub fn has_changed(baseline: [PostedTeam], draft: Draft, place: Int) -> Bool {
-  claim result == differs(baseline, draft, place)
+pub fn has_changed(before_revision: [PublishedTeam], draft: Draft, place: Int) -> Bool {
+  claim result == differs(before_revision, draft, place)
 
-  was = baseline.get(place)?.members else []
+  was = before_revision.get(place)?.members else []
   now = draft.teams.get(place) else []
   was.any(id => not now.has(id)) or now.any(id => not was.has(id))
 }
 
 // Someone has come to the team, or gone from it, if only by leaving the class.
-pub spec fn differs(baseline: [PostedTeam], draft: Draft, place: Int) -> Bool {
+pub spec fn differs(before_revision: [PublishedTeam], draft: Draft, place: Int) -> Bool {
   any id: Text {
-    (baseline.get(place) is some(team) and team.members.has(id)) != is_drafted(draft, place, id)
+    (before_revision.get(place) is some(team) and team.members.has(id))
+      != is_drafted(draft, place, id)
   }
 }
 

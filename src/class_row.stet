@@ -57,7 +57,7 @@ pub fn Draft.follows_pins(self) -> Bool {
 }
 
 // A team as it was published. Some of its members may have left since.
-pub data PostedTeam { members: List<Text>, hours: List<Hour> }
+pub data PublishedTeam { members: List<Text>, hours: List<Hour> }
 
 pub data Class {
   instructor_id: Text,
@@ -70,11 +70,14 @@ pub data Class {
   // out of date unless it has the same count.
   change_count: Int = 0,
   draft: Draft? = none,
-  is_published: Bool = false,  // This locks the class, so it's false while teams are being revised.
 
-  // The teams that were up when the instructor last chose to revise them, by place. They stay up
-  // until the next publishing, and then show what that changed. Reopening drops them.
-  baseline: List<PostedTeam>? = none,
+  // Whether the draft is published, which locks the class. So it's false during a revision, though
+  // there are published teams then. Saved rows and replies both have this name.
+  is_published: Bool = false,
+
+  // The published teams as they were when the last revision began, by place. They stay the
+  // published teams until it ends, and then show what it changed. Reopening drops them.
+  before_revision: List<PublishedTeam>? = none,
 
   // The draft as it was just before the last rerun, while that can be undone. It keeps its own
   // change count, so old teams don't come back looking up to date.
@@ -83,7 +86,10 @@ pub data Class {
 
 // Saved rows keep the names that they were first written with. Anywhere else, a revision is only
 // ever the revising of published teams.
-pub Class is store.Row { change_count as "revision" }
+pub Class is store.Row {
+  change_count as "revision"
+  before_revision as "baseline"
+}
 
 pub type Stage = collecting | drafted | published | being_revised
 
@@ -93,10 +99,10 @@ pub fn Class.stage(self) -> Stage {
   if @draft is none { :collecting } else { :drafted }
 }
 
-pub fn Class.is_being_revised(self) -> Bool { not @is_published and @baseline is not none }
+pub fn Class.is_being_revised(self) -> Bool { not @is_published and @before_revision is not none }
 
-// The teams that are up, by place.
-pub fn Class.posted(self) -> List<PostedTeam> {
+// The teams that students see, by place.
+pub fn Class.published_teams(self) -> List<PublishedTeam> {
   claim if @is_published and @draft is some(checked) {
     result.size == checked.teams.size and every place, ids in checked.teams {
       result[place].members == ids
@@ -104,9 +110,9 @@ pub fn Class.posted(self) -> List<PostedTeam> {
     }
   }
 
-  if not @is_published { return @baseline else [] }
+  if not @is_published { return @before_revision else [] }
   draft = @draft else return []
-  draft.teams.map(members => PostedTeam { members, hours: @shared_hours(members) })
+  draft.teams.map(members => PublishedTeam { members, hours: @shared_hours(members) })
 }
 
 pub fn Class.without_leavers(self, team: [Text]) -> List<Text> {
@@ -121,14 +127,14 @@ pub fn Class.is_newcomer(self, student_id: Str) -> Bool {
 
 // Where the student was when the revision began. A newcomer was nowhere.
 pub fn Class.home_of(self, student_id: Str) -> Int? {
-  claim if @baseline is some(teams) {
+  claim if @before_revision is some(teams) {
     match result {
       some(place) => teams.get(place) is some(team) and team.members.has(student_id)
       none => every team in teams { not team.members.has(student_id) }
     }
   }
 
-  (try @baseline).find_where(team => team.members.has(student_id))
+  (try @before_revision).find_where(team => team.members.has(student_id))
 }
 
 pub fn Class.hours_of(self, student_id: Str) -> List<Hour> {

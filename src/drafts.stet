@@ -5,7 +5,7 @@ import ./access
 import ./matching
 import ./obstacles
 import ./soundness
-import ./state { Class, Draft, PostedTeam, State, database }
+import ./state { Class, Draft, PublishedTeam, State, database }
 
 // This is the same whatever the cause, since the cause may be someone's avoid list.
 const found_none = "No teams were found that keep every rule. You can try again, pin fewer students, widen the size limits or ask for more free hours."
@@ -18,7 +18,7 @@ export mutation build(user: User, id: Text) -> After<NewDraft, ()> {
   db = database.state()
   class = access.class_to_change(db, user, id)
   draft = draft_for(db, id, class, Random.below(1 << 50))
-  After(NewDraft { id, draft, previous: class.draft, baseline: class.baseline })
+  After(NewDraft { id, draft, previous: class.draft, before_revision: class.before_revision })
 }
 
 pub fn draft_for(db: State, id: Str, class: Class, seed: Int) -> Draft {
@@ -47,14 +47,19 @@ pub spec fn gives_no_reason(refusal: CallError) -> Bool {
     or identical(refusal, calls.unreachable(matching.too_busy))
 }
 
-pub data NewDraft { id: Text, draft: Draft, previous: Draft?, baseline: List<PostedTeam>? }
+pub data NewDraft {
+  id: Text,
+  draft: Draft,
+  previous: Draft?,
+  before_revision: List<PublishedTeam>?,
+}
 
 // While it was being built, no answer changed, nobody pinned or reran, and no revision began or
 // ended.
 fn NewDraft.still_fits(self, class: Class) -> Bool {
   class.change_count == @draft.change_count
     and class.draft == @previous
-    and class.baseline == @baseline
+    and class.before_revision == @before_revision
 }
 
 pub NewDraft is backend.Change {

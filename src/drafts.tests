@@ -170,10 +170,10 @@ test "a draft isn't saved over a pin, an answer or a revision that came while it
   var class = Class { instructor_id: "ida", title: "Robotics", sizes: Sizes {}, code: "" }
   draft = Draft(class, [["ann"]])
   class.draft = draft
-  built = NewDraft { id: "c", draft, previous: draft, baseline: none }
+  built = NewDraft { id: "c", draft, previous: draft, before_revision: none }
   expect built.still_fits(class)
   expect not built.still_fits(Class { ..class, change_count: 1 })
-  expect not built.still_fits(Class { ..class, baseline: [] })
+  expect not built.still_fits(Class { ..class, before_revision: [] })
   if edit class.draft is some(saved) { saved.pins["ann"] = 0 }
   expect not built.still_fits(class)
 }

@@ -10,7 +10,7 @@ import ./search/problem { Person, Problem }
 import ./search/revision
 import ./search/search
 import ./soundness { avoids }
-import ./state { Class, Draft, PostedTeam, State, Wishes }
+import ./state { Class, Draft, PublishedTeam, State, Wishes }
 
 pub const too_busy = "The server is too busy to build teams. Try again in a moment."
 
@@ -32,26 +32,26 @@ pub fn propose(db: State, id: Str, class: Class, seed: Int) -> Draft? uses tasks
     succeeds and result is some(built) and moves_nobody(class, built)
   }
 
-  if class.baseline is some(baseline) {
-    unmoved = draft_of(class, without_leavers(class, baseline))
-    if are_pins_at_home(class, baseline) and soundness.is_sound(db.wishes, id, class, unmoved) {
+  if class.before_revision is some(published) {
+    unmoved = draft_of(class, without_leavers(class, published))
+    if are_pins_at_home(class, published) and soundness.is_sound(db.wishes, id, class, unmoved) {
       return unmoved
     }
   }
 
   ids = Set.of(class.students.keys())
   puzzle = problem_for(db, id, class, ids)
-  published = class.baseline.map(baseline => published_for(class, baseline, ids))
+  homes = class.before_revision.map(published => published_for(class, published, ids))
 
   // This runs on another thread, so that other requests don't wait for it.
-  found = cores.compute(() => match published {
+  found = cores.compute(() => match homes {
     some(teams) => revision.find_teams(puzzle, teams, seed)
     none => search.find_teams(puzzle, seed)
   }) else fail calls.unreachable(too_busy)
 
   teams = (try found).map(team => team.map(student => copy ids.key_at(student)))
-  draft_of(class, match class.baseline {
-    some(baseline) => numbering.in_places(class, baseline, teams)
+  draft_of(class, match class.before_revision {
+    some(published) => numbering.in_places(class, published, teams)
     none => keep_places(teams, class.pinned_by_team())
   })
 }
@@ -145,43 +145,43 @@ fn pins_in(teams: [List<Text>], pinned: [List<Text>]) -> Map<Text, Int> {
 
 // ## Revising
 
-fn without_leavers(class: Class, baseline: [PostedTeam]) -> List<List<Text>> {
-  baseline.map(team => class.without_leavers(team.members))
+fn without_leavers(class: Class, published: [PublishedTeam]) -> List<List<Text>> {
+  published.map(team => class.without_leavers(team.members))
 }
 
-fn are_pins_at_home(class: Class, baseline: [PostedTeam]) -> Bool {
+fn are_pins_at_home(class: Class, published: [PublishedTeam]) -> Bool {
   claim result == every student: Text {
     if soundness.pinned_to(class, student) is some(place) {
-      baseline.get(place) is some(team) and team.members.has(student)
+      published.get(place) is some(team) and team.members.has(student)
     }
   }
 
   draft = class.draft else return true
   draft.pins.all((student, place) => {
     not class.students.has(student)
-      or (baseline.get(place) is some(team) and team.members.has(student))
+      or (published.get(place) is some(team) and team.members.has(student))
   })
 }
 
-// The teams that are up, as the search knows their members. A pin may be to a team that's new.
-fn published_for(class: Class, baseline: [PostedTeam], ids: Set<Text>) -> List<List<Int>> {
-  numbering.known_places(class, baseline).map(place => {
-    team = baseline.get(place) else return []
+// The published teams, as the search knows their members. A pin may be to a team that's new.
+fn published_for(class: Class, published: [PublishedTeam], ids: Set<Text>) -> List<List<Int>> {
+  numbering.known_places(class, published).map(place => {
+    team = published.get(place) else return []
     team.members.filter_map(it => ids.position(it))
   })
 }
 
 // The published teams, without their leavers, keep every rule and pin. So there's no newcomer.
 pub spec fn still_work(db: State, id: Str, class: Class) -> Bool {
-  class.baseline is some(baseline)
-    and are_pins_at_home(class, baseline)
-    and soundness.is_sound(db.wishes, id, class, draft_of(class, without_leavers(class, baseline)))
+  class.before_revision is some(published)
+    and are_pins_at_home(class, published)
+    and soundness.is_sound(db.wishes, id, class, draft_of(class, without_leavers(class, published)))
 }
 
 pub spec fn moves_nobody(class: Class, draft: Draft) -> Bool {
-  class.baseline is some(baseline)
-    and draft.teams.size == baseline.size
-    and every place, team in baseline {
+  class.before_revision is some(published)
+    and draft.teams.size == published.size
+    and every place, team in published {
       every student: Text {
         draft.teams[place].has(student)
           == (team.members.has(student) and class.students.has(student))

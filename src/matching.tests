@@ -11,7 +11,7 @@ import ./state { Student }
 // Students are numbered from 0. A list may also have the next number, for someone who has left.
 data Pupil { hours: List<Hour>, picks: List<Int>, avoid: List<Int>, pin: Int? }
 
-// In a revision, `published` has the teams that are up, by place.
+// In a revision, `published` has the teams by place.
 data Model { pupils: List<Pupil>, sizes: Sizes, published: List<List<Int>>? = none }
 
 // These lie at each end of the week, and of the two words that the search keeps it in.
@@ -105,7 +105,7 @@ fn Model.build(self, seed: Int) -> Draft {
   var last_draft = Draft(class, List.filled(old_team_count, List<Text>()))
   last_draft.pins = pins
   class.draft = last_draft
-  class.baseline = @published.map(teams => teams.map(team => PostedTeam {
+  class.before_revision = @published.map(teams => teams.map(team => PublishedTeam {
     members: team.map(it => "{it}"),
     hours: [0],
   }))

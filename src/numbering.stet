@@ -1,15 +1,15 @@
 // Gives a revision's teams their numbers. It's told who is together and nothing of the lists, so
 // the numbers say no more than the teams do.
 import graph
-import ./state { Class, PostedTeam }
+import ./state { Class, PublishedTeam }
 
 // The places that a rerun starts from: first those that have pins, and then the other published
 // teams'.
-pub fn known_places(class: Class, baseline: [PostedTeam]) -> List<Int> {
+pub fn known_places(class: Class, published: [PublishedTeam]) -> List<Int> {
   pinned = pinned_places(class)
   pinned + List
-    .filled_by(baseline.size, place => place)
-    .filter(place => not pinned.has(place) and not baseline[place].members.is_empty())
+    .filled_by(published.size, place => place)
+    .filter(place => not pinned.has(place) and not published[place].members.is_empty())
 }
 
 fn pinned_places(class: Class) -> List<Int> {
@@ -18,13 +18,17 @@ fn pinned_places(class: Class) -> List<Int> {
 }
 
 // `found` lists the teams that have pins first, in order. Each gap in the result is an empty list.
-pub fn in_places(class: Class, baseline: [PostedTeam], found: [List<Text>]) -> List<List<Text>> {
+pub fn in_places(
+  class: Class,
+  published: [PublishedTeam],
+  found: [List<Text>],
+) -> List<List<Text>> {
   var places = pinned_places(class)
-  highest = baseline.find_last_where(team => not team.members.is_empty())
+  highest = published.find_last_where(team => not team.members.is_empty())
     else panic("some teams were published")
   var new_place = highest + 1
-  homes = known_places(class, baseline)[places.size..]
-  for kept in best_homes(baseline, homes, found[places.size..]) {
+  homes = known_places(class, published)[places.size..]
+  for kept in best_homes(published, homes, found[places.size..]) {
     while places.has(new_place) { new_place += 1 }
 
     places.push(kept else new_place)
@@ -37,9 +41,9 @@ pub fn in_places(class: Class, baseline: [PostedTeam], found: [List<Text>]) -> L
 }
 
 // Shares out `homes` so that the most students stay. A team on which nobody would stay gets none.
-fn best_homes(baseline: [PostedTeam], homes: [Int], teams: [List<Text>]) -> List<Int?> {
+fn best_homes(published: [PublishedTeam], homes: [Int], teams: [List<Text>]) -> List<Int?> {
   stayers =
-    teams.flat_map(team => homes.map(home => team.count(id => baseline[home].members.has(id))))
+    teams.flat_map(team => homes.map(home => team.count(id => published[home].members.has(id))))
   most = stayers.max() else 0
   chosen =
     graph.min_cost_assignment(teams.size, homes.size, stayers.map(count => u32(most - count)))

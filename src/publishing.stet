@@ -44,7 +44,7 @@ export mutation publish(user: User, edit db: State, id: Text, seen: Seen<Lineup>
   db.classes.put(id, class)
 }
 
-// Unlocks the class, and leaves its teams up.
+// Unlocks the class, and leaves its teams published.
 export mutation revise(user: User, edit db: State, id: Text) {
   claim succeeds
     == (access.class_taught(old db, user, id) returns was
@@ -54,7 +54,7 @@ export mutation revise(user: User, edit db: State, id: Text) {
     (old db).classes.row(id) is some(was)
       and db.classes.row(id) is some(now)
       and now.is_being_revised()
-      and now.posted() == was.posted()
+      and now.published_teams() == was.published_teams()
   }
 
   var class = access.class_taught(db, user, id)
@@ -63,7 +63,7 @@ export mutation revise(user: User, edit db: State, id: Text) {
     fail calls.invalid("This class has no published teams to revise.")
   }
 
-  class.baseline = class.posted()
+  class.before_revision = class.published_teams()
   class.is_published = false
   db.classes.put(id, class)
 }
@@ -73,7 +73,7 @@ export mutation reopen(user: User, edit db: State, id: Text) {
   var class = access.class_taught(db, user, id)
   if not (class.is_published or class.is_being_revised()) { return }
   class.is_published = false
-  class.baseline = none
+  class.before_revision = none
   class.before_rerun = none
   db.classes.put(id, class)
 }

@@ -24,9 +24,9 @@ test "only published teams can be revised, and asking again changes nothing" {
     class = revised_robotics()
     class.answer("ann", [friday])
     class.revise()
-    expect class.teams_up("ann") == as_published
+    expect class.published_teams("ann") == as_published
     class.reopen()
-    expect class.teams_up("ann").is_empty()
+    expect class.published_teams("ann").is_empty()
     expect class.revise() fails e and e.message.contains("no published teams")
   })
 }
@@ -34,7 +34,7 @@ test "only published teams can be revised, and asking again changes nothing" {
 test "the teams stay up as they were, whatever is answered, set, pinned or drafted" {
   play(() => {
     var class = published_robotics()
-    expect class.teams_up("ann") == as_published
+    expect class.published_teams("ann") == as_published
     class.revise()
     class.enroll("gus", joined("gus"))
     for pupil in class.pupils { class.answer(pupil.name, [friday]) }
@@ -44,7 +44,7 @@ test "the teams stay up as they were, whatever is answered, set, pinned or draft
     class.build()
     kill()
     start([])
-    for pupil in class.pupils { expect class.teams_up(pupil.name) == as_published }
+    for pupil in class.pupils { expect class.published_teams(pupil.name) == as_published }
   })
 }
 
@@ -52,14 +52,14 @@ test "leavers go from the teams at once, with their team if it's empty, until th
   play(() => {
     class = revised_robotics()
     class.remove("di")
-    expect class.teams_up("cy")[1] == "2: cy, Mon Wed"
-    expect class.teams_up("di") fails e and e.kind is :not_found
+    expect class.published_teams("cy")[1] == "2: cy, Mon Wed"
+    expect class.published_teams("di") fails e and e.kind is :not_found
     class.leave("cy")
-    expect class.teams_up("ann") == ["1: ann bo, Mon Tue", "3: ed flo, Mon Thu"]
+    expect class.published_teams("ann") == ["1: ann bo, Mon Tue", "3: ed flo, Mon Thu"]
     class.build()
     for name in ["cy", "di"] { class.rejoin(name) }
 
-    expect class.teams_up("di") == as_published
+    expect class.published_teams("di") == as_published
   })
 }
 
@@ -67,7 +67,7 @@ test "publishing before anything has changed just ends a revision" {
   play(() => {
     class = revised_robotics()
     class.publish()
-    expect class.teams_up("ann") == as_published
+    expect class.published_teams("ann") == as_published
     expect class.answer("ann", [friday]) fails e and e.message.contains("published")
   })
 }
@@ -88,7 +88,7 @@ test "if a student leaves just as a revision is published, only one succeeds" {
       })
 
       expect succeeded[0] != succeeded[1]
-      expect (class.teams_up("cy") == as_published) == succeeded[0]
+      expect (class.published_teams("cy") == as_published) == succeeded[0]
     })
   })
 }
@@ -116,7 +116,7 @@ test "a student whose account is disabled keeps their place" {
     expect class.lineup().status is :ready
     class.build()
     class.publish()
-    expect class.teams_up("ann") == as_published
+    expect class.published_teams("ann") == as_published
   })
 }
 
@@ -147,7 +147,7 @@ test "a revision gives students their form beside their teams, until reopening t
   })
 }
 
-test "the instructor can see the teams that are up, and change the roster and the settings"
+test "the instructor can see the published teams, and change the roster and the settings"
     with test_tabs {
   set_time_limit(2m)
   play(() => {
@@ -319,19 +319,19 @@ test "new wishes move nobody in a revision, though they do after reopening" with
     class = revised_robotics()
     class.answer("ann", [monday, wednesday], picks: ["cy"])
     class.answer("cy", [monday, wednesday], picks: ["ann"])
-    for name in ["ann", "bo"] { expect class.teams_up(name) == as_published }
+    for name in ["ann", "bo"] { expect class.published_teams(name) == as_published }
 
     office = open_teams(class)
     if each(false, true) {
       class.reopen()
-      expect class.teams_up("ann").is_empty()
+      expect class.published_teams("ann").is_empty()
       rerun(office)
       expect class.teams().sorted() == ["ann cy di", "bo ed flo"]
     } else {
       rerun(office)
       expect listed_changes(office) == no_changes and press_publish(class, office)
       expect listed_changes(office) == ["No team changed.", "Nobody moved."]
-      expect class.teams_up("bo") == ["1: ann bo, Mon"] + as_published[1..]
+      expect class.published_teams("bo") == ["1: ann bo, Mon"] + as_published[1..]
       expect notified(class).is_empty()
     }
   })
@@ -348,7 +348,7 @@ test "a newcomer goes where they're best off, and nobody moves for them" with te
     rerun(office)
     expect listed_changes(office)
       == ["1 team changes: Team 3.", "Nobody moves.", "gus, Newcomer, Team 3"]
-    expect class.teams_up("gus") == as_published
+    expect class.published_teams("gus") == as_published
       and open_class(class, "gus").is_visible("You have no team yet.")
 
     class.answer("flo", [monday, thursday], avoid: ["gus"])
@@ -370,7 +370,7 @@ test "a pair is split with two moves, and nothing shows which of them asked" wit
     class.answer("ann", [monday, tuesday], picks: ["cy"], avoid: ["bo"])
     sent = class.sent_after_rerun()
     wait(30s)
-    expect bo.screen() == before and class.teams_up("ann") == as_published
+    expect bo.screen() == before and class.published_teams("ann") == as_published
     expect listed_changes(open_teams(class))[1..]
       == ["2 students move.", "ann, Team 1, Team 2", "bo, Team 1, Team 3"]
 
@@ -399,7 +399,7 @@ test "a pin is a move like any other, and one that can't work leaves the teams u
     rerun(office)
     expect says_found_none(office) and office.is_disabled("Publish teams")
     expect class.publish() fails e and e.message.contains("Rerun it first")
-    for pupil in class.pupils { expect class.teams_up(pupil.name) == as_published }
+    for pupil in class.pupils { expect class.published_teams(pupil.name) == as_published }
   })
 }
 
@@ -413,7 +413,7 @@ test "a student who leaves and comes back changes nothing, and Publish works at 
     expect becomes_true(15s, () => di.is_visible("Leave class"))
     for button in ["Leave class", "Leave"] { di.click(button) }
 
-    expect class.teams_up("di") fails e and e.kind is :not_found
+    expect class.published_teams("di") fails e and e.kind is :not_found
     wait(15s)
     class.rejoin("di")
     di.visit("/classes/{class.id}")
@@ -473,7 +473,7 @@ test "a new team doesn't take the number of one whose members have all just left
 
     class.build()
     class.publish()
-    expect class.teams_up("gus") == as_published[..2] + ["4: gus hal, Fri"]
+    expect class.published_teams("gus") == as_published[..2] + ["4: gus hal, Fri"]
   })
 }
 
@@ -486,7 +486,7 @@ test "the highest number is used again once a revision without it has been publi
 
     class.build()
     class.publish()
-    expect class.teams_up("ann") == as_published[..2]
+    expect class.published_teams("ann") == as_published[..2]
     class.revise()
     for name in ["gus", "hal"] {
       class.enroll(name, joined(name))

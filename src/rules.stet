@@ -26,7 +26,7 @@ fn changes_only_student(user_id: Str, was: Class, now: Class) -> Bool {
     change_count: _,
     draft,
     is_published,
-    baseline,
+    before_revision,
     before_rerun,
   } = now
 
@@ -36,7 +36,7 @@ fn changes_only_student(user_id: Str, was: Class, now: Class) -> Bool {
     and code == was.code
     and draft == was.draft
     and is_published == was.is_published
-    and baseline == was.baseline
+    and before_revision == was.before_revision
     and before_rerun == was.before_rerun
     and was.students.all((id, _) => id == user_id or students.has(id))
 }
@@ -119,7 +119,7 @@ fn is_undo(was: Class, now: Class) -> Bool {
 fn keeps_replaced_draft(old_class: Class?, new_class: Class?) -> Bool {
   now = new_class else return true
   was = old_class else return now.before_rerun is none
-  is_reopened = (was.is_published or was.is_being_revised()) and now.baseline is none
+  is_reopened = (was.is_published or was.is_being_revised()) and now.before_revision is none
   if now.is_published or is_reopened { return now.before_rerun is none }
 
   // A rerun that finds the same teams makes no new draft, but still counts.
@@ -149,13 +149,13 @@ fn leaves_published_alone(old_class: Class?, new_class: Class?) -> Bool {
   not (was.is_published and now.is_published) or was == now
 }
 
-// Only publishing puts other teams up, and only reopening takes them down.
-fn leaves_teams_up(old_class: Class?, new_class: Class?) -> Bool {
+// Only publishing replaces the published teams, and only reopening takes them down.
+fn keeps_published_teams(old_class: Class?, new_class: Class?) -> Bool {
   now = new_class else return true
-  was = old_class else return now.baseline is none
-  if now.is_published { return now.baseline == was.baseline }
-  still_up = now.baseline else return true
-  (was.is_published or was.is_being_revised()) and still_up == was.posted()
+  was = old_class else return now.before_revision is none
+  if now.is_published { return now.before_revision == was.before_revision }
+  recorded = now.before_revision else return true
+  (was.is_published or was.is_being_revised()) and recorded == was.published_teams()
 }
 
 // ## What's true of every saved state

@@ -79,7 +79,7 @@ pub fn published_robotics(pinned: [Str] = []) -> Sample {
   class
 }
 
-// What `Sample.teams_up` gives for that class.
+// What `Sample.published_teams` gives for that class.
 pub const as_published: List<Text> = [
   "1: ann bo, Mon Tue", "2: cy di, Mon Wed", "3: ed flo, Mon Thu",
 ]
@@ -202,7 +202,7 @@ pub fn Sample.set_sizes(self, sizes: Sizes) {
 }
 
 // The teams that this student is sent, as in "1: ann bo, Mon Tue".
-pub fn Sample.teams_up(self, name: Str) -> List<Text> {
+pub fn Sample.published_teams(self, name: Str) -> List<Text> {
   @student(name).send(Server.teams.published(@id)).map(team => {
     days = team.hours.map(hour => week.day_names[week.day_of(hour)])
     "{team.place + 1}: {team.members.map(it => it.name).join(" ")}, {days.join(" ")}"

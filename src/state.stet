@@ -144,9 +144,9 @@ pub State is saved_state.Stored {
     kept_fixed = tx.keeps_rule("a published class doesn't change", is_fixed)
     proved require kept_fixed
 
-    are_up = classes.all_changes(before.classes, (_, was, now) => leaves_teams_up(was, now))
-    kept_up = tx.keeps_rule("teams that are being revised stay as they were published", are_up)
-    proved require kept_up
+    are_kept = classes.all_changes(before.classes, (_, was, now) => keeps_published_teams(was, now))
+    kept_teams = tx.keeps_rule("teams that are being revised stay as they were published", are_kept)
+    proved require kept_teams
   }
 
   // The rules never see rows that a backup or another release has left. A start tests those here,

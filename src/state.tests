@@ -264,41 +264,45 @@ fn published() -> State {
   db
 }
 
-fn State.unlock(edit self, baseline: List<PostedTeam>?) {
+fn State.unlock(edit self, before_revision: List<PublishedTeam>?) {
   @edit_class(it => {
     it.is_published = false
-    it.baseline = baseline
+    it.before_revision = before_revision
   })
 }
 
-fn posting(teams: [List<Text>], hours: List<Hour> = [1]) -> List<PostedTeam> {
-  teams.map(members => PostedTeam { members, hours })
+fn as_published(teams: [List<Text>], hours: List<Hour> = [1]) -> List<PublishedTeam> {
+  teams.map(members => PublishedTeam { members, hours })
 }
 
 test "only its instructor begins or ends a revision, and only of published teams" {
   user_id = each("ida", "max", "ann")
   var db = published()
-  expect is_allowed(db, user_id, it => it.unlock(posting(pairs))) == (user_id == "ida")
-  db.unlock(posting(pairs))
+  expect is_allowed(db, user_id, it => it.unlock(as_published(pairs))) == (user_id == "ida")
+  db.unlock(as_published(pairs))
   expect is_allowed(db, user_id, it => it.unlock(none)) == (user_id == "ida")
-  expect not is_allowed(drafted(), user_id, it => it.unlock(each(posting(pairs), [])))
+  expect not is_allowed(drafted(), user_id, it => it.unlock(each(as_published(pairs), [])))
 }
 
 test "teams that are being revised stay as they were published" {
   var db = published()
-  other = each(posting(other_pairs), posting(pairs.reversed()), posting(pairs, hours: [1, 2]))
+  other = each(
+    as_published(other_pairs),
+    as_published(pairs.reversed()),
+    as_published(pairs, hours: [1, 2]),
+  )
   expect not is_allowed(db, "ida", it => it.unlock(other))
-  db.unlock(posting(pairs))
+  db.unlock(as_published(pairs))
   expect not is_allowed(db, "ida", it => it.unlock(other))
   expect not is_allowed(db, "ida", it => it.edit_class(class => {
     class.is_published = true
-    class.baseline = other
+    class.before_revision = other
   }))
 }
 
 test "in a revision, a pinned team keeps its number however few teams there are" {
   var before = drafted(teams: [["ann"], ["bo"], ["cy"], ["di"]])
-  before.unlock(posting(pairs))
+  before.unlock(as_published(pairs))
   before.pin([("bo", 2)])
   (teams, place): (List<List<Text>>, Int) =
     each((other_pairs, 1), ([["ann", "cy"], [], ["bo", "di"]], 2))
@@ -308,13 +312,13 @@ test "in a revision, a pinned team keeps its number however few teams there are"
   })
 }
 
-test "a class doesn't start with teams up" {
+test "a class doesn't start with published teams" {
   class = Class {
     instructor_id: "ida",
     title: "Optics",
     sizes: Sizes {},
     code: "B",
-    baseline: posting(pairs),
+    before_revision: as_published(pairs),
   }
 
   expect not is_allowed(sample(), "ida", db => db.classes.put("d", class))
@@ -367,10 +371,10 @@ test "there's nothing to undo in a new class, or after publishing or reopening" 
   expect not is_allowed(sample(), "ida", db => db.classes.put("d", class))
 
   var before = after_rerun()
-  before.unlock(posting(pairs))
+  before.unlock(as_published(pairs))
   (is_reopened, is_dropped) = (each(false, true), each(false, true))
   expect is_dropped == is_allowed(before, "ida", db => db.edit_class(it => {
-    if is_reopened { it.baseline = none } else { it.is_published = true }
+    if is_reopened { it.before_revision = none } else { it.is_published = true }
     if is_dropped { it.before_rerun = none }
   }))
 }

@@ -3,7 +3,7 @@ import server/backend { User }
 import ../share/week { Hour }
 import ./access
 import ./changes
-import ./state { Class, PostedTeam, State }
+import ./state { Class, PublishedTeam, State }
 
 // Only the user's own team has email addresses.
 pub data Member { key name: Text, email: Text? }
@@ -23,8 +23,8 @@ export query published(user: User, db: State, id: Text) -> List<Team> {
 
   // They're shown no draft.
   claim if succeeds and db.classes.row(id) is some(saved) and not saved.is_published {
-    match saved.baseline {
-      some(still_up) => shows_posted(result, saved, still_up, user.id)
+    match saved.before_revision {
+      some(teams) => shows_published(result, saved, teams, user.id)
       none => result.is_empty()
     }
   }
@@ -45,20 +45,20 @@ export query published(user: User, db: State, id: Text) -> List<Team> {
 }
 
 pub fn teams_for(class: Class, user_id: Str) -> List<Team> {
-  claim shows_posted(result, class, class.posted(), user_id)
+  claim shows_published(result, class, class.published_teams(), user_id)
   claim if class.is_published and class.is_seated() { shows_draft(result, class, user_id) }
   claim every team in result {
     team.has_changed == (team.is_mine and was_changed(class, team.place))
   }
 
-  posted = class.posted()
+  teams = class.published_teams()
   List
-    .filled_by(posted.size, place => place)
-    .filter(place => posted[place].members.any(id => class.students.has(id)))
-    .map(place => Team(class, place, posted[place], user_id))
+    .filled_by(teams.size, place => place)
+    .filter(place => teams[place].members.any(id => class.students.has(id)))
+    .map(place => Team(class, place, teams[place], user_id))
 }
 
-fn Team.new(class: Class, place: Int, team: PostedTeam, user_id: Str) -> Team {
+fn Team.new(class: Class, place: Int, team: PublishedTeam, user_id: Str) -> Team {
   claim result.place == place and result.hours == team.hours
   claim shows(result, class, class.without_leavers(team.members), user_id)
   claim result.has_changed == (result.is_mine and was_changed(class, place))
@@ -85,26 +85,27 @@ fn Team.new(class: Class, place: Int, team: PostedTeam, user_id: Str) -> Team {
 fn was_changed(class: Class, place: Int) -> Bool {
   claim result
     == (class.is_published
-      and class.baseline is some(was)
+      and class.before_revision is some(was)
       and class.draft is some(now)
       and changes.differs(was, now, place))
 
-  (some(baseline), some(draft)) = (class.baseline, class.draft) else return false
-  class.is_published and changes.has_changed(baseline, draft, place)
+  (some(before_revision), some(draft)) = (class.before_revision, class.draft) else return false
+  class.is_published and changes.has_changed(before_revision, draft, place)
 }
 
-// Until a class is published, its teams come from its roster and the teams that are still up.
+// Until a class is published, its teams come from its roster and those from before its revision.
 pub proof fn draft_is_ignored(class: Class, other: Class, user_id: Str) {
   require not class.is_published, not other.is_published
-  require identical(class.students, other.students), identical(class.baseline, other.baseline)
+  require identical(class.students, other.students),
+    identical(class.before_revision, other.before_revision)
   claim identical(teams_for(class, user_id), teams_for(other, user_id))
 
-  prove identical(class.posted(), other.posted())
-  prove every team: PostedTeam {
+  prove identical(class.published_teams(), other.published_teams())
+  prove every team: PublishedTeam {
     identical(class.without_leavers(team.members), other.without_leavers(team.members))
   }
 
-  prove every place: Int, team: PostedTeam {
+  prove every place: Int, team: PublishedTeam {
     identical(Team(class, place, team, user_id), Team(other, place, team, user_id))
   }
 }
@@ -112,15 +113,15 @@ pub proof fn draft_is_ignored(class: Class, other: Class, user_id: Str) {
 // ## What the claims mean
 
 // Each team that has anyone left is shown once, with its number and hours, and without its leavers.
-spec fn shows_posted(shown: [Team], class: Class, posted: [PostedTeam], user_id: Str) -> Bool {
+spec fn shows_published(shown: [Team], class: Class, teams: [PublishedTeam], user_id: Str) -> Bool {
   is_in_order(shown)
     and (every team in shown {
-      posted.get(team.place) is some(was)
+      teams.get(team.place) is some(was)
         and was.members.any(id => class.students.has(id))
         and team.hours == was.hours
         and shows(team, class, class.without_leavers(was.members), user_id)
     })
-    and every place, was in posted {
+    and every place, was in teams {
       if was.members.any(id => class.students.has(id)) {
         any team in shown { team.place == place }
       }

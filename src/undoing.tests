@@ -82,7 +82,7 @@ test "an undo outlasts new settings and a new code" {
   })
 }
 
-test "reopening drops the undo, unless no teams were up" {
+test "reopening drops the undo, unless no teams were published" {
   play(() => {
     class = mismatched_robotics()
     class.reopen()
@@ -152,7 +152,7 @@ test "an undo brings back the draft unseen, and Publish then works the first tim
     undo(office)
     expect numbered_teams(office) == starting and pinned_names(office).is_empty()
     expect not office.is_visible("Undo rerun") and ann.screen() == before
-    for pupil in class.pupils { expect class.teams_up(pupil.name).is_empty() }
+    for pupil in class.pupils { expect class.published_teams(pupil.name).is_empty() }
 
     expect press_publish(class, office)
     for pupil in class.pupils {

@@ -9,7 +9,7 @@ import ./piecemeal
 import ./problem { Problem, no_team }
 import ./search
 
-// `published` has the members of the teams that are up, beginning with a list for each pinned
+// `published` has the members of the published teams, beginning with a list for each pinned
 // group. The result is as for `search.find_teams`.
 pub fn find_teams(class: Problem, published: [List<Int>], seed: Int) -> List<List<Int>>? {
   var rng = random.new(seed)
