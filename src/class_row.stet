@@ -212,6 +212,12 @@ pub fn Class.pinned_by_team(self) -> List<List<Text>> {
   List.filled_by(draft.teams.size, team => @pinned_to(draft, team))
 }
 
+// The places of the teams that have anyone pinned to them, in order.
+pub fn Class.pinned_places(self) -> List<Int> {
+  pinned = @pinned_by_team()
+  List.filled_by(pinned.size, place => place).filter(place => not pinned[place].is_empty())
+}
+
 fn Class.pinned_to(self, draft: Draft, team: Int) -> List<Text> {
   @students.keys().filter(id => draft.pins.get(id) == team)
 }

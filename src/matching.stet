@@ -9,6 +9,7 @@ import ./numbering
 import ./search/problem { Person, Problem }
 import ./search/revision
 import ./search/search
+import ./search/split { Split }
 import ./soundness { avoids }
 import ./state { Class, Draft, PublishedTeam, State, Wishes }
 
@@ -32,28 +33,28 @@ pub fn propose(db: State, id: Str, class: Class, seed: Int) -> Draft? uses tasks
     succeeds and result is some(built) and moves_nobody(class, built)
   }
 
-  if class.before_revision is some(published) {
-    unmoved = draft_of(class, without_leavers(class, published))
-    if are_pins_at_home(class, published) and soundness.is_sound(db.wishes, id, class, unmoved) {
-      return unmoved
-    }
+  teams = match class.before_revision {
+    some(published) => revised_teams(db, id, class, published, seed)
+    none => fresh_teams(db, id, class, seed)
   }
+
+  draft_of(class, try teams)
+}
+
+// A first build, or a rerun outside a revision.
+fn fresh_teams(db: State, id: Str, class: Class, seed: Int) -> List<List<Text>>? {
+  claim if fails refusal { identical(refusal, calls.unreachable(too_busy)) }
 
   ids = Set.of(class.students.keys())
   puzzle = problem_for(db, id, class, ids)
-  homes = class.before_revision.map(published => published_for(class, published, ids))
 
-  // This runs on another thread, so that other requests don't wait for it.
-  found = cores.compute(() => match homes {
-    some(teams) => revision.find_teams(puzzle, teams, seed)
-    none => search.find_teams(puzzle, seed)
-  }) else fail calls.unreachable(too_busy)
+  // A search runs on another thread, so that other requests don't wait for it.
+  found = cores.compute(() => search.find_teams(puzzle, seed)) else fail calls.unreachable(too_busy)
+  numbering.for_build(class, by_id(try found, ids))
+}
 
-  teams = (try found).map(team => team.map(student => copy ids.key_at(student)))
-  draft_of(class, match class.before_revision {
-    some(published) => numbering.in_places(class, published, teams)
-    none => keep_places(teams, class.pinned_by_team())
-  })
+fn by_id(teams: Split<Int>, ids: Set<Text>) -> Split<Text> {
+  teams.map(student => copy ids.key_at(student))
 }
 
 fn draft_of(class: Class, teams: [List<Text>]) -> Draft {
@@ -81,12 +82,16 @@ fn problem_for(db: State, id: Str, class: Class, ids: Set<Text>) -> Problem {
   }
 
   authors = ids.keys().map(it => Author(db, id, it))
-  groups = class.pinned_by_team().filter(group => not group.is_empty())
+  groups = class.pinned_by_team()
   Problem {
     people: authors.map(author => author.as_person(class, authors)),
     sizes: class.sizes,
-    pinned: groups.map(group => group.filter_map(it => ids.position(it))),
+    pinned: class.pinned_places().map(place => numbers_of(groups[place], ids)),
   }
+}
+
+fn numbers_of(students: [Text], ids: Set<Text>) -> List<Int> {
+  students.filter_map(it => ids.position(it))
 }
 
 data Author { id: Text, lists: Wishes }
@@ -116,22 +121,6 @@ fn Author.may_get(self, other: Author) -> Bool {
   @lists.picks.has(other.id) and not @is_kept_from(other)
 }
 
-// The search lists the teams that have pins first. This puts each back at its old number, if there
-// are still that many teams.
-fn keep_places(found: [List<Text>], pinned: [List<Text>]) -> List<List<Text>> {
-  places = List.filled_by(pinned.size, team => team).filter(team => not pinned[team].is_empty())
-  kept = places.count(place => place < found.size)
-  var teams: List<List<Text>> = found[kept..]
-  for i in 0..kept { teams.insert(places[i], found[i]) }
-
-  teams
-}
-
-expect keep_places([["a"], ["b"], ["x"], ["y"]], [[], ["a"], [], ["b"]])
-  == [["x"], ["a"], ["y"], ["b"]]
-
-expect keep_places([["a"], ["b"]], [[], ["a"], ["b"]]) == [["b"], ["a"]]
-
 fn pins_in(teams: [List<Text>], pinned: [List<Text>]) -> Map<Text, Int> {
   var pins = Map<Text, Int>()
   for team, members in teams {
@@ -145,7 +134,44 @@ fn pins_in(teams: [List<Text>], pinned: [List<Text>]) -> Map<Text, Int> {
 
 // ## Revising
 
-fn without_leavers(class: Class, published: [PublishedTeam]) -> List<List<Text>> {
+fn revised_teams(
+  db: State,
+  id: Str,
+  class: Class,
+  published: [PublishedTeam],
+  seed: Int,
+) -> List<List<Text>>? {
+  proved require class.before_revision is some(saved) and identical(saved, published)
+  claim if fails refusal { identical(refusal, calls.unreachable(too_busy)) }
+  claim if still_work(db, id, class) {
+    succeeds and result is some(teams) and identical(teams, unmoved_teams(class, published))
+  }
+
+  unmoved = unmoved_teams(class, published)
+  if are_pins_at_home(class, published)
+      and soundness.is_sound(db.wishes, id, class, draft_of(class, unmoved)) {
+    return unmoved
+  }
+
+  ids = Set.of(class.students.keys())
+  (puzzle, homes) = (problem_for(db, id, class, ids), homes_for(class, published, ids))
+  found = cores.compute(() => revision.find_teams(puzzle, homes, seed))
+    else fail calls.unreachable(too_busy)
+  numbering.for_revision(class, published, by_id(try found, ids))
+}
+
+// The published teams, as the search knows their members. A pin may be to a team that's new.
+fn homes_for(class: Class, published: [PublishedTeam], ids: Set<Text>) -> Split<Int> {
+  Split {
+    pinned: class.pinned_places()
+      .map(place => numbers_of(published.get(place)?.members else [], ids)),
+    others: numbering.unpinned_places(class, published)
+      .map(place => numbers_of(published[place].members, ids)),
+  }
+}
+
+// What's left of the published teams, now that their leavers have gone.
+fn unmoved_teams(class: Class, published: [PublishedTeam]) -> List<List<Text>> {
   published.map(team => class.without_leavers(team.members))
 }
 
@@ -163,19 +189,11 @@ fn are_pins_at_home(class: Class, published: [PublishedTeam]) -> Bool {
   })
 }
 
-// The published teams, as the search knows their members. A pin may be to a team that's new.
-fn published_for(class: Class, published: [PublishedTeam], ids: Set<Text>) -> List<List<Int>> {
-  numbering.known_places(class, published).map(place => {
-    team = published.get(place) else return []
-    team.members.filter_map(it => ids.position(it))
-  })
-}
-
 // The published teams, without their leavers, keep every rule and pin. So there's no newcomer.
 pub spec fn still_work(db: State, id: Str, class: Class) -> Bool {
   class.before_revision is some(published)
     and are_pins_at_home(class, published)
-    and soundness.is_sound(db.wishes, id, class, draft_of(class, without_leavers(class, published)))
+    and soundness.is_sound(db.wishes, id, class, draft_of(class, unmoved_teams(class, published)))
 }
 
 pub spec fn moves_nobody(class: Class, draft: Draft) -> Bool {

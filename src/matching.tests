@@ -235,23 +235,6 @@ test "a build is the same whichever of a pair asked, and whether or not one pick
   expect compared >= 40
 }
 
-// ## Pinned teams
-
-// A small class seldom has enough teams to try this.
-test "each pinned team keeps its number, if there are still that many teams" {
-  (pattern, count) = (each(0..32), each(1..=6))
-  pinned: List<List<Text>> =
-    List.filled_by(5, team => if (pattern >> team) % 2 == 1 { ["{team}"] } else { [] })
-  var found = pinned.filter(group => not group.is_empty())
-  while found.size < count { found.push(["free {found.size}"]) }
-
-  teams = keep_places(found, pinned)
-  expect teams.sorted() == found.sorted()
-  for team, group in pinned {
-    expect group.is_empty() or team >= teams.size or teams[team] == group
-  }
-}
-
 // ## Revising
 
 // Up to three teams were published, perhaps with a gap. Some students have joined since, and one

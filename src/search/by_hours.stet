@@ -8,8 +8,7 @@ import ./problem { Problem }
 // A team's hour is never changed, so a poor choice can leave someone out.
 const tries = 10
 
-// The pinned groups' teams come first, in the same order. If avoided pairs get in the way of every
-// try, they're left for swaps to split.
+// If avoided pairs get in the way of every try, they're left for swaps to split.
 pub fn find_teams(class: Problem, edit rng: Rng) -> List<List<Int>>? {
   var hours_only = class
   for edit person in hours_only.people { person.apart = [] }

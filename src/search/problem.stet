@@ -1,6 +1,7 @@
 // What the search for teams is given. It knows each student only by their place in `people`.
 import ../../share/sizes { Sizes }
 import ../../share/week { Hour }
+import ./split { Split }
 
 // The search knows each team by its place in a list. This stands for the team of a student who has
 // none.
@@ -21,13 +22,23 @@ pub fn Person.new(hours: [Hour]) -> Person {
 
 pub fn Person.is_free_at(self, hour: Hour) -> Bool { (@free >> hour) & 1 == 1 }
 
-// Each group in `pinned` stays together, on a different team from the other groups.
+// Each group in `pinned` stays together, on a different team from the other groups. While the
+// search works on a list of teams, a group's team has the same place there as the group has here.
 pub data Problem { people: List<Person>, sizes: Sizes, pinned: List<List<Int>> = [] }
 
 pub fn Problem.unpinned(self) -> List<Int> {
   List
     .filled_by(@people.size, student => student)
     .filter(student => not @pinned.any(group => group.has(student)))
+}
+
+// Teams leave the search through this, so nothing outside it relies on their places.
+pub fn Problem.split(self, teams: [List<Int>]) -> Split<Int> {
+  for place, group in @pinned {
+    if not group.all(it => teams[place].has(it)) { panic("the search moved a pinned student") }
+  }
+
+  Split { pinned: teams[..@pinned.size], others: teams[@pinned.size..] }
 }
 
 // By student, which of `teams` they're on.
@@ -46,7 +57,7 @@ pub fn Problem.company(self) -> List<Int> {
   @people.map(person => @people.count(other => other.free & person.free != 0))
 }
 
-// The pinned groups' teams come first, and each of `movable` who has a home is on that team.
+// The pinned groups' teams, and each of `movable` who has a home on that team.
 pub fn Problem.home_teams(self, movable: [Int]) -> List<List<Int>> {
   var teams = @pinned
   for student in movable {

@@ -8,10 +8,11 @@ import ./fewest_moves { Fewest }
 import ./piecemeal
 import ./problem { Problem, no_team }
 import ./search
+import ./split { Split }
 
-// `published` has the members of the published teams, beginning with a list for each pinned
-// group. The result is as for `search.find_teams`.
-pub fn find_teams(class: Problem, published: [List<Int>], seed: Int) -> List<List<Int>>? {
+// In `published`, a pinned group's team is the one that it's pinned to, with whoever was published
+// on that. Returns none if it found no teams that keep the rules.
+pub fn find_teams(class: Problem, published: Split<Int>, seed: Int) -> Split<Int>? {
   var rng = random.new(seed)
   revised = with_homes(class, published, edit rng)
   var movable = class.unpinned()
@@ -30,16 +31,16 @@ pub fn find_teams(class: Problem, published: [List<Int>], seed: Int) -> List<Lis
       else return search.find_with_effort(class, seed, part * 3 / 4)
   }
 
-  search.in_drawn_order(class, teams.filter(team => not team.is_empty()), seed)
+  search.in_drawn_order(class.split(teams.filter(team => not team.is_empty())), seed)
 }
 
 // A pinned student gets no home, since their move isn't the search's choice. The order is drawn so
 // that a tie doesn't always go against the same team.
-pub fn with_homes(take class: Problem, published: [List<Int>], edit rng: Rng) -> Problem {
-  var others = published[class.pinned.size..].filter(team => not team.is_empty())
+pub fn with_homes(take class: Problem, published: Split<Int>, edit rng: Rng) -> Problem {
+  var others = published.others.filter(team => not team.is_empty())
   rng.shuffle(edit others)
   movable = class.unpinned()
-  for home, members in published[..class.pinned.size] + others {
+  for home, members in published.pinned + others {
     for member in members {
       if movable.has(member) { class.people[member].home = home }
     }

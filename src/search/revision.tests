@@ -14,6 +14,11 @@ fn count_parted(published: [List<Int>], teams: [List<Int>]) -> Int {
   published.sum(was => was.size - (teams.map(team => was.count(it => team.has(it))).max() else 0))
 }
 
+// Nobody is pinned in these classes.
+fn rerun(class: Problem, published: List<List<Int>>, seed: Int) -> List<List<Int>>? {
+  find_teams(class, Split { others: published }, seed)?.all()
+}
+
 fn by_swaps_alone(class: Problem, edit rng: Rng) -> List<List<Int>>? {
   unknown = Fewest { teams: none, moves: 0, is_complete: false }
   best_by_swaps(class, unknown, class.unpinned(), search.effort_for(class) / 2, edit rng)
@@ -57,7 +62,7 @@ test "among 300, splitting ten pairs on full teams takes ten moves" {
   for team in 0..10 { keep_apart(edit class, 4 * team, 4 * team + 1) }
 
   published = in_teams_of(4, 300)
-  teams = find_teams(class, published, 1) else panic("there are plenty")
+  teams = rerun(class, published, 1) else panic("there are plenty")
   expect keeps_rules(class, teams) and count_parted(published, teams) == 10
 }
 
@@ -68,7 +73,7 @@ test "a hundred newcomers are placed with no move" {
   for edit person in class.people { person.apart = [] }
 
   published = in_teams_of(4, 200)
-  teams = find_teams(class, published, 1) else panic("there are plenty")
+  teams = rerun(class, published, 1) else panic("there are plenty")
   expect keeps_rules(class, teams) and count_parted(published, teams) == 0
 }
 
@@ -78,7 +83,7 @@ test "it finds the only teams that can meet, however far they are from the publi
   // Each hour below 12 suits four students. The others are decoys, which suit three neighbors.
   people = List.filled_by(48, student => Person([student % 12, 20 + student / 3]))
   class = Problem { people, sizes: Sizes { smallest: 4, largest: 4 } }
-  expect find_teams(class, in_teams_of(4, 48), each(1, 2, 3)) is some(teams)
+  expect rerun(class, in_teams_of(4, 48), each(1, 2, 3)) is some(teams)
     and keeps_rules(class, teams)
 }
 
@@ -90,7 +95,7 @@ test "a tie doesn't always move the same student" {
 
   var movers = Set<Int>()
   for seed in 0..60 {
-    teams = find_teams(class, in_teams_of(3, 7), seed) else panic("anyone can join the last")
+    teams = rerun(class, in_teams_of(3, 7), seed) else panic("anyone can join the last")
     movers.add(teams.first_where(team => team.has(6))?.first() else panic("they have a team"))
   }
 
@@ -101,7 +106,7 @@ test "a tie doesn't always move the same student" {
 
 // Returns how many students a rerun moves, if its teams are numbered so that the most stay.
 fn moves_in_rerun(class: Problem, published: [List<Int>], seed: Int) -> Int {
-  teams = find_teams(class, published, seed) else panic("there are teams")
+  teams = rerun(class, published, seed) else panic("there are teams")
   expect keeps_rules(class, teams)
   stayers = teams.flat_map(team => published.map(was => was.count(it => team.has(it))))
   homes = graph.min_cost_assignment(teams.size, published.size, stayers.map(it => u32(12 - it)))

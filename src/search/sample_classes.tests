@@ -4,6 +4,7 @@ import ../../share/sizes { Sizes }
 import ../../share/week
 import ./problem { Person, Problem }
 import ./revision { with_homes }
+import ./split { Split }
 
 pub fn keep_apart(edit class: Problem, one: Int, other: Int) {
   if class.people[one].apart.has(other) { return }
@@ -112,5 +113,7 @@ pub fn drawn_revision(edit rng: Rng) -> Problem {
     edit rng,
   )
   if rng.chance(0.3) { class.pinned = [[4], [0]] }
-  with_homes(class, in_teams_of(2 + rng.below(3), class.people.size - 1), edit rng)
+  teams = in_teams_of(2 + rng.below(3), class.people.size - 1)
+  published = Split { pinned: teams[..class.pinned.size], others: teams[class.pinned.size..] }
+  with_homes(class, published, edit rng)
 }

@@ -6,15 +6,15 @@ import ./arrangement { Arrangement }
 import ./by_hours
 import ./cost { Cost }
 import ./problem { Problem }
+import ./split { Split }
 
-// Returns none if it found no teams that keep the rules. The pinned groups' teams come first, in
-// the same order.
-pub fn find_teams(class: Problem, seed: Int) -> List<List<Int>>? {
+// Returns none if it found no teams that keep the rules.
+pub fn find_teams(class: Problem, seed: Int) -> Split<Int>? {
   find_with_effort(class, seed, effort_for(class))
 }
 
 // `effort` is for each attempt.
-pub fn find_with_effort(class: Problem, seed: Int, effort: Int) -> List<List<Int>>? {
+pub fn find_with_effort(class: Problem, seed: Int, effort: Int) -> Split<Int>? {
   var rng = random.new(seed), attempts = List<Arrangement>()
   for count in counts_to_try(class, edit rng) {
     var students = class.unpinned()
@@ -29,17 +29,17 @@ pub fn find_with_effort(class: Problem, seed: Int, effort: Int) -> List<List<Int
   }
 
   best = try attempts.min_by(attempt => attempt.total())
-  if best.total().faults == 0 { in_drawn_order(class, best.teams, seed) } else { none }
+  if best.total().faults == 0 { in_drawn_order(class.split(best.teams), seed) } else { none }
 }
 
 // The order that the search leaves its teams in depends on the lists. So those without pins get one
 // that depends only on who is in them, and on numbers that the search hasn't used. Just sorting
 // them would show students which teams had pins.
-pub fn in_drawn_order(class: Problem, teams: [List<Int>], seed: Int) -> List<List<Int>> {
-  var others = teams[class.pinned.size..].map(team => team.sorted()).sorted()
+pub fn in_drawn_order(teams: Split<Int>, seed: Int) -> Split<Int> {
+  var others = teams.others.map(team => team.sorted()).sorted()
   var rng = random.stream(seed, 1)
   rng.shuffle(edit others)
-  teams[..class.pinned.size] + others
+  Split { pinned: teams.pinned, others }
 }
 
 const attempt_count = 4
