@@ -1,46 +1,27 @@
 // Where a student gives their free hours and names classmates.
 import editing { Draft }
 import icons { Icon }
-import router
-import ../../share/naming { max_named, name_key }
-import ../../src/answers { Answers, Sheet }
+import ../../share/naming { max_named }
+import ../../src/answers { Sheet }
 import ./classmate_picker { ClassmatePicker }
 import ./hour_picker { HourPicker }
 import ./private_typing { PrivateTyping }
-
-// What a form holds. A name that's typed isn't among its answers until it's chosen.
-pub data Unsaved { answers: Answers, has_typed_name: Bool }
+import ./unsaved_answers { Held, unsaved_changes }
 
 // `on.unsaved` is told what the form holds, or none when that's what is saved.
-pub view AnswersForm(id: Str, sheet: Sheet, is_being_revised: Bool, on.unsaved: Unsaved?) {
+pub view AnswersForm(id: Str, sheet: Sheet, is_being_revised: Bool, on.unsaved: Held?) {
   var draft = Draft.of(sheet.answers)
   var typed_pick = ""
   var typed_avoid = ""
-  var was_stopped = false
   live hours = @draft.hours.value() else []
   live picks = @draft.picks.value() else []
   live avoid = @draft.avoid.value() else []
-  live has_typed_name = not name_key(@typed_pick + @typed_avoid).is_empty()
-  live is_unsaved = @has_typed_name or @draft.value() != sheet.answers
-
-  task report_unsaved {
-    restart on @draft, @has_typed_name, @is_unsaved
-
-    held = @draft.value().map(answers => Unsaved { answers, has_typed_name: @has_typed_name })
-    on.unsaved(if @is_unsaved { held } else { none })
-  }
-
-  task forget_stop {
-    run while not @has_typed_name
-
-    @was_stopped = false
-  }
-
-  task guard_unsaved {
-    run while @is_unsaved
-
-    await router.ask_before_leaving("Leave without saving your answers?")
-  }
+  live changes = unsaved_changes(
+    @draft.value(),
+    @typed_pick + @typed_avoid,
+    sheet.answers,
+    on.unsaved: on.unsaved(value),
+  )
 
   // A lab's computers are shared, so an unsaved list mustn't be kept on the device.
   <form
@@ -48,9 +29,7 @@ pub view AnswersForm(id: Str, sheet: Sheet, is_being_revised: Bool, on.unsaved: 
     edits={edit @draft}
     key={id}
     data-never-store=""
-    on.submit={
-      if @has_typed_name { @was_stopped = true } else { await Server.answers.save(id, form) }
-    }
+    on.submit={if not @changes.stop_if_typed() { await Server.answers.save(id, form) }}
   >
     <PrivateTyping/>
     <div class="with-side">
@@ -95,27 +74,35 @@ pub view AnswersForm(id: Str, sheet: Sheet, is_being_revised: Bool, on.unsaved: 
         </AvoidCard>
       </div>
     </div>
-    <div class="save-bar card row">
-      // This is the same for either list, since the avoid list may be folded. Unlike a failure's
-      // message, it goes when the form does.
-      if @was_stopped {
-        <p class="alert danger" role="alert">
-          "Choose the name you typed from the suggestions, or clear it. Check both lists."
-        </p>
-      }
-      <div class="row">
-        <strong>{@hours.size.with_noun("free hour", "free hours")}</strong>
-        <span role="status">
-          if @is_unsaved {
-            <span class="status warning">"Not saved yet"</span>
-          } else if not @hours.is_empty() {
-            <span class="status success">"Saved"</span>
-          }
-        </span>
-      </div>
-      <button class="primary">"Save answers"</button>
-    </div>
+    <SaveBar
+      free_hours={@hours.size}
+      is_unsaved={@changes.is_unsaved}
+      was_stopped={@changes.was_stopped}
+    />
   </form>
+}
+
+view SaveBar(free_hours: Int, is_unsaved: Bool, was_stopped: Bool) {
+  <div class="save-bar card row">
+    // This is the same for either list, since the avoid list may be folded. Unlike a failure's
+    // message, it goes when the form does.
+    if was_stopped {
+      <p class="alert danger" role="alert">
+        "Choose the name you typed from the suggestions, or clear it. Check both lists."
+      </p>
+    }
+    <div class="row">
+      <strong>{free_hours.with_noun("free hour", "free hours")}</strong>
+      <span role="status">
+        if is_unsaved {
+          <span class="status warning">"Not saved yet"</span>
+        } else if free_hours > 0 {
+          <span class="status success">"Saved"</span>
+        }
+      </span>
+    </div>
+    <button class="primary">"Save answers"</button>
+  </div>
 }
 
 // The list starts folded, and then looks the same whether or not it's empty, since a classmate may

@@ -2,12 +2,13 @@
 import locale
 import router
 import widgets/dialog
-import ../../src/answers { Answers, Classmate }
+import ../../src/answers { Classmate }
 import ../../src/enrollment
 import ../../src/teams
-import ./answers_form { AnswersForm, Unsaved }
+import ./answers_form { AnswersForm }
 import ./layout { Shell }
 import ./published_teams { MyTeam, RevisedBadge, TeamCards }
+import ./unsaved_answers { Held }
 
 view ClassScreen(id: Text) at "/classes/{id}" in Shell {
   live class = await Server.enrollment.get(id)
@@ -15,7 +16,7 @@ view ClassScreen(id: Text) at "/classes/{id}" in Shell {
   live published = await Server.teams.published(id)
 
   // This outlasts the form, which goes when the teams are published.
-  var unsaved: Unsaved? = none
+  var unsaved: Held? = none
 
   action leave() {
     skip if running
@@ -42,9 +43,7 @@ view ClassScreen(id: Text) at "/classes/{id}" in Shell {
   if @class.is_being_revised {
     <RevisionNotice has_team={@published.any(team => team.is_mine)} classmates={@sheet.classmates}/>
   }
-
-  // A save may have got through just before, with the form yet to hear of it.
-  if @class.is_published and @unsaved is some(held) and not is_all_saved(held, @sheet.answers) {
+  if @class.is_published and @unsaved is some(held) and held.was_lost(@sheet.answers) {
     <p class="alert warning" role="alert">
       "The teams were published before you saved, so your unsaved changes weren't used."
     </p>
@@ -94,11 +93,4 @@ view RevisionNotice(has_team: Bool, classmates: [Classmate]) {
       </p>
     }
   </div>
-}
-
-fn is_all_saved(held: Unsaved, saved: Answers) -> Bool {
-  not held.has_typed_name
-    and held.answers.hours.sorted() == saved.hours.sorted()
-    and held.answers.picks.sorted() == saved.picks.sorted()
-    and held.answers.avoid.sorted() == saved.avoid.sorted()
 }

@@ -29,6 +29,7 @@ pub view WithholdQuotes(children: view(), ...div) {
   </Notices>
 }
 
+// Takes a notice that has a quote, and dismisses it unread.
 view Withheld(notice: Notice) {
   task dismiss {
     notice.choose(:dismiss)
@@ -39,5 +40,7 @@ view Withheld(notice: Notice) {
     }
   }
 
+  // Stet takes a notice for which no text is drawn to be unhandled, and shows it itself, quote and
+  // all. Any text prevents that, so this is kept from both the eye and a screen reader.
   <span aria-hidden="true">"Not saved"</span>
 }
