@@ -135,6 +135,7 @@ test "a revision gives students their form beside their teams, until reopening t
     office.click("Revise teams")
     expect becomes_true(15s, () => ann.is_visible("Save answers"))
     expect shown_teams(ann) == before and ann.is_visible("You're on Team 1")
+    expect office.has_text(css("main"), "A rerun moves as few students as it can.")
     expect ann.texts(css(".badge.warning")) == ["Being revised", "Being revised"]
     expect ann.texts(css("main .alert")) == [may_guess] and ann.is_visible("Leave class")
 
@@ -144,6 +145,7 @@ test "a revision gives students their form beside their teams, until reopening t
     expect becomes_true(15s, () => not ann.is_visible("All teams"))
     expect ann.count(css("main .alert, .my-team")) == 0 and ann.is_visible("Not saved yet")
     expect not office.is_visible("Being revised")
+    expect office.has_text(css("main"), "A rerun rearranges everyone who isn't pinned.")
   })
 }
 

@@ -44,7 +44,12 @@ view TeachScreen(id: Text, edit tab: Tab = :students) at "/teach/{id}" in Shell 
         enrolled={@enrolled}
         is_open={@class.stage is not :published}
       />
-      :teams => <TeamsPanel id={id} shown={@shown} sizes={@class.settings.sizes}/>
+      :teams => <TeamsPanel
+        id={id}
+        shown={@shown}
+        sizes={@class.settings.sizes}
+        is_being_revised={@class.stage is :being_revised}
+      />
       :settings => <SettingsPanel taught={@class}/>
     }
   </tabs.Panel>
