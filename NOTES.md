@@ -35,7 +35,7 @@ None.
 
 ### Answering
 - The week runs from Monday to Sunday, 8 am to 10 pm, in whole hours of the class's local time.
-- A student ticks at least one hour. They can only name classmates who have joined, and nobody can be on both lists.
+- A student ticks at least one hour, and there's no draft until everyone has. They can only name classmates who have joined, and nobody can be on both lists.
 - The avoid list starts folded. Someone who is on it is still offered as a pick, and only saving refuses that.
 - A typed name isn't taken for a classmate until it's chosen from the suggestions. The first of those is highlighted as soon as it matches, and Enter chooses the highlighted one.
 - Anything but blanks in either list's field is an unsaved change, and saving then saves nothing. Its message is the same for both lists, and doesn't unfold the avoid list.
@@ -51,16 +51,17 @@ None.
 - A rerun that finds nothing leaves the last draft as it was, and its warning goes as soon as the pins change.
 - Moving a student pins them in their new team, and the draft then needs a rerun. Unpinning them first puts them back.
 - A pinned student who leaves and comes back is still pinned, unless the instructor has rerun the draft or unpinned anyone in between. Undoing that rerun brings the pin back.
+- Reopening a class takes its teams down, keeps them as a draft, and unlocks it. Pressing Reopen on a stale screen, when no teams are published, does nothing.
 - Publish is stopped once if the draft has been changed from elsewhere since the instructor opened the Teams tab, or last reran it or undid a rerun there.
 - While a rerun or an undo is under way, Publish and the other of the two are disabled, but only for as long as the instructor stays on that Teams tab.
 
 ### Undoing a rerun
 - "Undo rerun" brings back the draft as it was just before the last rerun, whichever tab made that, and drops any pinning or unpinning since. It asks no question.
 - It goes back one step, and there's no redo. A rerun that finds the same teams counts. A class's first build doesn't, and nor does a rerun that's refused or finds no teams.
-- It outlasts a reload, a restart and changes to the class, and goes on publishing or reopening. Pressing Reopen on a stale screen, when no teams are published, does nothing.
+- It outlasts a reload, a restart and changes to the class, and goes on publishing or reopening. The button only shows when there's a rerun to undo.
 
 ### Revising published teams
-- In a revision, students see the published teams, marked as being revised, with their answers form. The instructor can look at those teams too, but the CSV is only offered while the class is locked.
+- A revision unlocks the class. Students see the published teams, marked as being revised, with their answers form. The instructor can look at those teams too, but the CSV is only offered while the class is locked.
 - The draft starts as the published teams, with the pins that they were published with, so publishing it before anything has changed just ends the revision. Reopening ends it too, and keeps the draft as it then is, with any gaps in its numbers until it's rerun.
 - A *newcomer* is a student who isn't on the published teams. They're told that they have no team yet.
 - A leaver disappears from the teams at once, and so does a team that has nobody left. They have their place again if they come back before the next publishing, though they have to answer again.
