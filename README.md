@@ -111,6 +111,7 @@ Every change has to pass these. The tests need Node 22.15 or later, and so does 
 - src/search/ is the search. A build starts in search.stet, and a revision in revision.stet, which tries fewest_moves.stet and then piecemeal.stet.
 - site/src/ is the page, and share/ is what both sides use.
 - The tests' helpers are in src/sample.tests, src/screens.tests, src/search/sample_classes.tests and test/course.py.
+- test/play.sh opens the built page in Chromium. It starts it through dev/chromium.sh, which keeps a busy machine from failing the check as it cleans up.
 
 The page uses Stet's look, data table, sortable board, MultiSelect, tabs, menus, dialogs, toasts, tooltips, avatars and icons. The week's grid isn't a data table, since its cells are toggles to paint by dragging and not records to sort.
 
